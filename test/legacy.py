@@ -1,0 +1,54 @@
+#!/usr/bin/env python3
+"""Records what the old module does, including the habits that the recount replaces."""
+
+import sys
+import unittest
+from datetime import datetime
+from pathlib import Path
+
+sys.dont_write_bytecode = True
+sys.path.insert(0, str(Path(__file__).resolve().parent.parent / "legacy"))
+
+from outage_credits import Ticket, credit_shillings, downtime_minutes, minutes_by_equipment
+
+UPLINKS = {"core": "internet", "hill": "core", "lake": "core"}
+
+
+def november_minutes(*rows):
+    """Returns the downtime at the tower named hill."""
+    tickets = [
+        Ticket(equipment, datetime.fromisoformat(opened), datetime.fromisoformat(closed))
+        for equipment, opened, closed in rows
+    ]
+    return downtime_minutes("hill", UPLINKS, minutes_by_equipment(tickets, 2026, 11))
+
+
+class Adding(unittest.TestCase):
+    def test_overlapping_tickets_both_count(self):
+        tower = ("hill", "2026-11-03 10:00", "2026-11-03 12:00")
+        backbone = ("core", "2026-11-03 11:00", "2026-11-03 12:30")
+        self.assertEqual(november_minutes(tower, backbone), 210)
+
+    def test_a_ticket_off_the_main_route_is_left_out(self):
+        self.assertEqual(november_minutes(("lake", "2026-11-03 10:00", "2026-11-03 12:00")), 0)
+
+    def test_a_ticket_belongs_to_the_month_that_it_was_opened(self):
+        self.assertEqual(november_minutes(("hill", "2026-10-31 23:00", "2026-11-01 02:00")), 0)
+        self.assertEqual(november_minutes(("hill", "2026-11-30 23:00", "2026-12-01 02:00")), 180)
+        self.assertEqual(november_minutes(("hill", "2025-11-03 10:00", "2025-11-03 12:00")), 0)
+
+
+class Scale(unittest.TestCase):
+    def test_each_band_begins_on_its_minute(self):
+        below = 0
+        for hours, credit in [(1, 50), (4, 100), (12, 200), (24, 300), (48, 500), (72, 1000)]:
+            self.assertEqual(credit_shillings(hours * 60 - 1, 1000), below)
+            self.assertEqual(credit_shillings(hours * 60, 1000), credit)
+            below = credit
+
+    def test_half_a_shilling_rounds_up(self):
+        self.assertEqual(credit_shillings(60, 2989), 149)
+        self.assertEqual(credit_shillings(60, 2990), 150)
+
+
+unittest.main()
