@@ -1,0 +1,1 @@
+# files: legacy/outage_credits.py

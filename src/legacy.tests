@@ -1,0 +1,18 @@
+test "credits come from the Python module's scale" {
+  downtimes = [0, 59, 60, 240, 4320].map(minutes => Downtime { minutes, monthly_fee: 2999 })
+  expect credits(downtimes) == [0, 0, 150, 300, 2999]
+}
+
+test "more downtime never earns less" (minutes: u16, more: u16, monthly_fee: Shillings) {
+  shorter = Downtime { minutes, monthly_fee }
+  longer = Downtime { minutes: Int(minutes) + more, monthly_fee }
+  expect credits([shorter, longer]).is_sorted()
+}
+
+test "an impossible credit is refused" {
+  downtimes = [Downtime { minutes: 60, monthly_fee: 1000 }]
+  Legacy.credit_shillings.answer_next([each(-1, 1001)])
+  expect credits(downtimes) fails :credit_out_of_range
+  Legacy.credit_shillings.answer_next([])
+  expect credits(downtimes) fails :wrong_count
+}
