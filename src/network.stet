@@ -96,5 +96,6 @@ pub fn Network.main_route(self, tower: Size) -> List<Size> {
 
 // Flags the towers, and all that their main and backup uplinks lead to.
 pub fn Network.serving(self, access: Access) -> List<Bool> {
+  // allow(slow-guard): it only checks one subscriber's towers.
   @feeders.reached(([access.tower] + access.backup_towers).map(tower => Int(tower)))
 }

@@ -1,0 +1,171 @@
+// What service a subscriber had in each minute of a month. This replaces the old module's adding.
+part proofs/timeline
+
+import ./clock { Minute, Span }
+import ./events { Events, failures, unplanned_failures }
+import ./links { has_working_path }
+import ./network { Access, Network }
+
+// Only the minutes that are `down` earn credit.
+pub type Service = main_route | backup | maintenance | down
+
+pub data Stretch { span: Span, service: Service }
+pub data Timeline { stretches: List<Stretch> }
+
+pub fn Timeline.minutes(self, service: Service) -> Int {
+  claim result == minutes_in(@stretches, service)
+
+  @stretches.sum(stretch => if stretch.service == service { stretch.span.minutes() } else { 0 })
+}
+
+pub spec fn minutes_in(stretches: [Stretch], service: Service) -> Int {
+  stretches.sum(each => if each.service == service { each.span.end - each.span.start } else { 0 })
+}
+
+pub spec fn is_connected(network: Network, is_failed: [Bool], access: Access) -> Bool {
+  has_working_path(network.links, is_failed, access.tower)
+    or any tower in access.backup_towers { has_working_path(network.links, is_failed, tower) }
+}
+
+// The rule for a single minute.
+pub spec fn service_at(network: Network, events: Events, access: Access, minute: Int) -> Service {
+  opaque
+  is_failed = failures(events, network.links.size(), minute)
+  if is_connected(network, is_failed, access) {
+    if has_working_path(network.main_links, is_failed, access.tower) {
+      :main_route
+    } else {
+      :backup
+    }
+  } else if is_connected(
+    network,
+    unplanned_failures(events, network.links.size(), minute),
+    access,
+  ) {
+    :maintenance
+  } else {
+    :down
+  }
+}
+
+// The stretches fill `start..end` with no gap or overlap, and each of their minutes follows the
+// rule.
+pub spec fn describes(
+  stretches: [Stretch],
+  network: Network,
+  events: Events,
+  access: Access,
+  start: Int,
+  end: Int,
+) -> Bool {
+  last = stretches.last() else return start == end
+  last.span.end == end
+    and every minute in last.span.start..end {
+      service_at(network, events, access, minute) == last.service
+    }
+    and describes(stretches[..stretches.size - 1], network, events, access, start, last.span.start)
+}
+
+// Returns a timeline for each access. The network is searched only when something changes, and one
+// search serves every subscriber.
+pub fn timelines(
+  network: Network,
+  events: Events,
+  accesses: [Access],
+  month: Span,
+) -> List<Timeline> {
+  claim result.size == accesses.size
+  claim every at, access in accesses {
+    describes(result[at].stretches, network, events, access, month.start, month.end)
+  }
+
+  current = events.during(month)
+  var all = List.filled(accesses.size, Timeline { stretches: [] }), now = month.start
+  while now < month.end {
+    invariant all.size == accesses.size and month.start <= now <= month.end
+    invariant every at, access in accesses {
+      describes(all[at].stretches, network, events, access, month.start, now)
+    }
+
+    span = Span { start: now, end: current.next_change(now, month.end) }
+    reach = Reach.at(network, current, now)
+    for at, access in accesses {
+      invariant all.size == accesses.size
+      invariant every other in 0..accesses.size {
+        end = if other < at { span.end } else { now }
+        describes(all[other].stretches, network, events, accesses[other], month.start, end)
+      }
+
+      service = reach.service(access)
+      prove service == service_at(network, current, access, now)
+      prove every minute in now..span.end {
+        service_at(network, events, access, minute) == service
+      } by {
+        same_service(network, access, events, minute, current, now)
+      }
+
+      proof may_add(
+        all[at].stretches,
+        Stretch { span, service },
+        network,
+        events,
+        access,
+        month.start,
+      )
+      all[at].add(Stretch { span, service })
+    }
+
+    now = span.end
+  }
+
+  all
+}
+
+spec fn joined(stretches: [Stretch], next: Stretch) -> [Stretch] {
+  if stretches.last() is some(last)
+      and last.service == next.service
+      and last.span.end == next.span.start {
+    span = Span { start: last.span.start, end: next.span.end }
+    stretches[..stretches.size - 1] + [Stretch { span, service: next.service }]
+  } else {
+    stretches + [next]
+  }
+}
+
+fn Timeline.add(edit self, next: Stretch) {
+  claim @stretches == joined(old @stretches, next)
+
+  if edit @stretches.last() is some(last)
+      and last.service == next.service
+      and last.span.end == next.span.start {
+    last.span.end = next.span.end
+  } else {
+    @stretches.push(next)
+  }
+}
+
+// For each piece of equipment, whether it reaches the internet in one minute.
+data Reach { by_main_links: List<Bool>, by_any_links: List<Bool>, but_for_maintenance: List<Bool> }
+
+fn Reach.at(network: Network, events: Events, minute: Minute) -> Reach {
+  failed = events.failures_at(network.links.size(), minute)
+  Reach {
+    by_main_links: network.main_links.connected(failed.all),
+    by_any_links: network.links.connected(failed.all),
+    but_for_maintenance: network.links.connected(failed.unplanned),
+  }
+}
+
+fn Reach.service(self, access: Access) -> Service {
+  if has_tower(@by_any_links, access) {
+    if @by_main_links[access.tower] { :main_route } else { :backup }
+  } else if has_tower(@but_for_maintenance, access) {
+    :maintenance
+  } else {
+    :down
+  }
+}
+
+fn has_tower(is_reached: [Bool], access: Access) -> Bool {
+  is_reached[access.tower] or access.backup_towers.any(tower => is_reached[tower])
+}
