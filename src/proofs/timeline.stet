@@ -1,6 +1,6 @@
 part of timeline
 
-proof fn same_service(
+pub proof fn same_service(
   network: Network,
   access: Access,
   first: Events,

@@ -1,0 +1,178 @@
+// What SPEC.md promises, proved of the timelines that the command uses.
+import ./clock { Minute, Span }
+import ./events { Events, Ticket, failures }
+import ./links { is_working_path }
+import ./network { Access, Network }
+import ./timeline { Stretch, describes, minutes_in, service_at, timelines }
+
+// The credited minutes are a count of the month's minutes, each taken once. So however many
+// failures overlap, they're never more than the month has.
+pub proof fn no_minute_is_credited_twice(
+  network: Network,
+  events: Events,
+  accesses: [Access],
+  month: Span,
+  at: Size,
+) {
+  require at < accesses.size
+  claim if timelines(network, events, accesses, month) returns all {
+    credited = minutes_in(all[at].stretches, :down)
+    credited == down_minutes(network, events, accesses[at], month.start, month.end)
+      and credited <= month.end - month.start
+  }
+
+  if timelines(network, events, accesses, month) returns all {
+    stretches_add_up(all[at].stretches, network, events, accesses[at], month.start, month.end)
+  }
+}
+
+// Whatever else has failed, one path to any of a subscriber's towers is enough.
+pub proof fn one_working_path_is_enough(
+  network: Network,
+  events: Events,
+  accesses: [Access],
+  month: Span,
+  at: Size,
+  minute: Minute,
+  hops: [Int],
+  tower: Size,
+) {
+  require at < accesses.size
+  require tower == accesses[at].tower or accesses[at].backup_towers.has(tower)
+  require is_working_path(
+    network.links,
+    failures(events, network.links.size(), minute),
+    hops,
+    tower,
+  )
+  claim if timelines(network, events, accesses, month) returns all {
+    every stretch in all[at].stretches {
+      if stretch.span.has(minute) { stretch.service is :main_route | :backup }
+    }
+  }
+
+  links.is_witness(
+    network.links,
+    failures(events, network.links.size(), minute),
+    links.Chain { hops },
+    tower,
+  )
+  if timelines(network, events, accesses, month) returns all {
+    stretches = all[at].stretches
+    stretches_follow_the_rule(stretches, network, events, accesses[at], month.start, month.end)
+  }
+}
+
+// `split` has the same tickets as `whole`, in any order, but with `first` and `second` in place of
+// `ticket`.
+spec fn is_split(
+  whole: Events,
+  split: Events,
+  ticket: Ticket,
+  first: Ticket,
+  second: Ticket,
+) -> Bool {
+  first.equipment == ticket.equipment == second.equipment
+    and first.span.start == ticket.span.start
+    and first.span.end == second.span.start
+    and second.span.end == ticket.span.end
+    and whole.tickets.has(ticket)
+    and split.tickets.has(first)
+    and split.tickets.has(second)
+    and every each in whole.tickets { each == ticket or split.tickets.has(each) }
+    and every each in split.tickets { each == first or each == second or whole.tickets.has(each) }
+    and split.windows == whole.windows
+}
+
+pub proof fn splitting_a_ticket_changes_nothing(
+  network: Network,
+  whole: Events,
+  split: Events,
+  ticket: Ticket,
+  first: Ticket,
+  second: Ticket,
+  accesses: [Access],
+  month: Span,
+  at: Size,
+) {
+  require at < accesses.size, is_split(whole, split, ticket, first, second)
+  claim if timelines(network, whole, accesses, month) returns before {
+    if timelines(network, split, accesses, month) returns after {
+      minutes_in(after[at].stretches, :down) == minutes_in(before[at].stretches, :down)
+    }
+  }
+
+  prove every minute in month.start..month.end {
+    service_at(network, split, accesses[at], minute)
+      == service_at(network, whole, accesses[at], minute)
+  } by {
+    timeline.same_service(network, accesses[at], split, minute, whole, minute)
+  }
+
+  no_minute_is_credited_twice(network, whole, accesses, month, at)
+  no_minute_is_credited_twice(network, split, accesses, month, at)
+}
+
+spec fn down_minutes(
+  network: Network,
+  events: Events,
+  access: Access,
+  start: Int,
+  end: Int,
+) -> Int {
+  range_list(start, end).count(minute => service_at(network, events, access, minute) == :down)
+}
+
+proof fn stretches_add_up(
+  stretches: [Stretch],
+  network: Network,
+  events: Events,
+  access: Access,
+  start: Int,
+  end: Int,
+) {
+  require describes(stretches, network, events, access, start, end)
+  claim start <= end
+  claim minutes_in(stretches, :down) == down_minutes(network, events, access, start, end)
+
+  if stretches.last() is some(last) {
+    stretches_add_up(
+      stretches[..stretches.size - 1],
+      network,
+      events,
+      access,
+      start,
+      last.span.start,
+    )
+    range_list_join(start, last.span.start, end)
+    prove down_minutes(network, events, access, last.span.start, end)
+      == if last.service == :down { end - last.span.start } else { 0 }
+  }
+}
+
+proof fn stretches_follow_the_rule(
+  stretches: [Stretch],
+  network: Network,
+  events: Events,
+  access: Access,
+  start: Int,
+  end: Int,
+) {
+  require describes(stretches, network, events, access, start, end)
+  claim every stretch in stretches {
+    every minute in stretch.span.start..stretch.span.end {
+      service_at(network, events, access, minute) == stretch.service
+    }
+  }
+
+  if stretches.last() is some(last) {
+    stretches_follow_the_rule(
+      stretches[..stretches.size - 1],
+      network,
+      events,
+      access,
+      start,
+      last.span.start,
+    )
+  }
+}
