@@ -1,0 +1,135 @@
+// Reads the provider's four CSV files, and refuses any row that it would have to guess at.
+import csv
+import unicode
+import ./clock { Minute, Span }
+import ./events { Events, Ticket, Window }
+import ./legacy { Shillings }
+import ./network { Access, Listing, Network }
+
+pub data Subscriber { id: Text, name: Text, monthly_fee: Shillings, access: Access }
+pub data Records { network: Network, subscribers: List<Subscriber>, events: Events }
+
+// A file may have other columns too, and they may be in any order.
+pub table File | columns: Str {
+  network      | "equipment uplink backup_uplinks"
+  subscribers  | "subscriber name monthly_fee tower backup_towers"
+  tickets      | "ticket equipment start end"
+  maintenance  | "notice equipment start end announced"
+}
+
+pub data Mistake { file: File, line: Int, message: Text }
+
+Mistake is Shown {
+  fn text(self) -> Text { "{@file.name}.csv, line {@line}: {@message}" }
+}
+
+// `contents` gives the text of a file.
+pub fn parse<E>(contents: fn(File) -> Text fails E) -> Records {
+  network = parse_network(rows(:network, contents(:network)))
+  subscribers = parse_subscribers(rows(:subscribers, contents(:subscribers)), network)
+  tickets = rows(:tickets, contents(:tickets)).map(row => Ticket {
+    id: row.text("ticket"),
+    equipment: row.equipment(row.text("equipment"), network),
+    span: row.span(),
+  })
+
+  windows = rows(:maintenance, contents(:maintenance)).map(row => Window {
+    id: row.text("notice"),
+    equipment: row.equipment(row.text("equipment"), network),
+    span: row.span(),
+    announced: row.minute("announced"),
+  })
+
+  Records { network, subscribers, events: Events { tickets, windows } }
+}
+
+fn parse_network(listed: [Row]) -> Network {
+  listings = listed.map(row => Listing {
+    name: row.text("equipment"),
+    uplink: row.text("uplink"),
+    backup_uplinks: row.names("backup_uplinks"),
+  })
+
+  Network(listings) catch e { fail listed[e.listing].mistake(e.message) }
+}
+
+fn parse_subscribers(listed: [Row], network: Network) -> List<Subscriber> {
+  var subscribers = List<Subscriber>(), ids = Set<Text>()
+  for row in listed {
+    // A second row would credit the same minutes again.
+    id = row.text("subscriber")
+    if ids.has(id) { fail row.mistake("\"{id}\" is listed twice") }
+    ids.add(id)
+
+    monthly_fee = row.cell("monthly_fee").parse_digits(10)
+      else fail row.mistake("monthly_fee has to be whole shillings, such as 2999")
+    access = Access {
+      tower: row.equipment(row.text("tower"), network),
+      backup_towers: row.names("backup_towers").map(name => row.equipment(name, network)),
+    }
+
+    subscribers.push(Subscriber { id, name: row.cell("name"), monthly_fee, access })
+  }
+
+  subscribers
+}
+
+// `cells` are trimmed, and are in the order of the file's `columns`.
+data Row { file: File, line: Int, cells: List<Text> }
+
+fn rows(file: File, text: Str) -> List<Row> {
+  var all = List<Row>()
+  {
+    var reader = csv.named_reader(text, ',')
+    reader.rename_columns(name => unicode.trim(name).lower_ascii())
+    positions = file.columns.words().map(column => {
+      reader.names.find(column)
+        else fail Mistake { file, line: 1, message: "there's no column named {column}" }
+    })
+
+    while reader.next() {
+      if reader.row.all(cell => cell.is_blank()) { continue }
+      cells = positions.map(at => copy unicode.trim(reader.row[at]))
+      all.push(Row { file, line: reader.line, cells })
+    }
+  } catch csv.ParseError(e) {
+    fail Mistake { file, line: e.line, message: "{e.kind.message()}" }
+  }
+
+  all
+}
+
+fn Row.mistake(self, message: Str) -> Mistake { Mistake { file: @file, line: @line, message } }
+
+fn Row.cell(self, column: Str) -> Str {
+  for at, name in @file.columns.words() {
+    if name == column { return @cells[at] }
+  }
+
+  panic("the column is listed in the File table")
+}
+
+fn Row.text(self, column: Str) -> Str {
+  if @cell(column).is_empty() { fail @mistake("{column} is blank") }
+  @cell(column)
+}
+
+fn Row.names(self, column: Str) -> List<Text> {
+  @cell(column).split(';').map(name => copy unicode.trim(name)).filter(name => not name.is_empty())
+}
+
+fn Row.equipment(self, name: Str, network: Network) -> Size {
+  network.find(name) else fail @mistake("\"{name}\" isn't equipment in network.csv")
+}
+
+fn Row.minute(self, column: Str) -> Minute {
+  clock.parse(@text(column))
+    else fail @mistake("{column} has to be a time, such as 2026-11-03 14:05")
+}
+
+fn Row.span(self) -> Span {
+  start = @minute("start")
+  end = @minute("end")
+  if end < start { fail @mistake("end is before start") }
+  Span { start, end }
+}

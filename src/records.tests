@@ -1,0 +1,59 @@
+table sample(file: File) -> Str {
+  :network     => "equipment,uplink,backup_uplinks\nfibre,internet,\nhill,fibre,internet\n"
+  :subscribers => "subscriber,name,monthly_fee,tower,backup_towers\nS1,Amina,2999,hill,fibre; hill\n"
+  :tickets     => "ticket,equipment,start,end\nT1,hill,1970-01-01 01:00,1970-01-01 02:00\n"
+  :maintenance => "notice,equipment,start,end,announced\n"
+}
+
+fn with_file(replaced: File, text: Str) -> Records {
+  parse(file => if file == replaced { copy text } else { copy sample(file) })
+}
+
+// Returns the complaint about one more row, or "" if there's none.
+fn complaint(file: File, row: Str) -> Text {
+  _ = with_file(file, sample(file) + row) catch e { return "{e}" }
+  ""
+}
+
+test "names are turned into equipment numbers" {
+  records = with_file(:tickets, sample(:tickets))
+  access = Access { tower: 2, backup_towers: [1, 2] }
+  expect records.subscribers == [Subscriber { id: "S1", name: "Amina", monthly_fee: 2999, access }]
+  expect records.events.tickets
+    == [Ticket { id: "T1", equipment: 2, span: Span { start: 60, end: 120 } }]
+}
+
+test "a spreadsheet's export is read" {
+  header = "\u{feff}Announced, Notice,Note,Equipment,Start,End\r\n"
+  row = "1970-01-01 00:05:00,M1,\"mast, east\", hill ,1970-01-01 01:00,1970-01-01 02:00\r\n"
+  expect with_file(:maintenance, header + row + ",,,,,\r\n").events.windows
+    == [Window { id: "M1", equipment: 2, span: Span { start: 60, end: 120 }, announced: 5 }]
+}
+
+test "an empty file isn't taken for a month with no outages" {
+  expect with_file(:tickets, each("", "ticket,equipment,start\n")) fails Mistake { line: 1, .. }
+}
+
+test "a mistake is reported with its file and line" {
+  expect complaint(:network, "\nlake,core,")
+    == `network.csv, line 5: the uplink "core" isn't listed`
+  expect complaint(:subscribers, "S1,Amina,1,hill,")
+    == `subscribers.csv, line 3: "S1" is listed twice`
+  expect complaint(:subscribers, "S2,Juma,1,hill,lake")
+    == `subscribers.csv, line 3: "lake" isn't equipment in network.csv`
+  expect complaint(:subscribers, "S2,Juma,{each("-1", "9.50", "", "9223372036854775808")},hill,")
+    == "subscribers.csv, line 3: monthly_fee has to be whole shillings, such as 2999"
+  expect complaint(:tickets, "T2,hill,2026-11-03 10:00,") == "tickets.csv, line 3: end is blank"
+  expect complaint(:tickets, "T2,hill,2026-11-03 10:00,2026-11-03 09:59")
+    == "tickets.csv, line 3: end is before start"
+  expect complaint(:tickets, "T2,hill,3/11/2026,2026-11-03 09:59")
+    == "tickets.csv, line 3: start has to be a time, such as 2026-11-03 14:05"
+  expect complaint(:tickets, "T2,hill").starts_with("tickets.csv, line 3: ")
+}
+
+test "a damaged file is read or refused, and never panics" (file: File, position: u8, byte: u8?) {
+  var damaged = copy sample(file).bytes
+  at = Int(position) % damaged.size
+  if byte is some(new_byte) { damaged[at] = new_byte } else { damaged.truncate(at) }
+  _ = with_file(file, damaged.utf8_lossy()) catch Mistake(_) { return }
+}
