@@ -1,6 +1,18 @@
 """The Python side of legacy.stet. It only converts values: the rules are in outage_credits.py."""
 
+from datetime import datetime
+
 import outage_credits
+
+
+def old_ticket(ticket):
+    opened, closed = datetime.fromisoformat(ticket.opened), datetime.fromisoformat(ticket.closed)
+    return outage_credits.Ticket(ticket.equipment, opened, closed)
+
+
+def downtime_minutes(towers, uplinks, tickets, year, month):
+    totals = outage_credits.minutes_by_equipment(map(old_ticket, tickets), year, month)
+    return [outage_credits.downtime_minutes(tower, uplinks, totals) for tower in towers]
 
 
 def credit_shillings(downtimes):

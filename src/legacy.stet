@@ -1,18 +1,59 @@
 // Calls the provider's old Python module, legacy/outage_credits.py, and checks its answers.
 // legacy.py answers the port.
+import time
+import ./clock
+import ./events { Ticket }
+import ./network { Network }
 
 // Money is in whole shillings.
 pub type Shillings = Int where it >= 0
 
 pub data Downtime { minutes: Int, monthly_fee: Shillings }
 
+// Times are written as in 2026-11-03 14:05.
+pub data OldTicket { equipment: Text, opened: Text, closed: Text }
+
 pub port Legacy {
+  downtime_minutes(
+    towers: [Text],
+    uplinks: Map<Text, Text>,
+    tickets: [OldTicket],
+    year: Int,
+    month: Int,
+  ) readonly -> List<Size>
+
   credit_shillings(downtimes: [Downtime]) readonly -> List<Int>
 }
 
 pub table WrongAnswer | message: Str {
   wrong_count         | "gave the wrong number of answers"
   credit_out_of_range | "gave a credit that's negative or above the monthly fee"
+  unexplained         | "gave a downtime that isn't the sum of the main route's tickets"
+}
+
+// Returns the minutes that the old module adds up for a subscriber on each of the towers.
+pub fn old_minutes(
+  network: Network,
+  tickets: [Ticket],
+  towers: [Size],
+  month: time.YearMonth,
+) -> List<Size> {
+  names = network.names
+  var uplinks = Map<Text, Text>()
+  for equipment in 1..names.size {
+    uplinks[names[equipment]] = names[network.main_uplink(equipment)]
+  }
+
+  old_tickets = tickets.map(ticket => OldTicket {
+    equipment: names[ticket.equipment],
+    opened: clock.text(ticket.span.start),
+    closed: clock.text(ticket.span.end),
+  })
+
+  tower_names = towers.map(tower => copy names[tower])
+  answers = Legacy.downtime_minutes(tower_names, uplinks, old_tickets, month.year, month.month)
+  if answers.size != towers.size { fail WrongAnswer.wrong_count }
+  answers
 }
 
 // Returns the credit that the old scale gives for each downtime.

@@ -1,3 +1,12 @@
+import ./samples { number, sample_network, ticket }
+
+test "the old module adds up overlapping tickets, and knows nothing of backups" {
+  tickets = [ticket(:fibre, 0, 100), ticket(:hill, 50, 120), ticket(:microwave, 0, 7)]
+  january = time.YearMonth { year: 1970, month: 1 }
+  expect old_minutes(sample_network(), tickets, [number(:hill), number(:lake)], january)
+    == [170, 100]
+}
+
 test "credits come from the Python module's scale" {
   downtimes = [0, 59, 60, 240, 4320].map(minutes => Downtime { minutes, monthly_fee: 2999 })
   expect credits(downtimes) == [0, 0, 150, 300, 2999]

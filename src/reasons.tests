@@ -1,0 +1,32 @@
+import ./events { Events }
+import ./samples { access, sample_network, ticket, window }
+
+const month = Span { start: 0, end: 100 }
+
+// `tickets` are on lake's main route. Lake is under maintenance in the minutes 60 to 67.
+fn changes_at_lake(old_minutes: Int, tickets: [Ticket]) -> List<(Reason, Int)> {
+  events = Events { tickets, windows: [window(:lake, 60, 67)] }
+  all = timeline.timelines(sample_network(), events, [access(:lake)], month)
+  explain(old_minutes, tickets, all[0], month).map(change => (change.reason, change.minutes))
+}
+
+test "a lone failure needs no explanation" {
+  expect changes_at_lake(10, [ticket(:lake, 10, 20)]) == []
+}
+
+test "each reason gets its own minutes" {
+  tickets = [
+    ticket(:lake, -30, 3),
+    ticket(:fibre, 10, 25),
+    ticket(:lake, 20, 30),
+    ticket(:lake, 60, 70),
+    ticket(:lake, 90, 120),
+  ]
+
+  expect changes_at_lake(65, tickets)
+    == [(:after_month, -20), (:before_month, 3), (:overlap, -5), (:backup, -10), (:maintenance, -7)]
+}
+
+test "an old total that the tickets don't give isn't explained away" {
+  expect changes_at_lake(each(9, 11), [ticket(:lake, 10, 20)]) fails :unexplained
+}
