@@ -83,15 +83,15 @@ pub fn Network.find(self, name: Str) -> Size? {
 
 pub fn Network.main_uplink(self, equipment: Size) -> Size { @main_uplinks[equipment] }
 
-// Lists the tower and each main uplink between it and the internet.
-pub fn Network.main_route(self, tower: Size) -> List<Size> {
-  var route = List<Size>(), equipment = tower
+// Flags the tower and each main uplink between it and the internet.
+pub fn Network.main_route(self, tower: Size) -> List<Bool> {
+  var is_on_route = List.filled(@names.size, false), equipment = tower
   while equipment != internet {
-    route.push(equipment)
+    is_on_route[equipment] = true
     equipment = @main_uplinks[equipment]
   }
 
-  route
+  is_on_route
 }
 
 // Flags the towers, and all that their main and backup uplinks lead to.
