@@ -1,0 +1,51 @@
+// Puts a recount into words and tables.
+import time
+import unicode { Align }
+import ./records { Subscriber }
+import ./recount { Recount }
+
+// Compares the old and the new credit, with a row for each subscriber.
+pub fn comparison(recount: Recount, subscribers: [Subscriber]) -> Text {
+  var rows: List<List<Text>> = [
+    ["Subscriber", "Name", "Fee", "Old min", "New min", "Old credit", "New credit", "Difference"],
+  ]
+
+  var old_total: i128 = 0, new_total: i128 = 0
+  for subscriber in subscribers {
+    history = recount.history(subscriber)
+    old_credit = recount.credit(subscriber, history.old_minutes)
+    new_credit = recount.credit(subscriber, history.new_minutes)
+    old_total += old_credit
+    new_total += new_credit
+    rows.push([
+      subscriber.id,
+      subscriber.name,
+      number(subscriber.monthly_fee),
+      number(history.old_minutes),
+      number(history.new_minutes),
+      number(old_credit),
+      number(new_credit),
+      signed(new_credit - old_credit),
+    ])
+  }
+
+  rows.push([
+    "Total",
+    "",
+    "",
+    "",
+    "",
+    number(old_total),
+    number(new_total),
+    signed(new_total - old_total),
+  ])
+  alignments: List<Align> = [:left, :left, :right, :right, :right, :right, :right, :right]
+  month = "{time.month_names[recount.month.month - 1]} {recount.month.year}"
+  "Outage credits for {month}, in KSh\n{unicode.format_table(rows, alignments)}"
+}
+
+fn number(amount: i128) -> Text { "{amount}".with_commas() }
+
+fn signed(amount: i128) -> Text {
+  if amount > 0 { "+{number(amount)}" } else { number(amount) }
+}
