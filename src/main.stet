@@ -1,4 +1,4 @@
-// outage-credits FOLDER MONTH
+// outage-credits FOLDER MONTH [--subscriber ID] [--summary]
 import cli
 import io
 import system
@@ -7,24 +7,36 @@ import ./legacy
 import ./records
 import ./recount { Recount }
 import ./report
+import ./statement
 
 // Recounts a month's downtime so that overlapping failures count once, and compares each
 // subscriber's credit with the old calculation's.
 data Options {
   folder: cli.File,       // has network.csv, subscribers.csv, tickets.csv and maintenance.csv
   month: time.YearMonth,  // such as 2026-11
+  subscriber: Text?,      // show only this subscriber
+  summary: Bool,          // leave out the timelines and explanations
 }
 
-Options is cli.Cli { folder as "FOLDER", month as "MONTH" }
+Options is cli.Cli {
+  folder as "FOLDER", month as "MONTH", subscriber as "--subscriber ID"
+}
 
 data Failure { exit_code: u8, message: Text }
 
 fn run(options: Options) {
   folder = options.folder.path()
-  parsed = records.parse(file => io.read_text("{folder}/{file.name}.csv")) catch e {
+  var parsed = records.parse(file => io.read_text("{folder}/{file.name}.csv")) catch e {
     fail match e {
       records.Mistake(mistake) => Failure { exit_code: 1, message: "{mistake}" }
       io.Error(error) => Failure { exit_code: 2, message: "{error}" }
+    }
+  }
+
+  if options.subscriber is some(id) {
+    parsed.subscribers.retain(subscriber => subscriber.id == id)
+    if parsed.subscribers.is_empty() {
+      fail Failure { exit_code: 1, message: "\"{id}\" isn't in subscribers.csv" }
     }
   }
 
@@ -32,7 +44,21 @@ fn run(options: Options) {
     fail Failure { exit_code: 1, message: "the old Python module {e.message}" }
   }
 
-  io.with_stdout(print => print(report.comparison(recount, parsed.subscribers))) catch e {
+  io.with_stdout(print => {
+    if not options.summary {
+      var writer = statement.Writer()
+      for subscriber in parsed.subscribers {
+        if options.subscriber is none
+            and not recount.history(subscriber).timeline.has_interruptions() {
+          continue
+        }
+
+        print(writer.statement(parsed.network, recount, subscriber))
+      }
+    }
+
+    print(report.comparison(recount, parsed.subscribers))
+  }) catch e {
     fail Failure { exit_code: 3, message: "the output is incomplete: {e}" }
   }
 }

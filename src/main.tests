@@ -27,7 +27,7 @@ test "the old and the new credits are compared" with scenarios {
 
     """
   with_sample(() => {
-    expect run_command("in 2026-11") == CommandResult { stdout: expected }
+    expect run_command("in 2026-11 --summary") == CommandResult { stdout: expected }
   })
 }
 
@@ -53,5 +53,35 @@ test "bad input prints no credits" with scenarios {
     write_file("in/tickets.csv", "ticket,equipment,start,end\nT,ruiru,,\n")
     expect run_command("in 2026-11")
       == refusal(1, `tickets.csv, line 2: "ruiru" isn't equipment in network.csv`)
+  })
+}
+
+const sample_output: [u8] = embed "../test/sample.out"
+
+test "each subscriber with an interruption gets a timeline and an explanation" with scenarios {
+  with_sample(() => {
+    result = run_command("in 2026-11")
+    expect result.exit_code == 0 and result.stdout.bytes == sample_output
+  })
+}
+
+test "one subscriber can be looked up, even with no outages" with scenarios {
+  with_sample(() => {
+    shown = run_command("in 2026-11 --subscriber S-105").stdout
+    expect shown.starts_with(
+      "S-105 Faith Chebet, KSh 2,999 a month\n  No outages\n\nOutage credits"
+    )
+    expect not shown.contains("S-101")
+    expect run_command("in 2026-11 --subscriber S-9")
+      == refusal(1, `"S-9" isn't in subscribers.csv`)
+  })
+}
+
+test "a name can't send commands to the terminal" with scenarios {
+  with_sample(() => {
+    header = "subscriber,name,monthly_fee,tower,backup_towers"
+    write_file("in/subscribers.csv", "{header}\nA,\"\u{1b}[2J\nTotal\",1000,ruiru-tower,\n")
+    shown = run_command("in 2026-11").stdout
+    expect not shown.contains("\u{1b}") and shown.count("\nTotal") == 1
   })
 }

@@ -1,4 +1,4 @@
-// Puts a recount into words and tables.
+// The table that compares the old credits with the new, and how its numbers are written.
 import time
 import unicode { Align }
 import ./records { Subscriber }
@@ -44,8 +44,8 @@ pub fn comparison(recount: Recount, subscribers: [Subscriber]) -> Text {
   "Outage credits for {month}, in KSh\n{unicode.format_table(rows, alignments)}"
 }
 
-fn number(amount: i128) -> Text { "{amount}".with_commas() }
+pub fn number(amount: i128) -> Text { "{amount}".with_commas() }
 
-fn signed(amount: i128) -> Text {
+pub fn signed(amount: i128) -> Text {
   if amount > 0 { "+{number(amount)}" } else { number(amount) }
 }

@@ -18,6 +18,10 @@ pub fn Timeline.minutes(self, service: Service) -> Int {
   @stretches.sum(stretch => if stretch.service == service { stretch.span.minutes() } else { 0 })
 }
 
+pub fn Timeline.has_interruptions(self) -> Bool {
+  @stretches.any(stretch => stretch.service != :main_route)
+}
+
 pub spec fn minutes_in(stretches: [Stretch], service: Service) -> Int {
   stretches.sum(each => if each.service == service { each.span.end - each.span.start } else { 0 })
 }

@@ -21,7 +21,7 @@ expect_text() {
 sample="$(dirname "$0")/../sample"
 
 expect_exit 0 "$PROGRAM" "$sample" 2026-11
-expect_text out '950         675        -275'
+diff "$(dirname "$0")/sample.out" out
 
 expect_exit 2 "$PROGRAM" missing 2026-11
 expect_text err 'no such file or folder'

@@ -1,0 +1,119 @@
+// Writes one subscriber's outage timeline, and the steps from the old credit to the new.
+import printf
+import unicode { Align }
+import ./clock { Span }
+import ./events { Events }
+import ./network { Access, Network }
+import ./records { Subscriber }
+import ./recount { Recount }
+import ./report { number, signed }
+import ./timeline { Service, Timeline }
+
+table label(service: Service) -> Str {
+  :main_route  => "connected"
+  :backup      => "on backup"
+  :maintenance => "maintenance"
+  :down        => "down"
+}
+
+// Keeps the timelines that it has written, since many subscribers share each one.
+pub type Writer { timelines: Map<Access, Text> }
+
+pub fn Writer.new() -> Writer { Writer { timelines: Map() } }
+
+pub fn Writer.statement(
+  edit self,
+  network: Network,
+  recount: Recount,
+  subscriber: Subscriber,
+) -> Text {
+  who = printf.replace_control_chars("{subscriber.id} {subscriber.name}".trim())
+  heading = "{who}, KSh {number(subscriber.monthly_fee)} a month\n"
+  line = recount.history(subscriber).timeline
+  if not line.has_interruptions() { return "{heading}  No outages\n\n" }
+
+  outages = @timelines.get_or_insert_by(subscriber.access, () => {
+    timeline_text(network, recount.events, subscriber.access, line)
+  })
+
+  "{heading}{outages}{credit_text(recount, subscriber)}\n"
+}
+
+// Lists the interruptions, and then the tickets and notices that they name.
+fn timeline_text(network: Network, events: Events, access: Access, line: Timeline) -> Text {
+  is_on_route = network.main_route(access.tower)
+  is_serving = network.serving(access)
+  tickets = events.tickets.filter(ticket => is_serving[ticket.equipment])
+  windows = events.windows.filter(window => is_serving[window.equipment])
+
+  var rows = List<List<Text>>(), named_tickets = Set<Size>(), named_windows = Set<Size>()
+  for stretch in line.stretches {
+    if stretch.service == :main_route { continue }
+
+    // While a backup works, only the main route's failures matter.
+    var ids = List<Text>(), failed = Set<Size>()
+    for at, ticket in tickets {
+      matters = stretch.service != :backup or is_on_route[ticket.equipment]
+      if not (matters and ticket.span.overlaps(stretch.span)) { continue }
+      ids.push(ticket.id)
+      failed.add(ticket.equipment)
+      named_tickets.add(at)
+    }
+
+    for at, window in windows {
+      if not (window.span.overlaps(stretch.span) and failed.has(window.equipment)) { continue }
+      ids.push(window.id)
+      named_windows.add(at)
+    }
+
+    rows.push([
+      stretch.span.text(),
+      minutes(stretch.span.minutes()),
+      label(stretch.service),
+      ids.join(", "),
+    ])
+  }
+
+  ticket_rows = named_tickets.keys().map(at => {
+    ticket = tickets[at]
+    role = if is_on_route[ticket.equipment] { "main route" } else { "backup path" }
+    event_row(ticket.id, network.names[ticket.equipment], ticket.span, role)
+  })
+
+  window_rows = named_windows.keys().map(at => {
+    window = windows[at]
+    role = if window.was_announced_in_time() { "announced" } else { "announced late, so ignored" }
+    event_row(window.id, network.names[window.equipment], window.span, role)
+  })
+
+  section("Timeline", rows, [:left, :right])
+    + section("Tickets and notices", ticket_rows + window_rows, [:left, :left, :left, :right])
+}
+
+fn event_row(id: Str, equipment: Str, span: Span, role: Str) -> List<Text> {
+  [id, equipment, span.text(), minutes(span.minutes()), role]
+}
+
+// The scale has bands, so a change's shillings depend on the changes above it.
+fn credit_text(recount: Recount, subscriber: Subscriber) -> Text {
+  history = recount.history(subscriber)
+  var total = history.old_minutes, credit = recount.credit(subscriber, total)
+  var rows: List<List<Text>> = [["Old calculation", minutes(total), "KSh", number(credit)]]
+  for change in history.changes {
+    total += change.minutes
+    before = replace(edit credit, recount.credit(subscriber, total))
+    rows.push([change.reason.label, "{signed(change.minutes)} min", "", signed(credit - before)])
+  }
+
+  new_credit = recount.credit(subscriber, history.new_minutes)
+  rows.push(["New calculation", minutes(history.new_minutes), "KSh", number(new_credit)])
+  section("Credit", rows, [:left, :right, :left, :right])
+}
+
+fn minutes(count: Int) -> Text { "{number(count)} min" }
+
+fn section(title: Str, rows: [List<Text>], alignments: [Align]) -> Text {
+  var text = "  {title}\n"
+  for line in unicode.format_table(rows, alignments).lines() { text.add("    {line}\n") }
+  text
+}
