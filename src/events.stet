@@ -71,15 +71,12 @@ pub fn Events.next_change(self, now: Minute, limit: Minute) -> Minute {
 
   var next = limit
   for at, ticket in @tickets {
-    invariant now < next <= limit
     invariant every each in @tickets[..at] { has_no_edge(each.span, now, next) }
 
     next = next_edge(ticket.span, now, next)
   }
 
   for at, window in @windows {
-    invariant now < next <= limit
-    invariant every each in @tickets { has_no_edge(each.span, now, next) }
     invariant every each in @windows[..at] { has_no_edge(each.span, now, next) }
 
     next = next_edge(window.span, now, next)

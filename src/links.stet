@@ -43,12 +43,12 @@ pub fn Links.connected(self, is_failed: [Bool]) -> List<Bool> {
   }
 
   while done < found.size {
+    // All that's found has a path, and the first `done` of them have passed their service on.
     invariant is_search(self, is_failed, is_connected, found, done)
 
     uplink = found[done]
     for at, fed in @feeds[uplink] {
       invariant is_search(self, is_failed, is_connected, found, done)
-      invariant done < found.size and found[done] == uplink
       invariant passes_on(@feeds[uplink][..at], is_failed, is_connected)
 
       if is_failed[fed] or is_connected[fed] { continue }

@@ -3,7 +3,6 @@ import cli
 import io
 import system
 import time
-import ./legacy
 import ./records
 import ./recount { Recount }
 import ./report

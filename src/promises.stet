@@ -51,12 +51,6 @@ pub proof fn one_working_path_is_enough(
     }
   }
 
-  links.is_witness(
-    network.links,
-    failures(events, network.links.size(), minute),
-    links.Chain { hops },
-    tower,
-  )
   if timelines(network, events, accesses, month) returns all {
     stretches = all[at].stretches
     stretches_follow_the_rule(stretches, network, events, accesses[at], month.start, month.end)
@@ -109,6 +103,7 @@ pub proof fn splitting_a_ticket_changes_nothing(
     timeline.same_service(network, accesses[at], split, minute, whole, minute)
   }
 
+  // Each total is a count of minutes, and the two agree on every minute.
   no_minute_is_credited_twice(network, whole, accesses, month, at)
   no_minute_is_credited_twice(network, split, accesses, month, at)
 }
@@ -145,8 +140,6 @@ proof fn stretches_add_up(
       last.span.start,
     )
     range_list_join(start, last.span.start, end)
-    prove down_minutes(network, events, access, last.span.start, end)
-      == if last.service == :down { end - last.span.start } else { 0 }
   }
 }
 

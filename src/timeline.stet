@@ -94,7 +94,6 @@ pub fn timelines(
     span = Span { start: now, end: current.next_change(now, month.end) }
     reach = Reach.at(network, current, now)
     for at, access in accesses {
-      invariant all.size == accesses.size
       invariant every other in 0..accesses.size {
         end = if other < at { span.end } else { now }
         describes(all[other].stretches, network, events, accesses[other], month.start, end)
@@ -108,14 +107,6 @@ pub fn timelines(
         same_service(network, access, events, minute, current, now)
       }
 
-      proof may_add(
-        all[at].stretches,
-        Stretch { span, service },
-        network,
-        events,
-        access,
-        month.start,
-      )
       all[at].add(Stretch { span, service })
     }
 

@@ -26,7 +26,7 @@ spec fn is_search(
     and every at in 0..done { passes_on(links.feeds[found[at]], is_failed, is_connected) }
 }
 
-pub proof fn is_witness(links: Links, is_failed: [Bool], chain: Chain, end: Int) {
+proof fn is_witness(links: Links, is_failed: [Bool], chain: Chain, end: Int) {
   require is_working_path(links, is_failed, chain.hops, end)
   claim has_working_path(links, is_failed, end)
 }
