@@ -138,3 +138,28 @@ test "splitting a ticket at any minute leaves the new credit as it was" (
 
   expect split.timeline == whole.timeline and split_credit == whole_credit
 }
+
+// Generated tickets seldom fail enough at once to reach a second backup, so this tries them all.
+test "every set of failures matches the model, however many backups there are" (
+  main_choices: [u8; 4],
+  has_backup: [[Bool; 5]; 4],
+  tower: Site,
+  backup_towers: List<Site>,
+) {
+  var backups = List<(Site, Site?)>()
+  for site in Site.all {
+    for at, is_linked in has_backup[Int(site)] {
+      if is_linked {
+        backups.push((site, if at < 4 { Site.all[at] } else { none }))
+      }
+    }
+  }
+
+  for set in 0..16 {
+    failed = Site.all.filter(site => ((set >> Int(site)) & 1) == 1)
+    tickets = failed.map(site => Event { site, one: 1, other: 2 })
+    world = World { main_choices, backups, tower, backup_towers, tickets, windows: [] }
+    (history, _) = recounted(file => world.csv(file))
+    expect history.new_minutes == if world.is_online(failed) { 0 } else { 60 }
+  }
+}
