@@ -19,3 +19,18 @@
 4. Every minute with no working path is credited, unless announced maintenance caused it.
 5. The old and the new credit come from the same scale, and neither is more than the monthly fee.
 6. The reasons given account for the whole difference from the old credit.
+
+## Other rules
+- A maintenance window takes nothing down by itself. Only a ticket says that equipment was down.
+- A minute belongs to the month that it falls in, so a ticket that crosses a month's end is shared
+  between the two months. The new credit can therefore be higher than the old.
+- A ticket needs an end. For one that's still open, write the first minute of the next month.
+- Tickets may share an id, as the halves of a split one might. Subscribers and equipment may not.
+- Names and ids have to match exactly, including their case.
+- Main uplinks have to lead to the internet. A backup is taken to work at once, and in the direction
+  that's listed.
+- One wrong row, even from another month, stops the run before any credit is printed.
+- The network and the subscribers are taken to be the same all month.
+- A subscriber whose main route never failed appears only in the comparison, unless they're asked for.
+- The reasons are applied in a fixed order, and each shows the shillings by which it moves the
+  credit from the line above. The scale has bands, so that may be 0.
