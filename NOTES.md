@@ -32,5 +32,8 @@
 - One wrong row, even from another month, stops the run before any credit is printed.
 - The network and the subscribers are taken to be the same all month.
 - A subscriber whose main route never failed appears only in the comparison, unless they're asked for.
+- A timeline line names each ticket that overlaps it on any of the subscriber's paths, or for
+  `on backup`, only those on the main route. It names each notice that overlaps it and is for the
+  same equipment as one of those tickets.
 - The reasons are applied in a fixed order, and each shows the shillings by which it moves the
   credit from the line above. The scale has bands, so that may be 0.
