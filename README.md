@@ -42,7 +42,8 @@ The last of those prints:
 
 Only the minutes marked `down` are credited. The exit code is 1 for a mistake in the files, an
 unknown subscriber or an impossible answer from Python, 2 for a wrong argument or a file that can't
-be read, and 3 if output was lost.
+be read, and 3 if output was lost, as on a full disk. A closed pipe, as after `| head`, ends it
+quietly with 141.
 
 ## The files
 

@@ -38,6 +38,8 @@ pub fn old_minutes(
   towers: [Size],
   month: time.YearMonth,
 ) -> List<Size> {
+  claim if succeeds { result.size == towers.size }
+
   names = network.names
   var uplinks = Map<Text, Text>()
   for equipment in 1..names.size {

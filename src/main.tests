@@ -1,5 +1,6 @@
 // These tests run the real main, and the real Python module, on the files in sample/.
 import server/scenarios { CommandResult, run_command, write_file }
+import ./legacy { Legacy }
 
 const sample = embed "../sample/"
 
@@ -74,6 +75,39 @@ test "one subscriber can be looked up, even with no outages" with scenarios {
     expect not shown.contains("S-101")
     expect run_command("in 2026-11 --subscriber S-9")
       == refusal(1, `"S-9" isn't in subscribers.csv`)
+  })
+}
+
+test "a subscriber is looked up by their whole id, in its own case" with scenarios {
+  with_sample(() => {
+    id = each("S-10", "101", "S-1011", "s-101")
+    expect run_command("in 2026-11 --subscriber {id}")
+      == refusal(1, "\"{id}\" isn't in subscribers.csv")
+  })
+}
+
+test "an id that begins another doesn't bring the other up" with scenarios {
+  with_sample(() => {
+    header = "subscriber,name,monthly_fee,tower,backup_towers"
+    write_file("in/subscribers.csv", "{header}\nS-101,,1,ruiru-tower,\nS-10,,1,ruiru-tower,\n")
+    shown = run_command("in 2026-11 --subscriber S-10").stdout
+    expect shown.starts_with("S-10, KSh 1 a month") and not shown.contains("S-101")
+  })
+}
+
+test "a wrong answer from Python prints no credits" with scenarios {
+  with_sample(() => {
+    Legacy.downtime_minutes.answer_next([])
+    expect run_command("in 2026-11")
+      == refusal(1, "the old Python module gave the wrong number of answers")
+  })
+}
+
+test "a closed pipe ends the command quietly, but not as a success" with scenarios {
+  with_sample(() => {
+    command = scenarios.start_command("in 2026-11")
+    command.close_output()
+    expect command.wait_for_exit(1s) == 141 and command.stderr() == ""
   })
 }
 

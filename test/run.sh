@@ -26,5 +26,10 @@ diff "$(dirname "$0")/sample.out" out
 expect_exit 2 "$PROGRAM" missing 2026-11
 expect_text err 'no such file or folder'
 
+if [ -c /dev/full ]; then
+  expect_exit 3 sh -c '"$PROGRAM" "$1" 2026-11 > /dev/full' sh "$sample"
+  expect_text err 'the output is incomplete'
+fi
+
 expect_exit 0 "$PROGRAM" --help
 expect_text out usage

@@ -1,0 +1,162 @@
+// A slow model of the whole calculation, on a small network. It walks every path, and uses none of
+// the program's code for routes, minutes or money.
+import ./clock
+import ./reasons { Reason }
+import ./records { File }
+import ./timeline { Service }
+
+pub type Site = a | b | c | d
+
+// The hours around the start and the end of January 1970, which has 744. Nothing changes between
+// two of them. Their differences fall in every band of the scale.
+const hours = [-3, 0, 1, 2, 4, 7, 13, 40, 61, 742, 744, 747]
+pub type Slot = Int where 0 <= it < 12
+
+pub data Event { site: Site, one: Slot, other: Slot }
+
+pub fn Event.start(self) -> Int { hours[min(@one, @other)] }
+pub fn Event.end(self) -> Int { hours[max(@one, @other)] }
+fn Event.covers(self, hour: Int) -> Bool { @start() <= hour < @end() }
+
+pub data Notice { work: Event, announced: Slot }
+
+fn Notice.is_in_time(self) -> Bool { hours[@announced] <= @work.start() }
+
+// There are few fees, so that subscribers often share one. 5% of the odd ones needs rounding.
+pub table Plan | fee: Int {
+  home         | 2989
+  shop         | 2990
+  office       | 12_000
+  free         | 0
+}
+
+pub data Account { plan: Plan, tower: Site, backup_towers: List<Site> }
+
+pub data World {
+  main_choices: [u8; 4],
+  backups: List<(Site, Site?)>,  // An uplink of none is the internet.
+  accounts: [Account; 5],        // This is more than there are sites, so some share a tower.
+  tickets: List<Event>,
+  notices: List<Notice>,
+}
+
+// Choosing among the earlier sites keeps the main uplinks from going in a circle.
+fn World.main_uplink(self, site: Site) -> Site? {
+  choice = Int(@main_choices[Int(site)]) % (Int(site) + 1)
+  if choice == 0 { none } else { Site.all[choice - 1] }
+}
+
+fn World.backup_uplinks(self, site: Site) -> List<Site?> {
+  @backups.filter(link => link.0 == site).map(link => link.1)
+}
+
+fn uplink_name(uplink: Site?) -> Text {
+  if uplink is some(site) { site.name } else { "internet" }
+}
+
+pub fn stamp(hour: Int) -> Text { clock.text(hour * 60) }
+pub fn Event.cells(self) -> Text { "{@site.name},{stamp(@start())},{stamp(@end())}" }
+
+// The ids run backwards, so that the order of the rows isn't also their sorted order.
+pub fn subscriber_id(at: Int) -> Text { "S{9 - at}" }
+
+pub fn World.csv(self, file: File) -> Text {
+  rows: List<Text> = match file {
+    :network => Site.all.map(site => {
+      backups = @backup_uplinks(site).map(uplink_name).join(";")
+      "{site.name},{uplink_name(@main_uplink(site))},{backups}"
+    })
+    :subscribers => List.filled_by(@accounts.size, at => {
+      account = @accounts[at]
+      backups = account.backup_towers.map(site => site.name).join(";")
+      "{subscriber_id(at)},Name{at},{account.plan.fee},{account.tower.name},{backups}"
+    })
+    :tickets => List.filled_by(@tickets.size, at => "T{at},{@tickets[at].cells()}")
+    :maintenance => List.filled_by(@notices.size, at => {
+      "M{at},{@notices[at].work.cells()},{stamp(hours[@notices[at].announced])}"
+    })
+  }
+
+  "{file.columns.replace(" ", ",")}\n{rows.join("\n")}"
+}
+
+// `avoided` has the sites that are down, and those that this path has already passed.
+fn World.reaches(self, from: Site?, goal: Site?, avoided: List<Site>) -> Bool {
+  if from == goal { return true }
+  site = from else return false
+  if avoided.has(site) { return false }
+  @reaches(@main_uplink(site), goal, avoided + [site])
+    or @backup_uplinks(site).any(uplink => @reaches(uplink, goal, avoided + [site]))
+}
+
+pub fn World.is_online(self, account: Account, down: List<Site>) -> Bool {
+  @reaches(account.tower, none, down)
+    or account.backup_towers.any(tower => @reaches(tower, none, down))
+}
+
+fn World.is_on_route(self, from: Site?, wanted: Site) -> Bool {
+  from is some(site) and (site == wanted or @is_on_route(@main_uplink(site), wanted))
+}
+
+fn World.service(self, account: Account, hour: Int) -> Service {
+  down = @tickets.filter(ticket => ticket.covers(hour)).map(ticket => ticket.site)
+  unplanned = down.filter(site => not @notices.any(notice => {
+    notice.work.site == site and notice.work.covers(hour) and notice.is_in_time()
+  }))
+
+  if not down.any(site => @is_on_route(account.tower, site)) {
+    :main_route
+  } else if @is_online(account, down) {
+    :backup
+  } else if @is_online(account, unplanned) {
+    :maintenance
+  } else {
+    :down
+  }
+}
+
+pub data Tally { old: Int = 0, new: Int = 0, changes: Map<Reason, Int> = Map() }
+
+pub fn World.tally(self, account: Account) -> Tally {
+  var tally = Tally {}
+  for slot in 1..hours.size {
+    hour = hours[slot - 1]
+    minutes = (hours[slot] - hour) * 60
+    on_route = @tickets.filter(each => each.covers(hour) and @is_on_route(account.tower, each.site))
+    of_this_month = on_route.count(each => 0 <= each.start() < 744)
+    tally.old += minutes * of_this_month
+    if hour >= 744 {
+      tally.changes.get_or_insert(:after_month, 0) -= minutes * of_this_month
+    }
+
+    if on_route.is_empty() or not 0 <= hour < 744 { continue }
+
+    tally.changes.get_or_insert(:before_month, 0) += minutes * (on_route.size - of_this_month)
+    tally.changes.get_or_insert(:overlap, 0) -= minutes * (on_route.size - 1)
+    match @service(account, hour) {
+      :main_route => panic("a ticket is open on the main route")
+      :backup => tally.changes.get_or_insert(:backup, 0) -= minutes
+      :maintenance => tally.changes.get_or_insert(:maintenance, 0) -= minutes
+      :down => tally.new += minutes
+    }
+  }
+
+  tally.changes.retain((_, minutes) => minutes != 0)
+  tally
+}
+
+// This is the scale in README.md.
+table percent(whole_hours: Int) -> Int {
+  0       => 0
+  1..=3   => 5
+  4..=11  => 10
+  12..=23 => 20
+  24..=47 => 30
+  48..=71 => 50
+  else    => 100
+}
+
+pub fn Account.credit(self, minutes: Int) -> Int {
+  cents = @plan.fee * percent(minutes / 60)
+  cents / 100 + if cents % 100 >= 50 { 1 } else { 0 }
+}
