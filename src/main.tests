@@ -1,6 +1,8 @@
-// These tests run the real main, and the real Python module, on the files in sample/.
+// These tests run the real main, and the real Python module, on sample/ and on generated files.
 import server/scenarios { CommandResult, run_command, write_file }
 import ./legacy { Legacy }
+import ./model { World, subscriber_id }
+import ./model_output
 
 const sample = embed "../sample/"
 
@@ -118,4 +120,30 @@ test "a name can't send commands to the terminal" with scenarios {
     shown = run_command("in 2026-11").stdout
     expect not shown.contains("\u{1b}") and shown.count("\nTotal") == 1
   })
+}
+
+// Returns the lines that the command prints for January 1970, without their padding.
+fn printed(options: Str) -> List<Text> {
+  result = run_command("in 1970-01 {options}")
+  expect result.exit_code == 0 and result.stderr == ""
+  result.stdout.lines().map(line => line.words().list().join(" "))
+}
+
+fn check_against_model(world: World) {
+  scenarios.run(main, autostart: false, () => {
+    for file in records.File.all { write_file("in/{file.name}.csv", world.csv(file)) }
+    everyone = List.filled_by(world.accounts.size, at => at)
+    interrupted = everyone.filter(at => not world.interruptions(world.accounts[at]).is_empty())
+    comparison = model_output.comparison(world, everyone)
+    expect printed("") == interrupted.flat_map(at => model_output.statement(world, at)) + comparison
+    expect printed("--summary") == comparison
+    for at in everyone {
+      expect printed("--subscriber {subscriber_id(at)}")
+        == model_output.statement(world, at) + model_output.comparison(world, [at])
+    }
+  })
+}
+
+test "every line that's printed matches the model's" (world: World) with scenarios {
+  check_against_model(world)
 }

@@ -20,7 +20,7 @@ fn Event.covers(self, hour: Int) -> Bool { @start() <= hour < @end() }
 
 pub data Notice { work: Event, announced: Slot }
 
-fn Notice.is_in_time(self) -> Bool { hours[@announced] <= @work.start() }
+pub fn Notice.is_in_time(self) -> Bool { hours[@announced] <= @work.start() }
 
 // There are few fees, so that subscribers often share one. 5% of the odd ones needs rounding.
 pub table Plan | fee: Int {
@@ -94,8 +94,12 @@ pub fn World.is_online(self, account: Account, down: List<Site>) -> Bool {
     or account.backup_towers.any(tower => @reaches(tower, none, down))
 }
 
-fn World.is_on_route(self, from: Site?, wanted: Site) -> Bool {
+pub fn World.is_on_route(self, from: Site?, wanted: Site) -> Bool {
   from is some(site) and (site == wanted or @is_on_route(@main_uplink(site), wanted))
+}
+
+pub fn World.is_on_any_path(self, account: Account, site: Site) -> Bool {
+  @reaches(account.tower, site, []) or account.backup_towers.any(tower => @reaches(tower, site, []))
 }
 
 fn World.service(self, account: Account, hour: Int) -> Service {
@@ -113,6 +117,24 @@ fn World.service(self, account: Account, hour: Int) -> Service {
   } else {
     :down
   }
+}
+
+// `start` and `end` are hours.
+pub data Period { start: Int, end: Int, service: Service }
+
+pub fn Event.overlaps(self, period: Period) -> Bool {
+  hours.any(hour => @covers(hour) and period.start <= hour < period.end)
+}
+
+pub fn World.interruptions(self, account: Account) -> List<Period> {
+  runs = hours.filter(hour => 0 <= hour < 744).chunks_by(hour => @service(account, hour))
+  periods = runs.map(run => Period {
+    start: run[0],
+    end: hours.first_where(hour => hour > run[run.size - 1]) else panic("744 comes after it"),
+    service: @service(account, run[0]),
+  })
+
+  periods.filter(period => period.service != :main_route)
 }
 
 pub data Tally { old: Int = 0, new: Int = 0, changes: Map<Reason, Int> = Map() }
