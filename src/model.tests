@@ -60,6 +60,10 @@ pub fn Event.cells(self) -> Text { "{@site.name},{stamp(@start())},{stamp(@end()
 // The ids run backwards, so that the order of the rows isn't also their sorted order.
 pub fn subscriber_id(at: Int) -> Text { "S{9 - at}" }
 
+// Tickets may share an id, and so may notices.
+pub fn ticket_id(at: Int) -> Text { "T{at / 2}" }
+pub fn notice_id(at: Int) -> Text { "M{at / 2}" }
+
 pub fn World.csv(self, file: File) -> Text {
   rows: List<Text> = match file {
     :network => Site.all.map(site => {
@@ -71,9 +75,9 @@ pub fn World.csv(self, file: File) -> Text {
       backups = account.backup_towers.map(site => site.name).join(";")
       "{subscriber_id(at)},Name{at},{account.plan.fee},{account.tower.name},{backups}"
     })
-    :tickets => List.filled_by(@tickets.size, at => "T{at},{@tickets[at].cells()}")
+    :tickets => List.filled_by(@tickets.size, at => "{ticket_id(at)},{@tickets[at].cells()}")
     :maintenance => List.filled_by(@notices.size, at => {
-      "M{at},{@notices[at].work.cells()},{stamp(hours[@notices[at].announced])}"
+      "{notice_id(at)},{@notices[at].work.cells()},{stamp(hours[@notices[at].announced])}"
     })
   }
 

@@ -1,7 +1,7 @@
 // The lines that the command should print for a world of the model, with one space between words.
 // Subscribers are known by their position.
 import ./clock { Span }
-import ./model { Account, Event, Period, World, subscriber_id }
+import ./model { Account, Event, Period, World, notice_id, subscriber_id, ticket_id }
 import ./reasons { Reason }
 
 pub fn statement(world: World, at: Int) -> List<Text> {
@@ -14,7 +14,7 @@ pub fn statement(world: World, at: Int) -> List<Text> {
 }
 
 fn timeline(world: World, account: Account) -> List<Text> {
-  var lines: List<Text> = ["Timeline"], ticket_lines = List<Text>(), notice_lines = List<Text>()
+  var lines: List<Text> = ["Timeline"], tickets = Map<Int, Text>(), notices = Map<Int, Text>()
   for period in world.interruptions(account) {
     var ids = List<Text>()
     for at, ticket in world.tickets {
@@ -25,8 +25,8 @@ fn timeline(world: World, account: Account) -> List<Text> {
         "backup path"
       }
 
-      ids.push("T{at}")
-      ticket_lines.push_unique("T{at} {event_text(ticket)} {role}")
+      ids.push(ticket_id(at))
+      tickets[at] = "{ticket_id(at)} {event_text(ticket)} {role}"
     }
 
     for at, notice in world.notices {
@@ -36,15 +36,15 @@ fn timeline(world: World, account: Account) -> List<Text> {
 
       if not (has_failed and notice.work.overlaps(period)) { continue }
       role = if notice.is_in_time() { "announced" } else { "announced late, so ignored" }
-      ids.push("M{at}")
-      notice_lines.push_unique("M{at} {event_text(notice.work)} {role}")
+      ids.push(notice_id(at))
+      notices[at] = "{notice_id(at)} {event_text(notice.work)} {role}"
     }
 
     label = if period.service == :backup { "on backup" } else { period.service.name }
     lines.push("{hours_text(period.start, period.end)} {label} {ids.join(", ")}")
   }
 
-  lines + ["Tickets and notices"] + ticket_lines + notice_lines
+  lines + ["Tickets and notices"] + tickets.values() + notices.values()
 }
 
 fn is_named(world: World, account: Account, period: Period, ticket: Event) -> Bool {

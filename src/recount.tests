@@ -1,6 +1,7 @@
 // Compares the recount with the slow model, from the CSV text on.
 import ./model { Account, Event, Site, Tally, World, stamp }
 import ./records { File }
+import ./samples { access, sample_network, ticket }
 
 data Outcome { history: History, old_credit: Int, new_credit: Int }
 
@@ -74,4 +75,25 @@ test "every set of failures matches the model, however many backups there are" (
     expect recounted(file => world.csv(file)).map(outcome => outcome.history.new_minutes)
       == accounts.map(account => if world.is_online(account, failed) { 0 } else { 60 })
   }
+}
+
+test "in any month, a ticket across midnight is shared with the month beside it" {
+  (year, month) = (each(1969, 2027, 2028), each(1..=12))
+  (next_year, next_month) = if month == 12 { (year + 1, 1) } else { (year, month + 1) }
+  start = clock.parse("{year}-{month.zero_pad(2)}-01 00:00") else panic("a time")
+  end = clock.parse("{next_year}-{next_month.zero_pad(2)}-01 00:00") else panic("a time")
+  tickets: List<events.Ticket> = [
+    ticket(:hill, start - 1, start + 20),
+    ticket(:hill, end - 300, end + 4000),
+  ]
+  subscriber = Subscriber { id: "S", name: "", monthly_fee: 1000, access: access(:hill) }
+  given = Records {
+    network: sample_network(),
+    subscribers: [subscriber],
+    events: Events { tickets, windows: [] },
+  }
+
+  recount = Recount(given, time.YearMonth { year, month })
+  history = recount.history(subscriber)
+  expect history.old_minutes == 4300 and history.new_minutes == 320
 }
