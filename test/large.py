@@ -1,5 +1,6 @@
 #!/usr/bin/env python3
-"""Runs the built program on a large provider's month, and checks every subscriber's minutes.
+"""Runs the built program on a large provider's month, and checks each subscriber's minutes,
+credits, timeline and steps.
 
 The check shares nothing with the program: it keeps a month as an integer with a bit for each minute.
 An argument multiplies the sizes, for timing by hand.
@@ -7,11 +8,15 @@ An argument multiplies the sizes, for timing by hand.
 
 import os
 import random
+import re
 import subprocess
 import sys
 import time
+from bisect import bisect
 from datetime import datetime, timedelta
-from functools import cache
+from functools import cache, reduce
+from itertools import groupby
+from operator import or_
 
 SCALE = int(sys.argv[1]) if len(sys.argv) > 1 else 1
 BACKBONE, TOWERS, SUBSCRIBERS, TICKETS = (n * SCALE for n in (100, 900, 50_000, 5_000))
@@ -49,10 +54,13 @@ for name in rng.choices(list(uplinks), k=TICKETS):
     tickets.append((name, start, start + rng.randrange(600)))
 windows = [(name, start - 10, start + 120) for name, start, _ in tickets[::10]]
 
+# Most pay a listed price, and some have their own.
+fees = [rng.choice([2999, 2999, 6500, 12_000, rng.randrange(100_000)]) for _ in subscribers]
+
 write("network", "equipment,uplink,backup_uplinks",
       ((name, main, ";".join(backups)) for name, (main, *backups) in uplinks.items()))
 write("subscribers", "subscriber,name,monthly_fee,tower,backup_towers",
-      ((f"S{n}", "Name", 2999, main, ";".join(backups)) for n, (main, *backups) in enumerate(subscribers)))
+      ((f"S{n}", "Name", fees[n], main, ";".join(backups)) for n, (main, *backups) in enumerate(subscribers)))
 write("tickets", "ticket,equipment,start,end",
       ((f"T{n}", name, stamp(start), stamp(end)) for n, (name, start, end) in enumerate(tickets)))
 write("maintenance", "notice,equipment,start,end,announced",
@@ -66,33 +74,123 @@ def covered(spans):
     return bits
 
 
+def online_minutes(failed):
+    online = {"internet": WHOLE_MONTH, **dict.fromkeys(uplinks, 0)}
+    before = None
+    while online != before:
+        before = dict(online)
+        for name in uplinks:
+            for uplink in uplinks[name]:
+                online[name] |= online[uplink] & ~failed[name]
+    return online
+
+
 failed, excused = covered(tickets), covered(windows)
-online = {"internet": WHOLE_MONTH, **dict.fromkeys(uplinks, 0)}
-before = None
-while online != before:
-    before = dict(online)
-    for name in uplinks:
-        for uplink in uplinks[name]:
-            online[name] |= online[uplink] & ~(failed[name] & ~excused[name])
+online = online_minutes(failed)
+online_but_for_work = online_minutes({name: failed[name] & ~excused[name] for name in uplinks})
+
+
+def main_route(name):
+    return [] if name == "internet" else [name, *main_route(uplinks[name][0])]
 
 
 @cache
-def down_minutes(*towers):
-    bits = 0
-    for tower in towers:
-        bits |= online[tower]
-    return MINUTES - bits.bit_count()
+def history(*towers):
+    """Returns the minutes of each kind of timeline line, and the old, changed and new minutes."""
+    route = main_route(towers[0])
+    off_route = WHOLE_MONTH & reduce(or_, (failed[name] for name in route))
+    connected = reduce(or_, (online[tower] for tower in towers))
+    down = WHOLE_MONTH & ~reduce(or_, (online_but_for_work[tower] for tower in towers))
+    backup, maintenance = off_route & connected, WHOLE_MONTH & ~connected & ~down
+
+    spans = [(start, end) for name, start, end in tickets if name in route]
+    in_month = sum(max(min(end, MINUTES) - max(start, 0), 0) for start, end in spans)
+    changes = {
+        "Ticket time after the month ended": -sum(max(end - MINUTES, 0) for _, end in spans),
+        "Tickets opened before the month": sum(max(end, 0) for start, end in spans if start < 0),
+        "Overlapping tickets counted once": off_route.bit_count() - in_month,
+        "Connected by a backup path": -backup.bit_count(),
+        "Announced maintenance": -maintenance.bit_count(),
+    }
+    old = sum(end - start for start, end in spans if start >= 0)
+    return {"on backup": backup, "maintenance": maintenance, "down": down}, old, changes, down.bit_count()
 
 
+def credit(minutes, fee):
+    """This is the scale in README.md."""
+    percent = [0, 5, 10, 20, 30, 50, 100][bisect([1, 4, 12, 24, 48, 72], minutes // 60)]
+    return (2 * fee * percent + 100) // 200
+
+
+def signed(amount):
+    return f"{amount:+,}" if amount else "0"
+
+
+def steps(old, changes, new, fee):
+    yield f"Old calculation {old:,} min KSh {credit(old, fee):,}"
+    total = old
+    for reason, change in changes.items():
+        if change:
+            yield f"{reason} {change:+,} min {signed(credit(total + change, fee) - credit(total, fee))}"
+            total += change
+    yield f"New calculation {new:,} min KSh {credit(new, fee):,}"
+
+
+LINE = re.compile(r" +2026-11-(\d\d) (\d\d):(\d\d) to .*? ([\d,]+) min +(on backup|maintenance|down) +T")
+
+
+@cache
+def read_timeline(text):
+    bits = {"on backup": 0, "maintenance": 0, "down": 0}
+    previous_end = 0
+    for line in text.splitlines():
+        day, hour, minute, length, service = LINE.match(line).groups()
+        start = (int(day) - 1) * 24 * 60 + int(hour) * 60 + int(minute)
+        assert start >= previous_end, line
+        previous_end = start + int(length.replace(",", ""))
+        bits[service] |= (1 << previous_end) - (1 << start)
+    return bits
+
+
+def unpadded(text):
+    return [" ".join(line.split()) for line in text.splitlines()]
+
+
+def blocks(stream):
+    """Yields the text between blank lines, since the whole output may be too large to hold."""
+    for is_blank, lines in groupby(stream, lambda line: line == "\n"):
+        if not is_blank:
+            yield "".join(lines)
+
+
+# Checking the output takes longer than printing it, so the timed run is a separate one.
+command = [os.environ["PROGRAM"], ".", "2026-11"]
 began = time.monotonic()
-with subprocess.Popen([os.environ["PROGRAM"], ".", "2026-11"], stdout=subprocess.PIPE) as program:
-    for line in program.stdout:
-        if line.startswith(b"Subscriber "):
-            break
-    rows = [line.split() for line in program.stdout if line.startswith(b"S")]
+subprocess.run(command, stdout=subprocess.DEVNULL, check=True)
 print(f"{SUBSCRIBERS:,} subscribers and {TICKETS:,} tickets took {time.monotonic() - began:.1f} s")
 
-assert program.returncode == 0
-printed = [int(row[4].replace(b",", b"")) for row in rows]
-assert printed == [down_minutes(*towers) for towers in subscribers]
-assert len(set(printed)) > 100
+program = subprocess.Popen(command, stdout=subprocess.PIPE, text=True)
+printed = blocks(program.stdout)
+rows, old_total, new_total, reasons_seen = [], 0, 0, set()
+for n, (towers, fee) in enumerate(zip(subscribers, fees)):
+    timeline, old, changes, new = history(*towers)
+    old_credit, new_credit = credit(old, fee), credit(new, fee)
+    old_total += old_credit
+    new_total += new_credit
+    rows.append(f"S{n} Name {fee:,} {old:,} {new:,} {old_credit:,} {new_credit:,} {signed(new_credit - old_credit)}")
+    reasons_seen.update(reason for reason, change in changes.items() if change)
+    if any(timeline.values()):
+        heading, lines, _, credit_lines = re.split(r"  (?:Timeline|Tickets and notices|Credit)\n", next(printed))
+        assert heading == f"S{n} Name, KSh {fee:,} a month\n", heading
+        assert read_timeline(lines) == timeline, heading
+        assert unpadded(credit_lines) == list(steps(old, changes, new, fee)), heading
+
+rows.append(f"Total {old_total:,} {new_total:,} {signed(new_total - old_total)}")
+(comparison,) = printed
+assert program.wait() == 0
+for row, expected in zip(unpadded(comparison)[2:], rows, strict=True):
+    assert row == expected, (row, expected)
+
+# The month has to be varied enough to show a mistake.
+assert len({history(*towers)[3] for towers in subscribers}) > 100
+assert len(reasons_seen) == 5
