@@ -21,13 +21,78 @@ pub type Network {
   numbers: Map<Text, Size>,
   feeders: graph.Graph,
 }
+  claim is_numbering(@numbers, @names)
+
+// Each name has its position as its number, and nothing else has a number.
+spec fn is_numbering(numbers: Map<Text, Size>, names: [Text]) -> Bool {
+  names.size > 0
+    and names[internet] == internet_name
+    and every number, name in names { numbers.get(name) == number }
+    and every name, number in numbers { number < names.size and names[number] == name }
+}
+
+pub spec fn is_listed_uplink(listing: Listing, name: Str) -> Bool {
+  listing.uplink == name or any backup in listing.backup_uplinks { backup == name }
+}
+
+// The network has the listed equipment, and a link exactly where one is listed.
+pub spec fn is_as_listed(network: Network, listings: [Listing]) -> Bool {
+  network.names.size == listings.size + 1
+    and network.names[internet] == internet_name
+    and network.links.feeds.size == network.names.size
+    and network.main_links.feeds.size == network.names.size
+    and every at, listing in listings { network.names[at + 1] == listing.name }
+    and every uplink, name in network.names {
+      every fed: Size {
+        network.links.feeds[uplink].has(fed)
+            == (1 <= fed <= listings.size and is_listed_uplink(listings[fed - 1], name))
+          and network.main_links.feeds[uplink].has(fed)
+            == (1 <= fed <= listings.size and listings[fed - 1].uplink == name)
+      }
+    }
+}
 
 pub fn Network.new(listings: [Listing]) -> Network {
+  claim if succeeds { is_as_listed(result, listings) }
+
   numbers = numbered(listings)
+  names = numbers.keys()
   var feeds = List.filled(numbers.size, List<Size>())
   var main_feeds = List.filled(numbers.size, List<Size>()), main_uplinks: List<Size> = [internet]
   for at, listing in listings {
-    for rank, name in [listing.uplink] + listing.backup_uplinks {
+    invariant feeds.size == names.size and main_feeds.size == names.size
+    invariant every uplink, name in names {
+      every fed: Size {
+        feeds[uplink].has(fed) == (1 <= fed <= at and is_listed_uplink(listings[fed - 1], name))
+      }
+    }
+
+    invariant every uplink, name in names {
+      every fed: Size {
+        main_feeds[uplink].has(fed) == (1 <= fed <= at and listings[fed - 1].uplink == name)
+      }
+    }
+
+    spec (feeds_before, main_feeds_before) = (feeds, main_feeds)
+    uplinks = [listing.uplink] + listing.backup_uplinks
+    for rank, name in uplinks {
+      invariant feeds.size == names.size and main_feeds.size == names.size
+      invariant every uplink in 0..names.size {
+        every fed: Size {
+          feeds[uplink].has(fed)
+            == (feeds_before[uplink].has(fed)
+              or (fed == at + 1 and uplinks[..rank].has(names[uplink])))
+        }
+      }
+
+      invariant every uplink in 0..names.size {
+        every fed: Size {
+          main_feeds[uplink].has(fed)
+            == (main_feeds_before[uplink].has(fed)
+              or (fed == at + 1 and rank > 0 and listing.uplink == names[uplink]))
+        }
+      }
+
       uplink = numbers.get(name)
         else fail Mistake { listing: at, message: "the uplink \"{name}\" isn't listed" }
       feeds[uplink].push(at + 1)
@@ -48,17 +113,16 @@ pub fn Network.new(listings: [Listing]) -> Network {
   }
 
   feeders = graph.Graph.of_lists(feeds.map(fed => fed.map(number => Int(number)))).reversed()
-  Network {
-    names: numbers.keys(),
-    links: Links { feeds },
-    main_links,
-    main_uplinks,
-    numbers,
-    feeders,
-  }
+  Network { names, links: Links { feeds }, main_links, main_uplinks, numbers, feeders }
 }
 
 fn numbered(listings: [Listing]) -> Map<Text, Size> {
+  claim if succeeds {
+    result.size == listings.size + 1
+      and is_numbering(result, result.keys())
+      and every at, listing in listings { result.keys()[at + 1] == listing.name }
+  }
+
   var numbers = Map<Text, Size>()
   numbers[internet_name] = internet
   for at, listing in listings {
@@ -78,6 +142,11 @@ fn numbered(listings: [Listing]) -> Map<Text, Size> {
 
 // Returns the number of a piece of equipment, which the internet itself isn't.
 pub fn Network.find(self, name: Str) -> Size? {
+  claim if result is some(number) { 0 < number < @names.size and @names[number] == name }
+  claim every number in 1..@names.size {
+    if @names[number] == name { result == number }
+  }
+
   if name == internet_name { none } else { @numbers.get(name) }
 }
 

@@ -30,6 +30,30 @@ test "a spreadsheet's export is read" {
     == [Window { id: "M1", equipment: 2, span: Span { start: 60, end: 120 }, announced: 5 }]
 }
 
+// The proof of the links begins at the listings, so this covers the step from the file to those.
+test "the links are the uplinks and backups in the file, however it's spaced" (
+  is_backup: [[Bool; 4]; 3],
+  is_reversed: Bool,
+) {
+  names = ["internet", "hill", "hill 2", "Hill"]
+  separator = each(";", " ; ", ";;")
+  var lines = List<Text>(), listed = Set<(Text, Text)>()
+  for at, flags in is_backup {
+    backups = [0, 1, 2, 3].filter(uplink => flags[uplink]).map(uplink => copy names[uplink])
+    lines.push("{backups.join(separator)}, {names[at]} ,{names[at + 1]}")
+    for uplink in backups + [names[at]] { listed.add((uplink, names[at + 1])) }
+  }
+
+  if is_reversed { lines.reverse() }
+  built = parse_network(rows(:network, "backup_uplinks,uplink,equipment\n{lines.join("\n")}"))
+  var linked = Set<(Text, Text)>()
+  for uplink, feeds in built.links.feeds {
+    for fed in feeds { linked.add((built.names[uplink], built.names[fed])) }
+  }
+
+  expect linked == listed
+}
+
 test "an empty file isn't taken for a month with no outages" {
   expect with_file(:tickets, each("", "ticket,equipment,start\n")) fails Mistake { line: 1, .. }
 }
