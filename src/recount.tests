@@ -9,13 +9,10 @@ data Outcome { history: History, old_credit: Int, new_credit: Int }
 fn recounted(contents: fn(File) -> Text) -> List<Outcome> {
   parsed = records.parse(contents)
   recount = Recount(parsed, time.YearMonth { year: 1970, month: 1 })
-  parsed.subscribers.map(subscriber => {
-    history = recount.history(subscriber)
-    Outcome {
-      history,
-      old_credit: recount.credit(subscriber, history.old_minutes),
-      new_credit: recount.credit(subscriber, history.new_minutes),
-    }
+  parsed.subscribers.map(subscriber => Outcome {
+    history: recount.history(subscriber),
+    old_credit: recount.old_credit(subscriber),
+    new_credit: recount.new_credit(subscriber),
   })
 }
 

@@ -13,8 +13,8 @@ pub fn comparison(recount: Recount, subscribers: [Subscriber]) -> Text {
   var old_total: i128 = 0, new_total: i128 = 0
   for subscriber in subscribers {
     history = recount.history(subscriber)
-    old_credit = recount.credit(subscriber, history.old_minutes)
-    new_credit = recount.credit(subscriber, history.new_minutes)
+    old_credit = recount.old_credit(subscriber)
+    new_credit = recount.new_credit(subscriber)
     old_total += old_credit
     new_total += new_credit
     rows.push([

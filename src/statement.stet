@@ -94,18 +94,18 @@ fn event_row(id: Str, equipment: Str, span: Span, role: Str) -> List<Text> {
   [id, equipment, span.text(), minutes(span.minutes()), role]
 }
 
-// The scale has bands, so a change's shillings depend on the changes above it.
 fn credit_text(recount: Recount, subscriber: Subscriber) -> Text {
   history = recount.history(subscriber)
-  var total = history.old_minutes, credit = recount.credit(subscriber, total)
-  var rows: List<List<Text>> = [["Old calculation", minutes(total), "KSh", number(credit)]]
-  for change in history.changes {
-    total += change.minutes
-    before = replace(edit credit, recount.credit(subscriber, total))
-    rows.push([change.reason.label, "{signed(change.minutes)} min", "", signed(credit - before)])
+  old_credit = recount.old_credit(subscriber)
+  var rows: List<List<Text>> = [
+    ["Old calculation", minutes(history.old_minutes), "KSh", number(old_credit)],
+  ]
+
+  for step in recount.steps(subscriber) {
+    rows.push([step.reason.label, "{signed(step.minutes)} min", "", signed(step.shillings)])
   }
 
-  new_credit = recount.credit(subscriber, history.new_minutes)
+  new_credit = recount.new_credit(subscriber)
   rows.push(["New calculation", minutes(history.new_minutes), "KSh", number(new_credit)])
   section("Credit", rows, [:left, :right, :left, :right])
 }
