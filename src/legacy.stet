@@ -58,12 +58,27 @@ pub fn old_minutes(
   answers
 }
 
+// Python has answered as `scale` says, wherever a downtime stood in its list. The proofs can't see
+// into Python, so this is the condition of those about shillings.
+pub spec fn has_priced_by(scale: Map<Downtime, Int>) -> Bool {
+  every Legacy.credit_shillings(downtimes) returned answers {
+    answers.size == downtimes.size
+      and every at, downtime in downtimes { scale.get(downtime) == answers[at] }
+  }
+}
+
 // Returns the credit that the old scale gives for each downtime.
 pub fn credits(downtimes: [Downtime]) -> List<Int> {
   // Whatever Python says, nobody is charged for an outage or credited more than they pay.
   claim if succeeds {
     result.size == downtimes.size
       and every at, credit in result { 0 <= credit <= downtimes[at].monthly_fee }
+  }
+
+  claim every scale: Map<Downtime, Int> {
+    if succeeds and has_priced_by(scale) {
+      every at, downtime in downtimes { scale.get(downtime) == result[at] }
+    }
   }
 
   answers = Legacy.credit_shillings(downtimes)

@@ -30,6 +30,12 @@ test "more downtime never earns less" (minutes: u16, more: u16, monthly_fee: Shi
   expect credits([shorter, longer]).is_sorted()
 }
 
+// The proofs about shillings take this for granted.
+test "a downtime's credit doesn't depend on what else Python is asked" (asked: List<(u16, u16)>) {
+  downtimes = asked.map(((minutes, monthly_fee)) => Downtime { minutes, monthly_fee })
+  expect credits(downtimes) == downtimes.map(downtime => credits([downtime])[0])
+}
+
 test "an impossible credit is refused" {
   downtimes = [Downtime { minutes: 60, monthly_fee: 1000 }]
   Legacy.credit_shillings.answer_next([each(-1, 1001)])

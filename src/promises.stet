@@ -98,7 +98,7 @@ pub proof fn paths_are_as_listed(
 
 // `split` has the same tickets as `whole`, in any order, but with `first` and `second` in place of
 // `ticket`.
-spec fn is_split(
+pub spec fn is_split(
   whole: Events,
   split: Events,
   ticket: Ticket,
@@ -135,19 +135,31 @@ pub proof fn splitting_a_ticket_changes_nothing(
     }
   }
 
-  prove every minute in month.start..month.end {
-    service_at(network, split, accesses[at], minute)
-      == service_at(network, whole, accesses[at], minute)
-  } by {
-    timeline.same_service(network, accesses[at], split, minute, whole, minute)
-  }
-
   // Each total is a count of minutes, and the two agree on every minute.
+  splitting_keeps_each_minute(network, whole, split, ticket, first, second, accesses[at], month)
   no_minute_is_credited_twice(network, whole, accesses, month, at)
   no_minute_is_credited_twice(network, split, accesses, month, at)
 }
 
-spec fn down_minutes(
+pub proof fn splitting_keeps_each_minute(
+  network: Network,
+  whole: Events,
+  split: Events,
+  ticket: Ticket,
+  first: Ticket,
+  second: Ticket,
+  access: Access,
+  month: Span,
+) {
+  require is_split(whole, split, ticket, first, second)
+  claim every minute in month.start..month.end {
+    service_at(network, split, access, minute) == service_at(network, whole, access, minute)
+  } by {
+    timeline.same_service(network, access, split, minute, whole, minute)
+  }
+}
+
+pub spec fn down_minutes(
   network: Network,
   events: Events,
   access: Access,
@@ -157,7 +169,7 @@ spec fn down_minutes(
   range_list(start, end).count(minute => service_at(network, events, access, minute) == :down)
 }
 
-proof fn stretches_add_up(
+pub proof fn stretches_add_up(
   stretches: [Stretch],
   network: Network,
   events: Events,
@@ -182,7 +194,7 @@ proof fn stretches_add_up(
   }
 }
 
-proof fn stretches_follow_the_rule(
+pub proof fn stretches_follow_the_rule(
   stretches: [Stretch],
   network: Network,
   events: Events,
@@ -191,6 +203,10 @@ proof fn stretches_follow_the_rule(
   end: Int,
 ) {
   require describes(stretches, network, events, access, start, end)
+  claim every minute in start..end {
+    any stretch in stretches { stretch.span.start <= minute < stretch.span.end }
+  }
+
   claim every stretch in stretches {
     every minute in stretch.span.start..stretch.span.end {
       service_at(network, events, access, minute) == stretch.service

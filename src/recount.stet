@@ -1,12 +1,12 @@
 // Works out a month both ways, and prices both with the old scale.
 import time
-import ./clock
+import ./clock { Span }
 import ./events { Events }
-import ./legacy { Downtime }
+import ./legacy { Downtime, has_priced_by }
 import ./network { Access }
 import ./reasons { Change, Reason }
 import ./records { Records, Subscriber }
-import ./timeline { Timeline }
+import ./timeline { Timeline, describes, minutes_in }
 
 // What happened to everyone who has the same towers.
 pub data History { timeline: Timeline, old_minutes: Int, new_minutes: Int, changes: List<Change> }
@@ -26,7 +26,42 @@ spec fn is_explained(history: History) -> Bool {
   history.old_minutes + history.changes.sum(change => change.minutes) == history.new_minutes
 }
 
+// The timeline is the one for these towers, and the new minutes are those that it has as down.
+spec fn is_history_of(history: History, records: Records, access: Access, month: Span) -> Bool {
+  describes(
+    history.timeline.stretches, records.network, records.events, access, month.start, month.end,
+  ) and history.new_minutes == minutes_in(history.timeline.stretches, :down)
+}
+
+// Each subscriber has the history of their own towers, and a credit at their own fee for the old
+// minutes and for the new.
+pub spec fn Recount.covers(self, records: Records, month: Span) -> Bool {
+  every subscriber in records.subscribers {
+    @histories.get(subscriber.access) is some(history)
+      and is_history_of(history, records, subscriber.access, month)
+      and has_credits(@credits, history, subscriber)
+  }
+}
+
+spec fn has_credits(credits: Map<Downtime, Int>, history: History, subscriber: Subscriber) -> Bool {
+  credits.has(Downtime { minutes: history.old_minutes, monthly_fee: subscriber.monthly_fee })
+    and credits.has(Downtime { minutes: history.new_minutes, monthly_fee: subscriber.monthly_fee })
+}
+
+pub spec fn Recount.is_priced_by(self, scale: Map<Downtime, Int>) -> Bool {
+  every downtime, credit in @credits { scale.get(downtime) == credit }
+}
+
 pub fn Recount.new(records: Records, month: time.YearMonth) -> Recount {
+  claim if succeeds {
+    result.month == month and result.covers(records, clock.month_span(month))
+  }
+
+  // The old credits and the new come from the same scale, which is Python's.
+  claim every scale: Map<Downtime, Int> {
+    if succeeds and has_priced_by(scale) { result.is_priced_by(scale) }
+  }
+
   span = clock.month_span(month)
   current = records.events.during(span)
   accesses = Set.of(records.subscribers.map(subscriber => subscriber.access)).keys()
@@ -35,6 +70,11 @@ pub fn Recount.new(records: Records, month: time.YearMonth) -> Recount {
 
   var histories = Map<Access, History>()
   for at, line in take timeline.timelines(records.network, records.events, accesses, span) {
+    invariant every access in accesses[..at] { histories.has(access) }
+    invariant every access, history in histories {
+      is_history_of(history, records, access, span) and is_explained(history)
+    }
+
     is_on_route = records.network.main_route(towers[at])
     tickets = current.tickets.filter(ticket => is_on_route[ticket.equipment])
     histories[accesses[at]] = History {
@@ -50,16 +90,40 @@ pub fn Recount.new(records: Records, month: time.YearMonth) -> Recount {
 
 // Prices the old minutes and the total after each change, the last of which is the new minutes.
 fn price(subscribers: [Subscriber], histories: Map<Access, History>) -> Map<Downtime, Int> {
+  proved require every _, history in histories { is_explained(history) }
   claim if succeeds {
     every downtime, credit in result { 0 <= credit <= downtime.monthly_fee }
   }
 
+  claim if succeeds {
+    every subscriber in subscribers {
+      histories.get(subscriber.access) is some(history) and has_credits(result, history, subscriber)
+    }
+  }
+
+  claim every scale: Map<Downtime, Int> {
+    if succeeds and has_priced_by(scale) {
+      every downtime, credit in result { scale.get(downtime) == credit }
+    }
+  }
+
   var needed = Set<Downtime>()
-  for subscriber in subscribers {
+  for at, subscriber in subscribers {
+    invariant every each in subscribers[..at] {
+      histories.get(each.access) is some(its)
+        and needed.has(Downtime { minutes: its.old_minutes, monthly_fee: each.monthly_fee })
+        and needed.has(Downtime { minutes: its.new_minutes, monthly_fee: each.monthly_fee })
+    }
+
     history = histories.get(subscriber.access) else panic("every access has a history")
     var minutes = history.old_minutes
     needed.add(Downtime { minutes, monthly_fee: subscriber.monthly_fee })
-    for change in history.changes {
+    spec needed_before = needed
+    for done, change in history.changes {
+      invariant minutes == history.old_minutes + history.changes[..done].sum(each => each.minutes)
+      invariant needed.has(Downtime { minutes, monthly_fee: subscriber.monthly_fee })
+      invariant every downtime in needed_before { needed.has(downtime) }
+
       minutes += change.minutes
       needed.add(Downtime { minutes, monthly_fee: subscriber.monthly_fee })
     }
