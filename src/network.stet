@@ -1,4 +1,6 @@
 // The provider's towers and backbone, by name. Each has one main uplink and may have backups.
+part proofs/network
+
 import graph
 import ./links { Links, internet }
 
@@ -22,6 +24,7 @@ pub type Network {
   feeders: graph.Graph,
 }
   claim is_numbering(@numbers, @names)
+  claim @main_uplinks.size == @names.size
 
 // Each name has its position as its number, and nothing else has a number.
 spec fn is_numbering(numbers: Map<Text, Size>, names: [Text]) -> Bool {
@@ -41,7 +44,10 @@ pub spec fn is_as_listed(network: Network, listings: [Listing]) -> Bool {
     and network.names[internet] == internet_name
     and network.links.feeds.size == network.names.size
     and network.main_links.feeds.size == network.names.size
-    and every at, listing in listings { network.names[at + 1] == listing.name }
+    and every at, listing in listings {
+      network.names[at + 1] == listing.name
+        and network.names.get(network.main_uplinks[at + 1]) == listing.uplink
+    }
     and every uplink, name in network.names {
       every fed: Size {
         network.links.feeds[uplink].has(fed)
@@ -60,6 +66,8 @@ pub fn Network.new(listings: [Listing]) -> Network {
   var feeds = List.filled(numbers.size, List<Size>())
   var main_feeds = List.filled(numbers.size, List<Size>()), main_uplinks: List<Size> = [internet]
   for at, listing in listings {
+    invariant main_uplinks.size == at + 1
+    invariant every done in 0..at { names.get(main_uplinks[done + 1]) == listings[done].uplink }
     invariant feeds.size == names.size and main_feeds.size == names.size
     invariant every uplink, name in names {
       every fed: Size {
@@ -76,6 +84,11 @@ pub fn Network.new(listings: [Listing]) -> Network {
     spec (feeds_before, main_feeds_before) = (feeds, main_feeds)
     uplinks = [listing.uplink] + listing.backup_uplinks
     for rank, name in uplinks {
+      invariant main_uplinks.size == at + 1 + min(rank, 1)
+      invariant every done in 0..main_uplinks.size - 1 {
+        names.get(main_uplinks[done + 1]) == listings[done].uplink
+      }
+
       invariant feeds.size == names.size and main_feeds.size == names.size
       invariant every uplink in 0..names.size {
         every fed: Size {
@@ -152,12 +165,46 @@ pub fn Network.find(self, name: Str) -> Size? {
 
 pub fn Network.main_uplink(self, equipment: Size) -> Size { @main_uplinks[equipment] }
 
+// Where `count` main uplinks lead from the tower. The walk stops at the internet.
+spec fn Network.above(self, tower: Int, count: Int) -> Int {
+  if count <= 0 { return tower }
+  below = @above(tower, count - 1)
+  if below == internet { internet } else { @main_uplinks.get(below) else internet }
+}
+
+spec data Walk { count: Int }
+
+pub spec fn Network.is_on_main_route(self, tower: Int, equipment: Int) -> Bool {
+  opaque
+  equipment != internet
+    and any walk: Walk { walk.count >= 0 and @above(tower, walk.count) == equipment }
+}
+
 // Flags the tower and each main uplink between it and the internet.
 pub fn Network.main_route(self, tower: Size) -> List<Bool> {
+  claim result.size == @names.size
+  claim every equipment, flag in result { flag == @is_on_main_route(tower, equipment) }
+
   var is_on_route = List.filled(@names.size, false), equipment = tower
+  spec var count = 0
   while equipment != internet {
+    invariant count >= 0 and equipment == @above(tower, count) and is_on_route.size == @names.size
+    invariant every each, flag in is_on_route {
+      if flag { @is_on_main_route(tower, each) }
+    }
+
+    invariant every done in 0..count { is_on_route.get(@above(tower, done)) == true }
+
+    proof walk_is_on_route(self, tower, Walk { count })
+    spec count += 1
     is_on_route[equipment] = true
     equipment = @main_uplinks[equipment]
+  }
+
+  prove every walk: Walk {
+    if walk.count >= count { @above(tower, walk.count) == internet }
+  } by {
+    walk_ends(self, tower, count, walk.count)
   }
 
   is_on_route
