@@ -7,10 +7,11 @@ import ./legacy { Downtime }
 import ./links { is_working_path }
 import ./promises { down_minutes, is_split }
 import ./records { Records, Subscriber }
-import ./recount { Recount }
+import ./recount { Recount, old_total }
 
 // The new minutes are a count of the month's minutes, each taken once, in which this subscriber was
-// down. Both credits are the scale's, at this subscriber's fee.
+// down. The old minutes are the sum of their main route's tickets. Both credits are the scale's, at
+// this subscriber's fee.
 pub proof fn each_minute_is_paid_for_once(
   recount: Recount,
   records: Records,
@@ -26,6 +27,8 @@ pub proof fn each_minute_is_paid_for_once(
   claim history.new_minutes
     == down_minutes(records.network, records.events, subscriber.access, month.start, month.end)
   claim history.new_minutes <= month.end - month.start
+  claim history.old_minutes
+    == old_total(records.network, records.events.tickets, subscriber.access.tower, month)
   claim scale.get(Downtime { minutes: history.new_minutes, monthly_fee })
     == recount.new_credit(subscriber)
   claim scale.get(Downtime { minutes: history.old_minutes, monthly_fee })

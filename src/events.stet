@@ -102,6 +102,7 @@ fn next_edge(span: Span, now: Minute, limit: Minute) -> Minute {
 // Leaves out what has no minute in the span, since the files may go back for years.
 pub fn Events.during(self, span: Span) -> Events {
   claim every minute in span.start..span.end { agree(result, minute, self, minute) }
+  claim result.tickets == @tickets.filter(ticket => ticket.span.overlaps(span))
 
   Events {
     tickets: @tickets.filter(ticket => ticket.span.overlaps(span)),

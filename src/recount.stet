@@ -1,10 +1,10 @@
 // Works out a month both ways, and prices both with the old scale.
 import time
 import ./clock { Span }
-import ./events { Events }
+import ./events { Events, Ticket }
 import ./legacy { Downtime, has_priced_by }
-import ./network { Access }
-import ./reasons { Change, Reason }
+import ./network { Access, Network }
+import ./reasons { Change, Reason, old_share }
 import ./records { Records, Subscriber }
 import ./timeline { Timeline, describes, minutes_in }
 
@@ -26,11 +26,21 @@ spec fn is_explained(history: History) -> Bool {
   history.old_minutes + history.changes.sum(change => change.minutes) == history.new_minutes
 }
 
-// The timeline is the one for these towers, and the new minutes are those that it has as down.
+// The timeline is the one for these towers, and the new minutes are those that it has as down. The
+// old minutes are from the main tower's route.
 spec fn is_history_of(history: History, records: Records, access: Access, month: Span) -> Bool {
   describes(
     history.timeline.stretches, records.network, records.events, access, month.start, month.end,
-  ) and history.new_minutes == minutes_in(history.timeline.stretches, :down)
+  )
+    and history.new_minutes == minutes_in(history.timeline.stretches, :down)
+    and history.old_minutes
+      == old_total(records.network, records.events.tickets, access.tower, month)
+}
+
+pub spec fn old_total(network: Network, tickets: [Ticket], tower: Size, month: Span) -> Int {
+  tickets.sum(ticket => {
+    if network.is_on_main_route(tower, ticket.equipment) { old_share(ticket, month) } else { 0 }
+  })
 }
 
 // Each subscriber has the history of their own towers, and a credit at their own fee for the old
