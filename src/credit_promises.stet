@@ -2,12 +2,14 @@
 // `Recount.new` claims what these require: that the recount covers the records, and that it's
 // priced by whatever scale Python's answers follow.
 import ./clock { Minute, Span }
-import ./events { Ticket, failures }
+import ./events { Events, Ticket, failures, has_failed, is_excused }
 import ./legacy { Downtime }
-import ./links { is_working_path }
+import ./links { Chain, is_working_path }
+import ./network { Access, Network }
 import ./promises { down_minutes, is_split }
 import ./records { Records, Subscriber }
 import ./recount { Recount, old_total }
+import ./timeline { service_at }
 
 // The new minutes are a count of the month's minutes, each taken once, in which this subscriber was
 // down. The old minutes are the sum of their main route's tickets. Both credits are the scale's, at
@@ -71,6 +73,50 @@ pub proof fn a_working_path_earns_nothing(
   )
 }
 
+// Each way from the internet to one of the towers has a hop with a ticket open, and with no work
+// that was announced in time. There may be notices for anything else.
+spec fn is_cut_off(network: Network, events: Events, access: Access, minute: Int) -> Bool {
+  nothing_failed = range_list(0, network.links.size()).map(_ => false)
+  every chain: Chain {
+    every tower in [access.tower] + access.backup_towers {
+      if is_working_path(network.links, nothing_failed, chain.hops, tower) {
+        any hop in chain.hops {
+          has_failed(events, hop, minute) and not is_excused(events, hop, minute)
+        }
+      }
+    }
+  }
+}
+
+// Nobody loses a minute's credit to a late notice, to work on other equipment, or to a backup that
+// had failed too.
+pub proof fn an_unannounced_outage_is_credited(
+  recount: Recount,
+  records: Records,
+  month: Span,
+  subscriber: Subscriber,
+  minute: Minute,
+) {
+  require recount.covers(records, month), records.subscribers.has(subscriber)
+  require month.start <= minute < month.end
+  require is_cut_off(records.network, records.events, subscriber.access, minute)
+
+  spec stretches = recount.history(subscriber).timeline.stretches
+  claim any stretch in stretches {
+    stretch.span.start <= minute < stretch.span.end and stretch.service == :down
+  }
+
+  cut_off_is_down(records.network, records.events, subscriber.access, minute)
+  promises.stretches_follow_the_rule(
+    stretches, records.network, records.events, subscriber.access, month.start, month.end,
+  )
+}
+
+proof fn cut_off_is_down(network: Network, events: Events, access: Access, minute: Int) {
+  require is_cut_off(network, events, access, minute)
+  claim service_at(network, events, access, minute) == :down
+}
+
 pub proof fn splitting_a_ticket_keeps_the_credit(
   before: Recount,
   after: Recount,
@@ -95,4 +141,54 @@ pub proof fn splitting_a_ticket_keeps_the_credit(
   )
   each_minute_is_paid_for_once(before, whole, month, scale, subscriber)
   each_minute_is_paid_for_once(after, split, month, scale, subscriber)
+}
+
+// Reporting another failure never costs a subscriber minutes, whatever notices there are.
+pub proof fn more_tickets_never_mean_fewer_minutes(
+  before: Recount,
+  after: Recount,
+  fewer: Records,
+  more: Records,
+  month: Span,
+  subscriber: Subscriber,
+) {
+  require every ticket in fewer.events.tickets { more.events.tickets.has(ticket) }
+  require more.events.windows == fewer.events.windows, identical(more.network, fewer.network)
+  require fewer.subscribers.has(subscriber), more.subscribers.has(subscriber)
+  require before.covers(fewer, month), after.covers(more, month)
+  claim after.history(subscriber).new_minutes >= before.history(subscriber).new_minutes
+
+  spec access = subscriber.access
+  prove every minute in month.start..month.end {
+    if service_at(fewer.network, fewer.events, access, minute) == :down {
+      service_at(fewer.network, more.events, access, minute) == :down
+    }
+  } by {
+    stays_down(fewer.network, fewer.events, more.events, access, minute)
+  }
+
+  promises.stretches_add_up(
+    before.history(subscriber).timeline.stretches,
+    fewer.network,
+    fewer.events,
+    access,
+    month.start,
+    month.end,
+  )
+  promises.stretches_add_up(
+    after.history(subscriber).timeline.stretches,
+    more.network,
+    more.events,
+    access,
+    month.start,
+    month.end,
+  )
+}
+
+proof fn stays_down(network: Network, fewer: Events, more: Events, access: Access, minute: Int) {
+  require every ticket in fewer.tickets { more.tickets.has(ticket) }
+  require more.windows == fewer.windows
+  claim if service_at(network, fewer, access, minute) == :down {
+    service_at(network, more, access, minute) == :down
+  }
 }
