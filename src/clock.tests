@@ -13,6 +13,7 @@ expect parse("1970-01-02 01:01:00") == 1501
 test "anything but a whole minute of a real day is refused" {
   expect parse(each("", "2026-11-03", "2026-02-29 10:00", "2026-11-03 24:00")) is none
   expect parse(each("2026-11-03 10:00:30", "2026-11-03 10:00Z", "0000-01-01 00:00")) is none
+  expect parse("2026-11-03 10:00:00.5") is none
 }
 
 test "a month runs from its first midnight to the next month's" {

@@ -75,6 +75,37 @@ test "a mistake is reported with its file and line" {
   expect complaint(:tickets, "T2,hill").starts_with("tickets.csv, line 3: ")
 }
 
+test "a row without its id is refused" {
+  hour = "1970-01-01 01:00,1970-01-01 02:00"
+  expect complaint(:network, ",fibre,") == "network.csv, line 4: equipment is blank"
+  expect complaint(:subscribers, ",Juma,1,hill,") == "subscribers.csv, line 3: subscriber is blank"
+  expect complaint(:tickets, ",hill,{hour}") == "tickets.csv, line 3: ticket is blank"
+  expect complaint(:maintenance, ",hill,{hour},1970-01-01 00:00")
+    == "maintenance.csv, line 2: notice is blank"
+}
+
+test "every file has to name listed equipment, in its own case" {
+  (name, hour) = (each("Hill", "hil", "internet"), "1970-01-01 01:00,1970-01-01 02:00")
+  unknown = "\"{name}\" isn't equipment in network.csv"
+  expect complaint(:subscribers, "S2,Juma,1,{name},") == "subscribers.csv, line 3: {unknown}"
+  expect complaint(:subscribers, "S2,Juma,1,hill,{name}") == "subscribers.csv, line 3: {unknown}"
+  expect complaint(:tickets, "T2,{name},{hour}") == "tickets.csv, line 3: {unknown}"
+  expect complaint(:maintenance, "M1,{name},{hour},1970-01-01 00:00")
+    == "maintenance.csv, line 2: {unknown}"
+}
+
+test "a space that can't be seen doesn't get a subscriber a second credit" {
+  expect complaint(:subscribers, "S1{each(" ", "\t", "\u{a0}")},Amina,1,hill,")
+    == `subscribers.csv, line 3: "S1" is listed twice`
+}
+
+test "a column that's there twice isn't guessed at" {
+  expect with_file(:tickets, "ticket,equipment,start,end,{each("end", " End")}\n") fails Mistake {
+    line: 1,
+    ..,
+  }
+}
+
 test "a damaged file is read or refused, and never panics" (file: File, position: u8, byte: u8?) {
   var damaged = copy sample(file).bytes
   at = Int(position) % damaged.size
