@@ -97,6 +97,26 @@ test "an id that begins another doesn't bring the other up" with scenarios {
   })
 }
 
+test "one wrong row stops the run, even from another month or another subscriber" with scenarios {
+  with_sample(() => {
+    write_file(
+      "in/tickets.csv",
+      "ticket,equipment,start,end\nT,ruiru-tower,2019-05-02 10:00,2019-05-01 10:00\n",
+    )
+    expect run_command("in 2026-11 {each("", "--summary", "--subscriber S-105")}")
+      == refusal(1, "tickets.csv, line 2: end is before start")
+  })
+}
+
+test "the comparison is headed by the month that was asked for" with scenarios {
+  names = "January February March April May June July August September October November December"
+  month = each(1..=12)
+  with_sample(() => {
+    expect run_command("in 2027-{month.zero_pad(2)}").stdout.lines()[0]
+      == "Outage credits for {names.words().list()[month - 1]} 2027, in KSh"
+  })
+}
+
 test "a wrong answer from Python prints no credits" with scenarios {
   with_sample(() => {
     Legacy.downtime_minutes.answer_next([])
@@ -122,6 +142,16 @@ test "a name can't send commands to the terminal" with scenarios {
   })
 }
 
+test "a ticket's id can't send commands to the terminal, or add a line" with scenarios {
+  with_sample(() => {
+    row = "\"\u{1b}[2J\nTotal\",ruiru-tower,2026-11-03 10:00,2026-11-03 11:00"
+    write_file("in/tickets.csv", "ticket,equipment,start,end\n{row}\n")
+    shown = run_command("in 2026-11 --subscriber S-101").stdout
+    expect shown.count("[2J") == 2 and not shown.contains("\u{1b}")
+    expect shown.lines().count(line => line.trim().starts_with("Total")) == 1
+  })
+}
+
 // Returns the lines that the command prints for January 1970, without their padding.
 fn printed(options: Str) -> List<Text> {
   result = run_command("in 1970-01 {options}")
@@ -141,6 +171,9 @@ fn check_against_model(world: World) {
       expect printed("--subscriber {subscriber_id(at)}")
         == model_output.statement(world, at) + model_output.comparison(world, [at])
     }
+
+    expect printed("--summary --subscriber {subscriber_id(2)}")
+      == model_output.comparison(world, [2])
   })
 }
 
