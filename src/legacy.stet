@@ -20,7 +20,7 @@ pub port Legacy {
     tickets: [OldTicket],
     year: Int,
     month: Int,
-  ) readonly -> List<Size>
+  ) readonly -> List<Int>
 
   credit_shillings(downtimes: [Downtime]) readonly -> List<Int>
 }
@@ -37,7 +37,7 @@ pub fn old_minutes(
   tickets: [Ticket],
   towers: [Size],
   month: time.YearMonth,
-) -> List<Size> {
+) -> List<Int> {
   claim if succeeds { result.size == towers.size }
 
   names = network.names

@@ -8,7 +8,7 @@ test "the old module adds up overlapping tickets, and knows nothing of backups" 
 }
 
 test "too few or too many totals are refused" {
-  totals: List<Size> = List.filled(each(0, 1, 3), 0)
+  totals = List.filled(each(0, 1, 3), 0)
   Legacy.downtime_minutes.answer_next(totals)
   january = time.YearMonth { year: 1970, month: 1 }
   expect old_minutes(

@@ -125,6 +125,16 @@ test "a wrong answer from Python prints no credits" with scenarios {
   })
 }
 
+test "a total from Python that no tickets could give is refused, and doesn't panic" with scenarios {
+  with_sample(() => {
+    Legacy.downtime_minutes.answer_next([each(-440, Int.min_value(), Int.max_value())])
+    expect run_command("in 2026-11 --subscriber S-101") == refusal(
+      1,
+      "the old Python module gave a downtime that isn't the sum of the main route's tickets",
+    )
+  })
+}
+
 test "a closed pipe ends the command quietly, but not as a success" with scenarios {
   with_sample(() => {
     command = scenarios.start_command("in 2026-11")
