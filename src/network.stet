@@ -1,6 +1,4 @@
 // The provider's towers and backbone, by name. Each has one main uplink and may have backups.
-part proofs/network
-
 import graph
 import ./links { Links, internet }
 
@@ -67,7 +65,6 @@ pub fn Network.new(listings: [Listing]) -> Network {
   var main_feeds = List.filled(numbers.size, List<Size>()), main_uplinks: List<Size> = [internet]
   for at, listing in listings {
     invariant main_uplinks.size == at + 1
-    invariant every done in 0..at { names.get(main_uplinks[done + 1]) == listings[done].uplink }
     invariant feeds.size == names.size and main_feeds.size == names.size
     invariant every uplink, name in names {
       every fed: Size {
@@ -89,7 +86,6 @@ pub fn Network.new(listings: [Listing]) -> Network {
         names.get(main_uplinks[done + 1]) == listings[done].uplink
       }
 
-      invariant feeds.size == names.size and main_feeds.size == names.size
       invariant every uplink in 0..names.size {
         every fed: Size {
           feeds[uplink].has(fed)
@@ -189,13 +185,13 @@ pub fn Network.main_route(self, tower: Size) -> List<Bool> {
   spec var count = 0
   while equipment != internet {
     invariant count >= 0 and equipment == @above(tower, count) and is_on_route.size == @names.size
+
+    // All that the walk has passed is flagged, and nothing that's off the route.
+    invariant every done in 0..count { is_on_route.get(@above(tower, done)) == true }
     invariant every each, flag in is_on_route {
       if flag { @is_on_main_route(tower, each) }
     }
 
-    invariant every done in 0..count { is_on_route.get(@above(tower, done)) == true }
-
-    proof walk_is_on_route(self, tower, Walk { count })
     spec count += 1
     is_on_route[equipment] = true
     equipment = @main_uplinks[equipment]
@@ -203,8 +199,6 @@ pub fn Network.main_route(self, tower: Size) -> List<Bool> {
 
   prove every walk: Walk {
     if walk.count >= count { @above(tower, walk.count) == internet }
-  } by {
-    walk_ends(self, tower, count, walk.count)
   }
 
   is_on_route

@@ -135,8 +135,10 @@ pub proof fn splitting_a_ticket_changes_nothing(
     }
   }
 
-  // Each total is a count of minutes, and the two agree on every minute.
+  // The two agree on every minute.
   splitting_keeps_each_minute(network, whole, split, ticket, first, second, accesses[at], month)
+
+  // Each total is a count of those minutes.
   no_minute_is_credited_twice(network, whole, accesses, month, at)
   no_minute_is_credited_twice(network, split, accesses, month, at)
 }

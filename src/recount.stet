@@ -80,7 +80,6 @@ pub fn Recount.new(records: Records, month: time.YearMonth) -> Recount {
 
   var histories = Map<Access, History>()
   for at, line in take timeline.timelines(records.network, records.events, accesses, span) {
-    invariant every access in accesses[..at] { histories.has(access) }
     invariant every access, history in histories {
       is_history_of(history, records, access, span) and is_explained(history)
     }
