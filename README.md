@@ -43,7 +43,7 @@ The last of those prints:
 Only the minutes marked `down` are credited. The exit code is 1 for a mistake in the files, an
 unknown subscriber or an impossible answer from Python, 2 for a wrong argument or a file that can't
 be read, and 3 if output was lost, as on a full disk. A closed pipe, as after `| head`, ends it
-quietly with 141.
+quietly with 141. If the Python module itself crashes, it ends with 101 and prints no credits.
 
 ## The files
 
@@ -67,21 +67,54 @@ The folder has four CSV files, like those in sample/. Other columns are ignored.
 
 ## What's proved
 
-These hold of the timelines and their minutes, for every network and every set of tickets
-(src/promises.stet and src/timeline.stet):
+The proofs begin with the rows as they've been read, and end with the figures before they're printed.
+They cover every network and every set of subscribers, tickets and notices, in any run that gets as
+far as a result.
 
-- No minute is credited twice. The credited total is a count of the month's minutes, each taken once.
+**Each subscriber's minutes** (src/credit_promises.stet, src/promises.stet and src/timeline.stet):
+
+- Each subscriber gets the timeline of their own towers, with no gap or overlap in the month.
+- No minute is credited twice. The new minutes are a count of the month's minutes, each taken once.
 - A subscriber with one complete working path is counted as connected.
-- Splitting a ticket into two adjoining tickets never changes the credited minutes.
 - A minute is credited exactly when no path worked, and none would have with the equipment under
   announced maintenance working.
+- If each path has a failure that wasn't announced in time, the minute is credited, whatever other
+  notices there are.
+- Splitting a ticket into two adjoining tickets never changes the new minutes.
+- Adding a ticket never lowers the new minutes.
 
-**Checked on every run:** no credit from Python is negative or above the monthly fee, and the old
-minutes are the sum of the main route's tickets. Given that check, the reasons are proved to add up
-to the whole difference in minutes.
+**The network** (src/network.stet): its links are exactly the listed uplinks and backups, and a main
+route is exactly the tower and the main uplinks above it.
 
-**Only tested:** reading the files and building the network from them, giving each subscriber the
-right timeline, the Python module and so the step from minutes to shillings, how the difference is
-shared among the reasons, and the printing. The tests compare the minutes with a slow model on
-generated networks, and with a separate calculation for 50,000 subscribers and 5,000 tickets, which
-the command does in about a second.
+**Each subscriber's shillings** (src/credit_promises.stet and src/recount.stet):
+
+- The steps add up to the whole difference from the old credit to the new.
+- The old and the new credit come from one scale, at that subscriber's own minutes and fee.
+- Splitting a ticket never changes the new credit.
+
+The proofs can't see into Python. The last two hold provided that it always gives the same credit for
+the same minutes and fee, which is only tested.
+
+**The reasons** (src/reasons.stet): given a timeline and its main route's tickets, backups,
+maintenance and the month's two ends each get their own minutes, and the overlap gets the rest.
+
+## What's checked on every run
+
+Python has to give one answer for each question. No credit is negative or above the monthly fee, and
+each subscriber's old minutes are the sum of their main route's tickets that were opened in the
+month. Otherwise the command stops before it prints a credit.
+
+## What's only tested
+
+- Reading the files, which includes turning times into minutes, where each month begins and ends, and
+  that valid files are accepted.
+- The Python module, and so the scale's bands and rounding.
+- That each subscriber's reasons are worked out from their own tickets, and how the shillings are
+  shared among the steps.
+- `--subscriber`, `--summary`, the exit codes and all the printing, including the totals and which
+  tickets and notices a timeline line names.
+
+The tests compare every printed line with a slow model's, on generated networks with five subscribers
+who share towers and have different fees and backups. test/large.py compares each subscriber's minutes,
+credits, timeline and steps with a separate calculation, for 50,000 subscribers and 5,000 tickets,
+which the command does in about a second.
