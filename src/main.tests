@@ -108,6 +108,18 @@ test "one wrong row stops the run, even from another month or another subscriber
   })
 }
 
+test "a row that's pasted again with a zero-width space isn't credited again" with scenarios {
+  with_sample(() => {
+    header = "subscriber,name,monthly_fee,tower,backup_towers"
+    row = "S-101,Amina Wanjiru,2999,ruiru-tower,"
+    write_file("in/subscribers.csv", "{header}\n{row}\n\u{200b}{row}\n")
+    result = run_command("in 2026-11 --summary")
+    expect result.stdout == "" and result.exit_code == 1
+    expect result.stderr.starts_with("outage-credits: subscribers.csv, line 3: ")
+    expect result.stderr.ends_with("S-101\" is listed twice\n")
+  })
+}
+
 test "the comparison is headed by the month that was asked for" with scenarios {
   names = "January February March April May June July August September October November December"
   month = each(1..=12)
