@@ -99,11 +99,41 @@ test "a space that can't be seen doesn't get a subscriber a second credit" {
     == `subscribers.csv, line 3: "S1" is listed twice`
 }
 
+// Each row has ways to write what a reader sees as the same thing.
+const spellings: List<List<Text>> = [
+  ["", "\u{200b}", "\u{feff}", "\u{200e}", "\u{ad}", "\u{2060}", "\u{fe0f}", "\u{1}"],
+  ["Kĩ", "Ki\u{303}", "K\u{200d}ĩ", "Ki\u{34f}\u{303}"],
+  [" ", "\u{a0}", "\u{202f}", "\t", " \u{200b} "],
+  ["1", "1\u{200f}", "1 \u{200b}"],
+]
+
+fn spelled(choices: [u8; 4]) -> Text {
+  List.filled_by(4, at => copy spellings[at][Int(choices[at]) % spellings[at].size]).join("")
+}
+
+test "no subscriber or equipment is listed twice, however it's written" (
+  one: [u8; 4],
+  other: [u8; 4],
+) {
+  (first, second) = (spelled(one), spelled(other))
+  expect complaint(:subscribers, "{first},,1,hill,\n{second},,1,hill,")
+    == "subscribers.csv, line 4: \"{second}\" is listed twice"
+  expect complaint(:network, "{first},hill,\n{second},hill,")
+    == "network.csv, line 5: \"{second}\" is listed twice"
+}
+
+test "ids that a reader can tell apart are both kept, as they're written" (choices: [u8; 4]) {
+  (first, second) = (spelled(choices), each("Ki 1", "kĩ 1", "Kĩ1", "Kĩ-1", "Kĩ 01", "Kĩ ¹"))
+  text = "{sample(:subscribers)}{first},,1,hill,\n{second},,1,hill,"
+  expect with_file(:subscribers, text).subscribers.map(kept => kept.id) == ["S1", first, second]
+  expect complaint(:network, "{first},hill,\n{second},hill,") == ""
+}
+
 test "a column that's there twice isn't guessed at" {
-  expect with_file(:tickets, "ticket,equipment,start,end,{each("end", " End")}\n") fails Mistake {
-    line: 1,
-    ..,
-  }
+  expect with_file(
+    :tickets,
+    "ticket,equipment,start,end,{each("end", " End", "end\u{200b}")}\n",
+  ) fails Mistake { line: 1, .. }
 }
 
 test "a damaged file is read or refused, and never panics" (file: File, position: u8, byte: u8?) {
