@@ -25,7 +25,9 @@
 - A minute belongs to the month that it falls in, so a ticket that crosses a month's end is shared
   between the two months. The new credit can therefore be higher than the old.
 - A ticket needs an end. For one that's still open, write the first minute of the next month.
-- Tickets may share an id, as the halves of a split one might. Subscribers and equipment may not.
+- Tickets may share an id, as the halves of a split one might. Subscribers and equipment may not,
+  even with a difference in invisible characters, in the kind or number of spaces between words, or
+  in how an accent is encoded.
 - Names and ids have to match exactly, including their case.
 - Main uplinks have to lead to the internet. A backup is taken to work at once, and in the direction
   that's listed.

@@ -44,6 +44,7 @@ pub fn parse<E>(contents: fn(File) -> Text fails E) -> Records {
 }
 
 fn parse_network(listed: [Row]) -> Network {
+  refuse_repeats(listed, "equipment")
   listings = listed.map(row => Listing {
     name: row.text("equipment"),
     uplink: row.text("uplink"),
@@ -54,24 +55,38 @@ fn parse_network(listed: [Row]) -> Network {
 }
 
 fn parse_subscribers(listed: [Row], network: Network) -> List<Subscriber> {
-  var subscribers = List<Subscriber>(), ids = Set<Text>()
-  for row in listed {
-    // A second row would credit the same minutes again.
-    id = row.text("subscriber")
-    if ids.has(id) { fail row.mistake("\"{id}\" is listed twice") }
-    ids.add(id)
-
-    monthly_fee = row.cell("monthly_fee").parse_digits(10)
-      else fail row.mistake("monthly_fee has to be whole shillings, such as 2999")
-    access = Access {
+  // A second row would credit the same minutes again.
+  refuse_repeats(listed, "subscriber")
+  listed.map(row => Subscriber {
+    id: row.text("subscriber"),
+    name: row.cell("name"),
+    monthly_fee: row.cell("monthly_fee").parse_digits(10)
+      else fail row.mistake("monthly_fee has to be whole shillings, such as 2999"),
+    access: Access {
       tower: row.equipment(row.text("tower"), network),
       backup_towers: row.names("backup_towers").map(name => row.equipment(name, network)),
-    }
+    },
+  })
+}
 
-    subscribers.push(Subscriber { id, name: row.cell("name"), monthly_fee, access })
+fn refuse_repeats(listed: [Row], column: Str) {
+  var seen = Set<Text>()
+  for row in listed {
+    id = row.text(column)
+    if not seen.add(as_seen(id)) { fail row.mistake("\"{id}\" is listed twice") }
+  }
+}
+
+// Leaves out the differences that a spreadsheet doesn't show, and that pasted text often has:
+// invisible characters, the kind and number of spaces, and how an accent is encoded.
+fn as_seen(text: Str) -> Text {
+  var visible = ""
+  for char in text.chars {
+    is_hidden = unicode.is_default_ignorable(char) or char.is_unsafe_to_print()
+    if char.is_space() or not is_hidden { visible.push_char(char) }
   }
 
-  subscribers
+  unicode.nfc(unicode.words(visible).join(" "))
 }
 
 // `cells` are trimmed, and are in the order of the file's `columns`.
@@ -81,7 +96,7 @@ fn rows(file: File, text: Str) -> List<Row> {
   var all = List<Row>()
   {
     var reader = csv.named_reader(text, ',')
-    reader.rename_columns(name => unicode.trim(name).lower_ascii())
+    reader.rename_columns(name => as_seen(name).lower_ascii())
     positions = file.columns.words().map(column => {
       reader.names.find(column)
         else fail Mistake { file, line: 1, message: "there's no column named {column}" }
