@@ -136,6 +136,15 @@ test "a column that's there twice isn't guessed at" {
   ) fails Mistake { line: 1, .. }
 }
 
+test "two columns of notes are ignored, as one is" {
+  text = "ticket,Note,equipment,start,end,Note\nT1,mast,hill,1970-01-01 01:00,1970-01-01 02:00,wind"
+  expect with_file(:tickets, text).events == with_file(:tickets, sample(:tickets)).events
+}
+
+test "a missing column is reported on the header's own line" {
+  expect with_file(:tickets, "\n\nticket,equipment,start\n") fails Mistake { line: 3, .. }
+}
+
 test "a damaged file is read or refused, and never panics" (file: File, position: u8, byte: u8?) {
   var damaged = copy sample(file).bytes
   at = Int(position) % damaged.size
