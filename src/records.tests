@@ -141,6 +141,33 @@ test "two columns of notes are ignored, as one is" {
   expect with_file(:tickets, text).events == with_file(:tickets, sample(:tickets)).events
 }
 
+test "other columns change nothing, wherever they are and whatever they're called" (
+  file: File,
+  others: List<(u8, u8)>,
+) {
+  headings = ["note", "Note", " note", "", "end date"]
+  var table_cells = csv.rows(sample(file), ',')
+  for (position, choice) in others {
+    for line, edit cells in table_cells {
+      cell = if line == 0 { headings[Int(choice) % headings.size] } else { "other" }
+      cells.insert(Int(position) % (cells.size + 1), cell)
+    }
+  }
+
+  widened = table_cells.map(cells => cells.join(",")).join("\n")
+  expect rows(file, widened) == rows(file, sample(file))
+}
+
+test "a row with more or fewer cells than the header is refused" {
+  row = each("S1,2999,hill,,Amina", "S1,2999,hill,,Wanjiru, Amina,paid")
+  text = "subscriber,monthly_fee,tower,backup_towers,name,note\n{row}"
+  expect with_file(:subscribers, text) fails Mistake {
+    line: 2,
+    message: "a row has a different number of cells than the header",
+    ..,
+  }
+}
+
 test "a missing column is reported on the header's own line" {
   expect with_file(:tickets, "\n\nticket,equipment,start\n") fails Mistake { line: 3, .. }
 }
