@@ -95,14 +95,16 @@ data Row { file: File, line: Int, cells: List<Text> }
 fn rows(file: File, text: Str) -> List<Row> {
   var all = List<Row>()
   {
-    var reader = csv.named_reader(text, ',')
-    reader.rename_columns(name => as_seen(name).lower_ascii())
-    positions = file.columns.words().map(column => {
-      reader.names.find(column)
-        else fail Mistake { file, line: 1, message: "there's no column named {column}" }
-    })
-
+    // A named reader would refuse a repeated heading even on columns that are ignored.
+    var reader = csv.reader(text, ',')
+    if not reader.next() { fail Mistake { file, line: 1, message: "the file is empty" } }
+    headings = reader.row.map(heading => as_seen(heading).lower_ascii())
+    positions = column_positions(file, headings, reader.line)
     while reader.next() {
+      if reader.row.size != headings.size {
+        fail csv.ParseError { line: reader.line, kind: :wrong_cell_count }
+      }
+
       if reader.row.all(cell => cell.is_blank()) { continue }
       cells = positions.map(at => copy unicode.trim(reader.row[at]))
       all.push(Row { file, line: reader.line, cells })
@@ -112,6 +114,17 @@ fn rows(file: File, text: Str) -> List<Row> {
   }
 
   all
+}
+
+fn column_positions(file: File, headings: [Text], line: Int) -> List<Int> {
+  file.columns.words().map(column => {
+    if headings.count(heading => heading == column) > 1 {
+      fail Mistake { file, line, message: "two columns are named {column}" }
+    }
+
+    headings.find(column)
+      else fail Mistake { file, line, message: "there's no column named {column}" }
+  })
 }
 
 fn Row.mistake(self, message: Str) -> Mistake { Mistake { file: @file, line: @line, message } }
