@@ -27,20 +27,30 @@ def run(*options):
     return resource.getrusage(resource.RUSAGE_CHILDREN).ru_utime - before, output
 
 
-def seconds_per_byte(drops, towers):
-    spans = [f"{stamp(2 * n)},{stamp(2 * n + 1)}" for n in range(drops)]
+def seconds_per_byte(cause, count, towers):
+    spans = [f"{stamp(2 * n)},{stamp(2 * n + 1)}" for n in range(count)]
+    long_outage = f"T,fibre,{stamp(0)},{stamp(2 * count)}"
+    tickets, notices = {
+        "main link": ([f"T,fibre,{span}" for span in spans], []),
+        "backup link": ([long_outage, *(f"T,microwave,{span}" for span in spans)], []),
+        "maintenance": ([long_outage], [f"M,fibre,{span},{stamp(0)}" for span in spans]),
+    }[cause]
+    backup = "microwave" if cause == "backup link" else ""
     write("network", "equipment,uplink,backup_uplinks",
-          ["fibre,internet,", *(f"t{n},fibre," for n in range(towers))])
+          ["fibre,internet,", "microwave,internet,", *(f"t{n},fibre,{backup}" for n in range(towers))])
     write("subscribers", "subscriber,name,monthly_fee,tower,backup_towers",
           (f"S{n},Name,2999,t{n}," for n in range(towers)))
-    write("tickets", "ticket,equipment,start,end", (f"T,fibre,{span}" for span in spans))
-    write("maintenance", "notice,equipment,start,end,announced", [])
+    write("tickets", "ticket,equipment,start,end", tickets)
+    write("maintenance", "notice,equipment,start,end,announced", notices)
 
     seconds, output = run()
-    assert output.count(b"1 min  down  T\n") == drops * towers
+    assert output.count(b" 1 min  down ") == count * towers
     return (seconds - run("--summary")[0]) / len(output)
 
 
-ratio = seconds_per_byte(drops=16_000, towers=20) / seconds_per_byte(drops=250, towers=1280)
-print(f"A long timeline costs {ratio:.1f} times as much for each byte")
-assert ratio < 4
+ratios = {
+    cause: round(seconds_per_byte(cause, 10_000, towers=30) / seconds_per_byte(cause, 250, towers=1200), 1)
+    for cause in ["main link", "backup link", "maintenance"]
+}
+print(f"A long timeline's cost for each byte, over a short one's: {ratios}")
+assert max(ratios.values()) < 4
