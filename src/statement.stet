@@ -7,7 +7,7 @@ import ./network { Access, Network }
 import ./records { Subscriber }
 import ./recount { Recount }
 import ./report { number, signed }
-import ./timeline { Service, Timeline }
+import ./timeline { Service, Stretch, Timeline }
 
 table label(service: Service) -> Str {
   :main_route  => "connected"
@@ -45,23 +45,25 @@ fn timeline_text(network: Network, events: Events, access: Access, line: Timelin
   is_serving = network.serving(access)
   tickets = events.tickets.filter(ticket => is_serving[ticket.equipment])
   windows = events.windows.filter(window => is_serving[window.equipment])
+  interruptions = line.stretches.filter(stretch => stretch.service != :main_route)
+  tickets_during = overlapping(interruptions, tickets.map(ticket => ticket.span))
+  windows_during = overlapping(interruptions, windows.map(window => window.span))
 
   var rows = List<List<Text>>(), named_tickets = Set<Size>(), named_windows = Set<Size>()
-  for stretch in line.stretches {
-    if stretch.service == :main_route { continue }
-
+  for row, stretch in interruptions {
     // While a backup works, only the main route's failures matter.
     var ids = List<Text>(), failed = Set<Size>()
-    for at, ticket in tickets {
-      matters = stretch.service != :backup or is_on_route[ticket.equipment]
-      if not (matters and ticket.span.overlaps(stretch.span)) { continue }
+    for at in tickets_during[row] {
+      ticket = tickets[at]
+      if stretch.service == :backup and not is_on_route[ticket.equipment] { continue }
       ids.push(ticket.id)
       failed.add(ticket.equipment)
       named_tickets.add(at)
     }
 
-    for at, window in windows {
-      if not (window.span.overlaps(stretch.span) and failed.has(window.equipment)) { continue }
+    for at in windows_during[row] {
+      window = windows[at]
+      if not failed.has(window.equipment) { continue }
       ids.push(window.id)
       named_windows.add(at)
     }
@@ -88,6 +90,21 @@ fn timeline_text(network: Network, events: Events, access: Access, line: Timelin
 
   section("Timeline", rows, [:left, :right])
     + section("Tickets and notices", ticket_rows + window_rows, [:left, :left, :left, :right])
+}
+
+// For each stretch, lists the positions of the spans that overlap it. The stretches have to be in
+// order. A link that keeps dropping makes thousands of both, so this doesn't try every pair.
+fn overlapping(stretches: [Stretch], spans: [Span]) -> List<List<Size>> {
+  var positions = List.filled(stretches.size, List<Size>())
+  for position, span in spans {
+    first = stretches.partition_point(stretch => stretch.span.end <= span.start)
+    for at in first..stretches.size {
+      if not span.overlaps(stretches[at].span) { break }
+      positions[at].push(position)
+    }
+  }
+
+  positions
 }
 
 fn event_row(id: Str, equipment: Str, span: Span, role: Str) -> List<Text> {
