@@ -170,6 +170,9 @@ pub fn Recount.steps(self, subscriber: Subscriber) -> List<Step> {
   claim result.map(step => Change { reason: step.reason, minutes: step.minutes })
     == @history(subscriber).changes
 
+  // No step takes another's shillings: after each, the credit is the one for the minutes so far.
+  claim every done in 0..=result.size { @adds_up(subscriber, result[..done]) }
+
   history = @history(subscriber)
   var steps = List<Step>(), total = history.old_minutes, credit = @old_credit(subscriber)
   for at, change in history.changes {
@@ -178,6 +181,8 @@ pub fn Recount.steps(self, subscriber: Subscriber) -> List<Step> {
     invariant credit == @old_credit(subscriber) + steps.sum(step => step.shillings)
     invariant steps.map(step => Change { reason: step.reason, minutes: step.minutes })
       == history.changes[..at]
+    invariant total == history.old_minutes + steps.sum(step => step.minutes)
+    invariant every done in 0..=steps.size { @adds_up(subscriber, steps[..done]) }
 
     total += change.minutes
     before = replace(edit credit, @credit(subscriber, total))
@@ -185,6 +190,12 @@ pub fn Recount.steps(self, subscriber: Subscriber) -> List<Step> {
   }
 
   steps
+}
+
+spec fn Recount.adds_up(self, subscriber: Subscriber, steps: [Step]) -> Bool {
+  minutes = @history(subscriber).old_minutes + steps.sum(step => step.minutes)
+  Int.min_value() <= minutes <= Int.max_value()
+    and @old_credit(subscriber) + steps.sum(step => step.shillings) == @credit(subscriber, minutes)
 }
 
 // `minutes` has to be the subscriber's old minutes, or the total after one of the changes.
