@@ -37,6 +37,18 @@ spec fn minutes_for(changes: [Change], reason: Reason) -> Int {
   changes.sum(change => if change.reason == reason { change.minutes } else { 0 })
 }
 
+pub spec fn are_reasons_for(
+  changes: [Change],
+  tickets: [Ticket],
+  timeline: Timeline,
+  month: Span,
+) -> Bool {
+  minutes_for(changes, :backup) == -minutes_in(timeline.stretches, :backup)
+    and minutes_for(changes, :maintenance) == -minutes_in(timeline.stretches, :maintenance)
+    and minutes_for(changes, :after_month) == -tickets.sum(ticket => spill_after(ticket, month))
+    and minutes_for(changes, :before_month) == tickets.sum(ticket => spill_in(ticket, month))
+}
+
 // Returns the changes that aren't zero. `tickets` are those on the subscriber's main route.
 pub fn explain(
   old_minutes: Int,
@@ -53,12 +65,7 @@ pub fn explain(
   claim succeeds == (old_minutes == tickets.sum(ticket => old_share(ticket, month)))
 
   // The overlap is whatever these leave, so a mistake in one of them would hide there.
-  claim if succeeds {
-    minutes_for(result, :backup) == -minutes_in(timeline.stretches, :backup)
-      and minutes_for(result, :maintenance) == -minutes_in(timeline.stretches, :maintenance)
-      and minutes_for(result, :after_month) == -tickets.sum(ticket => spill_after(ticket, month))
-      and minutes_for(result, :before_month) == tickets.sum(ticket => spill_in(ticket, month))
-  }
+  claim if succeeds { are_reasons_for(result, tickets, timeline, month) }
 
   var inside = 0, after = 0, carried_over = 0
   for at, ticket in tickets {

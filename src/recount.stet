@@ -4,7 +4,7 @@ import ./clock { Span }
 import ./events { Events, Ticket }
 import ./legacy { Downtime, has_priced_by }
 import ./network { Access, Network }
-import ./reasons { Change, Reason, old_share }
+import ./reasons { Change, Reason, are_reasons_for, old_share }
 import ./records { Records, Subscriber }
 import ./timeline { Timeline, describes, minutes_in }
 
@@ -43,12 +43,34 @@ pub spec fn old_total(network: Network, tickets: [Ticket], tower: Size, month: S
   })
 }
 
+// The changes come from the history's own timeline, and all the tickets on the tower's main route.
+spec fn has_own_reasons(history: History, records: Records, tower: Size, month: Span) -> Bool {
+  opaque
+  tickets = on_main_route(records.network, records.events.tickets, tower)
+  are_reasons_for(history.changes, tickets, history.timeline, month)
+}
+
+spec fn on_main_route(network: Network, tickets: [Ticket], tower: Size) -> [Ticket] {
+  tickets.filter(ticket => network.is_on_main_route(tower, ticket.equipment))
+}
+
+// A ticket that has no minute in the month adds to none of its reasons.
+proof fn current_tickets_are_enough(history: History, records: Records, tower: Size, month: Span) {
+  spec current = records.events.tickets.filter(ticket => ticket.span.overlaps(month))
+  spec tickets = on_main_route(records.network, current, tower)
+
+  require are_reasons_for(history.changes, tickets, history.timeline, month)
+
+  claim has_own_reasons(history, records, tower, month)
+}
+
 // Each subscriber has the history of their own towers, and a credit at their own fee for the old
 // minutes and for the new.
 pub spec fn Recount.covers(self, records: Records, month: Span) -> Bool {
   every subscriber in records.subscribers {
     @histories.get(subscriber.access) is some(history)
       and is_history_of(history, records, subscriber.access, month)
+      and has_own_reasons(history, records, subscriber.access.tower, month)
       and has_credits(@credits, history, subscriber)
   }
 }
@@ -84,14 +106,21 @@ pub fn Recount.new(records: Records, month: time.YearMonth) -> Recount {
       is_history_of(history, records, access, span) and is_explained(history)
     }
 
+    invariant every access, history in histories {
+      has_own_reasons(history, records, access.tower, span)
+    }
+
     is_on_route = records.network.main_route(towers[at])
     tickets = current.tickets.filter(ticket => is_on_route[ticket.equipment])
-    histories[accesses[at]] = History {
+    history = History {
       old_minutes: old_minutes[at],
       new_minutes: line.minutes(:down),
       changes: reasons.explain(old_minutes[at], tickets, line, span),
       timeline: line,
     }
+
+    proof current_tickets_are_enough(history, records, towers[at], span)
+    histories[accesses[at]] = history
   }
 
   Recount { month, events: current, credits: price(records.subscribers, histories), histories }
