@@ -186,8 +186,10 @@ pub fn Network.main_route(self, tower: Size) -> List<Bool> {
   while equipment != internet {
     invariant count >= 0 and equipment == @above(tower, count) and is_on_route.size == @names.size
 
-    // All that the walk has passed is flagged, and nothing that's off the route.
+    // All that the walk has passed is flagged.
     invariant every done in 0..count { is_on_route.get(@above(tower, done)) == true }
+
+    // Nothing off the route is flagged.
     invariant every each, flag in is_on_route {
       if flag { @is_on_main_route(tower, each) }
     }
