@@ -1,6 +1,11 @@
 # Notes
 
 ## Open questions
+- **May a notice excuse equipment that had already failed?** Here it may. If a tower fails at 10:00
+  for four days, and work on it is announced at 10:30 to begin at once, the credit falls from the
+  whole fee to nothing. A notice period of a day or two would limit that. Or a notice could be
+  ignored while its equipment has been down ever since it was announced. That mustn't go by a
+  ticket's own start, or splitting the ticket would change the credit.
 - **Which minutes does maintenance excuse?** The spec only says to subtract it. Here a minute
   without service is subtracted if the subscriber would have had a path, had the equipment under
   announced maintenance been working. So work on a tower doesn't excuse a backbone failure at the
@@ -11,6 +16,13 @@
 - **Is the credit scale right?** The spec gives no figures, so those in legacy/outage_credits.py
   are made up. So is the old way of adding: whole tickets on the main route, in the month that they
   were opened.
+- **Should rows that are valid but suspicious be refused?** These are all taken as written. Refusing
+  them would also refuse some correct files.
+  - A ticket of any length. An end typed as 2062 for 2026 credits the whole fee every month.
+  - A line break in a quoted name or id. A stray `"` that begins one name and another that ends a
+    later one join those rows, so the first subscriber gets the last one's fee and towers, and the
+    others get nothing.
+  - Equipment with `;` in its name. As a backup, `a;b` means `a` and `b`, even if `a;b` is listed too.
 
 ## Rules that must always hold
 1. No minute is credited twice, however many failures overlap.
@@ -24,7 +36,10 @@
 - A maintenance window takes nothing down by itself. Only a ticket says that equipment was down.
 - A minute belongs to the month that it falls in, so a ticket that crosses a month's end is shared
   between the two months. The new credit can therefore be higher than the old.
-- A ticket needs an end. For one that's still open, write the first minute of the next month.
+- A ticket needs an end. For one that's still open, write the first minute of the next month, and
+  correct it before that month is run.
+- In the files, midnight is 00:00 of the next day, though a timeline prints it as 24:00.
+- A file can't be a link to somewhere outside the folder.
 - Tickets may share an id, as the halves of a split one might. Subscribers and equipment may not,
   even with a difference in invisible characters, in the kind or number of spaces between words, or
   in how an accent is encoded.
@@ -34,8 +49,8 @@
 - One wrong row, even from another month, stops the run before any credit is printed.
 - The network and the subscribers are taken to be the same all month.
 - A subscriber whose main route never failed appears only in the comparison, unless they're asked for.
-- A timeline line names each ticket that overlaps it on any of the subscriber's paths, or for
-  `on backup`, only those on the main route. It names each notice that overlaps it and is for the
-  same equipment as one of those tickets.
+- A timeline line names each ticket that overlaps it on the subscriber's towers or anything that
+  their main and backup uplinks lead to, or for `on backup`, only those on the main route. It names
+  each notice that overlaps it and is for the same equipment as one of those tickets.
 - The reasons are applied in a fixed order, and each shows the shillings by which it moves the
   credit from the line above. The scale has bands, so that may be 0.

@@ -41,13 +41,14 @@ The last of those prints:
     Total                                                      300         150        -150
 
 Only the minutes marked `down` are credited. The exit code is 1 for a mistake in the files, an
-unknown subscriber or an impossible answer from Python, 2 for a wrong argument or a file that can't
-be read, and 3 if output was lost, as on a full disk. A closed pipe, as after `| head`, ends it
-quietly with 141. If the Python module itself crashes, it ends with 101 and prints no credits.
+unknown subscriber or an answer from Python that fails the checks below, 2 for a wrong argument or a
+file that can't be read, and 3 if output was lost, as on a full disk. A closed pipe, as after
+`| head`, ends it quietly with 141. If the Python module crashes, or answers with a float or anything
+else that isn't a 64-bit integer, it says why, ends with 101 and prints no credits.
 
 ## The files
 
-The folder has four CSV files, like those in sample/. Other columns are ignored.
+The folder has four CSV files in UTF-8, like those in sample/. Other columns are ignored.
 
 | File | Columns |
 |-|-|
@@ -88,15 +89,17 @@ route is exactly the tower and the main uplinks above it.
 
 **Each subscriber's shillings** (src/credit_promises.stet and src/recount.stet):
 
-- The steps add up to the whole difference from the old credit to the new.
+- The steps add up to the whole difference from the old credit to the new. After each step, the
+  credit is the one for the minutes so far.
 - The old and the new credit come from one scale, at that subscriber's own minutes and fee.
 - Splitting a ticket never changes the new credit.
 
 The proofs can't see into Python. The last two hold provided that it always gives the same credit for
 the same minutes and fee, which is only tested.
 
-**The reasons** (src/reasons.stet): given a timeline and its main route's tickets, backups,
-maintenance and the month's two ends each get their own minutes, and the overlap gets the rest.
+**Each subscriber's reasons** (src/reasons.stet and src/recount.stet): backups and maintenance get
+their minutes from that subscriber's timeline, and the month's two ends from the tickets on their
+main route. The overlap gets the rest.
 
 ## What's checked on every run
 
@@ -109,12 +112,19 @@ month. Otherwise the command stops before it prints a credit.
 - Reading the files, which includes turning times into minutes, where each month begins and ends, and
   that valid files are accepted.
 - The Python module, and so the scale's bands and rounding.
-- That each subscriber's reasons are worked out from their own tickets, and how the shillings are
-  shared among the steps.
+- That no subscriber is listed twice. The proofs take each row as a different subscriber.
+- That the minutes left for the overlap are those that the old module counted more than once.
 - `--subscriber`, `--summary`, the exit codes and all the printing, including the totals and which
   tickets and notices a timeline line names.
 
 The tests compare every printed line with a slow model's, on generated networks with five subscribers
 who share towers and have different fees and backups. test/large.py compares each subscriber's minutes,
 credits, timeline and steps with a separate calculation, for 50,000 subscribers and 5,000 tickets,
-which the command does in about a second.
+which the command does in about a second. test/flapping.py checks that a link with thousands of
+tickets doesn't make each line slower to print.
+
+## Larger months
+
+The whole network is searched for each minute in which something changes, so ten times the equipment,
+subscribers and tickets takes about 45 seconds. A timeline is kept in memory for each combination of
+towers, so 8,000 outages on a link that feeds 900 towers take about 1 GB, or 270 MB with `--summary`.
