@@ -174,6 +174,151 @@ test "a ticket's id can't send commands to the terminal, or add a line" with sce
   })
 }
 
+const two_backbones: List<Text> = [
+  "fibre,internet,",
+  "microwave,internet,",
+  "ruiru,fibre,",
+  "kiambu,fibre,microwave",
+  "karen,microwave,",
+]
+
+fn write_rows(file: records.File, rows: [Text]) {
+  write_file("in/{file.name}.csv", "{file.columns.replace(" ", ",")}\n{rows.join("\n")}\n")
+}
+
+fn run_november(
+  subscribers: [Text],
+  tickets: [Text],
+  notices: [Text] = [],
+  network: [Text] = two_backbones,
+) -> CommandResult {
+  var result = CommandResult {}
+  scenarios.run(main, autostart: false, () => {
+    write_rows(:network, network)
+    write_rows(:subscribers, subscribers)
+    write_rows(:tickets, tickets)
+    write_rows(:maintenance, notices)
+    result = run_command("in 2026-11")
+  })
+
+  result
+}
+
+test "a notice that's written after a failure doesn't take its credit away" with scenarios {
+  expected = """
+    S-1 Amina, KSh 2,999 a month
+      Timeline
+        2026-11-03 10:00 to 2026-11-07 10:00  5,760 min  down  T-1, M-1
+      Tickets and notices
+        T-1  ruiru  2026-11-03 10:00 to 2026-11-07 10:00  5,760 min  main route
+        M-1  ruiru  2026-11-03 10:30 to 2026-11-07 10:00  5,730 min  announced late, so ignored
+      Credit
+        Old calculation  5,760 min  KSh  2,999
+        New calculation  5,760 min  KSh  2,999
+
+    Outage credits for November 2026, in KSh
+    Subscriber  Name     Fee  Old min  New min  Old credit  New credit  Difference
+    S-1         Amina  2,999    5,760    5,760       2,999       2,999           0
+    Total                                            2,999       2,999           0
+
+    """
+  result = run_november(
+    subscribers: ["S-1,Amina,2999,ruiru,"],
+    tickets: ["T-1,ruiru,2026-11-03 10:00,2026-11-07 10:00"],
+    notices: ["M-1,ruiru,2026-11-03 10:30,2026-11-07 10:00,2026-11-03 10:30"],
+  )
+  expect result == CommandResult { stdout: expected }
+}
+
+test "48 hours of notice are enough, and a minute less isn't" with scenarios {
+  expected = """
+    S-1 Amina, KSh 2,999 a month
+      Timeline
+        2026-11-10 01:00 to 05:00  240 min  maintenance  T-1, M-1
+        2026-11-20 01:00 to 05:00  240 min  down         T-2, M-2
+      Tickets and notices
+        T-1  ruiru  2026-11-10 01:00 to 05:00  240 min  main route
+        T-2  ruiru  2026-11-20 01:00 to 05:00  240 min  main route
+        M-1  ruiru  2026-11-10 01:00 to 05:00  240 min  announced
+        M-2  ruiru  2026-11-20 01:00 to 05:00  240 min  announced late, so ignored
+      Credit
+        Old calculation         480 min  KSh  300
+        Announced maintenance  -240 min         0
+        New calculation         240 min  KSh  300
+
+    Outage credits for November 2026, in KSh
+    Subscriber  Name     Fee  Old min  New min  Old credit  New credit  Difference
+    S-1         Amina  2,999      480      240         300         300           0
+    Total                                              300         300           0
+
+    """
+  result = run_november(
+    subscribers: ["S-1,Amina,2999,ruiru,"],
+    tickets: [
+      "T-1,ruiru,2026-11-10 01:00,2026-11-10 05:00",
+      "T-2,ruiru,2026-11-20 01:00,2026-11-20 05:00",
+    ],
+    notices: [
+      "M-1,ruiru,2026-11-10 01:00,2026-11-10 05:00,2026-11-08 01:00",
+      "M-2,ruiru,2026-11-20 01:00,2026-11-20 05:00,2026-11-18 01:01",
+    ],
+  )
+  expect result == CommandResult { stdout: expected }
+}
+
+test "a notice is ignored unless its equipment worked for a minute since, in any month"
+    with scenarios {
+  expected = """
+    S-1 Amina, KSh 2,999 a month
+      Timeline
+        2026-11-01 00:00 to 2026-11-04 10:00  4,920 min  down  T-2, M-1
+      Tickets and notices
+        T-2  ruiru  2026-10-31 08:00 to 2026-11-04 10:00  5,880 min  main route
+        M-1  ruiru  2026-11-01 10:30 to 2026-11-04 10:00  4,290 min  already down, so ignored
+      Credit
+        Old calculation                       0 min  KSh       0
+        Tickets opened before the month  +4,920 min       +2,999
+        New calculation                   4,920 min  KSh   2,999
+
+    S-3 Juma, KSh 2,000 a month
+      Timeline
+        2026-11-01 00:00 to 10:30               630 min  down         T-4
+        2026-11-01 10:30 to 2026-11-04 10:00  4,290 min  maintenance  T-4, M-2
+      Tickets and notices
+        T-4  karen  2026-10-31 08:01 to 2026-11-04 10:00  5,879 min  main route
+        M-2  karen  2026-11-01 10:30 to 2026-11-04 10:00  4,290 min  announced
+      Credit
+        Old calculation                       0 min  KSh       0
+        Tickets opened before the month  +4,920 min       +2,000
+        Announced maintenance            -4,290 min       -1,800
+        New calculation                     630 min  KSh     200
+
+    Outage credits for November 2026, in KSh
+    Subscriber  Name     Fee  Old min  New min  Old credit  New credit  Difference
+    S-1         Amina  2,999        0    4,920           0       2,999      +2,999
+    S-3         Juma   2,000        0      630           0         200        +200
+    Total                                                0       3,199      +3,199
+
+    """
+  result = run_november(
+    subscribers: [
+      "S-1,Amina,2999,ruiru,",
+      "S-3,Juma,2000,karen,",
+    ],
+    tickets: [
+      "T-1,ruiru,2026-10-30 10:00,2026-10-31 08:00",
+      "T-2,ruiru,2026-10-31 08:00,2026-11-04 10:00",
+      "T-3,karen,2026-10-30 10:00,2026-10-31 08:00",
+      "T-4,karen,2026-10-31 08:01,2026-11-04 10:00",
+    ],
+    notices: [
+      "M-1,ruiru,2026-11-01 10:30,2026-11-04 10:00,2026-10-30 10:30",
+      "M-2,karen,2026-11-01 10:30,2026-11-04 10:00,2026-10-30 10:30",
+    ],
+  )
+  expect result == CommandResult { stdout: expected }
+}
+
 // Returns the lines that the command prints for January 1970, without their padding.
 fn printed(options: Str) -> List<Text> {
   result = run_command("in 1970-01 {options}")
