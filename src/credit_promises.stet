@@ -2,7 +2,7 @@
 // `Recount.new` claims what these require: that the recount covers the records, and that it's
 // priced by whatever scale Python's answers follow.
 import ./clock { Minute, Span }
-import ./events { Events, Ticket, failures, has_failed, is_excused }
+import ./events { Events, Ticket, Window, failures, has_failed }
 import ./legacy { Downtime }
 import ./links { Chain, is_working_path }
 import ./network { Access, Network }
@@ -73,23 +73,36 @@ pub proof fn a_working_path_earns_nothing(
   )
 }
 
-// Each way from the internet to one of the towers has a hop with a ticket open, and with no work
-// that was announced in time. There may be notices for anything else.
+// The work was announced less than 48 hours ahead, or its equipment was down without a break from
+// then into the window. This is the owner's wording, so it doesn't call the rule that it checks.
+spec fn is_no_excuse(events: Events, window: Window) -> Bool {
+  window.span.start - window.announced < 48 * 60
+    or every minute in window.announced..=window.span.start {
+      has_failed(events, window.equipment, minute)
+    }
+}
+
+// Each way from the internet to one of the towers has a hop with a ticket open, and with no notice
+// that's an excuse. There may be notices for anything else.
 spec fn is_cut_off(network: Network, events: Events, access: Access, minute: Int) -> Bool {
   nothing_failed = range_list(0, network.links.size()).map(_ => false)
   every chain: Chain {
     every tower in [access.tower] + access.backup_towers {
       if is_working_path(network.links, nothing_failed, chain.hops, tower) {
         any hop in chain.hops {
-          has_failed(events, hop, minute) and not is_excused(events, hop, minute)
+          has_failed(events, hop, minute) and every window in events.windows {
+            if window.equipment == hop and window.span.start <= minute < window.span.end {
+              is_no_excuse(events, window)
+            }
+          }
         }
       }
     }
   }
 }
 
-// Nobody loses a minute's credit to a late notice, to work on other equipment, or to a backup that
-// had failed too.
+// Nobody loses a minute's credit to a late notice, to a notice for what had already failed, to work
+// on other equipment, or to a backup that had failed too.
 pub proof fn an_unannounced_outage_is_credited(
   recount: Recount,
   records: Records,

@@ -1,7 +1,7 @@
 // These tests run the real main, and the real Python module, on sample/ and on generated files.
 import server/scenarios { CommandResult, run_command, write_file }
 import ./legacy { Legacy }
-import ./model { World, subscriber_id }
+import ./model { Account, Event, Lead, Notice, Slot, World, subscriber_id }
 import ./model_output
 
 const sample = embed "../sample/"
@@ -346,4 +346,19 @@ fn check_against_model(world: World) {
 
 test "every line that's printed matches the model's" (world: World) with scenarios {
   check_against_model(world)
+}
+
+// Generated tickets seldom follow one another on a notice's own site, so here they all do.
+test "a notice is judged as the model judges it, by every ticket on its site" (
+  spans: [(Slot, Slot); 3],
+  window: (Slot, Slot),
+  lead: Lead,
+) with scenarios {
+  check_against_model(World {
+    main_choices: [0; 4],
+    backups: [],
+    accounts: [Account { plan: :home, tower: :a, backup_towers: [] }; 5],
+    tickets: spans.map(((one, other)) => Event { site: :a, one, other }),
+    notices: [Notice { work: Event { site: :a, one: window.0, other: window.1 }, lead }],
+  })
 }

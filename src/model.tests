@@ -9,8 +9,8 @@ pub type Site = a | b | c | d
 
 // The hours around the start and the end of January 1970, which has 744. Nothing changes between
 // two of them. Their differences fall in every band of the scale.
-const hours = [-3, 0, 1, 2, 4, 7, 13, 40, 61, 742, 744, 747]
-pub type Slot = Int where 0 <= it < 12
+const hours = [-60, -48, -3, 0, 1, 2, 4, 7, 13, 40, 61, 742, 744, 747]
+pub type Slot = Int where 0 <= it < 14
 
 pub data Event { site: Site, one: Slot, other: Slot }
 
@@ -18,9 +18,19 @@ pub fn Event.start(self) -> Int { hours[min(@one, @other)] }
 pub fn Event.end(self) -> Int { hours[max(@one, @other)] }
 fn Event.covers(self, hour: Int) -> Bool { @start() <= hour < @end() }
 
-pub data Notice { work: Event, announced: Slot }
+// How long before its start the work was announced.
+pub table Lead | hours: Int {
+  just_enough  | 48
+  an_hour_more | 49
+  early        | 60
+  too_short    | 47
+  afterward    | -1
+}
 
-pub fn Notice.is_in_time(self) -> Bool { hours[@announced] <= @work.start() }
+pub data Notice { work: Event, lead: Lead }
+
+fn Notice.announced(self) -> Int { @work.start() - @lead.hours }
+pub fn Notice.is_in_time(self) -> Bool { @lead.hours >= 48 }
 
 // There are few fees, so that subscribers often share one. 5% of the odd ones needs rounding.
 pub table Plan | fee: Int {
@@ -77,7 +87,7 @@ pub fn World.csv(self, file: File) -> Text {
     })
     :tickets => List.filled_by(@tickets.size, at => "{ticket_id(at)},{@tickets[at].cells()}")
     :maintenance => List.filled_by(@notices.size, at => {
-      "{notice_id(at)},{@notices[at].work.cells()},{stamp(hours[@notices[at].announced])}"
+      "{notice_id(at)},{@notices[at].work.cells()},{stamp(@notices[at].announced())}"
     })
   }
 
@@ -106,10 +116,23 @@ pub fn World.is_on_any_path(self, account: Account, site: Site) -> Bool {
   @reaches(account.tower, site, []) or account.backup_towers.any(tower => @reaches(tower, site, []))
 }
 
+fn World.down_at(self, hour: Int) -> List<Site> {
+  @tickets.filter(ticket => ticket.covers(hour)).map(ticket => ticket.site)
+}
+
+pub fn World.counts(self, notice: Notice) -> Bool {
+  if not notice.is_in_time() { return false }
+  for hour in notice.announced()..=notice.work.start() {
+    if not @down_at(hour).has(notice.work.site) { return true }
+  }
+
+  false
+}
+
 fn World.service(self, account: Account, hour: Int) -> Service {
-  down = @tickets.filter(ticket => ticket.covers(hour)).map(ticket => ticket.site)
+  down = @down_at(hour)
   unplanned = down.filter(site => not @notices.any(notice => {
-    notice.work.site == site and notice.work.covers(hour) and notice.is_in_time()
+    notice.work.site == site and notice.work.covers(hour) and @counts(notice)
   }))
 
   if not down.any(site => @is_on_route(account.tower, site)) {

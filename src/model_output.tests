@@ -35,7 +35,14 @@ fn timeline(world: World, account: Account) -> List<Text> {
       })
 
       if not (has_failed and notice.work.overlaps(period)) { continue }
-      role = if notice.is_in_time() { "announced" } else { "announced late, so ignored" }
+      role = if world.counts(notice) {
+        "announced"
+      } else if notice.is_in_time() {
+        "already down, so ignored"
+      } else {
+        "announced late, so ignored"
+      }
+
       ids.push(notice_id(at))
       notices[at] = "{notice_id(at)} {event_text(notice.work)} {role}"
     }

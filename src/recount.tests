@@ -67,7 +67,7 @@ test "every set of failures matches the model, however many backups there are" (
 
   for set in 0..16 {
     failed = Site.all.filter(site => ((set >> Int(site)) & 1) == 1)
-    tickets = failed.map(site => Event { site, one: 1, other: 2 })
+    tickets = failed.map(site => Event { site, one: 3, other: 4 })
     world = World { main_choices, backups, accounts, tickets, notices: [] }
     expect recounted(file => world.csv(file)).map(outcome => outcome.history.new_minutes)
       == accounts.map(account => if world.is_online(account, failed) { 0 } else { 60 })
