@@ -1,18 +1,11 @@
 # Notes
 
 ## Open questions
-- **May a notice excuse equipment that had already failed?** Here it may. If a tower fails at 10:00
-  for four days, and work on it is announced at 10:30 to begin at once, the credit falls from the
-  whole fee to nothing. A notice period of a day or two would limit that. Or a notice could be
-  ignored while its equipment has been down ever since it was announced. That mustn't go by a
-  ticket's own start, or splitting the ticket would change the credit.
 - **Which minutes does maintenance excuse?** The spec only says to subtract it. Here a minute
   without service is subtracted if the subscriber would have had a path, had the equipment under
   announced maintenance been working. So work on a tower doesn't excuse a backbone failure at the
   same time. But if the main link fails while the backup is off for announced work, those minutes
   are subtracted. Should they be credited?
-- **How much notice makes maintenance "announced"?** The spec gives no period, so any notice up to
-  the minute that the work begins will do. A window that was announced later excuses nothing.
 - **Is the credit scale right?** The spec gives no figures, so those in legacy/outage_credits.py
   are made up. So is the old way of adding: whole tickets on the main route, in the month that they
   were opened.
@@ -31,9 +24,13 @@
 4. Every minute with no working path is credited, unless announced maintenance caused it.
 5. The old and the new credit come from the same scale, and neither is more than the monthly fee.
 6. The reasons given account for the whole difference from the old credit.
+7. Adding a ticket never lowers the new minutes.
+8. A notice never excuses equipment that was down without a break from its announcement into its
+   window.
 
 ## Other rules
 - A maintenance window takes nothing down by itself. Only a ticket says that equipment was down.
+- A notice that was late, and whose equipment was already down too, is shown as late.
 - A minute belongs to the month that it falls in, so a ticket that crosses a month's end is shared
   between the two months. The new credit can therefore be higher than the old.
 - A ticket needs an end. For one that's still open, write the first minute of the next month, and

@@ -46,6 +46,16 @@ file that can't be read, and 3 if output was lost, as on a full disk. A closed p
 `| head`, ends it quietly with 141. If the Python module crashes, or answers with a float or anything
 else that isn't a 64-bit integer, it says why, ends with 101 and prints no credits.
 
+## Announced maintenance
+
+A notice counts only if it passes both of these tests. Otherwise all of it excuses nothing.
+
+- It was announced at least 48 hours before its window starts. If not, it's shown as
+  `announced late, so ignored`.
+- Its own equipment worked for at least one minute from the announcement to the window's first
+  minute, both included. If not, it's shown as `already down, so ignored`. This goes by every ticket
+  on that equipment, so keep earlier months' tickets in tickets.csv.
+
 ## The files
 
 The folder has four CSV files in UTF-8, like those in sample/. Other columns are ignored.
@@ -72,15 +82,17 @@ The proofs begin with the rows as they've been read, and end with the figures be
 They cover every network and every set of subscribers, tickets and notices, in any run that gets as
 far as a result.
 
-**Each subscriber's minutes** (src/credit_promises.stet, src/promises.stet and src/timeline.stet):
+**Each subscriber's minutes** (src/credit_promises.stet, src/promises.stet, src/timeline.stet and
+src/events.stet):
 
 - Each subscriber gets the timeline of their own towers, with no gap or overlap in the month.
 - No minute is credited twice. The new minutes are a count of the month's minutes, each taken once.
 - A subscriber with one complete working path is counted as connected.
 - A minute is credited exactly when no path worked, and none would have with the equipment under
   announced maintenance working.
-- If each path has a failure that wasn't announced in time, the minute is credited, whatever other
-  notices there are.
+- A notice counts exactly when it passes the two tests above.
+- If each path has a failure with no notice, or only with notices that were late or whose equipment
+  was already down, the minute is credited, whatever other notices there are.
 - Splitting a ticket into two adjoining tickets never changes the new minutes.
 - Adding a ticket never lowers the new minutes.
 

@@ -2,14 +2,16 @@
 // `Recount.new` claims what these require: that the recount covers the records, and that it's
 // priced by whatever scale Python's answers follow.
 import ./clock { Minute, Span }
-import ./events { Events, Ticket, Window, failures, has_failed }
+import ./events {
+  Events, Ticket, Window, failures, has_failed, has_worked_since, unplanned_failures,
+}
 import ./legacy { Downtime }
 import ./links { Chain, is_working_path }
 import ./network { Access, Network }
 import ./promises { down_minutes, is_split }
 import ./records { Records, Subscriber }
 import ./recount { Recount, old_total }
-import ./timeline { service_at }
+import ./timeline { is_connected, service_at }
 
 // The new minutes are a count of the month's minutes, each taken once, in which this subscriber was
 // down. The old minutes are the sum of their main route's tickets. Both credits are the scale's, at
@@ -204,4 +206,32 @@ proof fn stays_down(network: Network, fewer: Events, more: Events, access: Acces
   claim if service_at(network, fewer, access, minute) == :down {
     service_at(network, more, access, minute) == :down
   }
+
+  // Another ticket can stop a notice from counting, but can't make one count.
+  prove every window in more.windows {
+    if has_worked_since(more, window) { has_worked_since(fewer, window) }
+  }
+
+  spec count = network.links.size()
+  repairs_keep_service(
+    network,
+    access,
+    failures(more, count, minute),
+    failures(fewer, count, minute),
+  )
+  repairs_keep_service(
+    network,
+    access,
+    unplanned_failures(more, count, minute),
+    unplanned_failures(fewer, count, minute),
+  )
+}
+
+proof fn repairs_keep_service(network: Network, access: Access, before: [Bool], after: [Bool]) {
+  require before.size == after.size,
+    every at, flag in after {
+      if flag { before[at] }
+    }
+
+  claim if is_connected(network, before, access) { is_connected(network, after, access) }
 }

@@ -1,6 +1,8 @@
 // Outage tickets and maintenance windows, and what they say about any one minute.
 import ./clock { Minute, Span }
 
+const notice_period = 48 * 60
+
 pub data Ticket { id: Text, equipment: Size, span: Span }
 
 // A window takes nothing down by itself. It only excuses its equipment's tickets.
@@ -8,7 +10,12 @@ pub data Window { id: Text, equipment: Size, span: Span, announced: Minute }
 
 pub data Events { tickets: List<Ticket>, windows: List<Window> }
 
-pub fn Window.was_announced_in_time(self) -> Bool { @announced <= @span.start }
+// A notice that doesn't count excuses nothing.
+pub type Standing = counts | late | already_down
+pub data Notice { window: Window, standing: Standing }
+
+// The events of one month. Its notices are already judged, since that takes earlier tickets too.
+pub data Excerpt { tickets: List<Ticket>, notices: List<Notice> }
 
 pub spec fn has_failed(events: Events, equipment: Int, minute: Int) -> Bool {
   any ticket in events.tickets {
@@ -16,10 +23,28 @@ pub spec fn has_failed(events: Events, equipment: Int, minute: Int) -> Bool {
   }
 }
 
+// The equipment worked in some minute from the announcement to the window's first, both included.
+pub spec fn has_worked_since(events: Events, window: Window) -> Bool {
+  any minute in window.announced..=window.span.start {
+    not has_failed(events, window.equipment, minute)
+  }
+}
+
+pub spec fn standing_of(events: Events, window: Window) -> Standing {
+  if window.announced + notice_period > window.span.start {
+    :late
+  } else if has_worked_since(events, window) {
+    :counts
+  } else {
+    :already_down
+  }
+}
+
 pub spec fn is_excused(events: Events, equipment: Int, minute: Int) -> Bool {
   any window in events.windows {
     window.equipment == equipment
-      and window.announced <= window.span.start <= minute < window.span.end
+      and window.span.start <= minute < window.span.end
+      and standing_of(events, window) == :counts
   }
 }
 
@@ -42,11 +67,35 @@ pub spec fn agree(first: Events, first_minute: Int, second: Events, second_minut
   }
 }
 
+pub spec fn Excerpt.has_failed(self, equipment: Int, minute: Int) -> Bool {
+  any ticket in @tickets {
+    ticket.equipment == equipment and ticket.span.start <= minute < ticket.span.end
+  }
+}
+
+pub spec fn Excerpt.is_excused(self, equipment: Int, minute: Int) -> Bool {
+  any notice in @notices {
+    notice.window.equipment == equipment
+      and notice.window.span.start <= minute < notice.window.span.end
+      and notice.standing == :counts
+  }
+}
+
+// The excerpt says of the minute what the whole record does.
+pub spec fn Excerpt.is_true_to(self, events: Events, minute: Int) -> Bool {
+  every equipment: Size {
+    @has_failed(equipment, minute) == has_failed(events, equipment, minute)
+      and @is_excused(equipment, minute) == is_excused(events, equipment, minute)
+  }
+}
+
 pub data Failures { all: List<Bool>, unplanned: List<Bool> }
 
-pub fn Events.failures_at(self, count: Size, minute: Minute) -> Failures {
-  claim result.all == failures(self, count, minute)
-  claim result.unplanned == unplanned_failures(self, count, minute)
+pub fn Excerpt.failures_at(self, count: Size, minute: Minute) -> Failures {
+  claim result.all == range_list(0, count).map(equipment => @has_failed(equipment, minute))
+  claim result.unplanned == range_list(0, count).map(equipment => {
+    @has_failed(equipment, minute) and not @is_excused(equipment, minute)
+  })
 
   var all = List.filled(count, false)
   for ticket in @tickets {
@@ -54,9 +103,9 @@ pub fn Events.failures_at(self, count: Size, minute: Minute) -> Failures {
   }
 
   var unplanned = all
-  for window in @windows {
-    if window.was_announced_in_time() and window.span.has(minute) {
-      unplanned[window.equipment] = false
+  for notice in @notices {
+    if notice.standing == :counts and notice.window.span.has(minute) {
+      unplanned[notice.window.equipment] = false
     }
   }
 
@@ -64,10 +113,15 @@ pub fn Events.failures_at(self, count: Size, minute: Minute) -> Failures {
 }
 
 // Returns the first minute after `now` in which something begins or ends, or else `limit`.
-pub fn Events.next_change(self, now: Minute, limit: Minute) -> Minute {
+pub fn Excerpt.next_change(self, now: Minute, limit: Minute) -> Minute {
   require now < limit
   claim now < result <= limit
-  claim every minute in now..result { agree(self, minute, self, now) }
+  claim every minute in now..result {
+    every equipment: Size {
+      @has_failed(equipment, minute) == @has_failed(equipment, now)
+        and @is_excused(equipment, minute) == @is_excused(equipment, now)
+    }
+  }
 
   var next = limit
   for at, ticket in @tickets {
@@ -76,10 +130,10 @@ pub fn Events.next_change(self, now: Minute, limit: Minute) -> Minute {
     next = next_edge(ticket.span, now, next)
   }
 
-  for at, window in @windows {
-    invariant every each in @windows[..at] { has_no_edge(each.span, now, next) }
+  for at, notice in @notices {
+    invariant every each in @notices[..at] { has_no_edge(each.window.span, now, next) }
 
-    next = next_edge(window.span, now, next)
+    next = next_edge(notice.window.span, now, next)
   }
 
   next
@@ -100,12 +154,74 @@ fn next_edge(span: Span, now: Minute, limit: Minute) -> Minute {
 }
 
 // Leaves out what has no minute in the span, since the files may go back for years.
-pub fn Events.during(self, span: Span) -> Events {
-  claim every minute in span.start..span.end { agree(result, minute, self, minute) }
+pub fn Events.during(self, span: Span) -> Excerpt {
+  claim every minute in span.start..span.end { result.is_true_to(self, minute) }
   claim result.tickets == @tickets.filter(ticket => ticket.span.overlaps(span))
+  claim every notice in result.notices { notice.standing == standing_of(self, notice.window) }
 
-  Events {
+  Excerpt {
     tickets: @tickets.filter(ticket => ticket.span.overlaps(span)),
-    windows: @windows.filter(window => window.span.overlaps(span)),
+    notices: @judge(@windows.filter(window => window.span.overlaps(span))),
   }
+}
+
+fn Events.judge(self, windows: [Window]) -> List<Notice> {
+  claim result == windows.map(window => Notice { window, standing: standing_of(self, window) })
+
+  by_equipment = @tickets_by_equipment()
+  var notices = List<Notice>()
+  for at, window in windows {
+    invariant notices
+      == windows[..at].map(each => Notice { window: each, standing: standing_of(self, each) })
+
+    tickets = by_equipment.get(window.equipment) else []
+    standing: Standing = if window.span.start - window.announced < notice_period {
+      :late
+    } else if first_working_minute(tickets, window.announced) <= window.span.start {
+      :counts
+    } else {
+      :already_down
+    }
+
+    prove standing == standing_of(self, window)
+    notices.push(Notice { window, standing })
+  }
+
+  notices
+}
+
+spec fn is_in_order(tickets: [Ticket]) -> Bool {
+  tickets.sorted((a, b) => a.span.start < b.span.start)
+}
+
+fn Events.tickets_by_equipment(self) -> Map<Size, List<Ticket>> {
+  claim every ticket in @tickets {
+    result.get(ticket.equipment) is some(its) and its.has(ticket)
+  }
+
+  claim every equipment, its in result {
+    is_in_order(its)
+      and every ticket in its { ticket.equipment == equipment and @tickets.has(ticket) }
+  }
+
+  var groups = @tickets.group_by(ticket => ticket.equipment)
+  for _, edit its in groups { its.sort_by_int(ticket => ticket.span.start) }
+  groups
+}
+
+// Returns the first minute from `from` on that no ticket covers.
+fn first_working_minute(tickets: [Ticket], from: Minute) -> Minute {
+  proved require is_in_order(tickets)
+  claim from <= result and every ticket in tickets { not ticket.span.has(result) }
+  claim every minute in from..result {
+    any ticket in tickets { ticket.span.start <= minute < ticket.span.end }
+  }
+
+  var first = from
+  for ticket in tickets {
+    if ticket.span.start > first { break }
+    first = max(first, ticket.span.end)
+  }
+
+  first
 }

@@ -1,23 +1,50 @@
-fn sample(announced: Minute) -> Events {
-  Events {
-    tickets: [Ticket { id: "T", equipment: 1, span: Span { start: 10, end: 30 } }],
-    windows: [Window { id: "M", equipment: 1, span: Span { start: 20, end: 40 }, announced }],
-  }
+const two_days = 48 * 60
+
+fn ticket(start: Minute, end: Minute, equipment: Size = 1) -> Ticket {
+  Ticket { id: "T", equipment, span: Span { start, end } }
 }
+
+// There's work on equipment 1 in the minutes 20 to 40.
+fn sample(announced: Minute = -two_days, tickets: [Ticket] = [ticket(10, 30)]) -> Events {
+  window = Window { id: "M", equipment: 1, span: Span { start: 20, end: 40 }, announced }
+  Events { tickets, windows: [window] }
+}
+
+fn Events.current(self) -> Excerpt { @during(Span { start: 0, end: 100 }) }
 
 test "a ticket covers its first minute, and not its last" {
-  expect sample(0).failures_at(2, each(10, 29)).all == [false, true]
-  expect sample(0).failures_at(2, each(9, 30)).all == [false, false]
+  expect sample().current().failures_at(2, each(10, 29)).all == [false, true]
+  expect sample().current().failures_at(2, each(9, 30)).all == [false, false]
 }
 
-test "a window excuses a failure only if it was announced by the time that it began" {
-  expect sample(20).failures_at(2, 25).unplanned == [false, false]
-  expect sample(21).failures_at(2, 25).unplanned == [false, true]
-  expect sample(20).failures_at(2, 19).unplanned == [false, true]
+test "a window excuses a failure only if it was announced 48 hours before it began" {
+  expect sample(20 - two_days).current().failures_at(2, 25).unplanned == [false, false]
+  expect sample(21 - two_days).current().failures_at(2, 25).unplanned == [false, true]
+  expect sample(20 - two_days).current().failures_at(2, 19).unplanned == [false, true]
 }
 
-expect [0, 10, 20, 30].map(now => sample(0).next_change(now, 35)) == [10, 20, 30, 35]
+fn standing_after(tickets: [Ticket]) -> Standing {
+  sample(-two_days, tickets).current().notices[0].standing
+}
+
+test standing_after {
+  [ticket(-two_days, 21)]                           => :already_down
+  [ticket(1 - two_days, 21)]                        => :counts
+  [ticket(-two_days, 20), ticket(21, 40)]           => :counts
+  [ticket(-9, 40), ticket(-9999, -9)]               => :already_down
+  [ticket(-8, 40), ticket(-9999, -9)]               => :counts
+  [ticket(-9999, 5), ticket(-9, -8), ticket(5, 40)] => :already_down
+  [ticket(-9, 40), ticket(-9999, -9, equipment: 2)] => :counts
+}
+
+test "a notice that fails both tests is late" {
+  expect sample(15).current().notices[0].standing == :late
+}
+
+expect [0, 10, 20, 30].map(now => sample().current().next_change(now, 35)) == [10, 20, 30, 35]
 
 test "only what falls in a span is kept" {
-  expect sample(0).during(Span { start: 30, end: 50 }) == Events { ..sample(0), tickets: [] }
+  notices: List<Notice> = [Notice { window: sample().windows[0], standing: :counts }]
+  expect sample().during(Span { start: 30, end: 50 }) == Excerpt { tickets: [], notices }
+  expect sample().during(Span { start: 40, end: 50 }) == Excerpt { tickets: [], notices: [] }
 }

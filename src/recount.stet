@@ -1,7 +1,7 @@
 // Works out a month both ways, and prices both with the old scale.
 import time
 import ./clock { Span }
-import ./events { Events, Ticket }
+import ./events { Excerpt, Ticket }
 import ./legacy { Downtime, has_priced_by }
 import ./network { Access, Network }
 import ./reasons { Change, Reason, are_reasons_for, old_share }
@@ -13,7 +13,7 @@ pub data History { timeline: Timeline, old_minutes: Int, new_minutes: Int, chang
 
 pub type Recount {
   pub readonly month: time.YearMonth,
-  pub readonly events: Events,  // only those that fall in the month
+  pub readonly events: Excerpt,
   histories: Map<Access, History>,
   credits: Map<Downtime, Int>,
 }

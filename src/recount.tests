@@ -1,4 +1,5 @@
 // Compares the recount with the slow model, from the CSV text on.
+import ./events { Events }
 import ./model { Account, Event, Site, Tally, World, stamp }
 import ./records { File }
 import ./samples { access, sample_network, ticket }

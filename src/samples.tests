@@ -27,5 +27,6 @@ pub fn ticket(site: Site, start: Minute, end: Minute) -> Ticket {
 }
 
 pub fn window(site: Site, start: Minute, end: Minute) -> Window {
-  Window { id: "M{start}", equipment: number(site), span: Span { start, end }, announced: start }
+  span = Span { start, end }
+  Window { id: "M{start}", equipment: number(site), span, announced: start - 48 * 60 }
 }

@@ -2,7 +2,7 @@
 import printf
 import unicode { Align }
 import ./clock { Span }
-import ./events { Events }
+import ./events { Excerpt, Notice, Standing }
 import ./network { Access, Network }
 import ./records { Subscriber }
 import ./recount { Recount }
@@ -14,6 +14,12 @@ table label(service: Service) -> Str {
   :backup      => "on backup"
   :maintenance => "maintenance"
   :down        => "down"
+}
+
+table verdict(standing: Standing) -> Str {
+  :counts       => "announced"
+  :late         => "announced late, so ignored"
+  :already_down => "already down, so ignored"
 }
 
 // Keeps the timelines that it has written, since many subscribers share each one.
@@ -40,16 +46,16 @@ pub fn Writer.statement(
 }
 
 // Lists the interruptions, and then the tickets and notices that they name.
-fn timeline_text(network: Network, events: Events, access: Access, line: Timeline) -> Text {
+fn timeline_text(network: Network, events: Excerpt, access: Access, line: Timeline) -> Text {
   is_on_route = network.main_route(access.tower)
   is_serving = network.serving(access)
   tickets = events.tickets.filter(ticket => is_serving[ticket.equipment])
-  windows = events.windows.filter(window => is_serving[window.equipment])
+  notices = events.notices.filter(notice => is_serving[notice.window.equipment])
   interruptions = line.stretches.filter(stretch => stretch.service != :main_route)
   tickets_during = overlapping(interruptions, tickets.map(ticket => ticket.span))
-  windows_during = overlapping(interruptions, windows.map(window => window.span))
+  notices_during = overlapping(interruptions, notices.map(notice => notice.window.span))
 
-  var rows = List<List<Text>>(), named_tickets = Set<Size>(), named_windows = Set<Size>()
+  var rows = List<List<Text>>(), named_tickets = Set<Size>(), named_notices = Set<Size>()
   for row, stretch in interruptions {
     // While a backup works, only the main route's failures matter.
     var ids = List<Text>(), failed = Set<Size>()
@@ -61,11 +67,11 @@ fn timeline_text(network: Network, events: Events, access: Access, line: Timelin
       named_tickets.add(at)
     }
 
-    for at in windows_during[row] {
-      window = windows[at]
+    for at in notices_during[row] {
+      window = notices[at].window
       if not failed.has(window.equipment) { continue }
       ids.push(window.id)
-      named_windows.add(at)
+      named_notices.add(at)
     }
 
     rows.push([
@@ -82,14 +88,13 @@ fn timeline_text(network: Network, events: Events, access: Access, line: Timelin
     event_row(ticket.id, network.names[ticket.equipment], ticket.span, role)
   })
 
-  window_rows = named_windows.keys().map(at => {
-    window = windows[at]
-    role = if window.was_announced_in_time() { "announced" } else { "announced late, so ignored" }
-    event_row(window.id, network.names[window.equipment], window.span, role)
+  notice_rows = named_notices.keys().map(at => {
+    Notice { window, standing } = notices[at]
+    event_row(window.id, network.names[window.equipment], window.span, verdict(standing))
   })
 
   section("Timeline", rows, [:left, :right])
-    + section("Tickets and notices", ticket_rows + window_rows, [:left, :left, :left, :right])
+    + section("Tickets and notices", ticket_rows + notice_rows, [:left, :left, :left, :right])
 }
 
 // For each stretch, lists the positions of the spans that overlap it. The stretches have to be in

@@ -1,5 +1,5 @@
 import time
-import ./events { Ticket, Window }
+import ./events { Events, Ticket, Window }
 import ./records { Records }
 import ./samples { access, sample_network, ticket, window }
 

@@ -2,7 +2,7 @@
 part proofs/timeline
 
 import ./clock { Minute, Span }
-import ./events { Events, failures, unplanned_failures }
+import ./events { Events, Excerpt, failures, unplanned_failures }
 import ./links { has_working_path }
 import ./network { Access, Network }
 
@@ -100,11 +100,11 @@ pub fn timelines(
       }
 
       service = reach.service(access)
-      prove service == service_at(network, current, access, now)
+      prove service == service_at(network, events, access, now)
       prove every minute in now..span.end {
         service_at(network, events, access, minute) == service
       } by {
-        same_service(network, access, events, minute, current, now)
+        same_service(network, access, events, minute, events, now)
       }
 
       all[at].add(Stretch { span, service })
@@ -142,8 +142,8 @@ fn Timeline.add(edit self, next: Stretch) {
 // For each piece of equipment, whether it reaches the internet in one minute.
 data Reach { by_main_links: List<Bool>, by_any_links: List<Bool>, but_for_maintenance: List<Bool> }
 
-fn Reach.at(network: Network, events: Events, minute: Minute) -> Reach {
-  failed = events.failures_at(network.links.size(), minute)
+fn Reach.at(network: Network, current: Excerpt, minute: Minute) -> Reach {
+  failed = current.failures_at(network.links.size(), minute)
   Reach {
     by_main_links: network.main_links.connected(failed.all),
     by_any_links: network.links.connected(failed.all),

@@ -33,7 +33,7 @@ def seconds_per_byte(cause, count, towers):
     tickets, notices = {
         "main link": ([f"T,fibre,{span}" for span in spans], []),
         "backup link": ([long_outage, *(f"T,microwave,{span}" for span in spans)], []),
-        "maintenance": ([long_outage], [f"M,fibre,{span},{stamp(0)}" for span in spans]),
+        "maintenance": ([long_outage], [f"M,fibre,{span},{stamp(-48 * 60)}" for span in spans]),
     }[cause]
     backup = "microwave" if cause == "backup link" else ""
     write("network", "equipment,uplink,backup_uplinks",

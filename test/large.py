@@ -21,6 +21,7 @@ from operator import or_
 SCALE = int(sys.argv[1]) if len(sys.argv) > 1 else 1
 BACKBONE, TOWERS, SUBSCRIBERS, TICKETS = (n * SCALE for n in (100, 900, 50_000, 5_000))
 MINUTES = 30 * 24 * 60
+TWO_DAYS = 48 * 60
 WHOLE_MONTH = (1 << MINUTES) - 1
 rng = random.Random(1)
 
@@ -53,6 +54,13 @@ for name in rng.choices(list(uplinks), k=TICKETS):
     start = rng.randrange(-600, MINUTES)
     tickets.append((name, start, start + rng.randrange(600)))
 windows = [(name, start - 10, start + 120) for name, start, _ in tickets[::10]]
+announcements = [start - rng.choice([0, TWO_DAYS - 1, TWO_DAYS, TWO_DAYS, 9999]) for _, start, _ in windows]
+
+# Some towers were down from the announcement on, under two tickets that may have a minute between.
+for (name, start, end), announced in list(zip(windows, announcements))[::10]:
+    if name.startswith("t") and announced < start:
+        cut = rng.randrange(announced, start)
+        tickets += [(name, cut + rng.randrange(2), end), (name, announced, cut)]
 
 # Most pay a listed price, and some have their own.
 fees = [rng.choice([2999, 2999, 6500, 12_000, rng.randrange(100_000)]) for _ in subscribers]
@@ -64,7 +72,7 @@ write("subscribers", "subscriber,name,monthly_fee,tower,backup_towers",
 write("tickets", "ticket,equipment,start,end",
       ((f"T{n}", name, stamp(start), stamp(end)) for n, (name, start, end) in enumerate(tickets)))
 write("maintenance", "notice,equipment,start,end,announced",
-      ((f"M{n}", name, stamp(start), stamp(end), stamp(-9999)) for n, (name, start, end) in enumerate(windows)))
+      ((f"M{n}", name, stamp(start), stamp(end), stamp(announcements[n])) for n, (name, start, end) in enumerate(windows)))
 
 
 def covered(spans):
@@ -85,7 +93,17 @@ def online_minutes(failed):
     return online
 
 
-failed, excused = covered(tickets), covered(windows)
+def standing(window, announced):
+    name, start, _ = window
+    if start - announced < TWO_DAYS:
+        return "late"
+    down = {minute for each, first, end in tickets if each == name for minute in range(first, end)}
+    return "already down" if down.issuperset(range(announced, start + 1)) else "counts"
+
+
+standings = list(map(standing, windows, announcements))
+failed = covered(tickets)
+excused = covered(window for window, its in zip(windows, standings) if its == "counts")
 online = online_minutes(failed)
 online_but_for_work = online_minutes({name: failed[name] & ~excused[name] for name in uplinks})
 
@@ -194,3 +212,4 @@ for row, expected in zip(unpadded(comparison)[2:], rows, strict=True):
 # The month has to be varied enough to show a mistake.
 assert len({history(*towers)[3] for towers in subscribers}) > 100
 assert len(reasons_seen) == 5
+assert len(set(standings)) == 3
