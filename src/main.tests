@@ -319,6 +319,106 @@ test "a notice is ignored unless its equipment worked for a minute since, in any
   expect result == CommandResult { stdout: expected }
 }
 
+test "work on the backup doesn't excuse a failure of the main link" with scenarios {
+  expected = """
+    S-2 Otieno, KSh 6,500 a month
+      Timeline
+        2026-11-15 01:30 to 05:30  240 min  down  T-1, T-2, M-1
+      Tickets and notices
+        T-1  microwave  2026-11-15 01:00 to 06:00  300 min  backup path
+        T-2  fibre      2026-11-15 01:30 to 05:30  240 min  main route
+        M-1  microwave  2026-11-15 01:00 to 06:00  300 min  announced
+      Credit
+        Old calculation  240 min  KSh  650
+        New calculation  240 min  KSh  650
+
+    S-3 Juma, KSh 2,000 a month
+      Timeline
+        2026-11-15 01:00 to 06:00  300 min  maintenance  T-1, M-1
+      Tickets and notices
+        T-1  microwave  2026-11-15 01:00 to 06:00  300 min  main route
+        M-1  microwave  2026-11-15 01:00 to 06:00  300 min  announced
+      Credit
+        Old calculation         300 min  KSh   200
+        Announced maintenance  -300 min       -200
+        New calculation           0 min  KSh     0
+
+    Outage credits for November 2026, in KSh
+    Subscriber  Name      Fee  Old min  New min  Old credit  New credit  Difference
+    S-2         Otieno  6,500      240      240         650         650           0
+    S-3         Juma    2,000      300        0         200           0        -200
+    Total                                               850         650        -200
+
+    """
+  result = run_november(
+    subscribers: [
+      "S-2,Otieno,6500,kiambu,",
+      "S-3,Juma,2000,karen,",
+    ],
+    tickets: [
+      "T-1,microwave,2026-11-15 01:00,2026-11-15 06:00",
+      "T-2,fibre,2026-11-15 01:30,2026-11-15 05:30",
+    ],
+    notices: ["M-1,microwave,2026-11-15 01:00,2026-11-15 06:00,2026-11-10 09:00"],
+  )
+  expect result == CommandResult { stdout: expected }
+}
+
+test "a minute is maintenance only once every path has a notice, with a ticket or not"
+    with scenarios {
+  expected = """
+    S-1 Amina, KSh 2,999 a month
+      Timeline
+        2026-11-15 01:00 to 06:00  300 min  maintenance  T-1, M-1
+      Tickets and notices
+        T-1  ruiru  2026-11-15 01:00 to 06:00  300 min  main route
+        M-1  ruiru  2026-11-15 01:00 to 06:00  300 min  announced
+      Credit
+        Old calculation         300 min  KSh   300
+        Announced maintenance  -300 min       -300
+        New calculation           0 min  KSh     0
+
+    S-4 Clinic, KSh 12,000 a month
+      Timeline
+        2026-11-15 01:00 to 02:00   60 min  on backup    T-1, M-1
+        2026-11-15 02:00 to 04:00  120 min  down         T-1, T-2, M-1
+        2026-11-15 04:00 to 05:00   60 min  maintenance  T-1, T-2, M-1, M-2
+        2026-11-15 05:00 to 06:00   60 min  on backup    T-1, M-1
+      Tickets and notices
+        T-1  ruiru      2026-11-15 01:00 to 06:00  300 min  main route
+        T-2  microwave  2026-11-15 02:00 to 05:00  180 min  backup path
+        M-1  ruiru      2026-11-15 01:00 to 06:00  300 min  announced
+        M-2  karen      2026-11-15 04:00 to 06:00  120 min  announced
+      Credit
+        Old calculation              300 min  KSh  1,200
+        Connected by a backup path  -120 min        -600
+        Announced maintenance        -60 min           0
+        New calculation              120 min  KSh    600
+
+    Outage credits for November 2026, in KSh
+    Subscriber  Name       Fee  Old min  New min  Old credit  New credit  Difference
+    S-1         Amina    2,999      300        0         300           0        -300
+    S-4         Clinic  12,000      300      120       1,200         600        -600
+    Total                                              1,500         600        -900
+
+    """
+  result = run_november(
+    subscribers: [
+      "S-1,Amina,2999,ruiru,",
+      "S-4,Clinic,12000,ruiru,karen",
+    ],
+    tickets: [
+      "T-1,ruiru,2026-11-15 01:00,2026-11-15 06:00",
+      "T-2,microwave,2026-11-15 02:00,2026-11-15 05:00",
+    ],
+    notices: [
+      "M-1,ruiru,2026-11-15 01:00,2026-11-15 06:00,2026-11-10 09:00",
+      "M-2,karen,2026-11-15 04:00,2026-11-15 06:00,2026-11-10 09:00",
+    ],
+  )
+  expect result == CommandResult { stdout: expected }
+}
+
 // Returns the lines that the command prints for January 1970, without their padding.
 fn printed(options: Str) -> List<Text> {
   result = run_command("in 1970-01 {options}")
