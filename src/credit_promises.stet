@@ -132,6 +132,54 @@ proof fn cut_off_is_down(network: Network, events: Events, access: Access, minut
   claim service_at(network, events, access, minute) == :down
 }
 
+// Each way from the internet to one of the towers has a hop that's inside the window of a notice,
+// and that notice is an excuse. So it was given at least 48 hours ahead.
+spec fn was_warned(network: Network, events: Events, access: Access, minute: Int) -> Bool {
+  nothing_failed = range_list(0, network.links.size()).map(_ => false)
+  every chain: Chain {
+    every tower in [access.tower] + access.backup_towers {
+      if is_working_path(network.links, nothing_failed, chain.hops, tower) {
+        any hop in chain.hops {
+          any window in events.windows {
+            window.equipment == hop
+              and window.span.start <= minute < window.span.end
+              and not is_no_excuse(events, window)
+          }
+        }
+      }
+    }
+  }
+}
+
+// Nobody loses a minute's credit to maintenance unless they were told that they'd have no service.
+pub proof fn maintenance_takes_a_notice_on_every_path(
+  recount: Recount,
+  records: Records,
+  month: Span,
+  subscriber: Subscriber,
+  minute: Minute,
+) {
+  require recount.covers(records, month), records.subscribers.has(subscriber)
+
+  spec stretches = recount.history(subscriber).timeline.stretches
+  claim every stretch in stretches {
+    if stretch.span.start <= minute < stretch.span.end and stretch.service == :maintenance {
+      was_warned(records.network, records.events, subscriber.access, minute)
+    }
+  }
+
+  maintenance_was_warned_of(records.network, records.events, subscriber.access, minute)
+  promises.stretches_follow_the_rule(
+    stretches, records.network, records.events, subscriber.access, month.start, month.end,
+  )
+}
+
+proof fn maintenance_was_warned_of(network: Network, events: Events, access: Access, minute: Int) {
+  claim if service_at(network, events, access, minute) == :maintenance {
+    was_warned(network, events, access, minute)
+  }
+}
+
 pub proof fn splitting_a_ticket_keeps_the_credit(
   before: Recount,
   after: Recount,

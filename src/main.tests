@@ -1,7 +1,7 @@
 // These tests run the real main, and the real Python module, on sample/ and on generated files.
 import server/scenarios { CommandResult, run_command, write_file }
 import ./legacy { Legacy }
-import ./model { Account, Event, Lead, Notice, Slot, World, subscriber_id }
+import ./model { Account, Event, Lead, Notice, Site, Slot, World, subscriber_id }
 import ./model_output
 
 const sample = embed "../sample/"
@@ -461,4 +461,23 @@ test "a notice is judged as the model judges it, by every ticket on its site" (
     tickets: spans.map(((one, other)) => Event { site: :a, one, other }),
     notices: [Notice { work: Event { site: :a, one: window.0, other: window.1 }, lead }],
   })
+}
+
+// Generated notices seldom cover several paths at once, so here each site draws a ticket and a
+// notice for each of the month's first periods.
+test "any mix of failures and notices on a subscriber's paths matches the model" (
+  world: World,
+  periods: [[(Bool, Lead?); 4]; 8],
+) with scenarios {
+  var tickets = List<Event>(), notices = List<Notice>()
+  for at, sites in periods {
+    for site in Site.all {
+      (has_failed, notice) = sites[Int(site)]
+      work = Event { site, one: at + 3, other: at + 4 }
+      if has_failed { tickets.push(work) }
+      if notice is some(lead) { notices.push(Notice { work, lead }) }
+    }
+  }
+
+  check_against_model(World { ..world, tickets, notices })
 }

@@ -131,15 +131,16 @@ pub fn World.counts(self, notice: Notice) -> Bool {
 
 fn World.service(self, account: Account, hour: Int) -> Service {
   down = @down_at(hour)
-  unplanned = down.filter(site => not @notices.any(notice => {
-    notice.work.site == site and notice.work.covers(hour) and @counts(notice)
-  }))
+  noticed = @notices
+    .filter(notice => notice.work.covers(hour) and @counts(notice))
+    .map(notice => notice.work.site)
+  unplanned = down.filter(site => not noticed.has(site))
 
   if not down.any(site => @is_on_route(account.tower, site)) {
     :main_route
   } else if @is_online(account, down) {
     :backup
-  } else if @is_online(account, unplanned) {
+  } else if @is_online(account, unplanned) and not @is_online(account, noticed) {
     :maintenance
   } else {
     :down

@@ -34,7 +34,10 @@ fn timeline(world: World, account: Account) -> List<Text> {
         ticket.site == notice.work.site and is_named(world, account, period, ticket)
       })
 
-      if not (has_failed and notice.work.overlaps(period)) { continue }
+      is_a_reason = period.service == :maintenance
+        and world.counts(notice)
+        and world.is_on_any_path(account, notice.work.site)
+      if not ((has_failed or is_a_reason) and notice.work.overlaps(period)) { continue }
       role = if world.counts(notice) {
         "announced"
       } else if notice.is_in_time() {
