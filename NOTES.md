@@ -1,11 +1,6 @@
 # Notes
 
 ## Open questions
-- **Which minutes does maintenance excuse?** The spec only says to subtract it. Here a minute
-  without service is subtracted if the subscriber would have had a path, had the equipment under
-  announced maintenance been working. So work on a tower doesn't excuse a backbone failure at the
-  same time. But if the main link fails while the backup is off for announced work, those minutes
-  are subtracted. Should they be credited?
 - **Is the credit scale right?** The spec gives no figures, so those in legacy/outage_credits.py
   are made up. So is the old way of adding: whole tickets on the main route, in the month that they
   were opened.
@@ -27,6 +22,8 @@
 7. Adding a ticket never lowers the new minutes.
 8. A notice never excuses equipment that was down without a break from its announcement into its
    window.
+9. A subscriber loses a minute's credit to maintenance only if notices given 48 hours ahead covered
+   every one of their paths in that minute.
 
 ## Other rules
 - A maintenance window takes nothing down by itself. Only a ticket says that equipment was down.
@@ -48,6 +45,8 @@
 - A subscriber whose main route never failed appears only in the comparison, unless they're asked for.
 - A timeline line names each ticket that overlaps it on the subscriber's towers or anything that
   their main and backup uplinks lead to, or for `on backup`, only those on the main route. It names
-  each notice that overlaps it and is for the same equipment as one of those tickets.
+  each notice that overlaps it and is for the same equipment as one of those tickets. A
+  `maintenance` line also names each notice that counts and overlaps it, on those towers or anything
+  that their uplinks lead to, even with no ticket.
 - The reasons are applied in a fixed order, and each shows the shillings by which it moves the
   credit from the line above. The scale has bands, so that may be 0.

@@ -56,6 +56,13 @@ A notice counts only if it passes both of these tests. Otherwise all of it excus
   minute, both included. If not, it's shown as `already down, so ignored`. This goes by every ticket
   on that equipment, so keep earlier months' tickets in tickets.csv.
 
+A minute without service is subtracted as `maintenance` only if both of these hold. Otherwise it's
+`down`. So work on one path doesn't excuse a failure of another.
+
+- The subscriber would have had a path, had the equipment under notices that count been working.
+- Each of their paths, main or backup, has equipment that's inside the window of a notice that
+  counts. That equipment needn't have a ticket.
+
 ## The files
 
 The folder has four CSV files in UTF-8, like those in sample/. Other columns are ignored.
@@ -88,9 +95,9 @@ src/events.stet):
 - Each subscriber gets the timeline of their own towers, with no gap or overlap in the month.
 - No minute is credited twice. The new minutes are a count of the month's minutes, each taken once.
 - A subscriber with one complete working path is counted as connected.
-- A minute is credited exactly when no path worked, and none would have with the equipment under
-  announced maintenance working.
 - A notice counts exactly when it passes the two tests above.
+- A minute is credited exactly when no path worked, unless both conditions for `maintenance` hold.
+- A minute is lost to maintenance only if notices given 48 hours ahead covered every path.
 - If each path has a failure with no notice, or only with notices that were late or whose equipment
   was already down, the minute is credited, whatever other notices there are.
 - Splitting a ticket into two adjoining tickets never changes the new minutes.

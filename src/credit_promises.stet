@@ -3,7 +3,7 @@
 // priced by whatever scale Python's answers follow.
 import ./clock { Minute, Span }
 import ./events {
-  Events, Ticket, Window, failures, has_failed, has_worked_since, unplanned_failures,
+  Events, Ticket, Window, failures, has_failed, has_worked_since, planned_work, unplanned_failures,
 }
 import ./legacy { Downtime }
 import ./links { Chain, is_working_path }
@@ -272,6 +272,12 @@ proof fn stays_down(network: Network, fewer: Events, more: Events, access: Acces
     access,
     unplanned_failures(more, count, minute),
     unplanned_failures(fewer, count, minute),
+  )
+  repairs_keep_service(
+    network,
+    access,
+    planned_work(fewer, count, minute),
+    planned_work(more, count, minute),
   )
 }
 

@@ -48,7 +48,7 @@ pub spec fn is_excused(events: Events, equipment: Int, minute: Int) -> Bool {
   }
 }
 
-// These two have a flag for each of `count` pieces of equipment.
+// These three have a flag for each of `count` pieces of equipment.
 pub spec fn failures(events: Events, count: Size, minute: Int) -> [Bool] {
   range_list(0, count).map(equipment => has_failed(events, equipment, minute))
 }
@@ -57,6 +57,11 @@ pub spec fn unplanned_failures(events: Events, count: Size, minute: Int) -> [Boo
   range_list(0, count).map(equipment => {
     has_failed(events, equipment, minute) and not is_excused(events, equipment, minute)
   })
+}
+
+// What would be down if all the work that counts took its equipment down, and nothing else failed.
+pub spec fn planned_work(events: Events, count: Size, minute: Int) -> [Bool] {
+  range_list(0, count).map(equipment => is_excused(events, equipment, minute))
 }
 
 // The two records agree on which equipment had failed, and on which was excused.
@@ -89,7 +94,7 @@ pub spec fn Excerpt.is_true_to(self, events: Events, minute: Int) -> Bool {
   }
 }
 
-pub data Failures { all: List<Bool>, unplanned: List<Bool> }
+pub data Failures { all: List<Bool>, unplanned: List<Bool>, planned_work: List<Bool> }
 
 pub fn Excerpt.failures_at(self, count: Size, minute: Minute) -> Failures {
   claim result.all == range_list(0, count).map(equipment => @has_failed(equipment, minute))
@@ -97,19 +102,22 @@ pub fn Excerpt.failures_at(self, count: Size, minute: Minute) -> Failures {
     @has_failed(equipment, minute) and not @is_excused(equipment, minute)
   })
 
+  claim result.planned_work == range_list(0, count).map(equipment => @is_excused(equipment, minute))
+
   var all = List.filled(count, false)
   for ticket in @tickets {
     if ticket.span.has(minute) { all[ticket.equipment] = true }
   }
 
-  var unplanned = all
+  var unplanned = all, planned = List.filled(count, false)
   for notice in @notices {
     if notice.standing == :counts and notice.window.span.has(minute) {
       unplanned[notice.window.equipment] = false
+      planned[notice.window.equipment] = true
     }
   }
 
-  Failures { all, unplanned }
+  Failures { all, unplanned, planned_work: planned }
 }
 
 // Returns the first minute after `now` in which something begins or ends, or else `limit`.

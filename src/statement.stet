@@ -68,8 +68,10 @@ fn timeline_text(network: Network, events: Excerpt, access: Access, line: Timeli
     }
 
     for at in notices_during[row] {
-      window = notices[at].window
-      if not failed.has(window.equipment) { continue }
+      // Minutes are subtracted only with a notice on every path, and some may have no ticket.
+      Notice { window, standing } = notices[at]
+      is_a_reason = stretch.service == :maintenance and standing == :counts
+      if not (is_a_reason or failed.has(window.equipment)) { continue }
       ids.push(window.id)
       named_notices.add(at)
     }

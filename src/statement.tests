@@ -57,8 +57,9 @@ test "a line on backup names only the main route's tickets" {
     == ["00:10 to 00:40 30 min on backup T10"]
 }
 
-test "a line names a notice only if it names a ticket on the same equipment" {
-  windows = [window(:fibre, 5, 50), window(:hill, 30, 50)]
+test "only a maintenance line names a notice with no ticket, and only one that counts" {
+  late = Window { ..window(:fibre, 6, 50), announced: 0 }
+  windows = [window(:fibre, 5, 50), late, window(:microwave, 7, 50), window(:hill, 30, 50)]
   expect lines_under("Timeline", access(:hill), [ticket(:hill, 10, 40)], windows)
-    == ["00:10 to 00:30 20 min down T10", "00:30 to 00:40 10 min maintenance T10, M30"]
+    == ["00:10 to 00:30 20 min down T10", "00:30 to 00:40 10 min maintenance T10, M5, M30"]
 }

@@ -2,7 +2,7 @@
 part proofs/timeline
 
 import ./clock { Minute, Span }
-import ./events { Events, Excerpt, failures, unplanned_failures }
+import ./events { Events, Excerpt, failures, planned_work, unplanned_failures }
 import ./links { has_working_path }
 import ./network { Access, Network }
 
@@ -34,18 +34,16 @@ pub spec fn is_connected(network: Network, is_failed: [Bool], access: Access) ->
 // The rule for a single minute.
 pub spec fn service_at(network: Network, events: Events, access: Access, minute: Int) -> Service {
   opaque
-  is_failed = failures(events, network.links.size(), minute)
+  count = network.links.size()
+  is_failed = failures(events, count, minute)
   if is_connected(network, is_failed, access) {
     if has_working_path(network.main_links, is_failed, access.tower) {
       :main_route
     } else {
       :backup
     }
-  } else if is_connected(
-    network,
-    unplanned_failures(events, network.links.size(), minute),
-    access,
-  ) {
+  } else if is_connected(network, unplanned_failures(events, count, minute), access)
+      and not is_connected(network, planned_work(events, count, minute), access) {
     :maintenance
   } else {
     :down
@@ -140,7 +138,12 @@ fn Timeline.add(edit self, next: Stretch) {
 }
 
 // For each piece of equipment, whether it reaches the internet in one minute.
-data Reach { by_main_links: List<Bool>, by_any_links: List<Bool>, but_for_maintenance: List<Bool> }
+data Reach {
+  by_main_links: List<Bool>,
+  by_any_links: List<Bool>,
+  but_for_maintenance: List<Bool>,
+  by_notices_alone: List<Bool>,
+}
 
 fn Reach.at(network: Network, current: Excerpt, minute: Minute) -> Reach {
   failed = current.failures_at(network.links.size(), minute)
@@ -148,13 +151,14 @@ fn Reach.at(network: Network, current: Excerpt, minute: Minute) -> Reach {
     by_main_links: network.main_links.connected(failed.all),
     by_any_links: network.links.connected(failed.all),
     but_for_maintenance: network.links.connected(failed.unplanned),
+    by_notices_alone: network.links.connected(failed.planned_work),
   }
 }
 
 fn Reach.service(self, access: Access) -> Service {
   if has_tower(@by_any_links, access) {
     if @by_main_links[access.tower] { :main_route } else { :backup }
-  } else if has_tower(@but_for_maintenance, access) {
+  } else if has_tower(@but_for_maintenance, access) and not has_tower(@by_notices_alone, access) {
     :maintenance
   } else {
     :down

@@ -48,10 +48,17 @@ test "work on one thing doesn't excuse the failure of another" {
     == "maintenance 10..20, down 20..30, maintenance 30..40"
 }
 
-test "work on the only backup excuses the minutes that it would have covered" {
+test "work on one path doesn't excuse the failure of the other" {
   tickets = [ticket(:fibre, 10, 40), ticket(:microwave, 20, 30)]
-  expect interruptions(access(:lake), tickets, [window(:microwave, 20, 30)])
-    == "backup 10..20, maintenance 20..30, backup 30..40"
+  expect interruptions(access(:lake), tickets, [window(each(:fibre, :microwave), 20, 30)])
+    == "backup 10..20, down 20..30, backup 30..40"
+}
+
+test "work on both paths excuses only the minutes in both windows" {
+  tickets = [ticket(:fibre, 10, 40), ticket(:microwave, 20, 30)]
+  windows = [window(:fibre, 10, 25), window(:microwave, 22, 30)]
+  expect interruptions(access(:lake), tickets, windows)
+    == "backup 10..20, down 20..22, maintenance 22..25, down 25..30, backup 30..40"
 }
 
 test "only minutes of the month count" {

@@ -106,6 +106,7 @@ failed = covered(tickets)
 excused = covered(window for window, its in zip(windows, standings) if its == "counts")
 online = online_minutes(failed)
 online_but_for_work = online_minutes({name: failed[name] & ~excused[name] for name in uplinks})
+online_by_notices = online_minutes(excused)
 
 
 def main_route(name):
@@ -118,8 +119,10 @@ def history(*towers):
     route = main_route(towers[0])
     off_route = WHOLE_MONTH & reduce(or_, (failed[name] for name in route))
     connected = reduce(or_, (online[tower] for tower in towers))
-    down = WHOLE_MONTH & ~reduce(or_, (online_but_for_work[tower] for tower in towers))
-    backup, maintenance = off_route & connected, WHOLE_MONTH & ~connected & ~down
+    but_for_work = reduce(or_, (online_but_for_work[tower] for tower in towers))
+    unwarned = reduce(or_, (online_by_notices[tower] for tower in towers))
+    backup, maintenance = off_route & connected, but_for_work & ~connected & ~unwarned
+    down = WHOLE_MONTH & ~connected & ~maintenance
 
     spans = [(start, end) for name, start, end in tickets if name in route]
     in_month = sum(max(min(end, MINUTES) - max(start, 0), 0) for start, end in spans)
