@@ -419,6 +419,37 @@ test "a minute is maintenance only once every path has a notice, with a ticket o
   expect result == CommandResult { stdout: expected }
 }
 
+test "two stray quotes don't make subscribers vanish" with scenarios {
+  result = run_november(
+    subscribers: [`S-1,"Amina,2999,ruiru,`, "S-2,Otieno,6500,kiambu,", `S-3,Juma",2000,karen,`],
+    tickets: ["T-1,ruiru,2026-11-03 10:00,2026-11-03 15:00"],
+  )
+  expect result
+    == refusal(1, "subscribers.csv, line 2: name has a line break in it, so look for a stray quote")
+}
+
+test "a ticket's note may have a line break" with scenarios {
+  expected = """
+    Outage credits for November 2026, in KSh
+    Subscriber  Name      Fee  Old min  New min  Old credit  New credit  Difference
+    S-1         Amina   2,999      300      300         300         300           0
+    S-2         Otieno  6,500        0        0           0           0           0
+    S-3         Juma    2,000        0        0           0           0           0
+    Total                                               300         300           0
+
+    """
+  scenarios.run(main, autostart: false, () => {
+    write_rows(:network, two_backbones)
+    write_rows(:subscribers, [
+      "S-1,Amina,2999,ruiru,", "S-2,Otieno,6500,kiambu,", "S-3,Juma,2000,karen,",
+    ])
+    write_rows(:maintenance, [])
+    row = "T-1,ruiru,2026-11-03 10:00,2026-11-03 15:00,\"Power cut.\nGenerator sent.\""
+    write_file("in/tickets.csv", "ticket,equipment,start,end,note\n{row}\n")
+    expect run_command("in 2026-11 --summary") == CommandResult { stdout: expected }
+  })
+}
+
 // Returns the lines that the command prints for January 1970, without their padding.
 fn printed(options: Str) -> List<Text> {
   result = run_command("in 1970-01 {options}")
