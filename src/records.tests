@@ -158,6 +158,49 @@ test "other columns change nothing, wherever they are and whatever they're calle
   expect rows(file, widened) == rows(file, sample(file))
 }
 
+// Four rows, with the columns in an order that begins at `first_column`.
+fn grid(file: File, first_column: Int) -> List<List<Text>> {
+  names = file.columns.words().list()
+  columns = List.filled_by(names.size, at => copy names[(first_column + at) % names.size])
+  [columns] + List.filled_by(4, row => columns.map(column => "{column} {row}"))
+}
+
+test "two stray quotes in the columns that are used never lose a row" (
+  file: File,
+  first_column: u8,
+  places: [(u8, u8); 2],
+) {
+  var lines = grid(file, first_column)
+  [opened, closed] = places
+      .map(((row, column)) => (1 + row % 4, Int(column) % lines[0].size))
+      .sorted()
+    else panic("there are two")
+  lines[opened.0][opened.1].insert(0, "\"")
+  lines[closed.0][closed.1].add("\"")
+  text = lines.map(cells => cells.join(",")).join(each("\n", "\r\n"))
+  read_rows = rows(file, text) catch Mistake(mistake) {
+    expect mistake.file == file and mistake.line == opened.0 + 1 and opened != closed
+    return
+  }
+
+  expect read_rows.size == 4
+}
+
+fn second_row_with(file: File, column: Int, quoted: Str) -> Row {
+  var lines = grid(file, 0)
+  lines[2][column] = "\"{quoted}\""
+  rows(file, lines.map(cells => cells.join(",")).join("\n"))[1]
+}
+
+test "a line break is refused inside any cell that's used, and trimmed from its ends" {
+  (file, line_break) = (each(File.all), each("\n", "\r\n", "\r"))
+  for at, column in file.columns.words() {
+    message = "{column} has a line break in it, so look for a stray quote"
+    expect second_row_with(file, at, "a{line_break}b") fails Mistake { file, line: 3, message }
+    expect second_row_with(file, at, " {line_break}a b{line_break}").cell(column) == "a b"
+  }
+}
+
 test "a row with more or fewer cells than the header is refused" {
   row = each("S1,2999,hill,,Amina", "S1,2999,hill,,Wanjiru, Amina,paid")
   text = "subscriber,monthly_fee,tower,backup_towers,name,note\n{row}"
