@@ -7,9 +7,6 @@
 - **Should rows that are valid but suspicious be refused?** These are all taken as written. Refusing
   them would also refuse some correct files.
   - A ticket of any length. An end typed as 2062 for 2026 credits the whole fee every month.
-  - A line break in a quoted name or id. A stray `"` that begins one name and another that ends a
-    later one join those rows, so the first subscriber gets the last one's fee and towers, and the
-    others get nothing.
   - Equipment with `;` in its name. As a backup, `a;b` means `a` and `b`, even if `a;b` is listed too.
 
 ## Rules that must always hold
@@ -40,6 +37,8 @@
 - Names and ids have to match exactly, including their case.
 - Main uplinks have to lead to the internet. A backup is taken to work at once, and in the direction
   that's listed.
+- The line breaks that a cell is refused for are LF and CR, since only those can end a row. Like
+  spaces, they're trimmed from its ends first. The message gives the line where the row begins.
 - One wrong row, even from another month, stops the run before any credit is printed.
 - The network and the subscribers are taken to be the same all month.
 - A subscriber whose main route never failed appears only in the comparison, unless they're asked for.

@@ -77,6 +77,9 @@ The folder has four CSV files in UTF-8, like those in sample/. Other columns are
 - Equipment is anything that can fail: a tower, a router or a link. Its uplink is other equipment,
   or `internet`. Separate several backups with `;`. Backups may form rings.
 - Times are Kenyan time, as in `2026-11-03 14:05`. A span includes its start and not its end.
+- A line break between other characters is refused in these columns, since two stray `"` would
+  otherwise join the rows between them. Other columns may have line breaks, as ticket notes do, so
+  stray quotes there can't be noticed, and the rows between them are lost.
 - Fees and credits are whole shillings. Half a shilling rounds up.
 
 | Downtime in the month, at least | 1 h | 4 h | 12 h | 24 h | 48 h | 72 h |

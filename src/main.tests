@@ -155,21 +155,27 @@ test "a closed pipe ends the command quietly, but not as a success" with scenari
   })
 }
 
+// These don't end a row, so a cell may have them, but a terminal may start a new line at one.
+const other_new_lines: List<Text> = ["\u{b}", "\u{c}", "\u{85}", "\u{2028}"]
+
 test "a name can't send commands to the terminal" with scenarios {
+  new_line = each(other_new_lines)
   with_sample(() => {
     header = "subscriber,name,monthly_fee,tower,backup_towers"
-    write_file("in/subscribers.csv", "{header}\nA,\"\u{1b}[2J\nTotal\",1000,ruiru-tower,\n")
+    write_file("in/subscribers.csv", "{header}\nA,\u{1b}[2J{new_line}Total,1000,ruiru-tower,\n")
     shown = run_command("in 2026-11").stdout
-    expect not shown.contains("\u{1b}") and shown.count("\nTotal") == 1
+    expect not shown.contains("\u{1b}") and not shown.contains(new_line)
+    expect shown.count("\nTotal") == 1
   })
 }
 
 test "a ticket's id can't send commands to the terminal, or add a line" with scenarios {
+  new_line = each(other_new_lines)
   with_sample(() => {
-    row = "\"\u{1b}[2J\nTotal\",ruiru-tower,2026-11-03 10:00,2026-11-03 11:00"
+    row = "\u{1b}[2J{new_line}Total,ruiru-tower,2026-11-03 10:00,2026-11-03 11:00"
     write_file("in/tickets.csv", "ticket,equipment,start,end\n{row}\n")
     shown = run_command("in 2026-11 --subscriber S-101").stdout
-    expect shown.count("[2J") == 2 and not shown.contains("\u{1b}")
+    expect shown.count("[2J") == 2 and not shown.contains("\u{1b}") and not shown.contains(new_line)
     expect shown.lines().count(line => line.trim().starts_with("Total")) == 1
   })
 }

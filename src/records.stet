@@ -107,7 +107,9 @@ fn rows(file: File, text: Str) -> List<Row> {
 
       if reader.row.all(cell => cell.is_blank()) { continue }
       cells = positions.map(at => copy unicode.trim(reader.row[at]))
-      all.push(Row { file, line: reader.line, cells })
+      row = Row { file, line: reader.line, cells }
+      row.refuse_line_breaks()
+      all.push(row)
     }
   } catch csv.ParseError(e) {
     fail Mistake { file, line: e.line, message: "{e.kind.message()}" }
@@ -128,6 +130,15 @@ fn column_positions(file: File, headings: [Text], line: Int) -> List<Int> {
 }
 
 fn Row.mistake(self, message: Str) -> Mistake { Mistake { file: @file, line: @line, message } }
+
+// Two stray quotes make one cell of all the rows between them, and that's still valid CSV.
+fn Row.refuse_line_breaks(self) {
+  for at, column in @file.columns.words() {
+    if @cells[at].has('\n') or @cells[at].has('\r') {
+      fail @mistake("{column} has a line break in it, so look for a stray quote")
+    }
+  }
+}
 
 fn Row.cell(self, column: Str) -> Str {
   for at, name in @file.columns.words() {
