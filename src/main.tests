@@ -456,6 +456,18 @@ test "a ticket's note may have a line break" with scenarios {
   })
 }
 
+test "equipment can't have a name that a list of backups would read as two" with scenarios {
+  result = run_november(
+    subscribers: ["S-1,Amina,2999,ruiru,", "S-2,Otieno,6500,kiambu,", "S-3,Juma,2000,karen,"],
+    tickets: ["T-1,ruiru,2026-11-03 10:00,2026-11-03 15:00"],
+    network: two_backbones + ["fibre;microwave,internet,"],
+  )
+  expect result == refusal(
+    1,
+    "network.csv, line 7: equipment can't have ; in its name, which separates backups",
+  )
+}
+
 // Returns the lines that the command prints for January 1970, without their padding.
 fn printed(options: Str) -> List<Text> {
   result = run_command("in 1970-01 {options}")
