@@ -54,6 +54,27 @@ test "the links are the uplinks and backups in the file, however it's spaced" (
   expect linked == listed
 }
 
+// Names are drawn from listed equipment, and from whatever might separate a list.
+const name_parts: List<Text> = ["fibre", "hill", ";", ",", " ", "/", "|", "\u{a0}", "\u{ff1b}"]
+
+test "equipment that's accepted is read as itself wherever it's a backup" (choices: [u8; 3]) {
+  cell = "\"{choices.map(choice => copy name_parts[Int(choice) % name_parts.size]).join("")}2\""
+  listed = "{sample(:network)}{cell},internet,\n"
+  _ = with_file(:network, listed) catch Mistake(mistake) {
+    expect mistake.file == :network and mistake.line == 4 and cell.has(';')
+    return
+  }
+
+  // The new equipment is number 3, and lake is 4.
+  given = parse(file => match file {
+    :network => "{listed}lake,internet,{cell}"
+    :subscribers => "{sample(file)}S2,,1,hill,{cell}"
+    else => copy sample(file)
+  })
+
+  expect given.network.links.feeds[3] == [4] and given.subscribers[1].access.backup_towers == [3]
+}
+
 test "an empty file isn't taken for a month with no outages" {
   expect with_file(:tickets, each("", "ticket,equipment,start\n")) fails Mistake { line: 1, .. }
 }
