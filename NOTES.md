@@ -7,7 +7,6 @@
 - **Should rows that are valid but suspicious be refused?** These are all taken as written. Refusing
   them would also refuse some correct files.
   - A ticket of any length. An end typed as 2062 for 2026 credits the whole fee every month.
-  - Equipment with `;` in its name. As a backup, `a;b` means `a` and `b`, even if `a;b` is listed too.
 
 ## Rules that must always hold
 1. No minute is credited twice, however many failures overlap.

@@ -75,7 +75,8 @@ The folder has four CSV files in UTF-8, like those in sample/. Other columns are
 | maintenance.csv | `notice`, `equipment`, `start`, `end`, `announced` |
 
 - Equipment is anything that can fail: a tower, a router or a link. Its uplink is other equipment,
-  or `internet`. Separate several backups with `;`. Backups may form rings.
+  or `internet`. Separate several backups with `;`, which a name therefore can't have. Backups may
+  form rings.
 - Times are Kenyan time, as in `2026-11-03 14:05`. A span includes its start and not its end.
 - A line break between other characters is refused in these columns, since two stray `"` would
   otherwise join the rows between them. Other columns may have line breaks, as ticket notes do, so

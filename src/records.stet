@@ -6,6 +6,8 @@ import ./events { Events, Ticket, Window }
 import ./legacy { Shillings }
 import ./network { Access, Listing, Network }
 
+const list_separator: u8 = ';'
+
 pub data Subscriber { id: Text, name: Text, monthly_fee: Shillings, access: Access }
 pub data Records { network: Network, subscribers: List<Subscriber>, events: Events }
 
@@ -46,7 +48,7 @@ pub fn parse<E>(contents: fn(File) -> Text fails E) -> Records {
 fn parse_network(listed: [Row]) -> Network {
   refuse_repeats(listed, "equipment")
   listings = listed.map(row => Listing {
-    name: row.text("equipment"),
+    name: row.equipment_name(),
     uplink: row.text("uplink"),
     backup_uplinks: row.names("backup_uplinks"),
   })
@@ -154,7 +156,19 @@ fn Row.text(self, column: Str) -> Str {
 }
 
 fn Row.names(self, column: Str) -> List<Text> {
-  @cell(column).split(';').map(name => copy unicode.trim(name)).filter(name => not name.is_empty())
+  @cell(column)
+    .split(list_separator)
+    .map(name => copy unicode.trim(name))
+    .filter(name => not name.is_empty())
+}
+
+fn Row.equipment_name(self) -> Str {
+  name = @text("equipment")
+  if name.has(list_separator) {
+    fail @mistake("equipment can't have ; in its name, which separates backups")
+  }
+
+  name
 }
 
 fn Row.equipment(self, name: Str, network: Network) -> Size {
