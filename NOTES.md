@@ -1,12 +1,10 @@
 # Notes
 
 ## Open questions
-- **Is the credit scale right?** The spec gives no figures, so those in legacy/outage_credits.py
-  are made up. So is the old way of adding: whole tickets on the main route, in the month that they
-  were opened.
-- **Should rows that are valid but suspicious be refused?** These are all taken as written. Refusing
-  them would also refuse some correct files.
-  - A ticket of any length. An end typed as 2062 for 2026 credits the whole fee every month.
+- **Should a line break at the very start or end of a used cell be refused too?** Only one between
+  other characters is, and the rest are trimmed. So two stray quotes can still join two neighboring
+  rows if `name` is the file's first or last column, and one of the two names is just the `"`.
+  Refusing those would also refuse a name that was pasted with a line break after it.
 
 ## Rules that must always hold
 1. No minute is credited twice, however many failures overlap.

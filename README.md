@@ -81,11 +81,15 @@ The folder has four CSV files in UTF-8, like those in sample/. Other columns are
 - A line break between other characters is refused in these columns, since two stray `"` would
   otherwise join the rows between them. Other columns may have line breaks, as ticket notes do, so
   stray quotes there can't be noticed, and the rows between them are lost.
+- A ticket of any length is taken as written, so watch for a mistyped year. An end typed as 2062 for
+  2026 credits the whole fee every month.
 - Fees and credits are whole shillings. Half a shilling rounds up.
 
 | Downtime in the month, at least | 1 h | 4 h | 12 h | 24 h | 48 h | 72 h |
 |-|-|-|-|-|-|-|
 | Share of the monthly fee | 5% | 10% | 20% | 30% | 50% | 100% |
+
+These figures are stand-ins. Replace them before real use, in `SCALE` in legacy/outage_credits.py.
 
 ## What's proved
 
