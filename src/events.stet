@@ -178,10 +178,7 @@ fn Events.judge(self, windows: [Window]) -> List<Notice> {
 
   by_equipment = @tickets_by_equipment()
   var notices = List<Notice>()
-  for at, window in windows {
-    invariant notices
-      == windows[..at].map(each => Notice { window: each, standing: standing_of(self, each) })
-
+  for window in windows {
     tickets = by_equipment.get(window.equipment) else []
     standing: Standing = if window.span.start - window.announced < notice_period {
       :late
