@@ -3,7 +3,7 @@ part proofs/timeline
 
 import ./clock { Minute, Span }
 import ./events { Events, Excerpt, failures, planned_work, unplanned_failures }
-import ./links { has_working_path }
+import ./links { Links, has_working_path }
 import ./network { Access, Network }
 
 // Only the minutes that are `down` earn credit.
@@ -145,12 +145,37 @@ data Reach {
   by_notices_alone: List<Bool>,
 }
 
+spec fn is_reach(is_reached: [Bool], links: Links, is_failed: [Bool]) -> Bool {
+  is_reached.size == is_failed.size
+    and every end, flag in is_reached { flag == has_working_path(links, is_failed, end) }
+}
+
 fn Reach.at(network: Network, current: Excerpt, minute: Minute) -> Reach {
+  claim every events: Events {
+    if current.is_true_to(events, minute) {
+      count = network.links.size()
+      is_reach(result.by_main_links, network.main_links, failures(events, count, minute))
+        and is_reach(result.by_any_links, network.links, failures(events, count, minute))
+        and is_reach(
+          result.but_for_maintenance,
+          network.links,
+          unplanned_failures(events, count, minute),
+        )
+        and is_reach(result.by_notices_alone, network.links, planned_work(events, count, minute))
+    }
+  }
+
   failed = current.failures_at(network.links.size(), minute)
+  by_any_links = network.links.connected(failed.all)
   Reach {
     by_main_links: network.main_links.connected(failed.all),
-    by_any_links: network.links.connected(failed.all),
-    but_for_maintenance: network.links.connected(failed.unplanned),
+    // Most failures have no notice, and then this search would only repeat the last.
+    but_for_maintenance: if failed.unplanned == failed.all {
+      by_any_links
+    } else {
+      network.links.connected(failed.unplanned)
+    },
+    by_any_links,
     by_notices_alone: network.links.connected(failed.planned_work),
   }
 }
