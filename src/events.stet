@@ -176,7 +176,8 @@ pub fn Events.during(self, span: Span) -> Excerpt {
 fn Events.judge(self, windows: [Window]) -> List<Notice> {
   claim result == windows.map(window => Notice { window, standing: standing_of(self, window) })
 
-  by_equipment = @tickets_by_equipment()
+  earliest = windows.map(window => window.announced).min() else return []
+  by_equipment = tickets_by_equipment(@tickets.filter(ticket => ticket.span.end > earliest))
   var notices = List<Notice>()
   for window in windows {
     tickets = by_equipment.get(window.equipment) else []
@@ -199,17 +200,17 @@ spec fn is_in_order(tickets: [Ticket]) -> Bool {
   tickets.sorted((a, b) => a.span.start < b.span.start)
 }
 
-fn Events.tickets_by_equipment(self) -> Map<Size, List<Ticket>> {
-  claim every ticket in @tickets {
+fn tickets_by_equipment(tickets: [Ticket]) -> Map<Size, List<Ticket>> {
+  claim every ticket in tickets {
     result.get(ticket.equipment) is some(its) and its.has(ticket)
   }
 
   claim every equipment, its in result {
     is_in_order(its)
-      and every ticket in its { ticket.equipment == equipment and @tickets.has(ticket) }
+      and every ticket in its { ticket.equipment == equipment and tickets.has(ticket) }
   }
 
-  var groups = @tickets.group_by(ticket => ticket.equipment)
+  var groups = tickets.group_by(ticket => ticket.equipment)
   for _, edit its in groups { its.sort_by_int(ticket => ticket.span.start) }
   groups
 }
