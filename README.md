@@ -153,5 +153,5 @@ tickets doesn't make each line slower to print.
 ## Larger months
 
 The whole network is searched for each minute in which something changes, so ten times the equipment,
-subscribers and tickets takes about 45 seconds. A timeline is kept in memory for each combination of
+subscribers and tickets takes about 80 seconds. A timeline is kept in memory for each combination of
 towers, so 8,000 outages on a link that feeds 900 towers take about 1 GB, or 270 MB with `--summary`.
