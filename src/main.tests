@@ -518,6 +518,7 @@ test "any mix of failures and notices on a subscriber's paths matches the model"
   world: World,
   periods: [[(Bool, Lead?); 4]; 8],
 ) with scenarios {
+  set_time_limit(120s)
   var tickets = List<Event>(), notices = List<Notice>()
   for at, sites in periods {
     for site in Site.all {

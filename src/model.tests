@@ -99,8 +99,10 @@ fn World.reaches(self, from: Site?, goal: Site?, avoided: List<Site>) -> Bool {
   if from == goal { return true }
   site = from else return false
   if avoided.has(site) { return false }
-  @reaches(@main_uplink(site), goal, avoided + [site])
-    or @backup_uplinks(site).any(uplink => @reaches(uplink, goal, avoided + [site]))
+
+  // A link may be listed hundreds of times, and walking it once is enough.
+  uplinks = Set.of([@main_uplink(site)] + @backup_uplinks(site))
+  uplinks.any(uplink => @reaches(uplink, goal, avoided + [site]))
 }
 
 pub fn World.is_online(self, account: Account, down: List<Site>) -> Bool {
