@@ -1,23 +1,26 @@
 # Notes
 
 ## Open questions
-- **Should a line break at the very start or end of a used cell be refused too?** Only one between
-  other characters is, and the rest are trimmed. So two stray quotes can still join two neighboring
-  rows if `name` is the file's first or last column, and one of the two names is just the `"`.
-  Refusing those would also refuse a name that was pasted with a line break after it.
+None.
 
 ## Rules that must always hold
+In each minute, a subscriber's paths are those of the row of subscribers.csv that covers it.
+
 1. No minute is credited twice, however many failures overlap.
 2. A subscriber with one complete working path is counted as connected.
 3. Splitting an outage ticket into two adjoining tickets never changes the new credit.
-4. Every minute with no working path is credited, unless announced maintenance caused it.
-5. The old and the new credit come from the same scale, and neither is more than the monthly fee.
+4. Every minute in service with no working path is credited, unless announced maintenance caused it.
+5. The old and the new credit come from the same scale. The old is never more than the last row's
+   fee, and the new is never more than the month's fee.
 6. The reasons given account for the whole difference from the old credit.
 7. Adding a ticket never lowers the new minutes.
 8. A notice never excuses equipment that was down without a break from its announcement into its
    window.
 9. A subscriber loses a minute's credit to maintenance only if notices given 48 hours ahead covered
    every one of their paths in that minute.
+10. Nobody's new credit counts a minute outside their service.
+11. Splitting a subscriber's row into two adjoining rows, otherwise alike, never changes either
+    credit.
 
 ## Other rules
 - A maintenance window takes nothing down by itself. Only a ticket says that equipment was down.
@@ -28,21 +31,27 @@
   correct it before that month is run.
 - In the files, midnight is 00:00 of the next day, though a timeline prints it as 24:00.
 - A file can't be a link to somewhere outside the folder.
-- Tickets may share an id, as the halves of a split one might. Subscribers and equipment may not,
-  even with a difference in invisible characters, in the kind or number of spaces between words, or
-  in how an accent is encoded.
+- Tickets may share an id, as the halves of a split one might. Equipment may not. Two subscribers'
+  ids or two equipment names are refused if they differ only in invisible characters, in the kind or
+  number of spaces between words, or in how an accent is encoded, whatever the rows' dates.
+- If several rows overlap, the message gives the first line that shares a minute with one above it.
 - Names and ids have to match exactly, including their case.
 - Main uplinks have to lead to the internet. A backup is taken to work at once, and in the direction
   that's listed.
 - The line breaks that a cell is refused for are LF and CR, since only those can end a row. Like
   spaces, they're trimmed from its ends first. The message gives the line where the row begins.
 - One wrong row, even from another month, stops the run before any credit is printed.
-- The network and the subscribers are taken to be the same all month.
-- A subscriber whose main route never failed appears only in the comparison, unless they're asked for.
-- A timeline line names each ticket that overlaps it on the subscriber's towers or anything that
+- The network is taken to be the same all month.
+- A subscriber with no timeline line and no old minutes appears only in the comparison, unless
+  they're asked for. Then their statement has no `Credit`, even if their month's fee differs.
+- Adjoining rows aren't joined, even if they're alike. Each has its own `Service` line, and a
+  timeline line ends where its row does.
+- A timeline line names each ticket that overlaps it on its row's towers or anything that
   their main and backup uplinks lead to, or for `on backup`, only those on the main route. It names
   each notice that overlaps it and is for the same equipment as one of those tickets. A
   `maintenance` line also names each notice that counts and overlaps it, on those towers or anything
   that their uplinks lead to, even with no ticket.
+- Each ticket and notice is listed once below the timeline, in the order that they're first named. A
+  ticket is `main route` if it's on the main route for any line that names it.
 - The reasons are applied in a fixed order, and each shows the shillings by which it moves the
-  credit from the line above. The scale has bands, so that may be 0.
+  credit from the line above, at the last row's fee. The scale has bands, so that may be 0.
