@@ -85,15 +85,13 @@ pub fn explain(
   // If the old module's adding is ever edited, these reasons are no longer the true ones.
   if old_minutes != inside + after { fail WrongAnswer.unexplained }
 
-  backup = timeline.minutes(:backup)
-  maintenance = timeline.minutes(:maintenance)
-  off_main_route = backup + maintenance + timeline.minutes(:down)
+  tally = timeline.tally(month)
   changes: List<Change> = [
     Change { reason: :after_month, minutes: -after },
     Change { reason: :before_month, minutes: carried_over },
-    Change { reason: :overlap, minutes: off_main_route - inside - carried_over },
-    Change { reason: :backup, minutes: -backup },
-    Change { reason: :maintenance, minutes: -maintenance },
+    Change { reason: :overlap, minutes: tally.off_main_route() - inside - carried_over },
+    Change { reason: :backup, minutes: -tally.backup },
+    Change { reason: :maintenance, minutes: -tally.maintenance },
   ]
 
   changes.filter(change => change.minutes != 0)

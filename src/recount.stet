@@ -114,7 +114,7 @@ pub fn Recount.new(records: Records, month: time.YearMonth) -> Recount {
     tickets = current.tickets.filter(ticket => is_on_route[ticket.equipment])
     history = History {
       old_minutes: old_minutes[at],
-      new_minutes: line.minutes(:down),
+      new_minutes: line.tally(span).down,
       changes: reasons.explain(old_minutes[at], tickets, line, span),
       timeline: line,
     }

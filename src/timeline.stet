@@ -12,10 +12,25 @@ pub type Service = main_route | backup | maintenance | down
 pub data Stretch { span: Span, service: Service }
 pub data Timeline { stretches: List<Stretch> }
 
-pub fn Timeline.minutes(self, service: Service) -> Int {
-  claim result == minutes_in(@stretches, service)
+// Minutes in which the main route had failed, by what the subscriber had instead.
+pub data Tally { backup: Int = 0, maintenance: Int = 0, down: Int = 0 }
 
-  @stretches.sum(stretch => if stretch.service == service { stretch.span.minutes() } else { 0 })
+pub fn Tally.off_main_route(self) -> Int { @backup + @maintenance + @down }
+
+pub fn Timeline.tally(self, span: Span) -> Tally {
+  claim is_tally(result, @stretches, span)
+
+  Tally {
+    backup: @minutes(:backup, span),
+    maintenance: @minutes(:maintenance, span),
+    down: @minutes(:down, span),
+  }
+}
+
+fn Timeline.minutes(self, service: Service, span: Span) -> Int {
+  claim result == minutes_during(@stretches, service, span)
+
+  @stretches.sum(each => if each.service == service { each.span.shared_minutes(span) } else { 0 })
 }
 
 pub fn Timeline.has_interruptions(self) -> Bool {
@@ -24,6 +39,19 @@ pub fn Timeline.has_interruptions(self) -> Bool {
 
 pub spec fn minutes_in(stretches: [Stretch], service: Service) -> Int {
   stretches.sum(each => if each.service == service { each.span.end - each.span.start } else { 0 })
+}
+
+pub spec fn minutes_during(stretches: [Stretch], service: Service, span: Span) -> Int {
+  stretches.sum(each => {
+    shared = min(each.span.end, span.end) - max(each.span.start, span.start)
+    if each.service == service and shared > 0 { shared } else { 0 }
+  })
+}
+
+pub spec fn is_tally(tally: Tally, stretches: [Stretch], span: Span) -> Bool {
+  tally.backup == minutes_during(stretches, :backup, span)
+    and tally.maintenance == minutes_during(stretches, :maintenance, span)
+    and tally.down == minutes_during(stretches, :down, span)
 }
 
 pub spec fn is_connected(network: Network, is_failed: [Bool], access: Access) -> Bool {

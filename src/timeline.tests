@@ -65,3 +65,12 @@ test "only minutes of the month count" {
   tickets = [ticket(:hill, -50, 5), ticket(:hill, 50, 50), ticket(:hill, 95, 200)]
   expect interruptions(access(:hill), tickets) == "down 0..5, down 95..100"
 }
+
+test "a tally has only the minutes inside its span" {
+  tickets = [ticket(:fibre, 10, 40), ticket(:lake, 30, 60)]
+  events = Events { tickets, windows: [window(:lake, 45, 60)] }
+  line = timelines(sample_network(), events, [access(:lake)], Span { start: 0, end: 100 })[0]
+  expect line.tally(Span { start: 0, end: 100 }) == Tally { backup: 20, down: 15, maintenance: 15 }
+  expect line.tally(Span { start: 29, end: 47 }) == Tally { backup: 1, down: 15, maintenance: 2 }
+  expect line.tally(Span { start: 60, end: 100 }) == Tally {}
+}
