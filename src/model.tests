@@ -167,34 +167,34 @@ pub fn World.interruptions(self, account: Account) -> List<Period> {
   periods.filter(period => period.service != :main_route)
 }
 
-pub data Tally { old: Int = 0, new: Int = 0, changes: Map<Reason, Int> = Map() }
+pub data Figures { old: Int = 0, new: Int = 0, changes: Map<Reason, Int> = Map() }
 
-pub fn World.tally(self, account: Account) -> Tally {
-  var tally = Tally {}
+pub fn World.figures(self, account: Account) -> Figures {
+  var figures = Figures {}
   for slot in 1..hours.size {
     hour = hours[slot - 1]
     minutes = (hours[slot] - hour) * 60
     on_route = @tickets.filter(each => each.covers(hour) and @is_on_route(account.tower, each.site))
     of_this_month = on_route.count(each => 0 <= each.start() < 744)
-    tally.old += minutes * of_this_month
+    figures.old += minutes * of_this_month
     if hour >= 744 {
-      tally.changes.get_or_insert(:after_month, 0) -= minutes * of_this_month
+      figures.changes.get_or_insert(:after_month, 0) -= minutes * of_this_month
     }
 
     if on_route.is_empty() or not 0 <= hour < 744 { continue }
 
-    tally.changes.get_or_insert(:before_month, 0) += minutes * (on_route.size - of_this_month)
-    tally.changes.get_or_insert(:overlap, 0) -= minutes * (on_route.size - 1)
+    figures.changes.get_or_insert(:before_month, 0) += minutes * (on_route.size - of_this_month)
+    figures.changes.get_or_insert(:overlap, 0) -= minutes * (on_route.size - 1)
     match @service(account, hour) {
       :main_route => panic("a ticket is open on the main route")
-      :backup => tally.changes.get_or_insert(:backup, 0) -= minutes
-      :maintenance => tally.changes.get_or_insert(:maintenance, 0) -= minutes
-      :down => tally.new += minutes
+      :backup => figures.changes.get_or_insert(:backup, 0) -= minutes
+      :maintenance => figures.changes.get_or_insert(:maintenance, 0) -= minutes
+      :down => figures.new += minutes
     }
   }
 
-  tally.changes.retain((_, minutes) => minutes != 0)
-  tally
+  figures.changes.retain((_, minutes) => minutes != 0)
+  figures
 }
 
 // This is the scale in README.md.

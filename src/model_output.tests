@@ -70,16 +70,16 @@ fn hours_text(start: Int, end: Int) -> Text {
 }
 
 fn steps(world: World, account: Account) -> List<Text> {
-  tally = world.tally(account)
-  var lines: List<Text> = ["Credit", total_line("Old", account, tally.old)], minutes = tally.old
+  figures = world.figures(account)
+  var lines: List<Text> = ["Credit", total_line("Old", account, figures.old)], minutes = figures.old
   for reason in Reason.all {
-    change = tally.changes.get(reason) else continue
+    change = figures.changes.get(reason) else continue
     shillings = account.credit(minutes + change) - account.credit(minutes)
     lines.push("{reason.label} {signed(change)} min {signed(shillings)}")
     minutes += change
   }
 
-  lines + [total_line("New", account, tally.new)]
+  lines + [total_line("New", account, figures.new)]
 }
 
 fn total_line(which: Str, account: Account, minutes: Int) -> Text {
@@ -95,10 +95,10 @@ pub fn comparison(world: World, shown: [Int]) -> List<Text> {
 
   for at in shown {
     account = world.accounts[at]
-    tally = world.tally(account)
-    (old_credit, new_credit) = (account.credit(tally.old), account.credit(tally.new))
-    figures = [account.plan.fee, tally.old, tally.new].map(each => each.with_commas()).join(" ")
-    lines.push("{subscriber_id(at)} Name{at} {figures} {credit_cells(old_credit, new_credit)}")
+    figures = world.figures(account)
+    (old_credit, new_credit) = (account.credit(figures.old), account.credit(figures.new))
+    cells = [account.plan.fee, figures.old, figures.new].map(each => each.with_commas()).join(" ")
+    lines.push("{subscriber_id(at)} Name{at} {cells} {credit_cells(old_credit, new_credit)}")
     old_total += old_credit
     new_total += new_credit
   }

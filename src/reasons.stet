@@ -2,12 +2,14 @@
 import ./clock { Span }
 import ./events { Ticket }
 import ./legacy { WrongAnswer }
-import ./timeline { Timeline, minutes_in }
+import ./timeline { Tally }
 
 pub table Reason | label: Str {
   after_month    | "Ticket time after the month ended"
   before_month   | "Tickets opened before the month"
   overlap        | "Overlapping tickets counted once"
+  no_service     | "Not in service at the time"
+  other_tower    | "On another tower at the time"
   backup         | "Connected by a backup path"
   maintenance    | "Announced maintenance"
 }
@@ -37,35 +39,20 @@ spec fn minutes_for(changes: [Change], reason: Reason) -> Int {
   changes.sum(change => if change.reason == reason { change.minutes } else { 0 })
 }
 
-pub spec fn are_reasons_for(
-  changes: [Change],
-  tickets: [Ticket],
-  timeline: Timeline,
-  month: Span,
-) -> Bool {
-  minutes_for(changes, :backup) == -minutes_in(timeline.stretches, :backup)
-    and minutes_for(changes, :maintenance) == -minutes_in(timeline.stretches, :maintenance)
-    and minutes_for(changes, :after_month) == -tickets.sum(ticket => spill_after(ticket, month))
-    and minutes_for(changes, :before_month) == tickets.sum(ticket => spill_in(ticket, month))
+// The minutes of a main route's tickets. This month's are `inside` it or `after` it.
+pub data TicketMinutes { inside: Int, after: Int, carried_over: Int }
+
+pub spec fn is_total_of(total: TicketMinutes, tickets: [Ticket], month: Span) -> Bool {
+  total.inside + total.after == tickets.sum(ticket => old_share(ticket, month))
+    and total.after == tickets.sum(ticket => spill_after(ticket, month))
+    and total.carried_over == tickets.sum(ticket => spill_in(ticket, month))
 }
 
-// Returns the changes that aren't zero. `tickets` are those on the subscriber's main route.
-pub fn explain(
-  old_minutes: Int,
-  tickets: [Ticket],
-  timeline: Timeline,
-  month: Span,
-) -> List<Change> {
-  // Nothing is left unexplained.
-  claim if succeeds {
-    old_minutes + result.sum(change => change.minutes) == minutes_in(timeline.stretches, :down)
-  }
-
+// `tickets` are those on the main route that the old module added up.
+pub fn ticket_minutes(old_minutes: Int, tickets: [Ticket], month: Span) -> TicketMinutes {
   // The old total is accepted exactly when it's the sum of the tickets.
   claim succeeds == (old_minutes == tickets.sum(ticket => old_share(ticket, month)))
-
-  // The overlap is whatever these leave, so a mistake in one of them would hide there.
-  claim if succeeds { are_reasons_for(result, tickets, timeline, month) }
+  claim if succeeds { is_total_of(result, tickets, month) }
 
   var inside = 0, after = 0, carried_over = 0
   for at, ticket in tickets {
@@ -85,13 +72,45 @@ pub fn explain(
   // If the old module's adding is ever edited, these reasons are no longer the true ones.
   if old_minutes != inside + after { fail WrongAnswer.unexplained }
 
-  tally = timeline.tally(month)
+  TicketMinutes { inside, after, carried_over }
+}
+
+// How long the last row's main route had failed: in the whole month, and while any row applied.
+pub data LastRoute { in_month: Int, in_service: Int }
+
+pub spec fn are_reasons_for(
+  changes: [Change],
+  tickets: TicketMinutes,
+  failed: LastRoute,
+  own: Tally,
+) -> Bool {
+  minutes_for(changes, :after_month) == -tickets.after
+    and minutes_for(changes, :before_month) == tickets.carried_over
+    and minutes_for(changes, :no_service) == failed.in_service - failed.in_month
+    and minutes_for(changes, :other_tower)
+      == own.backup + own.maintenance + own.down - failed.in_service
+    and minutes_for(changes, :backup) == -own.backup
+    and minutes_for(changes, :maintenance) == -own.maintenance
+}
+
+// Returns the changes that aren't zero. `tickets` are on the last row's main route, and `own` has
+// each row's minutes on its own towers.
+pub fn explain(tickets: TicketMinutes, failed: LastRoute, own: Tally) -> List<Change> {
+  // Nothing is left unexplained.
+  claim tickets.inside + tickets.after + result.sum(change => change.minutes) == own.down
+
+  // The overlap is whatever these leave, so a mistake in one of them would hide there.
+  claim are_reasons_for(result, tickets, failed, own)
+
   changes: List<Change> = [
-    Change { reason: :after_month, minutes: -after },
-    Change { reason: :before_month, minutes: carried_over },
-    Change { reason: :overlap, minutes: tally.off_main_route() - inside - carried_over },
-    Change { reason: :backup, minutes: -tally.backup },
-    Change { reason: :maintenance, minutes: -tally.maintenance },
+    Change { reason: :after_month, minutes: -tickets.after },
+    Change { reason: :before_month, minutes: tickets.carried_over },
+    Change { reason: :overlap, minutes: failed.in_month - tickets.inside - tickets.carried_over },
+    Change { reason: :no_service, minutes: failed.in_service - failed.in_month },
+    // The last row's own time is in both totals, so this leaves the earlier rows'.
+    Change { reason: :other_tower, minutes: own.off_main_route() - failed.in_service },
+    Change { reason: :backup, minutes: -own.backup },
+    Change { reason: :maintenance, minutes: -own.maintenance },
   ]
 
   changes.filter(change => change.minutes != 0)

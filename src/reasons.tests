@@ -7,7 +7,10 @@ const month = Span { start: 0, end: 100 }
 fn changes_at_lake(old_minutes: Int, tickets: [Ticket]) -> List<(Reason, Int)> {
   events = Events { tickets, windows: [window(:lake, 60, 67)] }
   all = timeline.timelines(sample_network(), events, [access(:lake)], month)
-  explain(old_minutes, tickets, all[0], month).map(change => (change.reason, change.minutes))
+  own = all[0].tally(month)
+  failed = LastRoute { in_month: own.off_main_route(), in_service: own.off_main_route() }
+  explain(ticket_minutes(old_minutes, tickets, month), failed, own)
+    .map(change => (change.reason, change.minutes))
 }
 
 test "a lone failure needs no explanation" {
@@ -29,4 +32,12 @@ test "each reason gets its own minutes" {
 
 test "an old total that the tickets don't give isn't explained away" {
   expect changes_at_lake(each(9, 11), [ticket(:lake, 10, 20)]) fails :unexplained
+}
+
+test "time out of service and on another tower come between the overlap and the backups" {
+  tickets = TicketMinutes { inside: 100, after: 0, carried_over: 0 }
+  failed = LastRoute { in_month: 90, in_service: 60 }
+  changes = explain(tickets, failed, Tally { backup: 5, down: 75 })
+  expect changes.map(change => (change.reason, change.minutes))
+    == [(:overlap, -10), (:no_service, -30), (:other_tower, 20), (:backup, -5)]
 }

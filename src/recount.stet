@@ -4,12 +4,21 @@ import ./clock { Span }
 import ./events { Excerpt, Ticket }
 import ./legacy { Downtime, has_priced_by }
 import ./network { Access, Network }
-import ./reasons { Change, Reason, are_reasons_for, old_share }
+import ./reasons {
+  Change, LastRoute, Reason, TicketMinutes, are_reasons_for, is_total_of, old_share,
+}
 import ./records { Records, Subscriber }
-import ./timeline { Timeline, describes, minutes_in }
+import ./timeline { Tally, Timeline, describes, is_tally, minutes_in }
 
 // What happened to everyone who has the same towers.
-pub data History { timeline: Timeline, old_minutes: Int, new_minutes: Int, changes: List<Change> }
+pub data History {
+  timeline: Timeline,
+  tally: Tally,
+  tickets: TicketMinutes,
+  old_minutes: Int,
+  new_minutes: Int,
+  changes: List<Change>,
+}
 
 pub type Recount {
   pub readonly month: time.YearMonth,
@@ -47,7 +56,15 @@ pub spec fn old_total(network: Network, tickets: [Ticket], tower: Size, month: S
 spec fn has_own_reasons(history: History, records: Records, tower: Size, month: Span) -> Bool {
   opaque
   tickets = on_main_route(records.network, records.events.tickets, tower)
-  are_reasons_for(history.changes, tickets, history.timeline, month)
+  failed = history.tally.off_main_route()
+  is_total_of(history.tickets, tickets, month)
+    and is_tally(history.tally, history.timeline.stretches, month)
+    and are_reasons_for(
+      history.changes,
+      history.tickets,
+      LastRoute { in_month: failed, in_service: failed },
+      history.tally,
+    )
 }
 
 spec fn on_main_route(network: Network, tickets: [Ticket], tower: Size) -> [Ticket] {
@@ -59,9 +76,13 @@ proof fn current_tickets_are_enough(history: History, records: Records, tower: S
   spec current = records.events.tickets.filter(ticket => ticket.span.overlaps(month))
   spec tickets = on_main_route(records.network, current, tower)
 
-  require are_reasons_for(history.changes, tickets, history.timeline, month)
+  require is_total_of(history.tickets, tickets, month)
 
-  claim has_own_reasons(history, records, tower, month)
+  claim is_total_of(
+    history.tickets,
+    on_main_route(records.network, records.events.tickets, tower),
+    month,
+  )
 }
 
 // Each subscriber has the history of their own towers, and a credit at their own fee for the old
@@ -111,11 +132,16 @@ pub fn Recount.new(records: Records, month: time.YearMonth) -> Recount {
     }
 
     is_on_route = records.network.main_route(towers[at])
-    tickets = current.tickets.filter(ticket => is_on_route[ticket.equipment])
+    on_route = current.tickets.filter(ticket => is_on_route[ticket.equipment])
+    tickets = reasons.ticket_minutes(old_minutes[at], on_route, span)
+    tally = line.tally(span)
+    failed = LastRoute { in_month: tally.off_main_route(), in_service: tally.off_main_route() }
     history = History {
+      tally,
+      tickets,
       old_minutes: old_minutes[at],
-      new_minutes: line.tally(span).down,
-      changes: reasons.explain(old_minutes[at], tickets, line, span),
+      new_minutes: tally.down,
+      changes: reasons.explain(tickets, failed, tally),
       timeline: line,
     }
 

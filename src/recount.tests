@@ -1,6 +1,6 @@
 // Compares the recount with the slow model, from the CSV text on.
 import ./events { Events }
-import ./model { Account, Event, Site, Tally, World, stamp }
+import ./model { Account, Event, Site, Figures, World, stamp }
 import ./records { File }
 import ./samples { access, sample_network, ticket }
 
@@ -22,8 +22,8 @@ test "each subscriber's minutes, reasons and credits match the model's" (world: 
   for at, account in world.accounts {
     history = outcomes[at].history
     changes = Map.of(history.changes, change => (change.reason, change.minutes))
-    expected = world.tally(account)
-    expect Tally { old: history.old_minutes, new: history.new_minutes, changes } == expected
+    expected = world.figures(account)
+    expect Figures { old: history.old_minutes, new: history.new_minutes, changes } == expected
     expect outcomes[at].old_credit == account.credit(expected.old)
     expect outcomes[at].new_credit == account.credit(expected.new)
   }
