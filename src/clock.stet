@@ -20,6 +20,11 @@ pub fn Span.shared_minutes(self, other: Span) -> Int {
 
 pub fn Span.overlaps(self, other: Span) -> Bool { @shared_minutes(other) > 0 }
 
+// The part that's inside `outer`, which has no minutes if they don't overlap.
+pub fn Span.within(self, outer: Span) -> Span {
+  Span { start: @start.clamp(outer.start, outer.end), end: @end.clamp(outer.start, outer.end) }
+}
+
 pub fn month_span(month: time.YearMonth) -> Span {
   Span {
     start: month.first_day().day_number() * minutes_per_day,

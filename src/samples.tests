@@ -1,7 +1,9 @@
 // A small network that several modules' tests share.
 import ./clock { Minute, Span }
 import ./events { Ticket, Window }
+import ./legacy { Shillings }
 import ./network { Access, Listing, Network }
+import ./subscribers { Term }
 
 // The cases are in the order of their numbers, which start at 1.
 pub type Site = fibre | microwave | hill | lake
@@ -20,6 +22,10 @@ pub fn sample_network() -> Network {
 
 pub fn access(tower: Site, backup_towers: [Site] = []) -> Access {
   Access { tower: number(tower), backup_towers: backup_towers.map(number) }
+}
+
+pub fn term(towers: Access, start: Minute, end: Minute, monthly_fee: Shillings = 1000) -> Term {
+  Term { span: Span { start, end }, name: "", monthly_fee, access: towers }
 }
 
 pub fn ticket(site: Site, start: Minute, end: Minute) -> Ticket {
