@@ -10,6 +10,8 @@ pub type Minute = Int where -719_528 * minutes_per_day <= it <= 2_932_897 * minu
 // The minutes from `start` up to, but not including, `end`.
 pub data Span { start: Minute, end: Minute } where start <= end
 
+pub const all_time = Span { start: -719_528 * minutes_per_day, end: 2_932_897 * minutes_per_day }
+
 pub fn Span.minutes(self) -> Int { @end - @start }
 
 pub fn Span.has(self, minute: Minute) -> Bool { @start <= minute < @end }

@@ -1,6 +1,6 @@
 // What SPEC.md promises, carried from the timelines to each subscriber's credit in shillings.
-// `Recount.new` claims what these require: that the recount covers the records, and that it's
-// priced by whatever scale Python's answers follow.
+// `Recount.new` claims what these require: that the recount accounts for each subscriber with
+// service in the month, and that it's priced by whatever scale Python's answers follow.
 import ./clock { Minute, Span }
 import ./events {
   Events, Ticket, Window, failures, has_failed, has_worked_since, planned_work, unplanned_failures,
@@ -8,55 +8,63 @@ import ./events {
 import ./legacy { Downtime }
 import ./links { Chain, is_working_path }
 import ./network { Access, Network }
-import ./promises { down_minutes, is_split }
-import ./records { Records, Subscriber }
-import ./recount { Recount, old_total }
+import ./promises { is_split }
+import ./records { Records }
+import ./recount { Account, Recount, old_total }
+import ./subscribers { Subscriber, Term }
 import ./timeline { is_connected, service_at }
 
+// A row of the subscriber's covers the minute, and that row's towers were down.
+spec fn is_credited(records: Records, terms: [Term], minute: Int) -> Bool {
+  any term in terms {
+    term.span.start <= minute < term.span.end
+      and service_at(records.network, records.events, term.access, minute) == :down
+  }
+}
+
+spec fn credited_minutes(records: Records, terms: [Term], month: Span) -> Int {
+  range_list(month.start, month.end).count(minute => is_credited(records, terms, minute))
+}
+
 // The new minutes are a count of the month's minutes, each taken once, in which this subscriber was
-// down. The old minutes are the sum of their main route's tickets. Both credits are the scale's, at
-// this subscriber's fee.
+// in service and down. The old minutes are the sum of the last row's main route's tickets. Both
+// credits are the scale's, the new at the month's fee and the old at the last row's.
 pub proof fn each_minute_is_paid_for_once(
   recount: Recount,
   records: Records,
   month: Span,
   scale: Map<Downtime, Int>,
   subscriber: Subscriber,
+  account: Account,
 ) {
-  require recount.covers(records, month), recount.is_priced_by(scale)
-  require records.subscribers.has(subscriber)
+  require recount.accounts_for(records, month, subscriber, account), recount.is_priced_by(scale)
 
-  spec history = recount.history(subscriber)
-  spec monthly_fee = subscriber.monthly_fee
-  claim history.new_minutes
-    == down_minutes(records.network, records.events, subscriber.access, month.start, month.end)
-  claim history.new_minutes <= month.end - month.start
-  claim history.old_minutes
-    == old_total(records.network, records.events.tickets, subscriber.access.tower, month)
-  claim scale.get(Downtime { minutes: history.new_minutes, monthly_fee })
-    == recount.new_credit(subscriber)
-  claim scale.get(Downtime { minutes: history.old_minutes, monthly_fee })
-    == recount.old_credit(subscriber)
-
-  promises.stretches_add_up(
-    history.timeline.stretches, records.network, records.events, subscriber.access, month.start,
-    month.end,
-  )
+  spec last = account.last_term()
+  claim account.new_minutes() == credited_minutes(records, subscriber.terms, month)
+  claim account.new_minutes() <= month.end - month.start
+  claim account.old_minutes
+    == old_total(records.network, records.events.tickets, last.access.tower, month)
+  claim scale.get(Downtime { minutes: account.new_minutes(), monthly_fee: account.month_fee })
+    == recount.new_credit(account)
+  claim scale.get(Downtime { minutes: account.old_minutes, monthly_fee: last.monthly_fee })
+    == recount.old_credit(account)
 }
 
-// A minute in which one path works is in the subscriber's timeline, and only as connected.
+// A minute in which one path works is in the row's timeline, and only as connected.
 pub proof fn a_working_path_earns_nothing(
   recount: Recount,
   records: Records,
   month: Span,
   subscriber: Subscriber,
+  account: Account,
+  term: Term,
   minute: Minute,
   hops: [Int],
   tower: Size,
 ) {
-  require recount.covers(records, month), records.subscribers.has(subscriber)
+  require recount.accounts_for(records, month, subscriber, account), account.terms.has(term)
   require month.start <= minute < month.end
-  require tower == subscriber.access.tower or subscriber.access.backup_towers.has(tower)
+  require tower == term.access.tower or term.access.backup_towers.has(tower)
   require is_working_path(
     records.network.links,
     failures(records.events, records.network.links.size(), minute),
@@ -64,14 +72,14 @@ pub proof fn a_working_path_earns_nothing(
     tower,
   )
 
-  spec stretches = recount.history(subscriber).timeline.stretches
+  spec stretches = recount.timeline(term.access).stretches
   claim any stretch in stretches { stretch.span.start <= minute < stretch.span.end }
   claim every stretch in stretches {
     if stretch.span.start <= minute < stretch.span.end { stretch.service is :main_route | :backup }
   }
 
   promises.stretches_follow_the_rule(
-    stretches, records.network, records.events, subscriber.access, month.start, month.end,
+    stretches, records.network, records.events, term.access, month.start, month.end,
   )
 }
 
@@ -110,20 +118,22 @@ pub proof fn an_unannounced_outage_is_credited(
   records: Records,
   month: Span,
   subscriber: Subscriber,
+  account: Account,
+  term: Term,
   minute: Minute,
 ) {
-  require recount.covers(records, month), records.subscribers.has(subscriber)
+  require recount.accounts_for(records, month, subscriber, account), account.terms.has(term)
   require month.start <= minute < month.end
-  require is_cut_off(records.network, records.events, subscriber.access, minute)
+  require is_cut_off(records.network, records.events, term.access, minute)
 
-  spec stretches = recount.history(subscriber).timeline.stretches
+  spec stretches = recount.timeline(term.access).stretches
   claim any stretch in stretches {
     stretch.span.start <= minute < stretch.span.end and stretch.service == :down
   }
 
-  cut_off_is_down(records.network, records.events, subscriber.access, minute)
+  cut_off_is_down(records.network, records.events, term.access, minute)
   promises.stretches_follow_the_rule(
-    stretches, records.network, records.events, subscriber.access, month.start, month.end,
+    stretches, records.network, records.events, term.access, month.start, month.end,
   )
 }
 
@@ -157,20 +167,22 @@ pub proof fn maintenance_takes_a_notice_on_every_path(
   records: Records,
   month: Span,
   subscriber: Subscriber,
+  account: Account,
+  term: Term,
   minute: Minute,
 ) {
-  require recount.covers(records, month), records.subscribers.has(subscriber)
+  require recount.accounts_for(records, month, subscriber, account), account.terms.has(term)
 
-  spec stretches = recount.history(subscriber).timeline.stretches
+  spec stretches = recount.timeline(term.access).stretches
   claim every stretch in stretches {
     if stretch.span.start <= minute < stretch.span.end and stretch.service == :maintenance {
-      was_warned(records.network, records.events, subscriber.access, minute)
+      was_warned(records.network, records.events, term.access, minute)
     }
   }
 
-  maintenance_was_warned_of(records.network, records.events, subscriber.access, minute)
+  maintenance_was_warned_of(records.network, records.events, term.access, minute)
   promises.stretches_follow_the_rule(
-    stretches, records.network, records.events, subscriber.access, month.start, month.end,
+    stretches, records.network, records.events, term.access, month.start, month.end,
   )
 }
 
@@ -191,19 +203,28 @@ pub proof fn splitting_a_ticket_keeps_the_credit(
   month: Span,
   scale: Map<Downtime, Int>,
   subscriber: Subscriber,
+  was: Account,
+  now: Account,
 ) {
   require is_split(whole.events, split.events, ticket, first, second)
   require identical(whole.network, split.network)
-  require whole.subscribers.has(subscriber), split.subscribers.has(subscriber)
-  require before.covers(whole, month), before.is_priced_by(scale)
-  require after.covers(split, month), after.is_priced_by(scale)
-  claim after.new_credit(subscriber) == before.new_credit(subscriber)
+  require before.accounts_for(whole, month, subscriber, was), before.is_priced_by(scale)
+  require after.accounts_for(split, month, subscriber, now), after.is_priced_by(scale)
+  claim after.new_credit(now) == before.new_credit(was)
 
-  promises.splitting_keeps_each_minute(
-    whole.network, whole.events, split.events, ticket, first, second, subscriber.access, month,
-  )
-  each_minute_is_paid_for_once(before, whole, month, scale, subscriber)
-  each_minute_is_paid_for_once(after, split, month, scale, subscriber)
+  prove every term in subscriber.terms {
+    every minute in month.start..month.end {
+      service_at(split.network, split.events, term.access, minute)
+        == service_at(whole.network, whole.events, term.access, minute)
+    }
+  } by {
+    promises.splitting_keeps_each_minute(
+      whole.network, whole.events, split.events, ticket, first, second, term.access, month,
+    )
+  }
+
+  each_minute_is_paid_for_once(before, whole, month, scale, subscriber, was)
+  each_minute_is_paid_for_once(after, split, month, scale, subscriber, now)
 }
 
 // Reporting another failure never costs a subscriber minutes, whatever notices there are.
@@ -214,38 +235,24 @@ pub proof fn more_tickets_never_mean_fewer_minutes(
   more: Records,
   month: Span,
   subscriber: Subscriber,
+  was: Account,
+  now: Account,
 ) {
   require every ticket in fewer.events.tickets { more.events.tickets.has(ticket) }
   require more.events.windows == fewer.events.windows, identical(more.network, fewer.network)
-  require fewer.subscribers.has(subscriber), more.subscribers.has(subscriber)
-  require before.covers(fewer, month), after.covers(more, month)
-  claim after.history(subscriber).new_minutes >= before.history(subscriber).new_minutes
+  require before.accounts_for(fewer, month, subscriber, was)
+  require after.accounts_for(more, month, subscriber, now)
+  claim now.new_minutes() >= was.new_minutes()
 
-  spec access = subscriber.access
   prove every minute in month.start..month.end {
-    if service_at(fewer.network, fewer.events, access, minute) == :down {
-      service_at(fewer.network, more.events, access, minute) == :down
+    every term in subscriber.terms {
+      if service_at(fewer.network, fewer.events, term.access, minute) == :down {
+        service_at(fewer.network, more.events, term.access, minute) == :down
+      }
     }
   } by {
-    stays_down(fewer.network, fewer.events, more.events, access, minute)
+    stays_down(fewer.network, fewer.events, more.events, term.access, minute)
   }
-
-  promises.stretches_add_up(
-    before.history(subscriber).timeline.stretches,
-    fewer.network,
-    fewer.events,
-    access,
-    month.start,
-    month.end,
-  )
-  promises.stretches_add_up(
-    after.history(subscriber).timeline.stretches,
-    more.network,
-    more.events,
-    access,
-    month.start,
-    month.end,
-  )
 }
 
 proof fn stays_down(network: Network, fewer: Events, more: Events, access: Access, minute: Int) {

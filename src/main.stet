@@ -46,17 +46,13 @@ fn run(options: Options) {
   io.with_stdout(print => {
     if not options.summary {
       var writer = statement.Writer()
-      for subscriber in parsed.subscribers {
-        if options.subscriber is none
-            and not recount.history(subscriber).timeline.has_interruptions() {
-          continue
-        }
-
-        print(writer.statement(parsed.network, recount, subscriber))
+      for account in recount.accounts {
+        if options.subscriber is none and not account.has_interruptions() { continue }
+        print(writer.statement(parsed.network, recount, account))
       }
     }
 
-    print(report.comparison(recount, parsed.subscribers))
+    print(report.comparison(recount))
   }) catch e {
     fail Failure { exit_code: 3, message: "the output is incomplete: {e}" }
   }

@@ -1,7 +1,7 @@
 // These tests run the real main, and the real Python module, on sample/ and on generated files.
 import server/scenarios { CommandResult, run_command, write_file }
 import ./legacy { Legacy }
-import ./model { Account, Event, Lead, Notice, Site, Slot, World, subscriber_id }
+import ./model { Customer, Event, Lead, Notice, Site, Slot, World, subscriber_id }
 import ./model_output
 
 const sample = embed "../sample/"
@@ -506,7 +506,7 @@ test "a notice is judged as the model judges it, by every ticket on its site" (
   check_against_model(World {
     main_choices: [0; 4],
     backups: [],
-    accounts: [Account { plan: :home, tower: :a, backup_towers: [] }; 5],
+    accounts: [Customer { plan: :home, tower: :a, backup_towers: [] }; 5],
     tickets: spans.map(((one, other)) => Event { site: :a, one, other }),
     notices: [Notice { work: Event { site: :a, one: window.0, other: window.1 }, lead }],
   })

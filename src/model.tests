@@ -40,12 +40,12 @@ pub table Plan | fee: Int {
   free         | 0
 }
 
-pub data Account { plan: Plan, tower: Site, backup_towers: List<Site> }
+pub data Customer { plan: Plan, tower: Site, backup_towers: List<Site> }
 
 pub data World {
   main_choices: [u8; 4],
   backups: List<(Site, Site?)>,  // An uplink of none is the internet.
-  accounts: [Account; 5],        // This is more than there are sites, so some share a tower.
+  accounts: [Customer; 5],       // This is more than there are sites, so some share a tower.
   tickets: List<Event>,
   notices: List<Notice>,
 }
@@ -105,7 +105,7 @@ fn World.reaches(self, from: Site?, goal: Site?, avoided: List<Site>) -> Bool {
   uplinks.any(uplink => @reaches(uplink, goal, avoided + [site]))
 }
 
-pub fn World.is_online(self, account: Account, down: List<Site>) -> Bool {
+pub fn World.is_online(self, account: Customer, down: List<Site>) -> Bool {
   @reaches(account.tower, none, down)
     or account.backup_towers.any(tower => @reaches(tower, none, down))
 }
@@ -114,7 +114,7 @@ pub fn World.is_on_route(self, from: Site?, wanted: Site) -> Bool {
   from is some(site) and (site == wanted or @is_on_route(@main_uplink(site), wanted))
 }
 
-pub fn World.is_on_any_path(self, account: Account, site: Site) -> Bool {
+pub fn World.is_on_any_path(self, account: Customer, site: Site) -> Bool {
   @reaches(account.tower, site, []) or account.backup_towers.any(tower => @reaches(tower, site, []))
 }
 
@@ -131,7 +131,7 @@ pub fn World.counts(self, notice: Notice) -> Bool {
   false
 }
 
-fn World.service(self, account: Account, hour: Int) -> Service {
+fn World.service(self, account: Customer, hour: Int) -> Service {
   down = @down_at(hour)
   noticed = @notices
     .filter(notice => notice.work.covers(hour) and @counts(notice))
@@ -156,7 +156,7 @@ pub fn Event.overlaps(self, period: Period) -> Bool {
   hours.any(hour => @covers(hour) and period.start <= hour < period.end)
 }
 
-pub fn World.interruptions(self, account: Account) -> List<Period> {
+pub fn World.interruptions(self, account: Customer) -> List<Period> {
   runs = hours.filter(hour => 0 <= hour < 744).chunks_by(hour => @service(account, hour))
   periods = runs.map(run => Period {
     start: run[0],
@@ -169,7 +169,7 @@ pub fn World.interruptions(self, account: Account) -> List<Period> {
 
 pub data Figures { old: Int = 0, new: Int = 0, changes: Map<Reason, Int> = Map() }
 
-pub fn World.figures(self, account: Account) -> Figures {
+pub fn World.figures(self, account: Customer) -> Figures {
   var figures = Figures {}
   for slot in 1..hours.size {
     hour = hours[slot - 1]
@@ -208,7 +208,7 @@ table percent(whole_hours: Int) -> Int {
   else    => 100
 }
 
-pub fn Account.credit(self, minutes: Int) -> Int {
+pub fn Customer.credit(self, minutes: Int) -> Int {
   cents = @plan.fee * percent(minutes / 60)
   cents / 100 + if cents % 100 >= 50 { 1 } else { 0 }
 }

@@ -1,7 +1,7 @@
 // The lines that the command should print for a world of the model, with one space between words.
 // Subscribers are known by their position.
 import ./clock { Span }
-import ./model { Account, Event, Period, World, notice_id, subscriber_id, ticket_id }
+import ./model { Customer, Event, Period, World, notice_id, subscriber_id, ticket_id }
 import ./reasons { Reason }
 
 pub fn statement(world: World, at: Int) -> List<Text> {
@@ -13,7 +13,7 @@ pub fn statement(world: World, at: Int) -> List<Text> {
   heading + timeline(world, account) + steps(world, account) + [""]
 }
 
-fn timeline(world: World, account: Account) -> List<Text> {
+fn timeline(world: World, account: Customer) -> List<Text> {
   var lines: List<Text> = ["Timeline"], tickets = Map<Int, Text>(), notices = Map<Int, Text>()
   for period in world.interruptions(account) {
     var ids = List<Text>()
@@ -57,7 +57,7 @@ fn timeline(world: World, account: Account) -> List<Text> {
   lines + ["Tickets and notices"] + tickets.values() + notices.values()
 }
 
-fn is_named(world: World, account: Account, period: Period, ticket: Event) -> Bool {
+fn is_named(world: World, account: Customer, period: Period, ticket: Event) -> Bool {
   if not ticket.overlaps(period) { return false }
   if period.service == :backup { return world.is_on_route(account.tower, ticket.site) }
   world.is_on_any_path(account, ticket.site)
@@ -69,7 +69,7 @@ fn hours_text(start: Int, end: Int) -> Text {
   "{Span { start: start * 60, end: end * 60 }.text()} {((end - start) * 60).with_commas()} min"
 }
 
-fn steps(world: World, account: Account) -> List<Text> {
+fn steps(world: World, account: Customer) -> List<Text> {
   figures = world.figures(account)
   var lines: List<Text> = ["Credit", total_line("Old", account, figures.old)], minutes = figures.old
   for reason in Reason.all {
@@ -82,7 +82,7 @@ fn steps(world: World, account: Account) -> List<Text> {
   lines + [total_line("New", account, figures.new)]
 }
 
-fn total_line(which: Str, account: Account, minutes: Int) -> Text {
+fn total_line(which: Str, account: Customer, minutes: Int) -> Text {
   "{which} calculation {minutes.with_commas()} min KSh {account.credit(minutes).with_commas()}"
 }
 

@@ -81,14 +81,15 @@ pub data LastRoute { in_month: Int, in_service: Int }
 pub spec fn are_reasons_for(
   changes: [Change],
   tickets: TicketMinutes,
-  failed: LastRoute,
+  failed_in_month: Int,
+  failed_in_service: Int,
   own: Tally,
 ) -> Bool {
   minutes_for(changes, :after_month) == -tickets.after
     and minutes_for(changes, :before_month) == tickets.carried_over
-    and minutes_for(changes, :no_service) == failed.in_service - failed.in_month
+    and minutes_for(changes, :no_service) == failed_in_service - failed_in_month
     and minutes_for(changes, :other_tower)
-      == own.backup + own.maintenance + own.down - failed.in_service
+      == own.backup + own.maintenance + own.down - failed_in_service
     and minutes_for(changes, :backup) == -own.backup
     and minutes_for(changes, :maintenance) == -own.maintenance
 }
@@ -100,7 +101,7 @@ pub fn explain(tickets: TicketMinutes, failed: LastRoute, own: Tally) -> List<Ch
   claim tickets.inside + tickets.after + result.sum(change => change.minutes) == own.down
 
   // The overlap is whatever these leave, so a mistake in one of them would hide there.
-  claim are_reasons_for(result, tickets, failed, own)
+  claim are_reasons_for(result, tickets, failed.in_month, failed.in_service, own)
 
   changes: List<Change> = [
     Change { reason: :after_month, minutes: -tickets.after },

@@ -3,12 +3,11 @@ import csv
 import unicode
 import ./clock { Minute, Span }
 import ./events { Events, Ticket, Window }
-import ./legacy { Shillings }
 import ./network { Access, Listing, Network }
+import ./subscribers { Subscriber, Term }
 
 const list_separator: u8 = ';'
 
-pub data Subscriber { id: Text, name: Text, monthly_fee: Shillings, access: Access }
 pub data Records { network: Network, subscribers: List<Subscriber>, events: Events }
 
 // A file may have other columns too, and they may be in any order.
@@ -59,16 +58,7 @@ fn parse_network(listed: [Row]) -> Network {
 fn parse_subscribers(listed: [Row], network: Network) -> List<Subscriber> {
   // A second row would credit the same minutes again.
   refuse_repeats(listed, "subscriber")
-  listed.map(row => Subscriber {
-    id: row.text("subscriber"),
-    name: row.cell("name"),
-    monthly_fee: row.cell("monthly_fee").parse_digits(10)
-      else fail row.mistake("monthly_fee has to be whole shillings, such as 2999"),
-    access: Access {
-      tower: row.equipment(row.text("tower"), network),
-      backup_towers: row.names("backup_towers").map(name => row.equipment(name, network)),
-    },
-  })
+  listed.map(row => Subscriber { id: row.text("subscriber"), terms: [row.term(network)] })
 }
 
 fn refuse_repeats(listed: [Row], column: Str) {
@@ -173,6 +163,19 @@ fn Row.equipment_name(self) -> Str {
 
 fn Row.equipment(self, name: Str, network: Network) -> Size {
   network.find(name) else fail @mistake("\"{name}\" isn't equipment in network.csv")
+}
+
+fn Row.term(self, network: Network) -> Term {
+  Term {
+    span: clock.all_time,
+    name: @cell("name"),
+    monthly_fee: @cell("monthly_fee").parse_digits(10)
+      else fail @mistake("monthly_fee has to be whole shillings, such as 2999"),
+    access: Access {
+      tower: @equipment(@text("tower"), network),
+      backup_towers: @names("backup_towers").map(name => @equipment(name, network)),
+    },
+  }
 }
 
 fn Row.minute(self, column: Str) -> Minute {

@@ -18,7 +18,8 @@ fn complaint(file: File, row: Str) -> Text {
 test "names are turned into equipment numbers" {
   records = with_file(:tickets, sample(:tickets))
   access = Access { tower: 2, backup_towers: [1, 2] }
-  expect records.subscribers == [Subscriber { id: "S1", name: "Amina", monthly_fee: 2999, access }]
+  term = Term { span: clock.all_time, name: "Amina", monthly_fee: 2999, access }
+  expect records.subscribers == [Subscriber { id: "S1", terms: [term] }]
   expect records.events.tickets
     == [Ticket { id: "T1", equipment: 2, span: Span { start: 60, end: 120 } }]
 }
@@ -72,7 +73,8 @@ test "equipment that's accepted is read as itself wherever it's a backup" (choic
     else => copy sample(file)
   })
 
-  expect given.network.links.feeds[3] == [4] and given.subscribers[1].access.backup_towers == [3]
+  expect given.network.links.feeds[3] == [4]
+    and given.subscribers[1].terms[0].access.backup_towers == [3]
 }
 
 test "an empty file isn't taken for a month with no outages" {

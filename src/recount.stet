@@ -2,48 +2,56 @@
 import time
 import ./clock { Span }
 import ./events { Excerpt, Ticket }
-import ./legacy { Downtime, has_priced_by }
+import ./legacy { Downtime, Shillings, has_priced_by }
 import ./network { Access, Network }
 import ./reasons {
   Change, LastRoute, Reason, TicketMinutes, are_reasons_for, is_total_of, old_share,
 }
-import ./records { Records, Subscriber }
-import ./timeline { Tally, Timeline, describes, is_tally, minutes_in }
+import ./records { Records }
+import ./subscribers { Subscriber, Term, fee_minutes, is_rounded_share }
+import ./timeline { Service, Stretch, Tally, Timeline, describes, is_tally, minutes_during }
 
-// What happened to everyone who has the same towers.
-pub data History {
-  timeline: Timeline,
-  tally: Tally,
-  tickets: TicketMinutes,
-  old_minutes: Int,
-  new_minutes: Int,
-  changes: List<Change>,
+// What happened over the whole month to anyone with the same towers.
+data History { timeline: Timeline, tally: Tally, old_minutes: Int, tickets: TicketMinutes }
+  where old_minutes == tickets.inside + tickets.after
+
+// One subscriber's month. The terms are cut to it, and are in order of time.
+pub type Account {
+  pub readonly id: Text,
+  pub readonly terms: List<Term>,
+  pub readonly month_fee: Shillings,
+  pub readonly old_minutes: Int,
+  pub readonly tally: Tally,
+  pub readonly changes: List<Change>,
 }
+  claim @terms.size > 0
+  // The changes account for the whole difference in minutes.
+  claim @old_minutes + @changes.sum(change => change.minutes) == @tally.down
+
+pub fn Account.last_term(self) -> read Term { @terms[@terms.size - 1] }
+
+pub fn Account.new_minutes(self) -> Int { @tally.down }
+
+pub fn Account.has_interruptions(self) -> Bool { @tally.off_main_route() > 0 }
 
 pub type Recount {
   pub readonly month: time.YearMonth,
   pub readonly events: Excerpt,
+  pub readonly accounts: List<Account>,
   histories: Map<Access, History>,
   credits: Map<Downtime, Int>,
 }
-  // The changes account for the whole difference in minutes.
-  claim every _, history in @histories { is_explained(history) }
-  // No credit is negative, or more than the monthly fee.
+  // No credit is negative, or more than the fee that it's for.
   claim every downtime, credit in @credits { 0 <= credit <= downtime.monthly_fee }
 
-spec fn is_explained(history: History) -> Bool {
-  history.old_minutes + history.changes.sum(change => change.minutes) == history.new_minutes
-}
-
-// The timeline is the one for these towers, and the new minutes are those that it has as down. The
-// old minutes are from the main tower's route.
+// The timeline is the one for these towers. The old minutes are from the main tower's route.
 spec fn is_history_of(history: History, records: Records, access: Access, month: Span) -> Bool {
-  describes(
-    history.timeline.stretches, records.network, records.events, access, month.start, month.end,
-  )
-    and history.new_minutes == minutes_in(history.timeline.stretches, :down)
-    and history.old_minutes
-      == old_total(records.network, records.events.tickets, access.tower, month)
+  stretches = history.timeline.stretches
+  tickets = records.events.tickets
+  describes(stretches, records.network, records.events, access, month.start, month.end)
+    and is_tally(history.tally, stretches, month)
+    and history.old_minutes == old_total(records.network, tickets, access.tower, month)
+    and has_all_tickets(history.tickets, records, access.tower, month)
 }
 
 pub spec fn old_total(network: Network, tickets: [Ticket], tower: Size, month: Span) -> Int {
@@ -52,19 +60,9 @@ pub spec fn old_total(network: Network, tickets: [Ticket], tower: Size, month: S
   })
 }
 
-// The changes come from the history's own timeline, and all the tickets on the tower's main route.
-spec fn has_own_reasons(history: History, records: Records, tower: Size, month: Span) -> Bool {
+spec fn has_all_tickets(total: TicketMinutes, records: Records, tower: Size, month: Span) -> Bool {
   opaque
-  tickets = on_main_route(records.network, records.events.tickets, tower)
-  failed = history.tally.off_main_route()
-  is_total_of(history.tickets, tickets, month)
-    and is_tally(history.tally, history.timeline.stretches, month)
-    and are_reasons_for(
-      history.changes,
-      history.tickets,
-      LastRoute { in_month: failed, in_service: failed },
-      history.tally,
-    )
+  is_total_of(total, on_main_route(records.network, records.events.tickets, tower), month)
 }
 
 spec fn on_main_route(network: Network, tickets: [Ticket], tower: Size) -> [Ticket] {
@@ -72,33 +70,80 @@ spec fn on_main_route(network: Network, tickets: [Ticket], tower: Size) -> [Tick
 }
 
 // A ticket that has no minute in the month adds to none of its reasons.
-proof fn current_tickets_are_enough(history: History, records: Records, tower: Size, month: Span) {
+proof fn current_tickets_are_enough(
+  total: TicketMinutes,
+  records: Records,
+  tower: Size,
+  month: Span,
+) {
   spec current = records.events.tickets.filter(ticket => ticket.span.overlaps(month))
-  spec tickets = on_main_route(records.network, current, tower)
 
-  require is_total_of(history.tickets, tickets, month)
+  require is_total_of(total, on_main_route(records.network, current, tower), month)
 
-  claim is_total_of(
-    history.tickets,
-    on_main_route(records.network, records.events.tickets, tower),
-    month,
-  )
+  claim has_all_tickets(total, records, tower, month)
 }
 
-// Each subscriber has the history of their own towers, and a credit at their own fee for the old
-// minutes and for the new.
+// The minutes of one kind, each term by the timeline of its own towers.
+spec fn own_minutes(histories: Map<Access, History>, terms: [Term], service: Service) -> Int {
+  terms.sum(term => minutes_during(stretches_of(histories, term.access), service, term.span))
+}
+
+spec fn stretches_of(histories: Map<Access, History>, access: Access) -> [Stretch] {
+  history = histories.get(access) else return []
+  history.timeline.stretches
+}
+
+spec fn failed_minutes(history: History, span: Span) -> Int {
+  minutes_during(history.timeline.stretches, :backup, span)
+    + minutes_during(history.timeline.stretches, :maintenance, span)
+    + minutes_during(history.timeline.stretches, :down, span)
+}
+
+// The new minutes come from each term's own towers, and the old minutes from the last term's.
+spec fn has_own_figures(account: Account, histories: Map<Access, History>, month: Span) -> Bool {
+  terms = account.terms
+  last = histories.get(account.last_term().access) else return false
+  is_rounded_share(account.month_fee, fee_minutes(terms), month)
+    and every term in terms { histories.has(term.access) }
+    and account.old_minutes == last.old_minutes
+    and account.tally.backup == own_minutes(histories, terms, :backup)
+    and account.tally.maintenance == own_minutes(histories, terms, :maintenance)
+    and account.tally.down == own_minutes(histories, terms, :down)
+    and are_reasons_for(
+      account.changes,
+      last.tickets,
+      failed_minutes(last, month),
+      terms.sum(term => failed_minutes(last, term.span)),
+      account.tally,
+    )
+}
+
+spec fn has_credits(credits: Map<Downtime, Int>, account: Account) -> Bool {
+  monthly_fee = account.last_term().monthly_fee
+  credits.has(Downtime { minutes: account.old_minutes, monthly_fee })
+    and credits.has(Downtime { minutes: account.tally.down, monthly_fee: account.month_fee })
+}
+
+// The account has this subscriber's terms, the figures for their towers, and both credits.
+pub spec fn Recount.accounts_for(
+  self,
+  records: Records,
+  month: Span,
+  subscriber: Subscriber,
+  account: Account,
+) -> Bool {
+  account.id == subscriber.id
+    and account.terms == subscribers.cut_to(subscriber.terms, month)
+    and has_own_figures(account, @histories, month)
+    and has_credits(@credits, account)
+    and every access, history in @histories { is_history_of(history, records, access, month) }
+}
+
+// There's one account for each subscriber who had service in the month, in the records' order.
 pub spec fn Recount.covers(self, records: Records, month: Span) -> Bool {
-  every subscriber in records.subscribers {
-    @histories.get(subscriber.access) is some(history)
-      and is_history_of(history, records, subscriber.access, month)
-      and has_own_reasons(history, records, subscriber.access.tower, month)
-      and has_credits(@credits, history, subscriber)
-  }
-}
-
-spec fn has_credits(credits: Map<Downtime, Int>, history: History, subscriber: Subscriber) -> Bool {
-  credits.has(Downtime { minutes: history.old_minutes, monthly_fee: subscriber.monthly_fee })
-    and credits.has(Downtime { minutes: history.new_minutes, monthly_fee: subscriber.monthly_fee })
+  served = records.subscribers.filter(subscriber => subscriber.has_service_in(month))
+  @accounts.size == served.size
+    and every at, subscriber in served { @accounts_for(records, month, subscriber, @accounts[at]) }
 }
 
 pub spec fn Recount.is_priced_by(self, scale: Map<Downtime, Int>) -> Bool {
@@ -117,52 +162,100 @@ pub fn Recount.new(records: Records, month: time.YearMonth) -> Recount {
 
   span = clock.month_span(month)
   current = records.events.during(span)
-  accesses = Set.of(records.subscribers.map(subscriber => subscriber.access)).keys()
+  var accesses = Set<Access>()
+  for subscriber in records.subscribers {
+    for term in subscriber.terms {
+      if term.span.overlaps(span) { accesses.add(term.access) }
+    }
+  }
+
+  histories = histories_of(accesses.keys(), records, current, month)
+  var accounts = List<Account>()
+  for subscriber in records.subscribers {
+    if subscriber.has_service_in(span) { accounts.push(account_of(subscriber, histories, span)) }
+  }
+
+  Recount { month, events: current, credits: price(accounts), accounts, histories }
+}
+
+fn histories_of(
+  accesses: [Access],
+  records: Records,
+  current: Excerpt,
+  month: time.YearMonth,
+) -> Map<Access, History> {
+  proved require current.tickets
+    == records.events.tickets.filter(ticket => ticket.span.overlaps(clock.month_span(month)))
+  claim if succeeds {
+    every access, history in result {
+      is_history_of(history, records, access, clock.month_span(month))
+    }
+  }
+
+  span = clock.month_span(month)
   towers = accesses.map(access => access.tower)
   old_minutes = legacy.old_minutes(records.network, records.events.tickets, towers, month)
 
   var histories = Map<Access, History>()
   for at, line in take timeline.timelines(records.network, records.events, accesses, span) {
-    invariant every access, history in histories {
-      is_history_of(history, records, access, span) and is_explained(history)
-    }
-
-    invariant every access, history in histories {
-      has_own_reasons(history, records, access.tower, span)
-    }
+    invariant every access, history in histories { is_history_of(history, records, access, span) }
 
     is_on_route = records.network.main_route(towers[at])
     on_route = current.tickets.filter(ticket => is_on_route[ticket.equipment])
     tickets = reasons.ticket_minutes(old_minutes[at], on_route, span)
-    tally = line.tally(span)
-    failed = LastRoute { in_month: tally.off_main_route(), in_service: tally.off_main_route() }
-    history = History {
-      tally,
-      tickets,
-      old_minutes: old_minutes[at],
-      new_minutes: tally.down,
-      changes: reasons.explain(tickets, failed, tally),
+    proof current_tickets_are_enough(tickets, records, towers[at], span)
+    histories[accesses[at]] = History {
+      tally: line.tally(span),
       timeline: line,
+      old_minutes: old_minutes[at],
+      tickets,
     }
-
-    proof current_tickets_are_enough(history, records, towers[at], span)
-    histories[accesses[at]] = history
   }
 
-  Recount { month, events: current, credits: price(records.subscribers, histories), histories }
+  histories
 }
 
-// Prices the old minutes and the total after each change, the last of which is the new minutes.
-fn price(subscribers: [Subscriber], histories: Map<Access, History>) -> Map<Downtime, Int> {
-  proved require every _, history in histories { is_explained(history) }
+// Most subscribers have one term for the whole month, and its timeline may be long.
+fn History.tally_during(self, span: Span, month: Span) -> Tally {
+  if span == month { @tally } else { @timeline.tally(span) }
+}
+
+fn account_of(subscriber: Subscriber, histories: Map<Access, History>, month: Span) -> Account {
+  proved require every _, history in histories {
+    is_tally(history.tally, history.timeline.stretches, month)
+  }
+
+  claim result.id == subscriber.id and result.terms == subscribers.cut_to(subscriber.terms, month)
+  claim has_own_figures(result, histories, month)
+
+  terms = subscriber.terms_in(month)
+  last = histories.get(terms[terms.size - 1].access) else panic("every access has a history")
+  var own = Tally {}, failed = LastRoute { in_month: last.tally.off_main_route(), in_service: 0 }
+  for term in terms {
+    history = histories.get(term.access) else panic("every access has a history")
+    own.add(history.tally_during(term.span, month))
+    failed.in_service += last.tally_during(term.span, month).off_main_route()
+  }
+
+  Account {
+    id: subscriber.id,
+    month_fee: subscribers.month_fee(terms, month),
+    terms,
+    old_minutes: last.old_minutes,
+    tally: own,
+    changes: reasons.explain(last.tickets, failed, own),
+  }
+}
+
+// Prices the old minutes and the total after each change at the last term's fee, and the new
+// minutes at the month's.
+fn price(accounts: [Account]) -> Map<Downtime, Int> {
   claim if succeeds {
     every downtime, credit in result { 0 <= credit <= downtime.monthly_fee }
   }
 
   claim if succeeds {
-    every subscriber in subscribers {
-      histories.get(subscriber.access) is some(history) and has_credits(result, history, subscriber)
-    }
+    every account in accounts { has_credits(result, account) }
   }
 
   claim every scale: Map<Downtime, Int> {
@@ -172,24 +265,14 @@ fn price(subscribers: [Subscriber], histories: Map<Access, History>) -> Map<Down
   }
 
   var needed = Set<Downtime>()
-  for at, subscriber in subscribers {
-    invariant every each in subscribers[..at] {
-      histories.get(each.access) is some(its)
-        and needed.has(Downtime { minutes: its.old_minutes, monthly_fee: each.monthly_fee })
-        and needed.has(Downtime { minutes: its.new_minutes, monthly_fee: each.monthly_fee })
-    }
-
-    history = histories.get(subscriber.access) else panic("every access has a history")
-    var minutes = history.old_minutes
-    needed.add(Downtime { minutes, monthly_fee: subscriber.monthly_fee })
-    spec needed_before = needed
-    for done, change in history.changes {
-      invariant minutes == history.old_minutes + history.changes[..done].sum(each => each.minutes)
-      invariant needed.has(Downtime { minutes, monthly_fee: subscriber.monthly_fee })
-      invariant every downtime in needed_before { needed.has(downtime) }
-
+  for account in accounts {
+    monthly_fee = account.last_term().monthly_fee
+    var minutes = account.old_minutes
+    needed.add(Downtime { minutes, monthly_fee })
+    needed.add(Downtime { minutes: account.new_minutes(), monthly_fee: account.month_fee })
+    for change in account.changes {
       minutes += change.minutes
-      needed.add(Downtime { minutes, monthly_fee: subscriber.monthly_fee })
+      needed.add(Downtime { minutes, monthly_fee })
     }
   }
 
@@ -199,62 +282,73 @@ fn price(subscribers: [Subscriber], histories: Map<Access, History>) -> Map<Down
   credits
 }
 
-pub fn Recount.history(self, subscriber: Subscriber) -> read History {
-  @histories.get(subscriber.access) else panic("the subscriber is in the records")
+// Returns the whole month's timeline for the towers of one of the accounts' terms.
+pub fn Recount.timeline(self, access: Access) -> read Timeline {
+  (@histories.get(access) else panic("a term in the month has these towers")).timeline
 }
 
-pub fn Recount.old_credit(self, subscriber: Subscriber) -> Int {
-  claim 0 <= result <= subscriber.monthly_fee
+pub fn Recount.old_credit(self, account: Account) -> Int {
+  claim 0 <= result <= account.last_term().monthly_fee
 
-  @credit(subscriber, @history(subscriber).old_minutes)
+  @credit_at_last_fee(account, account.old_minutes)
 }
 
-pub fn Recount.new_credit(self, subscriber: Subscriber) -> Int {
-  claim 0 <= result <= subscriber.monthly_fee
+pub fn Recount.new_credit(self, account: Account) -> Int {
+  claim 0 <= result <= account.month_fee
 
-  @credit(subscriber, @history(subscriber).new_minutes)
+  @credits.get(Downtime { minutes: account.new_minutes(), monthly_fee: account.month_fee })
+    else panic("the new minutes were priced")
 }
 
 // A change, and the shillings by which it moves one subscriber's credit.
 pub data Step { reason: Reason, minutes: Int, shillings: Int }
 
 // The scale has bands, so a step's shillings depend on the steps before it.
-pub fn Recount.steps(self, subscriber: Subscriber) -> List<Step> {
+pub fn Recount.steps(self, account: Account) -> List<Step> {
   // The steps lead all the way from the old credit to the new.
-  claim @old_credit(subscriber) + result.sum(step => step.shillings) == @new_credit(subscriber)
-  claim result.map(step => Change { reason: step.reason, minutes: step.minutes })
-    == @history(subscriber).changes
+  claim @old_credit(account) + result.sum(step => step.shillings) + (@fee_step(account) else 0)
+    == @new_credit(account)
+  claim result.map(step => Change { reason: step.reason, minutes: step.minutes }) == account.changes
 
   // No step takes another's shillings: after each, the credit is the one for the minutes so far.
-  claim every done in 0..=result.size { @adds_up(subscriber, result[..done]) }
+  claim every done in 0..=result.size { @adds_up(account, result[..done]) }
 
-  history = @history(subscriber)
-  var steps = List<Step>(), total = history.old_minutes, credit = @old_credit(subscriber)
-  for at, change in history.changes {
-    invariant total == history.old_minutes + history.changes[..at].sum(each => each.minutes)
-    invariant credit == @credit(subscriber, total)
-    invariant credit == @old_credit(subscriber) + steps.sum(step => step.shillings)
+  var steps = List<Step>(), total = account.old_minutes, credit = @old_credit(account)
+  for at, change in account.changes {
+    invariant total == account.old_minutes + account.changes[..at].sum(each => each.minutes)
+    invariant credit == @credit_at_last_fee(account, total)
+    invariant credit == @old_credit(account) + steps.sum(step => step.shillings)
     invariant steps.map(step => Change { reason: step.reason, minutes: step.minutes })
-      == history.changes[..at]
-    invariant total == history.old_minutes + steps.sum(step => step.minutes)
-    invariant every done in 0..=steps.size { @adds_up(subscriber, steps[..done]) }
+      == account.changes[..at]
+    invariant total == account.old_minutes + steps.sum(step => step.minutes)
+    invariant every done in 0..=steps.size { @adds_up(account, steps[..done]) }
 
     total += change.minutes
-    before = replace(edit credit, @credit(subscriber, total))
+    before = replace(edit credit, @credit_at_last_fee(account, total))
     steps.push(Step { reason: change.reason, minutes: change.minutes, shillings: credit - before })
   }
 
   steps
 }
 
-spec fn Recount.adds_up(self, subscriber: Subscriber, steps: [Step]) -> Bool {
-  minutes = @history(subscriber).old_minutes + steps.sum(step => step.minutes)
-  Int.min_value() <= minutes <= Int.max_value()
-    and @old_credit(subscriber) + steps.sum(step => step.shillings) == @credit(subscriber, minutes)
+// Returns the shillings by which the month's fee moves the credit after all the other steps, if it
+// isn't the fee that they're priced at.
+pub fn Recount.fee_step(self, account: Account) -> Int? {
+  claim (result is none) == (account.month_fee == account.last_term().monthly_fee)
+
+  if account.month_fee == account.last_term().monthly_fee { return none }
+  @new_credit(account) - @credit_at_last_fee(account, account.new_minutes())
 }
 
-// `minutes` has to be the subscriber's old minutes, or the total after one of the changes.
-fn Recount.credit(self, subscriber: Subscriber, minutes: Int) -> Int {
-  @credits.get(Downtime { minutes, monthly_fee: subscriber.monthly_fee })
+spec fn Recount.adds_up(self, account: Account, steps: [Step]) -> Bool {
+  minutes = account.old_minutes + steps.sum(step => step.minutes)
+  Int.min_value() <= minutes <= Int.max_value()
+    and @old_credit(account) + steps.sum(step => step.shillings)
+      == @credit_at_last_fee(account, minutes)
+}
+
+// `minutes` has to be the account's old minutes, or the total after one of the changes.
+fn Recount.credit_at_last_fee(self, account: Account, minutes: Int) -> Int {
+  @credits.get(Downtime { minutes, monthly_fee: account.last_term().monthly_fee })
     else panic("each running total was priced")
 }

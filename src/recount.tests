@@ -1,29 +1,30 @@
 // Compares the recount with the slow model, from the CSV text on.
 import ./events { Events }
-import ./model { Account, Event, Site, Figures, World, stamp }
+import ./model { Customer, Event, Site, Figures, World, stamp }
 import ./records { File }
-import ./samples { access, sample_network, ticket }
+import ./samples { access, sample_network, term, ticket }
 
-data Outcome { history: History, old_credit: Int, new_credit: Int }
+data Outcome { account: Account, timelines: List<Timeline>, old_credit: Int, new_credit: Int }
 
 // Returns an outcome for each subscriber, in the order of the file.
 fn recounted(contents: fn(File) -> Text) -> List<Outcome> {
   parsed = records.parse(contents)
   recount = Recount(parsed, time.YearMonth { year: 1970, month: 1 })
-  parsed.subscribers.map(subscriber => Outcome {
-    history: recount.history(subscriber),
-    old_credit: recount.old_credit(subscriber),
-    new_credit: recount.new_credit(subscriber),
+  recount.accounts.map(account => Outcome {
+    account,
+    timelines: account.terms.map(each => copy recount.timeline(each.access)),
+    old_credit: recount.old_credit(account),
+    new_credit: recount.new_credit(account),
   })
 }
 
 test "each subscriber's minutes, reasons and credits match the model's" (world: World) {
   outcomes = recounted(file => world.csv(file))
   for at, account in world.accounts {
-    history = outcomes[at].history
-    changes = Map.of(history.changes, change => (change.reason, change.minutes))
+    actual = outcomes[at].account
+    changes = Map.of(actual.changes, change => (change.reason, change.minutes))
     expected = world.figures(account)
-    expect Figures { old: history.old_minutes, new: history.new_minutes, changes } == expected
+    expect Figures { old: actual.old_minutes, new: actual.new_minutes(), changes } == expected
     expect outcomes[at].old_credit == account.credit(expected.old)
     expect outcomes[at].new_credit == account.credit(expected.new)
   }
@@ -46,7 +47,7 @@ test "splitting a ticket at any minute leaves each new credit as it was" (
   })
 
   for at, before in whole {
-    expect split[at].history.timeline == before.history.timeline
+    expect split[at].timelines == before.timelines
     expect split[at].new_credit == before.new_credit
   }
 }
@@ -55,7 +56,7 @@ test "splitting a ticket at any minute leaves each new credit as it was" (
 test "every set of failures matches the model, however many backups there are" (
   main_choices: [u8; 4],
   has_backup: [[Bool; 5]; 4],
-  accounts: [Account; 5],
+  accounts: [Customer; 5],
 ) {
   var backups = List<(Site, Site?)>()
   for site in Site.all {
@@ -70,7 +71,7 @@ test "every set of failures matches the model, however many backups there are" (
     failed = Site.all.filter(site => ((set >> Int(site)) & 1) == 1)
     tickets = failed.map(site => Event { site, one: 3, other: 4 })
     world = World { main_choices, backups, accounts, tickets, notices: [] }
-    expect recounted(file => world.csv(file)).map(outcome => outcome.history.new_minutes)
+    expect recounted(file => world.csv(file)).map(outcome => outcome.account.new_minutes())
       == accounts.map(account => if world.is_online(account, failed) { 0 } else { 60 })
   }
 }
@@ -84,7 +85,7 @@ test "in any month, a ticket across midnight is shared with the month beside it"
     ticket(:hill, start - 1, start + 20),
     ticket(:hill, end - 300, end + 4000),
   ]
-  subscriber = Subscriber { id: "S", name: "", monthly_fee: 1000, access: access(:hill) }
+  subscriber = Subscriber { id: "S", terms: [term(access(:hill), start - 9999, end + 9999)] }
   given = Records {
     network: sample_network(),
     subscribers: [subscriber],
@@ -92,6 +93,33 @@ test "in any month, a ticket across midnight is shared with the month beside it"
   }
 
   recount = Recount(given, time.YearMonth { year, month })
-  history = recount.history(subscriber)
-  expect history.old_minutes == 4300 and history.new_minutes == 320
+  expect recount.accounts[0].old_minutes == 4300 and recount.accounts[0].new_minutes() == 320
+}
+
+test "each term is judged by its own towers, and the old credit by the last one's" {
+  terms = [
+    term(access(:hill), -500, 1000, 4464),
+    term(access(:lake), 2000, 22_320 + 2000, 2000),
+    term(access(:hill), 50_000, 60_000, 9000),
+  ]
+  tickets: List<events.Ticket> = [ticket(:fibre, 900, 2100), ticket(:hill, 3000, 4000)]
+  given = Records {
+    network: sample_network(),
+    subscribers: [
+      Subscriber { id: "left", terms: [term(access(:hill), -9, 0)] },
+      Subscriber { id: "moved", terms },
+    ],
+    events: Events { tickets: tickets + [ticket(:hill, 0, 200)], windows: [] },
+  }
+
+  recount = Recount(given, time.YearMonth { year: 1970, month: 1 })
+  [account] = recount.accounts else panic("only one had service in the month")
+  expect account.month_fee == 1100 and account.old_minutes == 1200 and account.new_minutes() == 300
+  expect recount.steps(account) == [
+    Step { reason: :no_service, minutes: -1000, shillings: -300 },
+    Step { reason: :other_tower, minutes: 200, shillings: 100 },
+    Step { reason: :backup, minutes: -100, shillings: 0 },
+  ]
+  expect recount.old_credit(account) == 400 and recount.new_credit(account) == 110
+  expect recount.fee_step(account) == -90
 }

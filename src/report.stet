@@ -1,28 +1,26 @@
 // The table that compares the old credits with the new, and how its numbers are written.
 import time
 import unicode { Align }
-import ./records { Subscriber }
 import ./recount { Recount }
 
 // Compares the old and the new credit, with a row for each subscriber.
-pub fn comparison(recount: Recount, subscribers: [Subscriber]) -> Text {
+pub fn comparison(recount: Recount) -> Text {
   var rows: List<List<Text>> = [
     ["Subscriber", "Name", "Fee", "Old min", "New min", "Old credit", "New credit", "Difference"],
   ]
 
   var old_total: i128 = 0, new_total: i128 = 0
-  for subscriber in subscribers {
-    history = recount.history(subscriber)
-    old_credit = recount.old_credit(subscriber)
-    new_credit = recount.new_credit(subscriber)
+  for account in recount.accounts {
+    old_credit = recount.old_credit(account)
+    new_credit = recount.new_credit(account)
     old_total += old_credit
     new_total += new_credit
     rows.push([
-      subscriber.id,
-      subscriber.name,
-      number(subscriber.monthly_fee),
-      number(history.old_minutes),
-      number(history.new_minutes),
+      account.id,
+      account.last_term().name,
+      number(account.month_fee),
+      number(account.old_minutes),
+      number(account.new_minutes()),
       number(old_credit),
       number(new_credit),
       signed(new_credit - old_credit),

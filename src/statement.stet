@@ -4,8 +4,7 @@ import unicode { Align }
 import ./clock { Span }
 import ./events { Excerpt, Notice, Standing }
 import ./network { Access, Network }
-import ./records { Subscriber }
-import ./recount { Recount }
+import ./recount { Account, Recount }
 import ./report { number, signed }
 import ./timeline { Service, Stretch, Timeline }
 
@@ -27,22 +26,17 @@ pub type Writer { timelines: Map<Access, Text> }
 
 pub fn Writer.new() -> Writer { Writer { timelines: Map() } }
 
-pub fn Writer.statement(
-  edit self,
-  network: Network,
-  recount: Recount,
-  subscriber: Subscriber,
-) -> Text {
-  who = printf.replace_control_chars("{subscriber.id} {subscriber.name}".trim())
-  heading = "{who}, KSh {number(subscriber.monthly_fee)} a month\n"
-  line = recount.history(subscriber).timeline
-  if not line.has_interruptions() { return "{heading}  No outages\n\n" }
+pub fn Writer.statement(edit self, network: Network, recount: Recount, account: Account) -> Text {
+  last = account.last_term()
+  who = printf.replace_control_chars("{account.id} {last.name}".trim())
+  heading = "{who}, KSh {number(last.monthly_fee)} a month\n"
+  if not account.has_interruptions() { return "{heading}  No outages\n\n" }
 
-  outages = @timelines.get_or_insert_by(subscriber.access, () => {
-    timeline_text(network, recount.events, subscriber.access, line)
+  outages = @timelines.get_or_insert_by(last.access, () => {
+    timeline_text(network, recount.events, last.access, recount.timeline(last.access))
   })
 
-  "{heading}{outages}{credit_text(recount, subscriber)}\n"
+  "{heading}{outages}{credit_text(recount, account)}\n"
 }
 
 // Lists the interruptions, and then the tickets and notices that they name.
@@ -118,19 +112,18 @@ fn event_row(id: Str, equipment: Str, span: Span, role: Str) -> List<Text> {
   [id, equipment, span.text(), minutes(span.minutes()), role]
 }
 
-fn credit_text(recount: Recount, subscriber: Subscriber) -> Text {
-  history = recount.history(subscriber)
-  old_credit = recount.old_credit(subscriber)
+fn credit_text(recount: Recount, account: Account) -> Text {
+  old_credit = recount.old_credit(account)
   var rows: List<List<Text>> = [
-    ["Old calculation", minutes(history.old_minutes), "KSh", number(old_credit)],
+    ["Old calculation", minutes(account.old_minutes), "KSh", number(old_credit)],
   ]
 
-  for step in recount.steps(subscriber) {
+  for step in recount.steps(account) {
     rows.push([step.reason.label, "{signed(step.minutes)} min", "", signed(step.shillings)])
   }
 
-  new_credit = recount.new_credit(subscriber)
-  rows.push(["New calculation", minutes(history.new_minutes), "KSh", number(new_credit)])
+  new_credit = recount.new_credit(account)
+  rows.push(["New calculation", minutes(account.new_minutes()), "KSh", number(new_credit)])
   section("Credit", rows, [:left, :right, :left, :right])
 }
 

@@ -1,7 +1,8 @@
 import time
 import ./events { Events, Ticket, Window }
 import ./records { Records }
-import ./samples { access, sample_network, ticket, window }
+import ./samples { access, sample_network, term, ticket, window }
+import ./subscribers { Subscriber }
 
 // Returns the lines of one section of a subscriber's statement, without the dates or the padding.
 fn lines_under(
@@ -10,7 +11,7 @@ fn lines_under(
   tickets: [Ticket],
   windows: [Window] = [],
 ) -> List<Text> {
-  subscriber = Subscriber { id: "S", name: "", monthly_fee: 1000, access: towers }
+  subscriber = Subscriber { id: "S", terms: [term(towers, 0, 50_000)] }
   given = Records {
     network: sample_network(),
     subscribers: [subscriber],
@@ -19,7 +20,7 @@ fn lines_under(
 
   recount = Recount(given, time.YearMonth { year: 1970, month: 1 })
   var writer = Writer(), lines = List<Text>(), is_inside = false
-  for line in writer.statement(given.network, recount, subscriber).lines() {
+  for line in writer.statement(given.network, recount, recount.accounts[0]).lines() {
     if not line.starts_with("    ") {
       is_inside = line.trim() == title
     } else if is_inside {

@@ -9,8 +9,20 @@ pub data Term { span: Span, name: Text, monthly_fee: Shillings, access: Access }
 pub data Subscriber { id: Text, terms: List<Term> }
   where every at in 1..terms.size { terms[at - 1].span.end <= terms[at].span.start }
 
+pub fn Subscriber.has_service_in(self, month: Span) -> Bool {
+  @terms.any(term => term.span.overlaps(month))
+}
+
+pub spec fn cut_to(terms: [Term], month: Span) -> [Term] {
+  terms
+    .filter(term => term.span.overlaps(month))
+    .map(term => Term { ..term, span: term.span.within(month) })
+}
+
 // Returns the terms that have a minute in the month, cut to it.
 pub fn Subscriber.terms_in(self, month: Span) -> List<Term> {
+  claim result == cut_to(@terms, month)
+
   @terms
     .filter(term => term.span.overlaps(month))
     .map(term => Term { ..term, span: term.span.within(month) })

@@ -17,6 +17,12 @@ pub data Tally { backup: Int = 0, maintenance: Int = 0, down: Int = 0 }
 
 pub fn Tally.off_main_route(self) -> Int { @backup + @maintenance + @down }
 
+pub fn Tally.add(edit self, more: Tally) {
+  @backup += more.backup
+  @maintenance += more.maintenance
+  @down += more.down
+}
+
 pub fn Timeline.tally(self, span: Span) -> Tally {
   claim is_tally(result, @stretches, span)
 
@@ -31,10 +37,6 @@ fn Timeline.minutes(self, service: Service, span: Span) -> Int {
   claim result == minutes_during(@stretches, service, span)
 
   @stretches.sum(each => if each.service == service { each.span.shared_minutes(span) } else { 0 })
-}
-
-pub fn Timeline.has_interruptions(self) -> Bool {
-  @stretches.any(stretch => stretch.service != :main_route)
 }
 
 pub spec fn minutes_in(stretches: [Stretch], service: Service) -> Int {
