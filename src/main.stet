@@ -47,7 +47,10 @@ fn run(options: Options) {
     if not options.summary {
       var writer = statement.Writer()
       for account in recount.accounts {
-        if options.subscriber is none and not account.has_interruptions() { continue }
+        if options.subscriber is none and not statement.has_anything_to_explain(account) {
+          continue
+        }
+
         print(writer.statement(parsed.network, recount, account))
       }
     }

@@ -2,11 +2,12 @@
 import printf
 import unicode { Align }
 import ./clock { Span }
-import ./events { Excerpt, Notice, Standing }
+import ./events { Notice, Standing }
 import ./network { Access, Network }
 import ./recount { Account, Recount }
 import ./report { number, signed }
-import ./timeline { Service, Stretch, Timeline }
+import ./subscribers { Term }
+import ./timeline { Service, Stretch }
 
 table label(service: Service) -> Str {
   :main_route  => "connected"
@@ -21,7 +22,7 @@ table verdict(standing: Standing) -> Str {
   :already_down => "already down, so ignored"
 }
 
-// Keeps the timelines that it has written, since many subscribers share each one.
+// Keeps the timelines that it has written for a whole month, since many subscribers share each one.
 pub type Writer { timelines: Map<Access, Text> }
 
 pub fn Writer.new() -> Writer { Writer { timelines: Map() } }
@@ -29,27 +30,88 @@ pub fn Writer.new() -> Writer { Writer { timelines: Map() } }
 pub fn Writer.statement(edit self, network: Network, recount: Recount, account: Account) -> Text {
   last = account.last_term()
   who = printf.replace_control_chars("{account.id} {last.name}".trim())
-  heading = "{who}, KSh {number(last.monthly_fee)} a month\n"
-  if not account.has_interruptions() { return "{heading}  No outages\n\n" }
+  var text = "{who}, KSh {number(last.monthly_fee)} a month\n"
+  is_whole_month = last.span == clock.month_span(recount.month)
+  if not is_whole_month { text.add(service_text(network, account.terms)) }
 
-  outages = @timelines.get_or_insert_by(last.access, () => {
-    timeline_text(network, recount.events, last.access, recount.timeline(last.access))
-  })
+  if not account.has_interruptions() {
+    text.add("  No outages\n")
+  } else if is_whole_month {
+    text.add(@timelines.get_or_insert_by(last.access, () => {
+      timeline_text(network, recount, account.terms)
+    }))
+  } else {
+    text.add(timeline_text(network, recount, account.terms))
+  }
 
-  "{heading}{outages}{credit_text(recount, account)}\n"
+  if has_anything_to_explain(account) { text.add(credit_text(recount, account)) }
+  text + "\n"
 }
 
-// Lists the interruptions, and then the tickets and notices that they name.
-fn timeline_text(network: Network, events: Excerpt, access: Access, line: Timeline) -> Text {
-  is_on_route = network.main_route(access.tower)
-  is_serving = network.serving(access)
-  tickets = events.tickets.filter(ticket => is_serving[ticket.equipment])
-  notices = events.notices.filter(notice => is_serving[notice.window.equipment])
-  interruptions = line.stretches.filter(stretch => stretch.service != :main_route)
-  tickets_during = overlapping(interruptions, tickets.map(ticket => ticket.span))
-  notices_during = overlapping(interruptions, notices.map(notice => notice.window.span))
+pub fn has_anything_to_explain(account: Account) -> Bool {
+  account.has_interruptions() or account.old_minutes > 0
+}
 
-  var rows = List<List<Text>>(), named_tickets = Set<Size>(), named_notices = Set<Size>()
+fn service_text(network: Network, terms: [Term]) -> Text {
+  rows = terms.map(term => {
+    row: List<Text> = [
+      term.span.text(),
+      network.names[term.access.tower],
+      "KSh",
+      number(term.monthly_fee),
+    ]
+    row
+  })
+
+  section("Service", rows, [:left, :left, :left, :right])
+}
+
+// What a timeline's lines have named, by position in the month's events. A ticket has whether it
+// was on the main route for any of those lines.
+data Named { tickets: Map<Size, Bool> = Map(), notices: Set<Size> = Set() }
+
+// Lists the interruptions, and then the tickets and notices that they name.
+fn timeline_text(network: Network, recount: Recount, terms: [Term]) -> Text {
+  var rows = List<List<Text>>(), named = Named {}
+  for term in terms {
+    rows.append(timeline_rows(network, recount, term, edit named))
+  }
+
+  ticket_rows = named.tickets.map((at, is_on_route) => {
+    ticket = recount.events.tickets[at]
+    role = if is_on_route { "main route" } else { "backup path" }
+    event_row(ticket.id, network.names[ticket.equipment], ticket.span, role)
+  })
+
+  notice_rows = named.notices.keys().map(at => {
+    Notice { window, standing } = recount.events.notices[at]
+    event_row(window.id, network.names[window.equipment], window.span, verdict(standing))
+  })
+
+  section("Timeline", rows, [:left, :right])
+    + section("Tickets and notices", ticket_rows + notice_rows, [:left, :left, :left, :right])
+}
+
+fn timeline_rows(
+  network: Network,
+  recount: Recount,
+  term: Term,
+  edit named: Named,
+) -> List<List<Text>> {
+  is_on_route = network.main_route(term.access.tower)
+  is_serving = network.serving(term.access)
+  tickets = recount.events.tickets
+  notices = recount.events.notices
+  interruptions = recount.timeline(term.access).interruptions(term.span)
+  tickets_during = overlapping(interruptions, tickets, ticket => {
+    if is_serving[ticket.equipment] { ticket.span } else { none }
+  })
+
+  notices_during = overlapping(interruptions, notices, notice => {
+    if is_serving[notice.window.equipment] { notice.window.span } else { none }
+  })
+
+  var rows = List<List<Text>>()
   for row, stretch in interruptions {
     // While a backup works, only the main route's failures matter.
     var ids = List<Text>(), failed = Set<Size>()
@@ -58,7 +120,8 @@ fn timeline_text(network: Network, events: Excerpt, access: Access, line: Timeli
       if stretch.service == :backup and not is_on_route[ticket.equipment] { continue }
       ids.push(ticket.id)
       failed.add(ticket.equipment)
-      named_tickets.add(at)
+      edit was_on_route = named.tickets.get_or_insert(at, false)
+      was_on_route = was_on_route or is_on_route[ticket.equipment]
     }
 
     for at in notices_during[row] {
@@ -67,7 +130,7 @@ fn timeline_text(network: Network, events: Excerpt, access: Access, line: Timeli
       is_a_reason = stretch.service == :maintenance and standing == :counts
       if not (is_a_reason or failed.has(window.equipment)) { continue }
       ids.push(window.id)
-      named_notices.add(at)
+      named.notices.add(at)
     }
 
     rows.push([
@@ -78,26 +141,16 @@ fn timeline_text(network: Network, events: Excerpt, access: Access, line: Timeli
     ])
   }
 
-  ticket_rows = named_tickets.keys().map(at => {
-    ticket = tickets[at]
-    role = if is_on_route[ticket.equipment] { "main route" } else { "backup path" }
-    event_row(ticket.id, network.names[ticket.equipment], ticket.span, role)
-  })
-
-  notice_rows = named_notices.keys().map(at => {
-    Notice { window, standing } = notices[at]
-    event_row(window.id, network.names[window.equipment], window.span, verdict(standing))
-  })
-
-  section("Timeline", rows, [:left, :right])
-    + section("Tickets and notices", ticket_rows + notice_rows, [:left, :left, :left, :right])
+  rows
 }
 
-// For each stretch, lists the positions of the spans that overlap it. The stretches have to be in
-// order. A link that keeps dropping makes thousands of both, so this doesn't try every pair.
-fn overlapping(stretches: [Stretch], spans: [Span]) -> List<List<Size>> {
+// For each stretch, lists the positions of the events that overlap it, apart from those that are
+// given no span. The stretches have to be in order. A link that keeps dropping makes thousands of
+// both, so this doesn't try every pair.
+fn overlapping<T>(stretches: [Stretch], events: [T], span_of: fn(T) -> Span?) -> List<List<Size>> {
   var positions = List.filled(stretches.size, List<Size>())
-  for position, span in spans {
+  for position, event in events {
+    span = span_of(event) else continue
     first = stretches.partition_point(stretch => stretch.span.end <= span.start)
     for at in first..stretches.size {
       if not span.overlaps(stretches[at].span) { break }
@@ -120,6 +173,10 @@ fn credit_text(recount: Recount, account: Account) -> Text {
 
   for step in recount.steps(account) {
     rows.push([step.reason.label, "{signed(step.minutes)} min", "", signed(step.shillings)])
+  }
+
+  if recount.fee_step(account) is some(shillings) {
+    rows.push(["Month's fee of KSh {number(account.month_fee)}", "", "", signed(shillings)])
   }
 
   new_credit = recount.new_credit(account)

@@ -11,7 +11,16 @@ fn lines_under(
   tickets: [Ticket],
   windows: [Window] = [],
 ) -> List<Text> {
-  subscriber = Subscriber { id: "S", terms: [term(towers, 0, 50_000)] }
+  lines_for_terms(title, [term(towers, 0, 50_000)], tickets, windows)
+}
+
+fn lines_for_terms(
+  title: Str,
+  terms: [Term],
+  tickets: [Ticket],
+  windows: [Window] = [],
+) -> List<Text> {
+  subscriber = Subscriber { id: "S", terms }
   given = Records {
     network: sample_network(),
     subscribers: [subscriber],
@@ -63,4 +72,45 @@ test "only a maintenance line names a notice with no ticket, and only one that c
   windows = [window(:fibre, 5, 50), late, window(:microwave, 7, 50), window(:hill, 30, 50)]
   expect lines_under("Timeline", access(:hill), [ticket(:hill, 10, 40)], windows)
     == ["00:10 to 00:30 20 min down T10", "00:30 to 00:40 10 min maintenance T10, M5, M30"]
+}
+
+test "the service is listed unless one term covers the whole month" {
+  expect lines_for_terms(
+    "Service",
+    [term(access(:hill), -9, 0), term(access(:lake), 0, 44_640)],
+    [],
+  ) == []
+  expect lines_for_terms(
+    "Service",
+    [term(access(:hill), -9, 30), term(access(:lake), 40, 50_000, 20)],
+    [],
+  ) == ["00:00 to 00:30 hill KSh 1,000", "00:40 to 1970-01-31 24:00 lake KSh 20"]
+}
+
+test "a line ends where its term does, and what both lines name is listed once" {
+  terms = [term(access(:hill), 15, 20), term(access(:hill), 20, 35)]
+  (tickets, windows) = ([ticket(:hill, 10, 40)], [window(:hill, 5, 50)])
+  expect lines_for_terms("Timeline", terms, tickets, windows)
+    == ["00:15 to 00:20 5 min maintenance T10, M5", "00:20 to 00:35 15 min maintenance T10, M5"]
+  expect lines_for_terms("Tickets and notices", terms, tickets, windows)
+    == ["T10 hill 00:10 to 00:40 30 min main route", "M5 hill 00:05 to 00:50 45 min announced"]
+}
+
+test "a ticket is on the main route if it's so for any line that names it" {
+  tickets = [ticket(:hill, 10, 40), ticket(:lake, 11, 40)]
+  terms = [term(access(:hill, [:lake]), 0, 20), term(access(:lake, [:hill]), each(20, 40), 99)]
+  expect lines_for_terms("Tickets and notices", terms, tickets) == [
+    "T10 hill 00:10 to 00:40 30 min main route",
+    "T11 lake 00:11 to 00:40 29 min {if terms[1].span.start == 20 { "main route" } else { "backup path" }}",
+  ]
+}
+
+test "old minutes are explained even with no timeline line" {
+  expect lines_for_terms("Credit", [term(access(:hill), 22_320, 50_000)], [ticket(:hill, 0, 60)])
+    == [
+      "Old calculation 60 min KSh 50",
+      "Not in service at the time -60 min -50",
+      "Month's fee of KSh 500 0",
+      "New calculation 0 min KSh 0",
+    ]
 }

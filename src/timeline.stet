@@ -39,6 +39,13 @@ fn Timeline.minutes(self, service: Service, span: Span) -> Int {
   @stretches.sum(each => if each.service == service { each.span.shared_minutes(span) } else { 0 })
 }
 
+// Returns the stretches off the main route, cut to the span.
+pub fn Timeline.interruptions(self, span: Span) -> List<Stretch> {
+  @stretches
+    .filter(stretch => stretch.service != :main_route and stretch.span.overlaps(span))
+    .map(stretch => Stretch { ..stretch, span: stretch.span.within(span) })
+}
+
 pub spec fn minutes_in(stretches: [Stretch], service: Service) -> Int {
   stretches.sum(each => if each.service == service { each.span.end - each.span.start } else { 0 })
 }
