@@ -43,6 +43,10 @@ fn run(options: Options) {
     fail Failure { exit_code: 1, message: "the old Python module {e.message}" }
   }
 
+  if options.subscriber is some(id) and recount.accounts.is_empty() {
+    fail Failure { exit_code: 1, message: "\"{id}\" had no service in {options.month}" }
+  }
+
   io.with_stdout(print => {
     if not options.summary {
       var writer = statement.Writer()

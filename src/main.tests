@@ -189,7 +189,8 @@ const two_backbones: List<Text> = [
 ]
 
 fn write_rows(file: records.File, rows: [Text]) {
-  write_file("in/{file.name}.csv", "{file.columns.replace(" ", ",")}\n{rows.join("\n")}\n")
+  columns = file.columns.words().filter(column => not records.is_optional(column))
+  write_file("in/{file.name}.csv", "{columns.join(",")}\n{rows.join("\n")}\n")
 }
 
 fn run_november(

@@ -91,7 +91,8 @@ pub fn World.csv(self, file: File) -> Text {
     })
   }
 
-  "{file.columns.replace(" ", ",")}\n{rows.join("\n")}"
+  columns = file.columns.words().filter(column => not records.is_optional(column))
+  "{columns.join(",")}\n{rows.join("\n")}"
 }
 
 // `avoided` has the sites that are down, and those that this path has already passed.

@@ -13,10 +13,13 @@ pub data Records { network: Network, subscribers: List<Subscriber>, events: Even
 // A file may have other columns too, and they may be in any order.
 pub table File | columns: Str {
   network      | "equipment uplink backup_uplinks"
-  subscribers  | "subscriber name monthly_fee tower backup_towers"
+  subscribers  | "subscriber name monthly_fee tower backup_towers service_start service_end"
   tickets      | "ticket equipment start end"
   maintenance  | "notice equipment start end announced"
 }
+
+// A file without one of these reads as if it were blank.
+pub fn is_optional(column: Str) -> Bool { column == "service_start" or column == "service_end" }
 
 pub data Mistake { file: File, line: Int, message: Text }
 
@@ -45,7 +48,7 @@ pub fn parse<E>(contents: fn(File) -> Text fails E) -> Records {
 }
 
 fn parse_network(listed: [Row]) -> Network {
-  refuse_repeats(listed, "equipment")
+  refuse_repeated_equipment(listed)
   listings = listed.map(row => Listing {
     name: row.equipment_name(),
     uplink: row.text("uplink"),
@@ -56,16 +59,40 @@ fn parse_network(listed: [Row]) -> Network {
 }
 
 fn parse_subscribers(listed: [Row], network: Network) -> List<Subscriber> {
-  // A second row would credit the same minutes again.
-  refuse_repeats(listed, "subscriber")
-  listed.map(row => Subscriber { id: row.text("subscriber"), terms: [row.term(network)] })
+  spans = listed.map(row => row.service_span())
+  groups = group_by_subscriber(listed, spans)
+  terms = List.filled_by(listed.size, at => listed[at].term(spans[at], network))
+  groups.map((_, group) => Subscriber { id: group.id, terms: group.rows.map(at => copy terms[at]) })
 }
 
-fn refuse_repeats(listed: [Row], column: Str) {
+// The positions of one subscriber's rows, in order of time.
+data Group { id: Text, rows: List<Size> }
+
+// Refuses a row that would credit the same minutes again, or under an id that only looks the same.
+fn group_by_subscriber(listed: [Row], spans: [Span]) -> Map<Text, Group> {
+  var groups = Map<Text, Group>()
+  for at, row in listed {
+    id = row.text("subscriber")
+    edit group = groups.get_or_insert(as_seen(id), Group { id, rows: [] })
+    if group.id != id { fail row.listed_twice(id) }
+
+    place = group.rows.partition_point(other => spans[other].end <= spans[at].start)
+    if group.rows.get(place) is some(other) and spans[other].overlaps(spans[at]) {
+      if spans[at] == clock.all_time { fail row.listed_twice(id) }
+      fail row.mistake("\"{id}\" already has a row for some of this time")
+    }
+
+    group.rows.insert(place, at)
+  }
+
+  groups
+}
+
+fn refuse_repeated_equipment(listed: [Row]) {
   var seen = Set<Text>()
   for row in listed {
-    id = row.text(column)
-    if not seen.add(as_seen(id)) { fail row.mistake("\"{id}\" is listed twice") }
+    name = row.text("equipment")
+    if not seen.add(as_seen(name)) { fail row.listed_twice(name) }
   }
 }
 
@@ -98,7 +125,12 @@ fn rows(file: File, text: Str) -> List<Row> {
       }
 
       if reader.row.all(cell => cell.is_blank()) { continue }
-      cells = positions.map(at => copy unicode.trim(reader.row[at]))
+      cells = positions.map(position => if position is some(at) {
+        copy unicode.trim(reader.row[at])
+      } else {
+        ""
+      })
+
       row = Row { file, line: reader.line, cells }
       row.refuse_line_breaks()
       all.push(row)
@@ -110,18 +142,24 @@ fn rows(file: File, text: Str) -> List<Row> {
   all
 }
 
-fn column_positions(file: File, headings: [Text], line: Int) -> List<Int> {
+fn column_positions(file: File, headings: [Text], line: Int) -> List<Size?> {
   file.columns.words().map(column => {
     if headings.count(heading => heading == column) > 1 {
       fail Mistake { file, line, message: "two columns are named {column}" }
     }
 
-    headings.find(column)
-      else fail Mistake { file, line, message: "there's no column named {column}" }
+    position = headings.find(column)
+    if position is none and not is_optional(column) {
+      fail Mistake { file, line, message: "there's no column named {column}" }
+    }
+
+    position
   })
 }
 
 fn Row.mistake(self, message: Str) -> Mistake { Mistake { file: @file, line: @line, message } }
+
+fn Row.listed_twice(self, id: Str) -> Mistake { @mistake("\"{id}\" is listed twice") }
 
 // Two stray quotes make one cell of all the rows between them, and that's still valid CSV.
 fn Row.refuse_line_breaks(self) {
@@ -165,9 +203,9 @@ fn Row.equipment(self, name: Str, network: Network) -> Size {
   network.find(name) else fail @mistake("\"{name}\" isn't equipment in network.csv")
 }
 
-fn Row.term(self, network: Network) -> Term {
+fn Row.term(self, span: Span, network: Network) -> Term {
   Term {
-    span: clock.all_time,
+    span,
     name: @cell("name"),
     monthly_fee: @cell("monthly_fee").parse_digits(10)
       else fail @mistake("monthly_fee has to be whole shillings, such as 2999"),
@@ -188,4 +226,15 @@ fn Row.span(self) -> Span {
   end = @minute("end")
   if end < start { fail @mistake("end is before start") }
   Span { start, end }
+}
+
+fn Row.service_span(self) -> Span {
+  start = @bound("service_start") else clock.all_time.start
+  end = @bound("service_end") else clock.all_time.end
+  if end <= start { fail @mistake("service_end has to be after service_start") }
+  Span { start, end }
+}
+
+fn Row.bound(self, column: Str) -> Minute? {
+  if @cell(column).is_empty() { none } else { @minute(column) }
 }

@@ -244,3 +244,67 @@ test "a damaged file is read or refused, and never panics" (file: File, position
   if byte is some(new_byte) { damaged[at] = new_byte } else { damaged.truncate(at) }
   _ = with_file(file, damaged.utf8_lossy()) catch Mistake(_) { return }
 }
+
+fn dated(lines: [Text]) -> List<Subscriber> {
+  header = "subscriber,service_start,service_end,name,monthly_fee,tower,backup_towers"
+  text = lines.map(line => "\n{line},Amina,1,hill,").join("")
+  with_file(:subscribers, header + text).subscribers
+}
+
+test "a service date has to be a time, and the end has to be after the start" {
+  expect dated(["S,1970-01-01 01:00,1970-01-01 {each("01:00", "00:59")}"]) fails Mistake {
+    line: 2,
+    message: "service_end has to be after service_start",
+    ..,
+  }
+
+  expect dated(["S,1970-01-01,"]) fails Mistake {
+    line: 2,
+    message: "service_start has to be a time, such as 2026-11-03 14:05",
+    ..,
+  }
+}
+
+test "a blank date is no bound, even at the ends of the calendar" {
+  expect dated(["S,,0001-01-01 00:00", "S,9999-12-31 23:59, "])[0].terms.size == 2
+}
+
+test "ids that only look alike are refused, even for different times" {
+  expect dated(["S,,1970-01-01 00:00", "S\u{200b},1970-01-01 00:00,"]) fails Mistake {
+    line: 3,
+    message: "\"S\u{200b}\" is listed twice",
+    ..,
+  }
+}
+
+test "a service date's column can't be there twice" {
+  header = "subscriber,name,monthly_fee,tower,backup_towers,service_end,Service_end"
+  expect with_file(:subscribers, header) fails Mistake { line: 1, .. }
+}
+
+// Each row has its id, its start and its length. A bound at 0 or from 12 on is left blank.
+test "rows are put in order of time, and the first that shares a minute is refused" (
+  drawn: [(u8, u8, u8); 6],
+) {
+  var lines = List<Text>(), taken = Map<Text, Set<Int>>()
+  for at, (who, position, length) in drawn {
+    (id, start) = ("S{who % 3}", Int(position % 12))
+    end = min(start + 1 + length % 3, 12)
+    bounds = [start, end].map(bound => if bound % 12 == 0 { "" } else { clock.text(bound) })
+    lines.push("{id},{bounds.join(",")}")
+    for minute in start..end {
+      if not taken.get_or_insert(id, Set()).add(minute) {
+        message = "\"{id}\" already has a row for some of this time"
+        expect dated(lines + [lines[0]]) fails Mistake { file: :subscribers, line: at + 2, message }
+        return
+      }
+    }
+
+    read_back = dated(lines).map(subscriber => {
+      spans = subscriber.terms.map(term => term.span.within(Span { start: 0, end: 12 }))
+      (subscriber.id, spans.flat_map(span => List.filled_by(span.minutes(), n => span.start + n)))
+    })
+
+    expect read_back == taken.map((each_id, minutes) => (copy each_id, minutes.keys().sorted()))
+  }
+}
