@@ -1,7 +1,7 @@
 // These tests run the real main, and the real Python module, on sample/ and on generated files.
 import server/scenarios { CommandResult, run_command, write_file }
 import ./legacy { Legacy }
-import ./model { Customer, Event, Lead, Notice, Site, Slot, World, subscriber_id }
+import ./model { Customer, Event, Lead, Notice, Site, Slot, Switch, World, subscriber_id }
 import ./model_output
 
 const sample = embed "../sample/"
@@ -779,23 +779,47 @@ fn printed(options: Str) -> List<Text> {
 fn check_against_model(world: World) {
   scenarios.run(main, autostart: false, () => {
     for file in records.File.all { write_file("in/{file.name}.csv", world.csv(file)) }
-    everyone = List.filled_by(world.accounts.size, at => at)
-    interrupted = everyone.filter(at => not world.interruptions(world.accounts[at]).is_empty())
-    comparison = model_output.comparison(world, everyone)
-    expect printed("") == interrupted.flat_map(at => model_output.statement(world, at)) + comparison
+    served = world.served()
+    explained = served.filter(at => model_output.has_statement(world, at))
+    comparison = model_output.comparison(world, served)
+    expect printed("") == explained.flat_map(at => model_output.statement(world, at)) + comparison
     expect printed("--summary") == comparison
-    for at in everyone {
-      expect printed("--subscriber {subscriber_id(at)}")
-        == model_output.statement(world, at) + model_output.comparison(world, [at])
+    for at in 0..world.accounts.size {
+      if served.has(at) {
+        expect printed("--subscriber {subscriber_id(at)}")
+          == model_output.statement(world, at) + model_output.comparison(world, [at])
+      } else {
+        expect run_command("in 1970-01 --subscriber {subscriber_id(at)}")
+          == refusal(1, "\"{subscriber_id(at)}\" had no service in 1970-01")
+      }
     }
 
-    expect printed("--summary --subscriber {subscriber_id(2)}")
-      == model_output.comparison(world, [2])
+    if served.has(2) {
+      expect printed("--summary --subscriber {subscriber_id(2)}")
+        == model_output.comparison(world, [2])
+    }
   })
 }
 
 test "every line that's printed matches the model's" (world: World) with scenarios {
   check_against_model(world)
+}
+
+test "files without dates match the model" (world: World) with scenarios {
+  check_against_model(World { ..world, switches: [] })
+}
+
+// Generated switches seldom fall on one subscriber during their outages, so here they all do.
+test "a subscriber with many rows matches the model" (
+  world: World,
+  switches: [(Slot, Customer?); 6],
+  tickets: [Event; 6],
+) with scenarios {
+  check_against_model(World {
+    ..world,
+    tickets: copy tickets[..],
+    switches: switches.map(((slot, to)) => Switch { who: 2, slot, to }),
+  })
 }
 
 // Generated tickets seldom follow one another on a notice's own site, so here they all do.

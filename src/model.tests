@@ -42,12 +42,69 @@ pub table Plan | fee: Int {
 
 pub data Customer { plan: Plan, tower: Site, backup_towers: List<Site> }
 
+// From this hour on, the subscriber has a new row, or no service.
+pub data Switch { who: Who, slot: Slot, to: Customer? }
+pub type Who = Int where 0 <= it < 5
+
+// `start` and `end` are hours, and `unbounded` hours away is no bound.
+pub data Row { who: Who, name: Text, customer: Customer, start: Int, end: Int }
+const unbounded = 9999
+
+pub fn Row.covers(self, hour: Int) -> Bool { @start <= hour < @end }
+
 pub data World {
   main_choices: [u8; 4],
   backups: List<(Site, Site?)>,  // An uplink of none is the internet.
   accounts: [Customer; 5],       // This is more than there are sites, so some share a tower.
   tickets: List<Event>,
   notices: List<Notice>,
+  switches: List<Switch> = [],  // With none, the file has no columns for dates.
+}
+
+fn World.row_from(self, who: Who, name: Str, customer: Customer, start: Int) -> Row {
+  later = @switches.filter(switch => switch.who == who and hours[switch.slot] > start)
+  Row {
+    who,
+    name,
+    customer,
+    start,
+    end: later.map(switch => hours[switch.slot]).min() else unbounded,
+  }
+}
+
+// The rows are in the file's order, which isn't that of time or of subscribers.
+fn World.rows(self) -> List<Row> {
+  var rows = List.filled_by(5, at => @row_from(at, "Name{at}", @accounts[at], -unbounded))
+  for at, switch in @switches {
+    if @switches[..at].any(other => other.who == switch.who and other.slot == switch.slot) {
+      continue
+    }
+
+    customer = switch.to else continue
+    row = @row_from(switch.who, "Renamed{at}", customer, hours[switch.slot])
+    rows.insert(if at % 2 == 0 { 0 } else { rows.size }, row)
+  }
+
+  rows
+}
+
+// Returns the subscriber's rows that count, in order of time.
+pub fn World.rows_of(self, who: Int) -> List<Row> {
+  @rows()
+    .filter(row => row.who == who and row.start < 744 and row.end > 0)
+    .sorted_by(row => row.start)
+}
+
+pub fn World.last_row(self, who: Int) -> Row { @rows_of(who).last() else panic("a row counts") }
+
+// Returns the subscribers that are in the comparison, in its order.
+pub fn World.served(self) -> List<Int> {
+  Set.of(@rows().map(row => Int(row.who))).keys().filter(who => not @rows_of(who).is_empty())
+}
+
+pub fn World.month_fee(self, who: Int) -> Int {
+  total = @rows_of(who).sum(row => row.customer.plan.fee * (min(row.end, 744) - max(row.start, 0)))
+  total / 744 + if total % 744 >= 372 { 1 } else { 0 }
 }
 
 // Choosing among the earlier sites keeps the main uplinks from going in a circle.
@@ -75,15 +132,23 @@ pub fn ticket_id(at: Int) -> Text { "T{at / 2}" }
 pub fn notice_id(at: Int) -> Text { "M{at / 2}" }
 
 pub fn World.csv(self, file: File) -> Text {
+  is_dated = not @switches.is_empty()
   rows: List<Text> = match file {
     :network => Site.all.map(site => {
       backups = @backup_uplinks(site).map(uplink_name).join(";")
       "{site.name},{uplink_name(@main_uplink(site))},{backups}"
     })
-    :subscribers => List.filled_by(@accounts.size, at => {
-      account = @accounts[at]
-      backups = account.backup_towers.map(site => site.name).join(";")
-      "{subscriber_id(at)},Name{at},{account.plan.fee},{account.tower.name},{backups}"
+    :subscribers => @rows().map(row => {
+      Customer { plan, tower, backup_towers } = row.customer
+      backups = backup_towers.map(site => site.name).join(";")
+      dates = [row.start, row.end].map(hour => if hour.abs() == unbounded {
+        ","
+      } else {
+        ",{stamp(hour)}"
+      })
+
+      "{subscriber_id(row.who)},{row.name},{plan.fee},{tower.name},{backups}"
+        + if is_dated { dates.join("") } else { "" }
     })
     :tickets => List.filled_by(@tickets.size, at => "{ticket_id(at)},{@tickets[at].cells()}")
     :maintenance => List.filled_by(@notices.size, at => {
@@ -91,7 +156,7 @@ pub fn World.csv(self, file: File) -> Text {
     })
   }
 
-  columns = file.columns.words().filter(column => not records.is_optional(column))
+  columns = file.columns.words().filter(column => is_dated or not records.is_optional(column))
   "{columns.join(",")}\n{rows.join("\n")}"
 }
 
@@ -157,8 +222,11 @@ pub fn Event.overlaps(self, period: Period) -> Bool {
   hours.any(hour => @covers(hour) and period.start <= hour < period.end)
 }
 
-pub fn World.interruptions(self, account: Customer) -> List<Period> {
-  runs = hours.filter(hour => 0 <= hour < 744).chunks_by(hour => @service(account, hour))
+pub fn World.interruptions(self, row: Row) -> List<Period> {
+  account = row.customer
+  runs = hours
+    .filter(hour => 0 <= hour < 744 and row.covers(hour))
+    .chunks_by(hour => @service(account, hour))
   periods = runs.map(run => Period {
     start: run[0],
     end: hours.first_where(hour => hour > run[run.size - 1]) else panic("744 comes after it"),
@@ -170,24 +238,38 @@ pub fn World.interruptions(self, account: Customer) -> List<Period> {
 
 pub data Figures { old: Int = 0, new: Int = 0, changes: Map<Reason, Int> = Map() }
 
-pub fn World.figures(self, account: Customer) -> Figures {
+pub fn World.figures(self, who: Int) -> Figures {
+  rows = @rows_of(who)
+  last = @last_row(who).customer
   var figures = Figures {}
   for slot in 1..hours.size {
     hour = hours[slot - 1]
     minutes = (hours[slot] - hour) * 60
-    on_route = @tickets.filter(each => each.covers(hour) and @is_on_route(account.tower, each.site))
+    on_route = @tickets.filter(each => each.covers(hour) and @is_on_route(last.tower, each.site))
     of_this_month = on_route.count(each => 0 <= each.start() < 744)
     figures.old += minutes * of_this_month
     if hour >= 744 {
       figures.changes.get_or_insert(:after_month, 0) -= minutes * of_this_month
     }
 
-    if on_route.is_empty() or not 0 <= hour < 744 { continue }
+    if not 0 <= hour < 744 { continue }
 
+    last_failed = if on_route.is_empty() { 0 } else { minutes }
     figures.changes.get_or_insert(:before_month, 0) += minutes * (on_route.size - of_this_month)
-    figures.changes.get_or_insert(:overlap, 0) -= minutes * (on_route.size - 1)
-    match @service(account, hour) {
-      :main_route => panic("a ticket is open on the main route")
+    figures.changes.get_or_insert(:overlap, 0) -= minutes * on_route.size - last_failed
+    row = rows.first_where(each => each.covers(hour)) else {
+      figures.changes.get_or_insert(:no_service, 0) -= last_failed
+      continue
+    }
+
+    service = @service(row.customer, hour)
+    if row.start < rows[rows.size - 1].start {
+      own_failed = if service == :main_route { 0 } else { minutes }
+      figures.changes.get_or_insert(:other_tower, 0) += own_failed - last_failed
+    }
+
+    match service {
+      :main_route => {}
       :backup => figures.changes.get_or_insert(:backup, 0) -= minutes
       :maintenance => figures.changes.get_or_insert(:maintenance, 0) -= minutes
       :down => figures.new += minutes
@@ -209,7 +291,7 @@ table percent(whole_hours: Int) -> Int {
   else    => 100
 }
 
-pub fn Customer.credit(self, minutes: Int) -> Int {
-  cents = @plan.fee * percent(minutes / 60)
+pub fn credit(fee: Int, minutes: Int) -> Int {
+  cents = fee * percent(minutes / 60)
   cents / 100 + if cents % 100 >= 50 { 1 } else { 0 }
 }

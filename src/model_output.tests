@@ -1,30 +1,56 @@
 // The lines that the command should print for a world of the model, with one space between words.
 // Subscribers are known by their position.
 import ./clock { Span }
-import ./model { Customer, Event, Period, World, notice_id, subscriber_id, ticket_id }
+import ./model { Customer, Event, Period, Row, World, credit, notice_id, subscriber_id, ticket_id }
 import ./reasons { Reason }
 
-pub fn statement(world: World, at: Int) -> List<Text> {
-  account = world.accounts[at]
-  heading: List<Text> = [
-    "{subscriber_id(at)} Name{at}, KSh {account.plan.fee.with_commas()} a month",
-  ]
-  if world.interruptions(account).is_empty() { return heading + ["No outages", ""] }
-  heading + timeline(world, account) + steps(world, account) + [""]
+pub fn has_statement(world: World, at: Int) -> Bool {
+  has_outages(world, at) or world.figures(at).old > 0
 }
 
-fn timeline(world: World, account: Customer) -> List<Text> {
+fn has_outages(world: World, at: Int) -> Bool {
+  world.rows_of(at).any(row => not world.interruptions(row).is_empty())
+}
+
+pub fn statement(world: World, at: Int) -> List<Text> {
+  (rows, last) = (world.rows_of(at), world.last_row(at))
+  var lines: List<Text> = [
+    "{subscriber_id(at)} {last.name}, KSh {last.customer.plan.fee.with_commas()} a month",
+  ]
+
+  if not rows.any(row => row.covers(0) and row.covers(743)) {
+    lines.push("Service")
+    for row in rows {
+      span = Span { start: max(row.start, 0) * 60, end: min(row.end, 744) * 60 }
+      lines.push(
+        "{span.text()} {row.customer.tower.name} KSh {row.customer.plan.fee.with_commas()}"
+      )
+    }
+  }
+
+  if has_outages(world, at) {
+    lines.append(timeline(world, rows))
+  } else {
+    lines.push("No outages")
+  }
+
+  if has_statement(world, at) { lines.append(steps(world, at)) }
+  lines + [""]
+}
+
+fn timeline(world: World, rows: [Row]) -> List<Text> {
   var lines: List<Text> = ["Timeline"], tickets = Map<Int, Text>(), notices = Map<Int, Text>()
-  for period in world.interruptions(account) {
+  periods =
+    rows.flat_map(row => world.interruptions(row).map(period => (copy row.customer, period)))
+  for (account, period) in periods {
     var ids = List<Text>()
     for at, ticket in world.tickets {
       if not is_named(world, account, period, ticket) { continue }
-      role = if world.is_on_route(account.tower, ticket.site) {
-        "main route"
-      } else {
-        "backup path"
-      }
+      is_main = periods.any(((towers, other)) => {
+        is_named(world, towers, other, ticket) and world.is_on_route(towers.tower, ticket.site)
+      })
 
+      role = if is_main { "main route" } else { "backup path" }
       ids.push(ticket_id(at))
       tickets[at] = "{ticket_id(at)} {event_text(ticket)} {role}"
     }
@@ -69,21 +95,27 @@ fn hours_text(start: Int, end: Int) -> Text {
   "{Span { start: start * 60, end: end * 60 }.text()} {((end - start) * 60).with_commas()} min"
 }
 
-fn steps(world: World, account: Customer) -> List<Text> {
-  figures = world.figures(account)
-  var lines: List<Text> = ["Credit", total_line("Old", account, figures.old)], minutes = figures.old
+fn steps(world: World, at: Int) -> List<Text> {
+  figures = world.figures(at)
+  (fee, month_fee) = (world.last_row(at).customer.plan.fee, world.month_fee(at))
+  var lines: List<Text> = ["Credit", total_line("Old", fee, figures.old)], minutes = figures.old
   for reason in Reason.all {
     change = figures.changes.get(reason) else continue
-    shillings = account.credit(minutes + change) - account.credit(minutes)
+    shillings = credit(fee, minutes + change) - credit(fee, minutes)
     lines.push("{reason.label} {signed(change)} min {signed(shillings)}")
     minutes += change
   }
 
-  lines + [total_line("New", account, figures.new)]
+  if month_fee != fee {
+    shillings = credit(month_fee, figures.new) - credit(fee, minutes)
+    lines.push("Month's fee of KSh {month_fee.with_commas()} {signed(shillings)}")
+  }
+
+  lines + [total_line("New", month_fee, figures.new)]
 }
 
-fn total_line(which: Str, account: Customer, minutes: Int) -> Text {
-  "{which} calculation {minutes.with_commas()} min KSh {account.credit(minutes).with_commas()}"
+fn total_line(which: Str, fee: Int, minutes: Int) -> Text {
+  "{which} calculation {minutes.with_commas()} min KSh {credit(fee, minutes).with_commas()}"
 }
 
 pub fn comparison(world: World, shown: [Int]) -> List<Text> {
@@ -94,11 +126,11 @@ pub fn comparison(world: World, shown: [Int]) -> List<Text> {
   ]
 
   for at in shown {
-    account = world.accounts[at]
-    figures = world.figures(account)
-    (old_credit, new_credit) = (account.credit(figures.old), account.credit(figures.new))
-    cells = [account.plan.fee, figures.old, figures.new].map(each => each.with_commas()).join(" ")
-    lines.push("{subscriber_id(at)} Name{at} {cells} {credit_cells(old_credit, new_credit)}")
+    (last, month_fee, figures) = (world.last_row(at), world.month_fee(at), world.figures(at))
+    old_credit = credit(last.customer.plan.fee, figures.old)
+    new_credit = credit(month_fee, figures.new)
+    cells = [month_fee, figures.old, figures.new].map(each => each.with_commas()).join(" ")
+    lines.push("{subscriber_id(at)} {last.name} {cells} {credit_cells(old_credit, new_credit)}")
     old_total += old_credit
     new_total += new_credit
   }

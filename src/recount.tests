@@ -1,6 +1,6 @@
 // Compares the recount with the slow model, from the CSV text on.
 import ./events { Events }
-import ./model { Customer, Event, Site, Figures, World, stamp }
+import ./model { Customer, Event, Figures, Site, Switch, World, credit, stamp }
 import ./records { File }
 import ./samples { access, sample_network, term, ticket }
 
@@ -20,13 +20,14 @@ fn recounted(contents: fn(File) -> Text) -> List<Outcome> {
 
 test "each subscriber's minutes, reasons and credits match the model's" (world: World) {
   outcomes = recounted(file => world.csv(file))
-  for at, account in world.accounts {
+  expect outcomes.size == world.served().size
+  for at, who in world.served() {
     actual = outcomes[at].account
     changes = Map.of(actual.changes, change => (change.reason, change.minutes))
-    expected = world.figures(account)
+    expected = world.figures(who)
     expect Figures { old: actual.old_minutes, new: actual.new_minutes(), changes } == expected
-    expect outcomes[at].old_credit == account.credit(expected.old)
-    expect outcomes[at].new_credit == account.credit(expected.new)
+    expect outcomes[at].old_credit == credit(world.last_row(who).customer.plan.fee, expected.old)
+    expect outcomes[at].new_credit == credit(world.month_fee(who), expected.new)
   }
 }
 
@@ -50,6 +51,36 @@ test "splitting a ticket at any minute leaves each new credit as it was" (
     expect split[at].timelines == before.timelines
     expect split[at].new_credit == before.new_credit
   }
+}
+
+test "splitting a row at any minute leaves both credits as they were" (
+  world: World,
+  first: Switch,
+  choice: u8,
+  position: u16,
+) {
+  dated = World { ..world, switches: world.switches + [first] }
+  var lines = dated.csv(:subscribers).lines().map(line => line.split(',').map(cell => copy cell))
+  at = 1 + Int(choice) % (lines.size - 1)
+  start = clock.parse(lines[at][5]) else -5000
+  end = clock.parse(lines[at][6]) else 50_000
+  cut = clock.text(start + 1 + position % (end - start - 1))
+  var second_half = copy lines[at]
+  lines[at][6] = cut
+  second_half[5] = cut
+  lines.push(second_half)
+
+  whole = recounted(file => dated.csv(file))
+  split = recounted(file => {
+    if file == :subscribers {
+      lines.map(cells => cells.join(",")).join("\n")
+    } else {
+      dated.csv(file)
+    }
+  })
+
+  expect split.map(outcome => (outcome.old_credit, outcome.new_credit))
+    == whole.map(outcome => (outcome.old_credit, outcome.new_credit))
 }
 
 // Generated tickets seldom fail enough at once to reach a second backup, so this tries them all.
