@@ -1,6 +1,6 @@
 #!/usr/bin/env python3
 """Runs the built program on a large provider's month, and checks each subscriber's minutes,
-credits, timeline and steps.
+credits, timeline and steps. It does so without service dates, and then with them.
 
 The check shares nothing with the program: it keeps a month as an integer with a bit for each minute.
 An argument multiplies the sizes, for timing by hand.
@@ -13,8 +13,9 @@ import subprocess
 import sys
 import time
 from bisect import bisect
+from collections import Counter, namedtuple
 from datetime import datetime, timedelta
-from functools import cache, reduce
+from functools import cache, lru_cache, reduce
 from itertools import groupby
 from operator import or_
 
@@ -44,10 +45,13 @@ for n in range(TOWERS):
     backups = [f"t{rng.randrange(TOWERS)}"] if n % 3 == 0 else []
     uplinks[f"t{n}"] = [f"b{rng.randrange(BACKBONE)}", *backups]
 
-subscribers = []
-for _ in range(SUBSCRIBERS):
+
+def draw_towers():
     n = rng.randrange(TOWERS)
-    subscribers.append([f"t{n}", f"t{(n + 1) % TOWERS}"][: rng.choice([1, 1, 2])])
+    return (f"t{n}", f"t{(n + 1) % TOWERS}")[: rng.choice([1, 1, 2])]
+
+
+accesses = [draw_towers() for _ in range(SUBSCRIBERS)]
 
 tickets = []
 for name in rng.choices(list(uplinks), k=TICKETS):
@@ -62,13 +66,28 @@ for (name, start, end), announced in list(zip(windows, announcements))[::10]:
         cut = rng.randrange(announced, start)
         tickets += [(name, cut + rng.randrange(2), end), (name, announced, cut)]
 
-# Most pay a listed price, and some have their own.
-fees = [rng.choice([2999, 2999, 6500, 12_000, rng.randrange(100_000)]) for _ in subscribers]
+
+def draw_fee():
+    """Most pay a listed price, and some have their own."""
+    return rng.choice([2999, 2999, 6500, 12_000, rng.randrange(100_000)])
+
+
+# A start or an end of None is no bound.
+Row = namedtuple("Row", "who towers fee start end")
+undated_rows = [Row(n, towers, draw_fee(), None, None) for n, towers in enumerate(accesses)]
+
+# One subscriber in five has up to four periods, and no service in some of them.
+dated_rows = []
+for row in undated_rows:
+    cuts = rng.sample(range(-9999, MINUTES + 9999), rng.randint(1, 3) if row.who % 5 == 0 else 0)
+    bounds = [None, *sorted(cuts), None]
+    for start, end in zip(bounds, bounds[1:]):
+        if not cuts or rng.randrange(4):
+            dated_rows.append(Row(row.who, rng.choice([row.towers, draw_towers()]), draw_fee(), start, end))
+rng.shuffle(dated_rows)
 
 write("network", "equipment,uplink,backup_uplinks",
       ((name, main, ";".join(backups)) for name, (main, *backups) in uplinks.items()))
-write("subscribers", "subscriber,name,monthly_fee,tower,backup_towers",
-      ((f"S{n}", "Name", fees[n], main, ";".join(backups)) for n, (main, *backups) in enumerate(subscribers)))
 write("tickets", "ticket,equipment,start,end",
       ((f"T{n}", name, stamp(start), stamp(end)) for n, (name, start, end) in enumerate(tickets)))
 write("maintenance", "notice,equipment,start,end,announced",
@@ -115,7 +134,7 @@ def main_route(name):
 
 @cache
 def history(*towers):
-    """Returns the minutes of each kind of timeline line, and the old, changed and new minutes."""
+    """Returns the minutes of each kind of timeline line, and the main route's failed, old and changed minutes."""
     route = main_route(towers[0])
     off_route = WHOLE_MONTH & reduce(or_, (failed[name] for name in route))
     connected = reduce(or_, (online[tower] for tower in towers))
@@ -130,11 +149,37 @@ def history(*towers):
         "Ticket time after the month ended": -sum(max(end - MINUTES, 0) for _, end in spans),
         "Tickets opened before the month": sum(max(end, 0) for start, end in spans if start < 0),
         "Overlapping tickets counted once": off_route.bit_count() - in_month,
-        "Connected by a backup path": -backup.bit_count(),
-        "Announced maintenance": -maintenance.bit_count(),
     }
     old = sum(end - start for start, end in spans if start >= 0)
-    return {"on backup": backup, "maintenance": maintenance, "down": down}, old, changes, down.bit_count()
+    return {"on backup": backup, "maintenance": maintenance, "down": down}, off_route, old, changes
+
+
+def minutes_of(row):
+    start, end = max(row.start or 0, 0), MINUTES if row.end is None else max(row.end, 0)
+    return WHOLE_MONTH & ((1 << end) - 1) & -(1 << start)
+
+
+def account(rows):
+    """`rows` are those that count, in order of time."""
+    _, last_failed, old, changes = history(*rows[-1].towers)
+    timeline, in_service, moved, fee_minutes = Counter(), 0, 0, 0
+    for row in rows:
+        lines, own_failed, _, _ = history(*row.towers)
+        minutes = minutes_of(row)
+        for service, bits in lines.items():
+            timeline[service] |= bits & minutes
+        in_service |= minutes
+        fee_minutes += row.fee * minutes.bit_count()
+        if row is not rows[-1]:
+            moved += (own_failed & minutes).bit_count() - (last_failed & minutes).bit_count()
+
+    changes = changes | {
+        "Not in service at the time": -(last_failed & ~in_service).bit_count(),
+        "On another tower at the time": moved,
+        "Connected by a backup path": -timeline["on backup"].bit_count(),
+        "Announced maintenance": -timeline["maintenance"].bit_count(),
+    }
+    return timeline, old, changes, timeline["down"].bit_count(), (fee_minutes + MINUTES // 2) // MINUTES
 
 
 def credit(minutes, fee):
@@ -147,20 +192,22 @@ def signed(amount):
     return f"{amount:+,}" if amount else "0"
 
 
-def steps(old, changes, new, fee):
+def steps(old, changes, new, fee, month_fee):
     yield f"Old calculation {old:,} min KSh {credit(old, fee):,}"
     total = old
     for reason, change in changes.items():
         if change:
             yield f"{reason} {change:+,} min {signed(credit(total + change, fee) - credit(total, fee))}"
             total += change
-    yield f"New calculation {new:,} min KSh {credit(new, fee):,}"
+    if month_fee != fee:
+        yield f"Month's fee of KSh {month_fee:,} {signed(credit(new, month_fee) - credit(new, fee))}"
+    yield f"New calculation {new:,} min KSh {credit(new, month_fee):,}"
 
 
 LINE = re.compile(r" +2026-11-(\d\d) (\d\d):(\d\d) to .*? ([\d,]+) min +(on backup|maintenance|down) +T")
 
 
-@cache
+@lru_cache(maxsize=4 * TOWERS)
 def read_timeline(text):
     bits = {"on backup": 0, "maintenance": 0, "down": 0}
     previous_end = 0
@@ -184,35 +231,62 @@ def blocks(stream):
             yield "".join(lines)
 
 
-# Checking the output takes longer than printing it, so the timed run is a separate one.
-command = [os.environ["PROGRAM"], ".", "2026-11"]
-began = time.monotonic()
-subprocess.run(command, stdout=subprocess.DEVNULL, check=True)
-print(f"{SUBSCRIBERS:,} subscribers and {TICKETS:,} tickets took {time.monotonic() - began:.1f} s")
+STATEMENT = re.compile(
+    r"(.*)\n(?:  Service\n((?:    .*\n)+))?"
+    r"(?:  No outages\n|  Timeline\n((?:    .*\n)+)  Tickets and notices\n(?:    .*\n)+)"
+    r"  Credit\n((?:    .*\n)+)"
+)
 
-program = subprocess.Popen(command, stdout=subprocess.PIPE, text=True)
-printed = blocks(program.stdout)
-rows, old_total, new_total, reasons_seen = [], 0, 0, set()
-for n, (towers, fee) in enumerate(zip(subscribers, fees)):
-    timeline, old, changes, new = history(*towers)
-    old_credit, new_credit = credit(old, fee), credit(new, fee)
-    old_total += old_credit
-    new_total += new_credit
-    rows.append(f"S{n} Name {fee:,} {old:,} {new:,} {old_credit:,} {new_credit:,} {signed(new_credit - old_credit)}")
-    reasons_seen.update(reason for reason, change in changes.items() if change)
-    if any(timeline.values()):
-        heading, lines, _, credit_lines = re.split(r"  (?:Timeline|Tickets and notices|Credit)\n", next(printed))
-        assert heading == f"S{n} Name, KSh {fee:,} a month\n", heading
-        assert read_timeline(lines) == timeline, heading
-        assert unpadded(credit_lines) == list(steps(old, changes, new, fee)), heading
 
-rows.append(f"Total {old_total:,} {new_total:,} {signed(new_total - old_total)}")
-(comparison,) = printed
-assert program.wait() == 0
-for row, expected in zip(unpadded(comparison)[2:], rows, strict=True):
-    assert row == expected, (row, expected)
+def check(listed, has_dates):
+    """Returns the reasons that were given."""
+    columns = "subscriber name monthly_fee tower backup_towers service_start service_end".split()
+    width = 7 if has_dates else 5
+    write("subscribers", ",".join(columns[:width]),
+          ([f"S{who}", "Name", fee, main, ";".join(backups), *("" if at is None else stamp(at) for at in bounds)][:width]
+           for who, (main, *backups), fee, *bounds in listed))
+
+    # Checking the output takes longer than printing it, so the timed run is a separate one.
+    command = [os.environ["PROGRAM"], ".", "2026-11"]
+    began = time.monotonic()
+    subprocess.run(command, stdout=subprocess.DEVNULL, check=True)
+    print(f"{len(listed):,} rows, {'with' if has_dates else 'without'} dates, and {TICKETS:,} tickets"
+          f" took {time.monotonic() - began:.1f} s")
+
+    subscribers = {row.who: [] for row in listed}
+    for row in sorted(filter(minutes_of, listed), key=lambda row: row.start or 0):
+        subscribers[row.who].append(row)
+
+    program = subprocess.Popen(command, stdout=subprocess.PIPE, text=True)
+    printed = blocks(program.stdout)
+    table, old_total, new_total, reasons_seen = [], 0, 0, set()
+    for n, rows in subscribers.items():
+        if not rows:
+            continue
+        timeline, old, changes, new, month_fee = account(rows)
+        fee = rows[-1].fee
+        old_credit, new_credit = credit(old, fee), credit(new, month_fee)
+        old_total += old_credit
+        new_total += new_credit
+        table.append(f"S{n} Name {month_fee:,} {old:,} {new:,} {old_credit:,} {new_credit:,} {signed(new_credit - old_credit)}")
+        reasons_seen.update(reason for reason, change in changes.items() if change)
+        if old or any(timeline.values()):
+            heading, service, lines, credit_lines = STATEMENT.fullmatch(next(printed)).groups("")
+            assert heading == f"S{n} Name, KSh {fee:,} a month", heading
+            assert service.count("\n") == sum(minutes_of(row) != WHOLE_MONTH for row in rows), heading
+            assert read_timeline(lines) == timeline, heading
+            assert unpadded(credit_lines) == list(steps(old, changes, new, fee, month_fee)), heading
+
+    table.append(f"Total {old_total:,} {new_total:,} {signed(new_total - old_total)}")
+    (comparison,) = printed
+    assert program.wait() == 0
+    for row, expected in zip(unpadded(comparison)[2:], table, strict=True):
+        assert row == expected, (row, expected)
+    return reasons_seen
+
 
 # The month has to be varied enough to show a mistake.
-assert len({history(*towers)[3] for towers in subscribers}) > 100
-assert len(reasons_seen) == 5
+assert len(check(undated_rows, has_dates=False)) == 5
+assert len(check(dated_rows, has_dates=True)) == 7
+assert len({history(*towers)[0]["down"].bit_count() for towers in accesses}) > 100
 assert len(set(standings)) == 3
