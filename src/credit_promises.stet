@@ -1,6 +1,8 @@
 // What SPEC.md promises, carried from the timelines to each subscriber's credit in shillings.
 // `Recount.new` claims what these require: that the recount accounts for each subscriber with
 // service in the month, and that it's priced by whatever scale Python's answers follow.
+part proofs/credit_promises
+
 import ./clock { Minute, Span }
 import ./events {
   Events, Ticket, Window, failures, has_failed, has_worked_since, planned_work, unplanned_failures,
@@ -8,10 +10,10 @@ import ./events {
 import ./legacy { Downtime }
 import ./links { Chain, is_working_path }
 import ./network { Access, Network }
-import ./promises { is_split }
+import ./promises { down_minutes, is_split }
 import ./records { Records }
-import ./recount { Account, Recount, old_total }
-import ./subscribers { Subscriber, Term }
+import ./recount { Account, Recount, old_total, terms_add_up }
+import ./subscribers { Subscriber, Term, cut_to, fee_minutes, is_in_order, is_rounded_share }
 import ./timeline { is_connected, service_at }
 
 // A row of the subscriber's covers the minute, and that row's towers were down.
@@ -48,6 +50,71 @@ pub proof fn each_minute_is_paid_for_once(
     == recount.new_credit(account)
   claim scale.get(Downtime { minutes: account.old_minutes, monthly_fee: last.monthly_fee })
     == recount.old_credit(account)
+
+  new_minutes_are_counted(recount, records, month, subscriber, account)
+}
+
+// Whatever failed, nobody has more new minutes than minutes of service.
+pub proof fn no_minute_outside_service_is_credited(
+  recount: Recount,
+  records: Records,
+  month: Span,
+  subscriber: Subscriber,
+  account: Account,
+) {
+  require recount.accounts_for(records, month, subscriber, account)
+  claim account.new_minutes() <= range_list(month.start, month.end).count(minute => {
+    any term in subscriber.terms {
+      term.span.start <= minute < term.span.end
+        and not is_connected(
+          records.network,
+          failures(records.events, records.network.links.size(), minute),
+          term.access,
+        )
+    }
+  })
+
+  new_minutes_are_counted(recount, records, month, subscriber, account)
+}
+
+spec fn counts_in(term: Term, month: Span) -> Bool {
+  max(term.span.start, month.start) < min(term.span.end, month.end)
+}
+
+spec fn is_alike(one: Term, other: Term) -> Bool {
+  one.name == other.name and one.monthly_fee == other.monthly_fee and one.access == other.access
+}
+
+// `row` is the latest in time of those with a minute in the month.
+spec fn is_last_row(row: Term, terms: [Term], month: Span) -> Bool {
+  counts_in(row, month) and every other in terms {
+    if counts_in(other, month) { other.span.start <= row.span.start }
+  }
+}
+
+// The month's fee is each row's fee times its minutes in the month, rounded once. The name, and the
+// fee and tower for the old credit, are the last row's.
+pub proof fn fees_follow_the_rows(
+  recount: Recount,
+  records: Records,
+  month: Span,
+  subscriber: Subscriber,
+  account: Account,
+) {
+  require recount.accounts_for(records, month, subscriber, account)
+  claim is_rounded_share(account.month_fee, fee_minutes_in(subscriber.terms, month), month)
+  claim any row in subscriber.terms {
+    is_last_row(row, subscriber.terms, month) and is_alike(row, account.last_term())
+  }
+
+  cutting_keeps_the_fee(subscriber.terms, month)
+  cutting_keeps_the_last_row(subscriber.terms, month)
+}
+
+spec fn fee_minutes_in(terms: [Term], month: Span) -> Int {
+  terms.sum(term => {
+    term.monthly_fee * max(min(term.span.end, month.end) - max(term.span.start, month.start), 0)
+  })
 }
 
 // A minute in which one path works is in the row's timeline, and only as connected.
@@ -223,8 +290,62 @@ pub proof fn splitting_a_ticket_keeps_the_credit(
     )
   }
 
+  prove every minute in month.start..month.end {
+    is_credited(split, subscriber.terms, minute) == is_credited(whole, subscriber.terms, minute)
+  }
+
+  prove credited_minutes(split, subscriber.terms, month)
+    == credited_minutes(whole, subscriber.terms, month)
+
+  one_fee_is_nearest(was.month_fee, now.month_fee, fee_minutes(was.terms), month)
   each_minute_is_paid_for_once(before, whole, month, scale, subscriber, was)
   each_minute_is_paid_for_once(after, split, month, scale, subscriber, now)
+}
+
+// `split` has the rows of `whole`, but with `first` and `second` in place of the one at `at`.
+spec fn is_row_split(whole: [Term], split: [Term], at: Size, first: Term, second: Term) -> Bool {
+  at < whole.size
+    and split == whole[..at] + [first, second] + whole[at + 1..]
+    and is_alike(first, whole[at])
+    and is_alike(second, whole[at])
+    and first.span.start == whole[at].span.start
+    and first.span.end == second.span.start
+    and second.span.end == whole[at].span.end
+}
+
+pub proof fn splitting_a_row_keeps_both_credits(
+  before: Recount,
+  after: Recount,
+  records_before: Records,
+  records_after: Records,
+  whole: Subscriber,
+  split: Subscriber,
+  at: Size,
+  first: Term,
+  second: Term,
+  month: Span,
+  scale: Map<Downtime, Int>,
+  was: Account,
+  now: Account,
+) {
+  require is_row_split(whole.terms, split.terms, at, first, second)
+  require identical(records_before.network, records_after.network)
+  require records_before.events == records_after.events
+  require before.accounts_for(records_before, month, whole, was), before.is_priced_by(scale)
+  require after.accounts_for(records_after, month, split, now), after.is_priced_by(scale)
+  claim after.old_credit(now) == before.old_credit(was)
+  claim after.new_credit(now) == before.new_credit(was)
+
+  splitting_keeps_the_minutes(
+    records_before, records_after, whole.terms, split.terms, at, first, second, month,
+  )
+  splitting_keeps_the_fee(whole.terms, split.terms, at, first, second, month)
+  splitting_keeps_the_last_row(whole.terms, split.terms, at, first, second, month)
+  fees_follow_the_rows(before, records_before, month, whole, was)
+  fees_follow_the_rows(after, records_after, month, split, now)
+  one_fee_is_nearest(was.month_fee, now.month_fee, fee_minutes_in(whole.terms, month), month)
+  each_minute_is_paid_for_once(before, records_before, month, scale, whole, was)
+  each_minute_is_paid_for_once(after, records_after, month, scale, split, now)
 }
 
 // Reporting another failure never costs a subscriber minutes, whatever notices there are.
@@ -253,6 +374,9 @@ pub proof fn more_tickets_never_mean_fewer_minutes(
   } by {
     stays_down(fewer.network, fewer.events, more.events, term.access, minute)
   }
+
+  new_minutes_are_counted(before, fewer, month, subscriber, was)
+  new_minutes_are_counted(after, more, month, subscriber, now)
 }
 
 proof fn stays_down(network: Network, fewer: Events, more: Events, access: Access, minute: Int) {

@@ -3,7 +3,7 @@ import ./clock { Minute, Span }
 import ./events { Events, Ticket, failures, has_failed }
 import ./links { internet, is_working_path }
 import ./network { Access, Listing, Network, is_as_listed, is_listed_uplink }
-import ./timeline { Stretch, describes, minutes_in, service_at, timelines }
+import ./timeline { Stretch, describes, minutes_during, minutes_in, service_at, timelines }
 
 // The credited minutes are a count of the month's minutes, each taken once. So however many
 // failures overlap, they're never more than the month has.
@@ -193,6 +193,29 @@ pub proof fn stretches_add_up(
       last.span.start,
     )
     range_list_join(start, last.span.start, end)
+  }
+}
+
+pub proof fn stretches_add_up_during(
+  stretches: [Stretch],
+  network: Network,
+  events: Events,
+  access: Access,
+  start: Int,
+  end: Int,
+  span: Span,
+) {
+  require describes(stretches, network, events, access, start, end)
+  claim start <= end
+  claim minutes_during(stretches, :down, span)
+    == down_minutes(network, events, access, max(start, span.start), min(end, span.end))
+
+  if stretches.last() is some(last) {
+    spec earlier = stretches[..stretches.size - 1]
+    stretches_add_up_during(earlier, network, events, access, start, last.span.start, span)
+    if span.start <= last.span.start <= span.end {
+      range_list_join(max(start, span.start), last.span.start, min(end, span.end))
+    }
   }
 }
 

@@ -114,5 +114,12 @@ pub fn explain(tickets: TicketMinutes, failed: LastRoute, own: Tally) -> List<Ch
     Change { reason: :maintenance, minutes: -own.maintenance },
   ]
 
+  without_zeros(changes)
+}
+
+fn without_zeros(changes: [Change]) -> List<Change> {
+  claim result.sum(change => change.minutes) == changes.sum(change => change.minutes)
+  claim every reason: Reason { minutes_for(result, reason) == minutes_for(changes, reason) }
+
   changes.filter(change => change.minutes != 0)
 }

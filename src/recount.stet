@@ -1,9 +1,12 @@
 // Works out a month both ways, and prices both with the old scale.
+part proofs/recount
+
 import time
 import ./clock { Span }
 import ./events { Excerpt, Ticket }
 import ./legacy { Downtime, Shillings, has_priced_by }
 import ./network { Access, Network }
+import ./promises { down_minutes }
 import ./reasons {
   Change, LastRoute, Reason, TicketMinutes, are_reasons_for, is_total_of, old_share,
 }
@@ -118,6 +121,18 @@ spec fn has_own_figures(account: Account, histories: Map<Access, History>, month
     )
 }
 
+spec fn is_account_of(
+  account: Account,
+  subscriber: Subscriber,
+  histories: Map<Access, History>,
+  month: Span,
+) -> Bool {
+  opaque
+  account.id == subscriber.id
+    and account.terms == subscribers.cut_to(subscriber.terms, month)
+    and has_own_figures(account, histories, month)
+}
+
 spec fn has_credits(credits: Map<Downtime, Int>, account: Account) -> Bool {
   monthly_fee = account.last_term().monthly_fee
   credits.has(Downtime { minutes: account.old_minutes, monthly_fee })
@@ -132,16 +147,18 @@ pub spec fn Recount.accounts_for(
   subscriber: Subscriber,
   account: Account,
 ) -> Bool {
-  account.id == subscriber.id
-    and account.terms == subscribers.cut_to(subscriber.terms, month)
-    and has_own_figures(account, @histories, month)
+  is_account_of(account, subscriber, @histories, month)
     and has_credits(@credits, account)
     and every access, history in @histories { is_history_of(history, records, access, month) }
 }
 
+spec fn served_in(all: [Subscriber], month: Span) -> [Subscriber] {
+  all.filter(subscriber => subscriber.has_service_in(month))
+}
+
 // There's one account for each subscriber who had service in the month, in the records' order.
 pub spec fn Recount.covers(self, records: Records, month: Span) -> Bool {
-  served = records.subscribers.filter(subscriber => subscriber.has_service_in(month))
+  served = served_in(records.subscribers, month)
   @accounts.size == served.size
     and every at, subscriber in served { @accounts_for(records, month, subscriber, @accounts[at]) }
 }
@@ -171,7 +188,12 @@ pub fn Recount.new(records: Records, month: time.YearMonth) -> Recount {
 
   histories = histories_of(accesses.keys(), records, current, month)
   var accounts = List<Account>()
-  for subscriber in records.subscribers {
+  for at, subscriber in records.subscribers {
+    invariant accounts.size == served_in(records.subscribers[..at], span).size
+    invariant every done, each in served_in(records.subscribers[..at], span) {
+      is_account_of(accounts[done], each, histories, span)
+    }
+
     if subscriber.has_service_in(span) { accounts.push(account_of(subscriber, histories, span)) }
   }
 
@@ -217,6 +239,9 @@ fn histories_of(
 
 // Most subscribers have one term for the whole month, and its timeline may be long.
 fn History.tally_during(self, span: Span, month: Span) -> Tally {
+  proved require is_tally(@tally, @timeline.stretches, month)
+  claim is_tally(result, @timeline.stretches, span)
+
   if span == month { @tally } else { @timeline.tally(span) }
 }
 
@@ -225,13 +250,19 @@ fn account_of(subscriber: Subscriber, histories: Map<Access, History>, month: Sp
     is_tally(history.tally, history.timeline.stretches, month)
   }
 
-  claim result.id == subscriber.id and result.terms == subscribers.cut_to(subscriber.terms, month)
-  claim has_own_figures(result, histories, month)
+  claim is_account_of(result, subscriber, histories, month)
 
   terms = subscriber.terms_in(month)
   last = histories.get(terms[terms.size - 1].access) else panic("every access has a history")
   var own = Tally {}, failed = LastRoute { in_month: last.tally.off_main_route(), in_service: 0 }
-  for term in terms {
+  for at, term in terms {
+    invariant every each in terms[..at] { histories.has(each.access) }
+    invariant own.backup == own_minutes(histories, terms[..at], :backup)
+    invariant own.maintenance == own_minutes(histories, terms[..at], :maintenance)
+    invariant own.down == own_minutes(histories, terms[..at], :down)
+    invariant failed.in_service == terms[..at].sum(each => failed_minutes(last, each.span))
+    invariant failed.in_month == failed_minutes(last, month)
+
     history = histories.get(term.access) else panic("every access has a history")
     own.add(history.tally_during(term.span, month))
     failed.in_service += last.tally_during(term.span, month).off_main_route()
@@ -265,12 +296,20 @@ fn price(accounts: [Account]) -> Map<Downtime, Int> {
   }
 
   var needed = Set<Downtime>()
-  for account in accounts {
+  for at, account in accounts {
+    invariant every each in accounts[..at] {
+      needed.has(Downtime { minutes: each.old_minutes, monthly_fee: each.last_term().monthly_fee })
+        and needed.has(Downtime { minutes: each.tally.down, monthly_fee: each.month_fee })
+    }
+
     monthly_fee = account.last_term().monthly_fee
     var minutes = account.old_minutes
     needed.add(Downtime { minutes, monthly_fee })
     needed.add(Downtime { minutes: account.new_minutes(), monthly_fee: account.month_fee })
+    spec needed_before = needed
     for change in account.changes {
+      invariant every downtime in needed_before { needed.has(downtime) }
+
       minutes += change.minutes
       needed.add(Downtime { minutes, monthly_fee })
     }
@@ -305,9 +344,9 @@ pub data Step { reason: Reason, minutes: Int, shillings: Int }
 
 // The scale has bands, so a step's shillings depend on the steps before it.
 pub fn Recount.steps(self, account: Account) -> List<Step> {
-  // The steps lead all the way from the old credit to the new.
-  claim @old_credit(account) + result.sum(step => step.shillings) + (@fee_step(account) else 0)
-    == @new_credit(account)
+  // The steps lead all the way from the old credit to where `fee_step` begins.
+  claim @old_credit(account) + result.sum(step => step.shillings)
+    == @credit_at_last_fee(account, account.new_minutes())
   claim result.map(step => Change { reason: step.reason, minutes: step.minutes }) == account.changes
 
   // No step takes another's shillings: after each, the credit is the one for the minutes so far.
@@ -336,8 +375,12 @@ pub fn Recount.steps(self, account: Account) -> List<Step> {
 pub fn Recount.fee_step(self, account: Account) -> Int? {
   claim (result is none) == (account.month_fee == account.last_term().monthly_fee)
 
-  if account.month_fee == account.last_term().monthly_fee { return none }
-  @new_credit(account) - @credit_at_last_fee(account, account.new_minutes())
+  // It leaves nothing between the other steps and the new credit.
+  claim @credit_at_last_fee(account, account.new_minutes()) + (result else 0)
+    == @new_credit(account)
+
+  rest = @new_credit(account) - @credit_at_last_fee(account, account.new_minutes())
+  if account.month_fee == account.last_term().monthly_fee { none } else { rest }
 }
 
 spec fn Recount.adds_up(self, account: Account, steps: [Step]) -> Bool {

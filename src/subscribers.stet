@@ -9,6 +9,10 @@ pub data Term { span: Span, name: Text, monthly_fee: Shillings, access: Access }
 pub data Subscriber { id: Text, terms: List<Term> }
   where every at in 1..terms.size { terms[at - 1].span.end <= terms[at].span.start }
 
+pub spec fn is_in_order(terms: [Term]) -> Bool {
+  every at in 1..terms.size { terms[at - 1].span.end <= terms[at].span.start }
+}
+
 pub fn Subscriber.has_service_in(self, month: Span) -> Bool {
   @terms.any(term => term.span.overlaps(month))
 }
