@@ -7,13 +7,15 @@ import ./clock { Minute, Span }
 import ./events {
   Events, Ticket, Window, failures, has_failed, has_worked_since, planned_work, unplanned_failures,
 }
-import ./legacy { Downtime }
+import ./legacy { Downtime, Shillings }
 import ./links { Chain, is_working_path }
 import ./network { Access, Network }
 import ./promises { down_minutes, is_split }
 import ./records { Records }
 import ./recount { Account, Recount, old_total, terms_add_up }
-import ./subscribers { Subscriber, Term, cut_to, fee_minutes, is_in_order, is_rounded_share }
+import ./subscribers {
+  Subscriber, Term, counts_in, cut_to, fee_minutes, is_in_order, is_rounded_share,
+}
 import ./timeline { is_connected, service_at }
 
 // A row of the subscriber's covers the minute, and that row's towers were down.
@@ -77,10 +79,6 @@ pub proof fn no_minute_outside_service_is_credited(
   new_minutes_are_counted(recount, records, month, subscriber, account)
 }
 
-spec fn counts_in(term: Term, month: Span) -> Bool {
-  max(term.span.start, month.start) < min(term.span.end, month.end)
-}
-
 spec fn is_alike(one: Term, other: Term) -> Bool {
   one.name == other.name and one.monthly_fee == other.monthly_fee and one.access == other.access
 }
@@ -109,6 +107,23 @@ pub proof fn fees_follow_the_rows(
 
   cutting_keeps_the_fee(subscriber.terms, month)
   cutting_keeps_the_last_row(subscriber.terms, month)
+}
+
+// However many rows someone has, their new credit is never more than their dearest plan's fee.
+pub proof fn more_rows_never_multiply_the_fee(
+  recount: Recount,
+  records: Records,
+  month: Span,
+  subscriber: Subscriber,
+  account: Account,
+  highest: Shillings,
+) {
+  require recount.accounts_for(records, month, subscriber, account)
+  require every term in subscriber.terms { term.monthly_fee <= highest }
+  claim recount.new_credit(account) <= account.month_fee <= highest
+
+  fees_follow_the_rows(recount, records, month, subscriber, account)
+  no_minute_is_charged_twice(subscriber.terms, month, highest)
 }
 
 spec fn fee_minutes_in(terms: [Term], month: Span) -> Int {

@@ -13,7 +13,14 @@ pub spec fn is_in_order(terms: [Term]) -> Bool {
   every at in 1..terms.size { terms[at - 1].span.end <= terms[at].span.start }
 }
 
+// The term has a minute in the month.
+pub spec fn counts_in(term: Term, month: Span) -> Bool {
+  max(term.span.start, month.start) < min(term.span.end, month.end)
+}
+
 pub fn Subscriber.has_service_in(self, month: Span) -> Bool {
+  claim result == any term in @terms { counts_in(term, month) }
+
   @terms.any(term => term.span.overlaps(month))
 }
 

@@ -95,6 +95,22 @@ proof fn cutting_keeps_the_last_row(terms: [Term], month: Span) {
   }
 }
 
+proof fn no_minute_is_charged_twice(terms: [Term], month: Span, highest: Shillings) {
+  require is_in_order(terms), every term in terms { term.monthly_fee <= highest }
+
+  spec end = if terms.last() is some(last) { last.span.within(month).end } else { month.start }
+  claim fee_minutes_in(terms, month) <= highest * (end - month.start)
+
+  if terms.last() is some(last) {
+    spec earlier = terms[..terms.size - 1]
+    no_minute_is_charged_twice(earlier, month, highest)
+    spec inside = last.span.within(month)
+    prove fee_minutes_in(earlier, month) <= highest * (inside.start - month.start)
+    prove fee_minutes_in([last], month) <= highest * (inside.end - inside.start)
+    prove terms == earlier + [last]
+  }
+}
+
 proof fn one_fee_is_nearest(one: Int, other: Int, total: Int, month: Span) {
   require is_rounded_share(one, total, month), is_rounded_share(other, total, month)
   claim one == other
