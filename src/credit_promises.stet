@@ -356,6 +356,8 @@ pub proof fn splitting_a_row_keeps_both_credits(
   )
   splitting_keeps_the_fee(whole.terms, split.terms, at, first, second, month)
   splitting_keeps_the_last_row(whole.terms, split.terms, at, first, second, month)
+
+  // Both months' fees round the same total.
   fees_follow_the_rows(before, records_before, month, whole, was)
   fees_follow_the_rows(after, records_after, month, split, now)
   one_fee_is_nearest(was.month_fee, now.month_fee, fee_minutes_in(whole.terms, month), month)

@@ -57,8 +57,6 @@ pub fn ticket_minutes(old_minutes: Int, tickets: [Ticket], month: Span) -> Ticke
   var inside = 0, after = 0, carried_over = 0
   for at, ticket in tickets {
     invariant inside + after == tickets[..at].sum(each => old_share(each, month))
-    invariant after == tickets[..at].sum(each => spill_after(each, month))
-    invariant carried_over == tickets[..at].sum(each => spill_in(each, month))
 
     shared = ticket.span.shared_minutes(month)
     if month.has(ticket.span.start) {

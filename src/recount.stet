@@ -190,6 +190,8 @@ pub fn Recount.new(records: Records, month: time.YearMonth) -> Recount {
   var accounts = List<Account>()
   for at, subscriber in records.subscribers {
     invariant accounts.size == served_in(records.subscribers[..at], span).size
+
+    // Each subscriber so far who had service has their own account.
     invariant every done, each in served_in(records.subscribers[..at], span) {
       is_account_of(accounts[done], each, histories, span)
     }
@@ -306,10 +308,7 @@ fn price(accounts: [Account]) -> Map<Downtime, Int> {
     var minutes = account.old_minutes
     needed.add(Downtime { minutes, monthly_fee })
     needed.add(Downtime { minutes: account.new_minutes(), monthly_fee: account.month_fee })
-    spec needed_before = needed
     for change in account.changes {
-      invariant every downtime in needed_before { needed.has(downtime) }
-
       minutes += change.minutes
       needed.add(Downtime { minutes, monthly_fee })
     }
@@ -360,7 +359,6 @@ pub fn Recount.steps(self, account: Account) -> List<Step> {
     invariant steps.map(step => Change { reason: step.reason, minutes: step.minutes })
       == account.changes[..at]
     invariant total == account.old_minutes + steps.sum(step => step.minutes)
-    invariant every done in 0..=steps.size { @adds_up(account, steps[..done]) }
 
     total += change.minutes
     before = replace(edit credit, @credit_at_last_fee(account, total))

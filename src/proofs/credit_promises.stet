@@ -30,10 +30,10 @@ proof fn terms_share_no_minute(records: Records, terms: [Term], month: Span) {
   if terms.last() is some(last) {
     spec earlier = terms[..terms.size - 1]
     terms_share_no_minute(records, earlier, month)
+
+    // The last term's minutes haven't been counted yet.
     earlier_terms_have_ended(terms, terms.size - 1)
-    cutting_one_more(earlier, last, month)
     one_more_term(records, earlier, last, month)
-    prove terms == earlier + [last]
   }
 }
 
@@ -90,8 +90,6 @@ proof fn cutting_keeps_the_last_row(terms: [Term], month: Span) {
     spec earlier = terms[..terms.size - 1]
     cutting_keeps_the_last_row(earlier, month)
     earlier_terms_have_ended(terms, terms.size - 1)
-    cutting_one_more(earlier, last, month)
-    prove terms == earlier + [last]
   }
 }
 
@@ -106,8 +104,6 @@ proof fn no_minute_is_charged_twice(terms: [Term], month: Span, highest: Shillin
     no_minute_is_charged_twice(earlier, month, highest)
     spec inside = last.span.within(month)
     prove fee_minutes_in(earlier, month) <= highest * (inside.start - month.start)
-    prove fee_minutes_in([last], month) <= highest * (inside.end - inside.start)
-    prove terms == earlier + [last]
   }
 }
 
@@ -129,10 +125,6 @@ proof fn splitting_keeps_the_minutes(
   require is_row_split(whole, split, at, first, second)
   require identical(before.network, after.network), before.events == after.events
   claim credited_minutes(after, split, month) == credited_minutes(before, whole, month)
-
-  prove every minute in month.start..month.end {
-    is_credited(after, split, minute) == is_credited(before, whole, minute)
-  }
 }
 
 proof fn splitting_keeps_the_fee(
@@ -146,7 +138,6 @@ proof fn splitting_keeps_the_fee(
   require is_row_split(whole, split, at, first, second)
   claim fee_minutes_in(split, month) == fee_minutes_in(whole, month)
 
-  prove whole == whole[..at] + [whole[at]] + whole[at + 1..]
   prove fee_minutes_in([first, second], month) == fee_minutes_in([whole[at]], month)
 }
 
@@ -164,10 +155,7 @@ proof fn splitting_keeps_the_last_row(
   }
 
   spec (earlier, later) = (whole[..at], whole[at + 1..])
-  prove whole == earlier + [whole[at]] + later
   prove cut_to(whole, month) == cut_to(earlier + [whole[at]], month) + cut_to(later, month)
   prove cut_to(split, month) == cut_to(earlier + [first] + [second], month) + cut_to(later, month)
-  cutting_one_more(earlier, whole[at], month)
-  cutting_one_more(earlier, first, month)
   cutting_one_more(earlier + [first], second, month)
 }
