@@ -40,11 +40,38 @@ The last of those prints:
     S-101       Amina Wanjiru  2,999      440      230         300         150        -150
     Total                                                      300         150        -150
 
-Only the minutes marked `down` are credited. The exit code is 1 for a mistake in the files, an
-unknown subscriber or an answer from Python that fails the checks below, 2 for a wrong argument or a
-file that can't be read, and 3 if output was lost, as on a full disk. A closed pipe, as after
-`| head`, ends it quietly with 141. If the Python module crashes, or answers with a float or anything
-else that isn't a 64-bit integer, it says why, ends with 101 and prints no credits.
+Only the minutes marked `down` are credited. The exit code is 1 for a mistake in the files, a
+subscriber who is unknown or had no service in the month, or an answer from Python that fails the
+checks below, 2 for a wrong argument or a file that can't be read, and 3 if output was lost, as on a
+full disk. A closed pipe, as after `| head`, ends it quietly with 141. If the Python module crashes,
+or answers with a float or anything else that isn't a 64-bit integer, it says why, ends with 101 and
+prints no credits.
+
+## Joining, leaving, moving and changing plan
+
+A subscriber may have several rows in subscribers.csv, in any order, each with its own fee and towers
+from `service_start` to `service_end`. A blank or a missing column means no bound. An end has to be
+after its start, and two rows of one subscriber can't share a minute, in any month.
+
+    subscriber,name,monthly_fee,tower,backup_towers,service_start,service_end
+    S-1,Amina,2999,ruiru-tower,,,2026-11-11 00:00
+    S-1,Amina,6500,karen-tower,,2026-11-11 00:00,
+
+Only rows with a minute in the month count, and a subscriber with none is left out. The others appear
+in the order that their ids first do. Their *last row* is the latest that counts, and gives their name.
+
+- **The new credit** judges each minute by the towers of the row that covers it. All those minutes go
+  through the scale once, at the *month's fee*, which is the comparison's `Fee`. That's each row's
+  fee times its minutes in the month, summed, divided by the month's minutes and rounded half up. The
+  bands don't shrink.
+- **The old credit** knows no dates. It takes the last row's tower and full fee for the whole month.
+- **A statement** is headed by the last row's fee, and lists the rows under `Service` unless one
+  covers the whole month. Its timeline covers only time in service.
+- **The reasons** are priced at the last row's fee, and those for the month's ends and the overlap go
+  by its main route. `Not in service at the time` subtracts the minutes in which that route had
+  failed and no row applied. `On another tower at the time` is the minutes in which the earlier rows'
+  own main routes had failed, less those of their time in which the last row's had. If the month's
+  fee differs, a last step such as `Month's fee of KSh 1,500` gives the remaining shillings.
 
 ## Announced maintenance
 
@@ -70,7 +97,7 @@ The folder has four CSV files in UTF-8, like those in sample/. Other columns are
 | File | Columns |
 |-|-|
 | network.csv | `equipment`, `uplink`, `backup_uplinks` |
-| subscribers.csv | `subscriber`, `name`, `monthly_fee`, `tower`, `backup_towers` |
+| subscribers.csv | `subscriber`, `name`, `monthly_fee`, `tower`, `backup_towers`, and optionally `service_start`, `service_end` |
 | tickets.csv | `ticket`, `equipment`, `start`, `end` |
 | maintenance.csv | `notice`, `equipment`, `start`, `end`, `announced` |
 
@@ -100,11 +127,14 @@ far as a result.
 **Each subscriber's minutes** (src/credit_promises.stet, src/promises.stet, src/timeline.stet and
 src/events.stet):
 
-- Each subscriber gets the timeline of their own towers, with no gap or overlap in the month.
+- Exactly the subscribers with a row in the month get a result, each from their own rows.
+- Each row gets the timeline of its own towers, with no gap or overlap in the month.
+- No minute outside a subscriber's service is credited. The rules below hold for each minute by the
+  towers of the row that covers it.
 - No minute is credited twice. The new minutes are a count of the month's minutes, each taken once.
 - A subscriber with one complete working path is counted as connected.
 - A notice counts exactly when it passes the two tests above.
-- A minute is credited exactly when no path worked, unless both conditions for `maintenance` hold.
+- A minute in service is credited exactly when no path worked, unless both conditions for `maintenance` hold.
 - A minute is lost to maintenance only if notices given 48 hours ahead covered every path.
 - If each path has a failure with no notice, or only with notices that were late or whose equipment
   was already down, the minute is credited, whatever other notices there are.
@@ -116,42 +146,50 @@ route is exactly the tower and the main uplinks above it.
 
 **Each subscriber's shillings** (src/credit_promises.stet and src/recount.stet):
 
-- The steps add up to the whole difference from the old credit to the new. After each step, the
-  credit is the one for the minutes so far.
-- The old and the new credit come from one scale, at that subscriber's own minutes and fee.
+- The month's fee and the last row are as described above, and the month's fee is never more than the
+  highest of the rows' fees.
+- The steps add up to the whole difference from the old credit to the new. After each step but the
+  one for the month's fee, the credit is the one for the minutes so far, at the last row's fee.
+- The old and the new credit come from one scale, at that subscriber's own minutes. The old is at the
+  last row's fee, and the new at the month's.
 - Splitting a ticket never changes the new credit.
+- Splitting a row into two adjoining rows, otherwise alike, never changes either credit.
 
-The proofs can't see into Python. The last two hold provided that it always gives the same credit for
-the same minutes and fee, which is only tested.
+The proofs can't see into Python. The last three hold provided that it always gives the same credit
+for the same minutes and fee, which is only tested.
 
 **Each subscriber's reasons** (src/reasons.stet and src/recount.stet): backups and maintenance get
-their minutes from that subscriber's timeline, and the month's two ends from the tickets on their
-main route. The overlap gets the rest.
+their minutes from each row's timeline within its span, and the month's two ends from the tickets on
+the last row's main route. Time out of service and on another tower get theirs from those timelines
+and the last row's for the whole month. The overlap gets the rest.
 
 ## What's checked on every run
 
-Python has to give one answer for each question. No credit is negative or above the monthly fee, and
-each subscriber's old minutes are the sum of their main route's tickets that were opened in the
-month. Otherwise the command stops before it prints a credit.
+Python has to give one answer for each question. No credit is negative, no old credit is above the
+last row's fee, and no new credit is above the month's fee. Each subscriber's old minutes are the sum
+of the tickets on their last row's main route that were opened in the month. Each subscriber's rows
+are in order of time and share no minute. Otherwise the command stops before it prints a credit.
 
 ## What's only tested
 
 - Reading the files, which includes turning times into minutes, where each month begins and ends, and
   that valid files are accepted.
 - The Python module, and so the scale's bands and rounding.
-- That no subscriber is listed twice. The proofs take each row as a different subscriber.
+- Gathering the rows by subscriber, in the order that the ids first appear, and the refusals of
+  overlapping rows and of ids that look alike. The proofs begin with the rows already gathered.
 - That the minutes left for the overlap are those that the old module counted more than once.
-- `--subscriber`, `--summary`, the exit codes and all the printing, including the totals and which
-  tickets and notices a timeline line names.
+- `--subscriber`, `--summary`, the exit codes and all the printing, including the totals, cutting a
+  timeline's lines to their rows, and which tickets and notices a line names.
 
 The tests compare every printed line with a slow model's, on generated networks with five subscribers
-who share towers and have different fees and backups. test/large.py compares each subscriber's minutes,
-credits, timeline and steps with a separate calculation, for 50,000 subscribers and 5,000 tickets,
-which the command does in about a second. test/flapping.py checks that a link with thousands of
-tickets doesn't make each line slower to print.
+who share towers and have different fees, backups and dates. test/large.py compares each subscriber's
+minutes, credits, timeline and steps with a separate calculation, for 50,000 subscribers and 5,000
+tickets, without dates and with them. The command does each in a second or two. test/flapping.py
+checks that a link with thousands of tickets doesn't make each line slower to print.
 
 ## Larger months
 
 The whole network is searched for each minute in which something changes, so ten times the equipment,
-subscribers and tickets takes about 80 seconds. A timeline is kept in memory for each combination of
-towers, so 8,000 outages on a link that feeds 900 towers take about 1 GB, or 270 MB with `--summary`.
+subscribers and tickets takes about 90 seconds, or two minutes if one subscriber in five has dates. A
+timeline is kept in memory for each combination of towers, so 8,000 outages on a link that feeds 900
+towers take about 1 GB, or 270 MB with `--summary`.
