@@ -1,7 +1,9 @@
 # Notes
 
 ## Open questions
-None.
+- With `--ignore-under`, does maintenance in the middle of a failure end the outage, or only pause
+  it? The ticket says just that it adds no length. It's taken to end it, as time on a backup or out
+  of service does. So 3 minutes down on each side of a window are two outages of 3, and not one of 6.
 
 ## Rules that must always hold
 In each minute, a subscriber's paths are those of the row of subscribers.csv that covers it.
@@ -9,7 +11,8 @@ In each minute, a subscriber's paths are those of the row of subscribers.csv tha
 1. No minute is credited twice, however many failures overlap.
 2. A subscriber with one complete working path is counted as connected.
 3. Splitting an outage ticket into two adjoining tickets never changes the new credit.
-4. Every minute in service with no working path is credited, unless announced maintenance caused it.
+4. Every minute in service with no working path is credited, unless announced maintenance caused it,
+   or `--ignore-under` was given and its outage was too short.
 5. The old and the new credit come from the same scale. The old is never more than the last row's
    fee, and the new is never more than the month's fee.
 6. The reasons given account for the whole difference from the old credit.
@@ -21,6 +24,7 @@ In each minute, a subscriber's paths are those of the row of subscribers.csv tha
 10. Nobody's new credit counts a minute outside their service.
 11. Splitting a subscriber's row into two adjoining rows, otherwise alike, never changes either
     credit.
+12. `--ignore-under` never raises anyone's new minutes, and never changes their old credit.
 
 ## Other rules
 - A maintenance window takes nothing down by itself. Only a ticket says that equipment was down.
@@ -46,6 +50,9 @@ In each minute, a subscriber's paths are those of the row of subscribers.csv tha
   they're asked for. Then their statement has no `Credit`, even if their month's fee differs.
 - Adjoining rows aren't joined, even if they're alike. Each has its own `Service` line, and a
   timeline line ends where its row does.
+- An outage is an unbroken run of one subscriber's `down` minutes in the month. It goes on across
+  tickets, and across adjoining rows even if their towers differ. So a line that's shorter than
+  `--ignore-under` is still `down` if the rest of its outage, on another row, makes up the length.
 - A timeline line names each ticket that overlaps it on its row's towers or anything that
   their main and backup uplinks lead to, or for `on backup`, only those on the main route. It names
   each notice that overlaps it and is for the same equipment as one of those tickets. A
