@@ -6,7 +6,7 @@ import ./events { Events, Excerpt, failures, planned_work, unplanned_failures }
 import ./links { Links, has_working_path }
 import ./network { Access, Network }
 
-// Only the minutes that are `down` earn credit.
+// Only the minutes that are `down` can earn credit.
 pub type Service = main_route | backup | maintenance | down
 
 pub data Stretch { span: Span, service: Service }
@@ -44,6 +44,13 @@ pub fn Timeline.interruptions(self, span: Span) -> List<Stretch> {
   @stretches
     .filter(stretch => stretch.service != :main_route and stretch.span.overlaps(span))
     .map(stretch => Stretch { ..stretch, span: stretch.span.within(span) })
+}
+
+// Returns the times that were `down`, cut to the span.
+pub fn Timeline.downtime(self, span: Span) -> List<Span> {
+  @stretches
+    .filter(stretch => stretch.service == :down and stretch.span.overlaps(span))
+    .map(stretch => stretch.span.within(span))
 }
 
 pub spec fn minutes_in(stretches: [Stretch], service: Service) -> Int {
