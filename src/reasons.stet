@@ -12,6 +12,7 @@ pub table Reason | label: Str {
   other_tower    | "On another tower at the time"
   backup         | "Connected by a backup path"
   maintenance    | "Announced maintenance"
+  too_short      | "Outages under"
 }
 
 pub data Change { reason: Reason, minutes: Int }
@@ -82,6 +83,7 @@ pub spec fn are_reasons_for(
   failed_in_month: Int,
   failed_in_service: Int,
   own: Tally,
+  blip_minutes: Int,
 ) -> Bool {
   minutes_for(changes, :after_month) == -tickets.after
     and minutes_for(changes, :before_month) == tickets.carried_over
@@ -90,16 +92,23 @@ pub spec fn are_reasons_for(
       == own.backup + own.maintenance + own.down - failed_in_service
     and minutes_for(changes, :backup) == -own.backup
     and minutes_for(changes, :maintenance) == -own.maintenance
+    and minutes_for(changes, :too_short) == -blip_minutes
 }
 
 // Returns the changes that aren't zero. `tickets` are on the last row's main route, and `own` has
-// each row's minutes on its own towers.
-pub fn explain(tickets: TicketMinutes, failed: LastRoute, own: Tally) -> List<Change> {
+// each row's minutes on its own towers. `blip_minutes` are among those that it has as down.
+pub fn explain(
+  tickets: TicketMinutes,
+  failed: LastRoute,
+  own: Tally,
+  blip_minutes: Int = 0,
+) -> List<Change> {
   // Nothing is left unexplained.
-  claim tickets.inside + tickets.after + result.sum(change => change.minutes) == own.down
+  claim tickets.inside + tickets.after + result.sum(change => change.minutes)
+    == own.down - blip_minutes
 
   // The overlap is whatever these leave, so a mistake in one of them would hide there.
-  claim are_reasons_for(result, tickets, failed.in_month, failed.in_service, own)
+  claim are_reasons_for(result, tickets, failed.in_month, failed.in_service, own, blip_minutes)
 
   changes: List<Change> = [
     Change { reason: :after_month, minutes: -tickets.after },
@@ -110,6 +119,7 @@ pub fn explain(tickets: TicketMinutes, failed: LastRoute, own: Tally) -> List<Ch
     Change { reason: :other_tower, minutes: own.off_main_route() - failed.in_service },
     Change { reason: :backup, minutes: -own.backup },
     Change { reason: :maintenance, minutes: -own.maintenance },
+    Change { reason: :too_short, minutes: -blip_minutes },
   ]
 
   without_zeros(changes)

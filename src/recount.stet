@@ -2,6 +2,7 @@
 part proofs/recount
 
 import time
+import ./blips { Threshold }
 import ./clock { Span }
 import ./events { Excerpt, Ticket }
 import ./legacy { Downtime, Shillings, has_priced_by }
@@ -15,8 +16,13 @@ import ./subscribers { Subscriber, Term, fee_minutes, is_rounded_share }
 import ./timeline { Service, Stretch, Tally, Timeline, describes, is_tally, minutes_during }
 
 // What happened over the whole month to anyone with the same towers.
-data History { timeline: Timeline, tally: Tally, old_minutes: Int, tickets: TicketMinutes }
-  where old_minutes == tickets.inside + tickets.after
+data History {
+  timeline: Timeline,
+  tally: Tally,
+  blip_minutes: Int,
+  old_minutes: Int,
+  tickets: TicketMinutes,
+} where old_minutes == tickets.inside + tickets.after
 
 // One subscriber's month. The terms are cut to it, and are in order of time.
 pub type Account {
@@ -25,20 +31,22 @@ pub type Account {
   pub readonly month_fee: Shillings,
   pub readonly old_minutes: Int,
   pub readonly tally: Tally,
+  pub readonly blip_minutes: Int,  // These are down, but in outages too short to earn credit.
   pub readonly changes: List<Change>,
 }
   claim @terms.size > 0
   // The changes account for the whole difference in minutes.
-  claim @old_minutes + @changes.sum(change => change.minutes) == @tally.down
+  claim @old_minutes + @changes.sum(change => change.minutes) == @tally.down - @blip_minutes
 
 pub fn Account.last_term(self) -> read Term { @terms[@terms.size - 1] }
 
-pub fn Account.new_minutes(self) -> Int { @tally.down }
+pub fn Account.new_minutes(self) -> Int { @tally.down - @blip_minutes }
 
 pub fn Account.has_interruptions(self) -> Bool { @tally.off_main_route() > 0 }
 
 pub type Recount {
   pub readonly month: time.YearMonth,
+  pub readonly ignore_under: Threshold?,
   pub readonly events: Excerpt,
   pub readonly accounts: List<Account>,
   histories: Map<Access, History>,
@@ -118,6 +126,7 @@ spec fn has_own_figures(account: Account, histories: Map<Access, History>, month
       failed_minutes(last, month),
       terms.sum(term => failed_minutes(last, term.span)),
       account.tally,
+      account.blip_minutes,
     )
 }
 
@@ -136,7 +145,7 @@ spec fn is_account_of(
 spec fn has_credits(credits: Map<Downtime, Int>, account: Account) -> Bool {
   monthly_fee = account.last_term().monthly_fee
   credits.has(Downtime { minutes: account.old_minutes, monthly_fee })
-    and credits.has(Downtime { minutes: account.tally.down, monthly_fee: account.month_fee })
+    and credits.has(Downtime { minutes: account.new_minutes(), monthly_fee: account.month_fee })
 }
 
 // The account has this subscriber's terms, the figures for their towers, and both credits.
@@ -167,7 +176,11 @@ pub spec fn Recount.is_priced_by(self, scale: Map<Downtime, Int>) -> Bool {
   every downtime, credit in @credits { scale.get(downtime) == credit }
 }
 
-pub fn Recount.new(records: Records, month: time.YearMonth) -> Recount {
+pub fn Recount.new(
+  records: Records,
+  month: time.YearMonth,
+  ignore_under: Threshold? = none,
+) -> Recount {
   claim if succeeds {
     result.month == month and result.covers(records, clock.month_span(month))
   }
@@ -186,7 +199,7 @@ pub fn Recount.new(records: Records, month: time.YearMonth) -> Recount {
     }
   }
 
-  histories = histories_of(accesses.keys(), records, current, month)
+  histories = histories_of(accesses.keys(), records, current, month, ignore_under)
   var accounts = List<Account>()
   for at, subscriber in records.subscribers {
     invariant accounts.size == served_in(records.subscribers[..at], span).size
@@ -196,10 +209,12 @@ pub fn Recount.new(records: Records, month: time.YearMonth) -> Recount {
       is_account_of(accounts[done], each, histories, span)
     }
 
-    if subscriber.has_service_in(span) { accounts.push(account_of(subscriber, histories, span)) }
+    if subscriber.has_service_in(span) {
+      accounts.push(account_of(subscriber, histories, span, ignore_under))
+    }
   }
 
-  Recount { month, events: current, credits: price(accounts), accounts, histories }
+  Recount { month, ignore_under, events: current, credits: price(accounts), accounts, histories }
 }
 
 fn histories_of(
@@ -207,6 +222,7 @@ fn histories_of(
   records: Records,
   current: Excerpt,
   month: time.YearMonth,
+  ignore_under: Threshold?,
 ) -> Map<Access, History> {
   proved require current.tickets
     == records.events.tickets.filter(ticket => ticket.span.overlaps(clock.month_span(month)))
@@ -230,6 +246,11 @@ fn histories_of(
     proof current_tickets_are_enough(tickets, records, towers[at], span)
     histories[accesses[at]] = History {
       tally: line.tally(span),
+      blip_minutes: if ignore_under is some(threshold) {
+        blips.among(line.downtime(span), threshold).sum(blip => blip.minutes())
+      } else {
+        0
+      },
       timeline: line,
       old_minutes: old_minutes[at],
       tickets,
@@ -247,7 +268,27 @@ fn History.tally_during(self, span: Span, month: Span) -> Tally {
   if span == month { @tally } else { @timeline.tally(span) }
 }
 
-fn account_of(subscriber: Subscriber, histories: Map<Access, History>, month: Span) -> Account {
+// An outage may go on from one term into the next, so the terms are taken together.
+fn blips_of(
+  terms: [Term],
+  histories: Map<Access, History>,
+  ignore_under: Threshold?,
+) -> List<Span> {
+  threshold = ignore_under else return []
+  downtime = terms.flat_map(term => {
+    history = histories.get(term.access) else panic("every access has a history")
+    history.timeline.downtime(term.span)
+  })
+
+  blips.among(downtime, threshold)
+}
+
+fn account_of(
+  subscriber: Subscriber,
+  histories: Map<Access, History>,
+  month: Span,
+  ignore_under: Threshold?,
+) -> Account {
   proved require every _, history in histories {
     is_tally(history.tally, history.timeline.stretches, month)
   }
@@ -270,13 +311,20 @@ fn account_of(subscriber: Subscriber, histories: Map<Access, History>, month: Sp
     failed.in_service += last.tally_during(term.span, month).off_main_route()
   }
 
+  blip_minutes = if terms.size == 1 and terms[0].span == month {
+    last.blip_minutes
+  } else {
+    blips_of(terms, histories, ignore_under).sum(blip => blip.minutes())
+  }
+
   Account {
     id: subscriber.id,
     month_fee: subscribers.month_fee(terms, month),
     terms,
     old_minutes: last.old_minutes,
     tally: own,
-    changes: reasons.explain(last.tickets, failed, own),
+    blip_minutes,
+    changes: reasons.explain(last.tickets, failed, own, blip_minutes),
   }
 }
 
@@ -301,7 +349,7 @@ fn price(accounts: [Account]) -> Map<Downtime, Int> {
   for at, account in accounts {
     invariant every each in accounts[..at] {
       needed.has(Downtime { minutes: each.old_minutes, monthly_fee: each.last_term().monthly_fee })
-        and needed.has(Downtime { minutes: each.tally.down, monthly_fee: each.month_fee })
+        and needed.has(Downtime { minutes: each.new_minutes(), monthly_fee: each.month_fee })
     }
 
     monthly_fee = account.last_term().monthly_fee
@@ -323,6 +371,11 @@ fn price(accounts: [Account]) -> Map<Downtime, Int> {
 // Returns the whole month's timeline for the towers of one of the accounts' terms.
 pub fn Recount.timeline(self, access: Access) -> read Timeline {
   (@histories.get(access) else panic("a term in the month has these towers")).timeline
+}
+
+// Returns the account's outages that were too short to earn credit, in order of time.
+pub fn Recount.blips(self, account: Account) -> List<Span> {
+  blips_of(account.terms, @histories, @ignore_under)
 }
 
 pub fn Recount.old_credit(self, account: Account) -> Int {

@@ -2,7 +2,7 @@
 import ./events { Events }
 import ./model { Customer, Event, Figures, Site, Switch, World, credit, stamp }
 import ./records { File }
-import ./samples { access, sample_network, term, ticket }
+import ./samples { access, sample_network, term, ticket, window }
 
 data Outcome { account: Account, timelines: List<Timeline>, old_credit: Int, new_credit: Int }
 
@@ -153,4 +153,47 @@ test "each term is judged by its own towers, and the old credit by the last one'
   ]
   expect recount.old_credit(account) == 400 and recount.new_credit(account) == 110
   expect recount.fee_step(account) == -90
+}
+
+// Returns one subscriber's new minutes in January 1970, ignoring outages under 5 minutes.
+fn minutes_without_blips(terms: [Term], tickets: [Ticket], windows: [events.Window] = []) -> Int {
+  given = Records {
+    network: sample_network(),
+    subscribers: [Subscriber { id: "S", terms }],
+    events: Events { tickets, windows },
+  }
+
+  Recount(given, time.YearMonth { year: 1970, month: 1 }, ignore_under: 5).accounts[0].new_minutes()
+}
+
+test "an outage is measured whole, whatever tickets and rows it's made of" {
+  tickets = [ticket(:hill, 10, 12), ticket(:fibre, 12, 15), ticket(:hill, 20, 24)]
+  expect minutes_without_blips([term(access(:hill), 0, 44_640)], tickets) == 5
+
+  cut = each(9..=25)
+  terms = [term(access(:hill), 0, cut), term(access(:hill), cut, 44_640)]
+  expect minutes_without_blips(terms, tickets) == 5
+}
+
+test "an outage goes on through a move, but only if the new tower is down too" {
+  terms = [term(access(:hill), 0, 13), term(access(:lake), 13, 99)]
+  expect minutes_without_blips(terms, [ticket(:hill, 10, 13), ticket(:lake, 0, 15)]) == 5
+  expect minutes_without_blips(terms, [ticket(:hill, 10, 99), ticket(:lake, 14, 18)]) == 0
+}
+
+test "a minute on a backup, under maintenance or out of service ends an outage" {
+  whole = [term(access(:lake), 0, 44_640)]
+  on_backup = [ticket(:fibre, 10, 19), ticket(:microwave, 10, 14), ticket(:microwave, 15, 19)]
+  expect minutes_without_blips(whole, on_backup) == 0
+
+  failure = [ticket(:lake, 10, 19)]
+  expect minutes_without_blips(whole, failure) == 9
+  expect minutes_without_blips(whole, failure, [window(:lake, 14, 15)]) == 0
+  expect minutes_without_blips([term(access(:lake), 0, 14), term(access(:lake), 15, 99)], failure)
+    == 0
+}
+
+test "another month's minutes don't lengthen an outage" {
+  tickets = [ticket(:hill, -100, 4), ticket(:hill, 44_636, 50_000)]
+  expect minutes_without_blips([term(access(:hill), -999, 99_999)], tickets) == 0
 }
