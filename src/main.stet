@@ -1,8 +1,9 @@
-// outage-credits FOLDER MONTH [--subscriber ID] [--summary]
+// outage-credits FOLDER MONTH [--subscriber ID] [--summary] [--ignore-under MINUTES]
 import cli
 import io
 import system
 import time
+import ./blips { Threshold }
 import ./records
 import ./recount { Recount }
 import ./report
@@ -11,14 +12,18 @@ import ./statement
 // Recounts a month's downtime so that overlapping failures count once, and compares each
 // subscriber's credit with the old calculation's.
 data Options {
-  folder: cli.File,       // has network.csv, subscribers.csv, tickets.csv and maintenance.csv
-  month: time.YearMonth,  // such as 2026-11
-  subscriber: Text?,      // show only this subscriber
-  summary: Bool,          // leave out the timelines and explanations
+  folder: cli.File,          // has network.csv, subscribers.csv, tickets.csv and maintenance.csv
+  month: time.YearMonth,     // such as 2026-11
+  subscriber: Text?,         // show only this subscriber
+  summary: Bool,             // leave out the timelines and explanations
+  ignore_under: Threshold?,  // give no credit for an outage that's shorter than this
 }
 
 Options is cli.Cli {
-  folder as "FOLDER", month as "MONTH", subscriber as "--subscriber ID"
+  folder as "FOLDER",
+  month as "MONTH",
+  subscriber as "--subscriber ID",
+  ignore_under as "--ignore-under MINUTES"
 }
 
 data Failure { exit_code: u8, message: Text }
@@ -39,7 +44,7 @@ fn run(options: Options) {
     }
   }
 
-  recount = Recount(parsed, options.month) catch e {
+  recount = Recount(parsed, options.month, options.ignore_under) catch e {
     fail Failure { exit_code: 1, message: "the old Python module {e.message}" }
   }
 

@@ -39,7 +39,8 @@ pub fn comparison(recount: Recount) -> Text {
   ])
   alignments: List<Align> = [:left, :left, :right, :right, :right, :right, :right, :right]
   month = "{time.month_names[recount.month.month - 1]} {recount.month.year}"
-  "Outage credits for {month}, in KSh\n{unicode.format_table(rows, alignments)}"
+  ignoring = recount.ignore_under.map(minutes => ", ignoring outages under {minutes} min") else ""
+  "Outage credits for {month}, in KSh{ignoring}\n{unicode.format_table(rows, alignments)}"
 }
 
 pub fn number(amount: i128) -> Text { "{amount}".with_commas() }

@@ -38,10 +38,10 @@ pub fn Writer.statement(edit self, network: Network, recount: Recount, account: 
     text.add("  No outages\n")
   } else if is_whole_month {
     text.add(@timelines.get_or_insert_by(last.access, () => {
-      timeline_text(network, recount, account.terms)
+      timeline_text(network, recount, account)
     }))
   } else {
-    text.add(timeline_text(network, recount, account.terms))
+    text.add(timeline_text(network, recount, account))
   }
 
   if has_anything_to_explain(account) { text.add(credit_text(recount, account)) }
@@ -71,10 +71,11 @@ fn service_text(network: Network, terms: [Term]) -> Text {
 data Named { tickets: Map<Size, Bool> = Map(), notices: Set<Size> = Set() }
 
 // Lists the interruptions, and then the tickets and notices that they name.
-fn timeline_text(network: Network, recount: Recount, terms: [Term]) -> Text {
+fn timeline_text(network: Network, recount: Recount, account: Account) -> Text {
+  blips = recount.blips(account)
   var rows = List<List<Text>>(), named = Named {}
-  for term in terms {
-    rows.append(timeline_rows(network, recount, term, edit named))
+  for term in account.terms {
+    rows.append(timeline_rows(network, recount, term, blips, edit named))
   }
 
   ticket_rows = named.tickets.map((at, is_on_route) => {
@@ -96,6 +97,7 @@ fn timeline_rows(
   network: Network,
   recount: Recount,
   term: Term,
+  blips: [Span],
   edit named: Named,
 ) -> List<List<Text>> {
   is_on_route = network.main_route(term.access.tower)
@@ -111,6 +113,7 @@ fn timeline_rows(
     if is_serving[notice.window.equipment] { notice.window.span } else { none }
   })
 
+  blips_during = overlapping(interruptions, blips, blip => blip)
   var rows = List<List<Text>>()
   for row, stretch in interruptions {
     // While a backup works, only the main route's failures matter.
@@ -136,7 +139,7 @@ fn timeline_rows(
     rows.push([
       stretch.span.text(),
       minutes(stretch.span.minutes()),
-      label(stretch.service),
+      if blips_during[row].is_empty() { label(stretch.service) } else { "too short" },
       ids.join(", "),
     ])
   }
@@ -172,7 +175,13 @@ fn credit_text(recount: Recount, account: Account) -> Text {
   ]
 
   for step in recount.steps(account) {
-    rows.push([step.reason.label, "{signed(step.minutes)} min", "", signed(step.shillings)])
+    reason = if step.reason == :too_short and recount.ignore_under is some(threshold) {
+      "{step.reason.label} {minutes(threshold)}"
+    } else {
+      step.reason.label
+    }
+
+    rows.push([reason, "{signed(step.minutes)} min", "", signed(step.shillings)])
   }
 
   if recount.fee_step(account) is some(shillings) {
