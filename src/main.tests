@@ -1082,7 +1082,7 @@ test "a notice is judged as the model judges it, by every ticket on its site" (
 // notice for each of the month's first periods.
 test "any mix of failures and notices on a subscriber's paths matches the model" (
   world: World,
-  periods: [[(Bool, Lead?); 4]; 8],
+  periods: [[(Bool, Lead?); 4]; 11],
 ) with scenarios {
   set_time_limit(120s)
   var tickets = List<Event>(), notices = List<Notice>()

@@ -7,16 +7,39 @@ import ./timeline { Service }
 
 pub type Site = a | b | c | d
 
-// The hours around the start and the end of January 1970, which has 744. Nothing changes between
-// two of them. Their differences fall in every band of the scale.
-const hours = [-60, -48, -3, 0, 1, 2, 4, 7, 13, 40, 61, 742, 744, 747]
-pub type Slot = Int where 0 <= it < 14
+const hour = 60
+pub const month_end = 744 * hour
+
+// The minutes around the start and the end of January 1970. Nothing changes between two of them.
+// Their differences fall in every band of the scale, and some are only a few minutes.
+const times = [
+  -60 * hour,
+  -48 * hour,
+  -3 * hour,
+  0,
+  hour,
+  hour + 2,
+  hour + 5,
+  hour + 7,
+  2 * hour,
+  4 * hour,
+  7 * hour,
+  13 * hour,
+  40 * hour,
+  61 * hour,
+  742 * hour,
+  month_end - 3,
+  month_end,
+  747 * hour,
+]
+
+pub type Slot = Int where 0 <= it < 18
 
 pub data Event { site: Site, one: Slot, other: Slot }
 
-pub fn Event.start(self) -> Int { hours[min(@one, @other)] }
-pub fn Event.end(self) -> Int { hours[max(@one, @other)] }
-fn Event.covers(self, hour: Int) -> Bool { @start() <= hour < @end() }
+pub fn Event.start(self) -> Int { times[min(@one, @other)] }
+pub fn Event.end(self) -> Int { times[max(@one, @other)] }
+fn Event.covers(self, minute: Int) -> Bool { @start() <= minute < @end() }
 
 // How long before its start the work was announced.
 pub table Lead | hours: Int {
@@ -29,7 +52,7 @@ pub table Lead | hours: Int {
 
 pub data Notice { work: Event, lead: Lead }
 
-fn Notice.announced(self) -> Int { @work.start() - @lead.hours }
+fn Notice.announced(self) -> Int { @work.start() - @lead.hours * hour }
 pub fn Notice.is_in_time(self) -> Bool { @lead.hours >= 48 }
 
 // There are few fees, so that subscribers often share one. 5% of the odd ones needs rounding.
@@ -42,15 +65,15 @@ pub table Plan | fee: Int {
 
 pub data Customer { plan: Plan, tower: Site, backup_towers: List<Site> }
 
-// From this hour on, the subscriber has a new row, or no service.
+// From this minute on, the subscriber has a new row, or no service.
 pub data Switch { who: Who, slot: Slot, to: Customer? }
 pub type Who = Int where 0 <= it < 5
 
-// `start` and `end` are hours, and `unbounded` hours away is no bound.
+// A `start` or an `end` that's `unbounded` minutes away is no bound.
 pub data Row { who: Who, name: Text, customer: Customer, start: Int, end: Int }
-const unbounded = 9999
+const unbounded = 9999 * hour
 
-pub fn Row.covers(self, hour: Int) -> Bool { @start <= hour < @end }
+pub fn Row.covers(self, minute: Int) -> Bool { @start <= minute < @end }
 
 pub data World {
   main_choices: [u8; 4],
@@ -62,13 +85,13 @@ pub data World {
 }
 
 fn World.row_from(self, who: Who, name: Str, customer: Customer, start: Int) -> Row {
-  later = @switches.filter(switch => switch.who == who and hours[switch.slot] > start)
+  later = @switches.filter(switch => switch.who == who and times[switch.slot] > start)
   Row {
     who,
     name,
     customer,
     start,
-    end: later.map(switch => hours[switch.slot]).min() else unbounded,
+    end: later.map(switch => times[switch.slot]).min() else unbounded,
   }
 }
 
@@ -81,7 +104,7 @@ fn World.rows(self) -> List<Row> {
     }
 
     customer = switch.to else continue
-    row = @row_from(switch.who, "Renamed{at}", customer, hours[switch.slot])
+    row = @row_from(switch.who, "Renamed{at}", customer, times[switch.slot])
     rows.insert(if at % 2 == 0 { 0 } else { rows.size }, row)
   }
 
@@ -91,7 +114,7 @@ fn World.rows(self) -> List<Row> {
 // Returns the subscriber's rows that count, in order of time.
 pub fn World.rows_of(self, who: Int) -> List<Row> {
   @rows()
-    .filter(row => row.who == who and row.start < 744 and row.end > 0)
+    .filter(row => row.who == who and row.start < month_end and row.end > 0)
     .sorted_by(row => row.start)
 }
 
@@ -103,8 +126,9 @@ pub fn World.served(self) -> List<Int> {
 }
 
 pub fn World.month_fee(self, who: Int) -> Int {
-  total = @rows_of(who).sum(row => row.customer.plan.fee * (min(row.end, 744) - max(row.start, 0)))
-  total / 744 + if total % 744 >= 372 { 1 } else { 0 }
+  total =
+    @rows_of(who).sum(row => row.customer.plan.fee * (min(row.end, month_end) - max(row.start, 0)))
+  total / month_end + if total % month_end >= month_end / 2 { 1 } else { 0 }
 }
 
 // Choosing among the earlier sites keeps the main uplinks from going in a circle.
@@ -121,8 +145,7 @@ fn uplink_name(uplink: Site?) -> Text {
   if uplink is some(site) { site.name } else { "internet" }
 }
 
-pub fn stamp(hour: Int) -> Text { clock.text(hour * 60) }
-pub fn Event.cells(self) -> Text { "{@site.name},{stamp(@start())},{stamp(@end())}" }
+pub fn Event.cells(self) -> Text { "{@site.name},{clock.text(@start())},{clock.text(@end())}" }
 
 // The ids run backwards, so that the order of the rows isn't also their sorted order.
 pub fn subscriber_id(at: Int) -> Text { "S{9 - at}" }
@@ -141,10 +164,10 @@ pub fn World.csv(self, file: File) -> Text {
     :subscribers => @rows().map(row => {
       Customer { plan, tower, backup_towers } = row.customer
       backups = backup_towers.map(site => site.name).join(";")
-      dates = [row.start, row.end].map(hour => if hour.abs() == unbounded {
+      dates = [row.start, row.end].map(minute => if minute.abs() == unbounded {
         ","
       } else {
-        ",{stamp(hour)}"
+        ",{clock.text(minute)}"
       })
 
       "{subscriber_id(row.who)},{row.name},{plan.fee},{tower.name},{backups}"
@@ -152,7 +175,7 @@ pub fn World.csv(self, file: File) -> Text {
     })
     :tickets => List.filled_by(@tickets.size, at => "{ticket_id(at)},{@tickets[at].cells()}")
     :maintenance => List.filled_by(@notices.size, at => {
-      "{notice_id(at)},{@notices[at].work.cells()},{stamp(@notices[at].announced())}"
+      "{notice_id(at)},{@notices[at].work.cells()},{clock.text(@notices[at].announced())}"
     })
   }
 
@@ -184,23 +207,20 @@ pub fn World.is_on_any_path(self, account: Customer, site: Site) -> Bool {
   @reaches(account.tower, site, []) or account.backup_towers.any(tower => @reaches(tower, site, []))
 }
 
-fn World.down_at(self, hour: Int) -> List<Site> {
-  @tickets.filter(ticket => ticket.covers(hour)).map(ticket => ticket.site)
+fn World.down_at(self, minute: Int) -> List<Site> {
+  @tickets.filter(ticket => ticket.covers(minute)).map(ticket => ticket.site)
 }
 
 pub fn World.counts(self, notice: Notice) -> Bool {
   if not notice.is_in_time() { return false }
-  for hour in notice.announced()..=notice.work.start() {
-    if not @down_at(hour).has(notice.work.site) { return true }
-  }
-
-  false
+  since = times.filter(minute => notice.announced() < minute <= notice.work.start())
+  ([notice.announced()] + since).any(minute => not @down_at(minute).has(notice.work.site))
 }
 
-fn World.service(self, account: Customer, hour: Int) -> Service {
-  down = @down_at(hour)
+fn World.service(self, account: Customer, minute: Int) -> Service {
+  down = @down_at(minute)
   noticed = @notices
-    .filter(notice => notice.work.covers(hour) and @counts(notice))
+    .filter(notice => notice.work.covers(minute) and @counts(notice))
     .map(notice => notice.work.site)
   unplanned = down.filter(site => not noticed.has(site))
 
@@ -215,21 +235,21 @@ fn World.service(self, account: Customer, hour: Int) -> Service {
   }
 }
 
-// `start` and `end` are hours.
 pub data Period { start: Int, end: Int, service: Service }
 
 pub fn Event.overlaps(self, period: Period) -> Bool {
-  hours.any(hour => @covers(hour) and period.start <= hour < period.end)
+  times.any(minute => @covers(minute) and period.start <= minute < period.end)
 }
 
 pub fn World.interruptions(self, row: Row) -> List<Period> {
   account = row.customer
-  runs = hours
-    .filter(hour => 0 <= hour < 744 and row.covers(hour))
-    .chunks_by(hour => @service(account, hour))
+  runs = times
+    .filter(minute => 0 <= minute < month_end and row.covers(minute))
+    .chunks_by(minute => @service(account, minute))
   periods = runs.map(run => Period {
     start: run[0],
-    end: hours.first_where(hour => hour > run[run.size - 1]) else panic("744 comes after it"),
+    end: times.first_where(minute => minute > run[run.size - 1])
+      else panic("the month ends after it"),
     service: @service(account, run[0]),
   })
 
@@ -242,27 +262,27 @@ pub fn World.figures(self, who: Int) -> Figures {
   rows = @rows_of(who)
   last = @last_row(who).customer
   var figures = Figures {}
-  for slot in 1..hours.size {
-    hour = hours[slot - 1]
-    minutes = (hours[slot] - hour) * 60
-    on_route = @tickets.filter(each => each.covers(hour) and @is_on_route(last.tower, each.site))
-    of_this_month = on_route.count(each => 0 <= each.start() < 744)
+  for slot in 1..times.size {
+    minute = times[slot - 1]
+    minutes = times[slot] - minute
+    on_route = @tickets.filter(each => each.covers(minute) and @is_on_route(last.tower, each.site))
+    of_this_month = on_route.count(each => 0 <= each.start() < month_end)
     figures.old += minutes * of_this_month
-    if hour >= 744 {
+    if minute >= month_end {
       figures.changes.get_or_insert(:after_month, 0) -= minutes * of_this_month
     }
 
-    if not 0 <= hour < 744 { continue }
+    if not 0 <= minute < month_end { continue }
 
     last_failed = if on_route.is_empty() { 0 } else { minutes }
     figures.changes.get_or_insert(:before_month, 0) += minutes * (on_route.size - of_this_month)
     figures.changes.get_or_insert(:overlap, 0) -= minutes * on_route.size - last_failed
-    row = rows.first_where(each => each.covers(hour)) else {
+    row = rows.first_where(each => each.covers(minute)) else {
       figures.changes.get_or_insert(:no_service, 0) -= last_failed
       continue
     }
 
-    service = @service(row.customer, hour)
+    service = @service(row.customer, minute)
     if row.start < rows[rows.size - 1].start {
       own_failed = if service == :main_route { 0 } else { minutes }
       figures.changes.get_or_insert(:other_tower, 0) += own_failed - last_failed

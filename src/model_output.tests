@@ -1,7 +1,9 @@
 // The lines that the command should print for a world of the model, with one space between words.
 // Subscribers are known by their position.
 import ./clock { Span }
-import ./model { Customer, Event, Period, Row, World, credit, notice_id, subscriber_id, ticket_id }
+import ./model {
+  Customer, Event, Period, Row, World, credit, month_end, notice_id, subscriber_id, ticket_id,
+}
 import ./reasons { Reason }
 
 pub fn has_statement(world: World, at: Int) -> Bool {
@@ -18,10 +20,10 @@ pub fn statement(world: World, at: Int) -> List<Text> {
     "{subscriber_id(at)} {last.name}, KSh {last.customer.plan.fee.with_commas()} a month",
   ]
 
-  if not rows.any(row => row.covers(0) and row.covers(743)) {
+  if not rows.any(row => row.covers(0) and row.covers(month_end - 1)) {
     lines.push("Service")
     for row in rows {
-      span = Span { start: max(row.start, 0) * 60, end: min(row.end, 744) * 60 }
+      span = Span { start: max(row.start, 0), end: min(row.end, month_end) }
       lines.push(
         "{span.text()} {row.customer.tower.name} KSh {row.customer.plan.fee.with_commas()}"
       )
@@ -77,7 +79,7 @@ fn timeline(world: World, rows: [Row]) -> List<Text> {
     }
 
     label = if period.service == :backup { "on backup" } else { period.service.name }
-    lines.push("{hours_text(period.start, period.end)} {label} {ids.join(", ")}")
+    lines.push("{span_text(period.start, period.end)} {label} {ids.join(", ")}")
   }
 
   lines + ["Tickets and notices"] + tickets.values() + notices.values()
@@ -89,10 +91,10 @@ fn is_named(world: World, account: Customer, period: Period, ticket: Event) -> B
   world.is_on_any_path(account, ticket.site)
 }
 
-fn event_text(event: Event) -> Text { "{event.site.name} {hours_text(event.start(), event.end())}" }
+fn event_text(event: Event) -> Text { "{event.site.name} {span_text(event.start(), event.end())}" }
 
-fn hours_text(start: Int, end: Int) -> Text {
-  "{Span { start: start * 60, end: end * 60 }.text()} {((end - start) * 60).with_commas()} min"
+fn span_text(start: Int, end: Int) -> Text {
+  "{Span { start, end }.text()} {(end - start).with_commas()} min"
 }
 
 fn steps(world: World, at: Int) -> List<Text> {

@@ -1,6 +1,6 @@
 // Compares the recount with the slow model, from the CSV text on.
 import ./events { Events }
-import ./model { Customer, Event, Figures, Site, Switch, World, credit, stamp }
+import ./model { Customer, Event, Figures, Site, Switch, World, credit }
 import ./records { File }
 import ./samples { access, sample_network, term, ticket, window }
 
@@ -36,9 +36,9 @@ test "splitting a ticket at any minute leaves each new credit as it was" (
   ticket: Event,
   position: u16,
 ) {
-  cut = clock.text(ticket.start() * 60 + position % ((ticket.end() - ticket.start()) * 60 + 1))
-  halves = "X,{ticket.site.name},{stamp(ticket.start())},{cut}\n"
-    + "Y,{ticket.site.name},{cut},{stamp(ticket.end())}"
+  cut = clock.text(ticket.start() + position % (ticket.end() - ticket.start() + 1))
+  halves = "X,{ticket.site.name},{clock.text(ticket.start())},{cut}\n"
+    + "Y,{ticket.site.name},{cut},{clock.text(ticket.end())}"
   whole = recounted(file => {
     world.csv(file) + if file == :tickets { "\nX,{ticket.cells()}" } else { "" }
   })
