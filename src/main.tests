@@ -1,5 +1,6 @@
 // These tests run the real main, and the real Python module, on sample/ and on generated files.
 import server/scenarios { CommandResult, run_command, write_file }
+import ./blips { Threshold }
 import ./legacy { Legacy }
 import ./model { Customer, Event, Lead, Notice, Site, Slot, Switch, World, subscriber_id }
 import ./model_output
@@ -1011,8 +1012,9 @@ test "an outage across two rows is judged whole, and each row has its own line" 
 }
 
 // Returns the lines that the command prints for January 1970, without their padding.
-fn printed(options: Str) -> List<Text> {
-  result = run_command("in 1970-01 {options}")
+fn printed(world: World, options: Str) -> List<Text> {
+  ignoring = if world.ignore_under is some(minutes) { "--ignore-under {minutes}" } else { "" }
+  result = run_command("in 1970-01 {options} {ignoring}")
   expect result.exit_code == 0 and result.stderr == ""
   result.stdout.lines().map(line => line.words().list().join(" "))
 }
@@ -1023,11 +1025,12 @@ fn check_against_model(world: World) {
     served = world.served()
     explained = served.filter(at => model_output.has_statement(world, at))
     comparison = model_output.comparison(world, served)
-    expect printed("") == explained.flat_map(at => model_output.statement(world, at)) + comparison
-    expect printed("--summary") == comparison
+    expect printed(world, "")
+      == explained.flat_map(at => model_output.statement(world, at)) + comparison
+    expect printed(world, "--summary") == comparison
     for at in 0..world.accounts.size {
       if served.has(at) {
-        expect printed("--subscriber {subscriber_id(at)}")
+        expect printed(world, "--subscriber {subscriber_id(at)}")
           == model_output.statement(world, at) + model_output.comparison(world, [at])
       } else {
         expect run_command("in 1970-01 --subscriber {subscriber_id(at)}")
@@ -1036,7 +1039,7 @@ fn check_against_model(world: World) {
     }
 
     if served.has(2) {
-      expect printed("--summary --subscriber {subscriber_id(2)}")
+      expect printed(world, "--summary --subscriber {subscriber_id(2)}")
         == model_output.comparison(world, [2])
     }
   })
@@ -1061,6 +1064,24 @@ test "a subscriber with many rows matches the model" (
     tickets: copy tickets[..],
     switches: switches.map(((slot, to)) => Switch { who: 2, slot, to }),
   })
+}
+
+// Generated outages are seldom short and cut by a row's end, so here tickets and rows begin at the
+// times that are minutes apart.
+test "short outages across rows match the model" (
+  world: World,
+  periods: [(Site?, Customer?, Bool); 5],
+  threshold: Threshold,
+) with scenarios {
+  var tickets = List<Event>(), switches = List<Switch>()
+  for at, (failed, to, has_switch) in periods {
+    if failed is some(site) { tickets.push(Event { site, one: at + 3, other: at + 4 }) }
+    if has_switch { switches.push(Switch { who: 2, slot: at + 3, to }) }
+  }
+
+  for ignore_under in [threshold, 1 + threshold % 8] {
+    check_against_model(World { ..world, tickets, switches, ignore_under })
+  }
 }
 
 // Generated tickets seldom follow one another on a notice's own site, so here they all do.

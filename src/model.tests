@@ -1,5 +1,6 @@
 // A slow model of the whole calculation, on a small network. It walks every path, and uses none of
 // the program's code for routes, minutes or money.
+import ./blips { Threshold }
 import ./clock
 import ./reasons { Reason }
 import ./records { File }
@@ -82,6 +83,7 @@ pub data World {
   tickets: List<Event>,
   notices: List<Notice>,
   switches: List<Switch> = [],  // With none, the file has no columns for dates.
+  ignore_under: Threshold? = none,
 }
 
 fn World.row_from(self, who: Who, name: Str, customer: Customer, start: Int) -> Row {
@@ -256,11 +258,29 @@ pub fn World.interruptions(self, row: Row) -> List<Period> {
   periods.filter(period => period.service != :main_route)
 }
 
+// Returns those of the `times` at which the subscriber was in an outage that's too short.
+pub fn World.too_short(self, who: Int) -> List<Int> {
+  threshold = @ignore_under else return []
+  rows = @rows_of(who)
+  down = times.filter(minute => {
+    0 <= minute < month_end
+      and rows.any(row => row.covers(minute) and @service(row.customer, minute) == :down)
+  })
+
+  down.filter(minute => {
+    end = times.first_where(later => later > minute and not down.has(later))
+    before = times.find_last_where(earlier => earlier < minute and not down.has(earlier))
+    (end else panic("the month ends")) - times[(before else panic("the month begins")) + 1]
+      < threshold
+  })
+}
+
 pub data Figures { old: Int = 0, new: Int = 0, changes: Map<Reason, Int> = Map() }
 
 pub fn World.figures(self, who: Int) -> Figures {
   rows = @rows_of(who)
   last = @last_row(who).customer
+  too_short = @too_short(who)
   var figures = Figures {}
   for slot in 1..times.size {
     minute = times[slot - 1]
@@ -292,6 +312,7 @@ pub fn World.figures(self, who: Int) -> Figures {
       :main_route => {}
       :backup => figures.changes.get_or_insert(:backup, 0) -= minutes
       :maintenance => figures.changes.get_or_insert(:maintenance, 0) -= minutes
+      :down if too_short.has(minute) => figures.changes.get_or_insert(:too_short, 0) -= minutes
       :down => figures.new += minutes
     }
   }

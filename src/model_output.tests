@@ -31,7 +31,7 @@ pub fn statement(world: World, at: Int) -> List<Text> {
   }
 
   if has_outages(world, at) {
-    lines.append(timeline(world, rows))
+    lines.append(timeline(world, rows, world.too_short(at)))
   } else {
     lines.push("No outages")
   }
@@ -40,7 +40,7 @@ pub fn statement(world: World, at: Int) -> List<Text> {
   lines + [""]
 }
 
-fn timeline(world: World, rows: [Row]) -> List<Text> {
+fn timeline(world: World, rows: [Row], too_short: [Int]) -> List<Text> {
   var lines: List<Text> = ["Timeline"], tickets = Map<Int, Text>(), notices = Map<Int, Text>()
   periods =
     rows.flat_map(row => world.interruptions(row).map(period => (copy row.customer, period)))
@@ -78,7 +78,12 @@ fn timeline(world: World, rows: [Row]) -> List<Text> {
       notices[at] = "{notice_id(at)} {event_text(notice.work)} {role}"
     }
 
-    label = if period.service == :backup { "on backup" } else { period.service.name }
+    label = match period.service {
+      :backup => "on backup"
+      :down if too_short.has(period.start) => "too short"
+      else => period.service.name
+    }
+
     lines.push("{span_text(period.start, period.end)} {label} {ids.join(", ")}")
   }
 
@@ -104,7 +109,12 @@ fn steps(world: World, at: Int) -> List<Text> {
   for reason in Reason.all {
     change = figures.changes.get(reason) else continue
     shillings = credit(fee, minutes + change) - credit(fee, minutes)
-    lines.push("{reason.label} {signed(change)} min {signed(shillings)}")
+    label = match (reason, world.ignore_under) {
+      (:too_short, some(threshold)) => "Outages under {threshold} min"
+      else => reason.label
+    }
+
+    lines.push("{label} {signed(change)} min {signed(shillings)}")
     minutes += change
   }
 
@@ -121,9 +131,10 @@ fn total_line(which: Str, fee: Int, minutes: Int) -> Text {
 }
 
 pub fn comparison(world: World, shown: [Int]) -> List<Text> {
+  ending = if world.ignore_under is some(n) { ", ignoring outages under {n} min" } else { "" }
   var old_total = 0, new_total = 0
   var lines: List<Text> = [
-    "Outage credits for January 1970, in KSh",
+    "Outage credits for January 1970, in KSh{ending}",
     "Subscriber Name Fee Old min New min Old credit New credit Difference",
   ]
 

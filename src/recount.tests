@@ -7,9 +7,9 @@ import ./samples { access, sample_network, term, ticket, window }
 data Outcome { account: Account, timelines: List<Timeline>, old_credit: Int, new_credit: Int }
 
 // Returns an outcome for each subscriber, in the order of the file.
-fn recounted(contents: fn(File) -> Text) -> List<Outcome> {
+fn recounted(ignore_under: Threshold?, contents: fn(File) -> Text) -> List<Outcome> {
   parsed = records.parse(contents)
-  recount = Recount(parsed, time.YearMonth { year: 1970, month: 1 })
+  recount = Recount(parsed, time.YearMonth { year: 1970, month: 1 }, ignore_under)
   recount.accounts.map(account => Outcome {
     account,
     timelines: account.terms.map(each => copy recount.timeline(each.access)),
@@ -19,7 +19,7 @@ fn recounted(contents: fn(File) -> Text) -> List<Outcome> {
 }
 
 test "each subscriber's minutes, reasons and credits match the model's" (world: World) {
-  outcomes = recounted(file => world.csv(file))
+  outcomes = recounted(world.ignore_under, file => world.csv(file))
   expect outcomes.size == world.served().size
   for at, who in world.served() {
     actual = outcomes[at].account
@@ -39,11 +39,11 @@ test "splitting a ticket at any minute leaves each new credit as it was" (
   cut = clock.text(ticket.start() + position % (ticket.end() - ticket.start() + 1))
   halves = "X,{ticket.site.name},{clock.text(ticket.start())},{cut}\n"
     + "Y,{ticket.site.name},{cut},{clock.text(ticket.end())}"
-  whole = recounted(file => {
+  whole = recounted(world.ignore_under, file => {
     world.csv(file) + if file == :tickets { "\nX,{ticket.cells()}" } else { "" }
   })
 
-  split = recounted(file => {
+  split = recounted(world.ignore_under, file => {
     world.csv(file) + if file == :tickets { "\n{halves}" } else { "" }
   })
 
@@ -70,8 +70,8 @@ test "splitting a row at any minute leaves both credits as they were" (
   second_half[5] = cut
   lines.push(second_half)
 
-  whole = recounted(file => dated.csv(file))
-  split = recounted(file => {
+  whole = recounted(world.ignore_under, file => dated.csv(file))
+  split = recounted(world.ignore_under, file => {
     if file == :subscribers {
       lines.map(cells => cells.join(",")).join("\n")
     } else {
@@ -81,6 +81,18 @@ test "splitting a row at any minute leaves both credits as they were" (
 
   expect split.map(outcome => (outcome.old_credit, outcome.new_credit))
     == whole.map(outcome => (outcome.old_credit, outcome.new_credit))
+}
+
+test "ignoring short outages raises nobody's minutes, and leaves the old credits alone" (
+  world: World,
+  threshold: Threshold,
+) {
+  ignoring = recounted(threshold, file => world.csv(file))
+  for at, plain in recounted(none, file => world.csv(file)) {
+    expect ignoring[at].account.new_minutes() <= plain.account.new_minutes()
+    expect ignoring[at].account.old_minutes == plain.account.old_minutes
+    expect ignoring[at].old_credit == plain.old_credit
+  }
 }
 
 // Generated tickets seldom fail enough at once to reach a second backup, so this tries them all.
@@ -102,7 +114,8 @@ test "every set of failures matches the model, however many backups there are" (
     failed = Site.all.filter(site => ((set >> Int(site)) & 1) == 1)
     tickets = failed.map(site => Event { site, one: 3, other: 4 })
     world = World { main_choices, backups, accounts, tickets, notices: [] }
-    expect recounted(file => world.csv(file)).map(outcome => outcome.account.new_minutes())
+    expect recounted(world.ignore_under, file => world.csv(file))
+        .map(outcome => outcome.account.new_minutes())
       == accounts.map(account => if world.is_online(account, failed) { 0 } else { 60 })
   }
 }
