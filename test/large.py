@@ -1,6 +1,7 @@
 #!/usr/bin/env python3
 """Runs the built program on a large provider's month, and checks each subscriber's minutes,
-credits, timeline and steps. It does so without service dates, and then with them.
+credits, timeline and steps. It does so without service dates, then with them, and then with
+--ignore-under too.
 
 The check shares nothing with the program: it keeps a month as an integer with a bit for each minute.
 An argument multiplies the sizes, for timing by hand.
@@ -17,7 +18,7 @@ from collections import Counter, namedtuple
 from datetime import datetime, timedelta
 from functools import cache, lru_cache, reduce
 from itertools import groupby
-from operator import or_
+from operator import and_, or_
 
 SCALE = int(sys.argv[1]) if len(sys.argv) > 1 else 1
 BACKBONE, TOWERS, SUBSCRIBERS, TICKETS = (n * SCALE for n in (100, 900, 50_000, 5_000))
@@ -159,7 +160,14 @@ def minutes_of(row):
     return WHOLE_MONTH & ((1 << end) - 1) & -(1 << start)
 
 
-def account(rows):
+@lru_cache(maxsize=4 * TOWERS)
+def in_long_runs(bits, length):
+    """Keeps the minutes that are in some unbroken run of this length."""
+    starts = reduce(and_, (bits >> n for n in range(length)))
+    return reduce(or_, (starts << n for n in range(length)))
+
+
+def account(rows, threshold):
     """`rows` are those that count, in order of time."""
     _, last_failed, old, changes = history(*rows[-1].towers)
     timeline, in_service, moved, fee_minutes = Counter(), 0, 0, 0
@@ -173,11 +181,14 @@ def account(rows):
         if row is not rows[-1]:
             moved += (own_failed & minutes).bit_count() - (last_failed & minutes).bit_count()
 
+    credited = in_long_runs(timeline["down"], threshold or 1)
+    timeline["down"], timeline["too short"] = credited, timeline["down"] & ~credited
     changes = changes | {
         "Not in service at the time": -(last_failed & ~in_service).bit_count(),
         "On another tower at the time": moved,
         "Connected by a backup path": -timeline["on backup"].bit_count(),
         "Announced maintenance": -timeline["maintenance"].bit_count(),
+        f"Outages under {threshold} min": -timeline["too short"].bit_count(),
     }
     return timeline, old, changes, timeline["down"].bit_count(), (fee_minutes + MINUTES // 2) // MINUTES
 
@@ -204,12 +215,12 @@ def steps(old, changes, new, fee, month_fee):
     yield f"New calculation {new:,} min KSh {credit(new, month_fee):,}"
 
 
-LINE = re.compile(r" +2026-11-(\d\d) (\d\d):(\d\d) to .*? ([\d,]+) min +(on backup|maintenance|down) +T")
+LINE = re.compile(r" +2026-11-(\d\d) (\d\d):(\d\d) to .*? ([\d,]+) min +(on backup|maintenance|down|too short) +T")
 
 
 @lru_cache(maxsize=4 * TOWERS)
 def read_timeline(text):
-    bits = {"on backup": 0, "maintenance": 0, "down": 0}
+    bits = {"on backup": 0, "maintenance": 0, "down": 0, "too short": 0}
     previous_end = 0
     for line in text.splitlines():
         day, hour, minute, length, service = LINE.match(line).groups()
@@ -238,7 +249,7 @@ STATEMENT = re.compile(
 )
 
 
-def check(listed, has_dates):
+def check(listed, has_dates, threshold=None):
     """Returns the reasons that were given."""
     columns = "subscriber name monthly_fee tower backup_towers service_start service_end".split()
     width = 7 if has_dates else 5
@@ -247,11 +258,12 @@ def check(listed, has_dates):
            for who, (main, *backups), fee, *bounds in listed))
 
     # Checking the output takes longer than printing it, so the timed run is a separate one.
-    command = [os.environ["PROGRAM"], ".", "2026-11"]
+    options = ["--ignore-under", str(threshold)] if threshold else []
+    command = [os.environ["PROGRAM"], ".", "2026-11", *options]
     began = time.monotonic()
     subprocess.run(command, stdout=subprocess.DEVNULL, check=True)
     print(f"{len(listed):,} rows, {'with' if has_dates else 'without'} dates, and {TICKETS:,} tickets"
-          f" took {time.monotonic() - began:.1f} s")
+          f" took {time.monotonic() - began:.1f} s", *options)
 
     subscribers = {row.who: [] for row in listed}
     for row in sorted(filter(minutes_of, listed), key=lambda row: row.start or 0):
@@ -263,7 +275,7 @@ def check(listed, has_dates):
     for n, rows in subscribers.items():
         if not rows:
             continue
-        timeline, old, changes, new, month_fee = account(rows)
+        timeline, old, changes, new, month_fee = account(rows, threshold)
         fee = rows[-1].fee
         old_credit, new_credit = credit(old, fee), credit(new, month_fee)
         old_total += old_credit
@@ -288,5 +300,6 @@ def check(listed, has_dates):
 # The month has to be varied enough to show a mistake.
 assert len(check(undated_rows, has_dates=False)) == 5
 assert len(check(dated_rows, has_dates=True)) == 7
+assert len(check(dated_rows, has_dates=True, threshold=60)) == 8
 assert len({history(*towers)[0]["down"].bit_count() for towers in accesses}) > 100
 assert len(set(standings)) == 3
