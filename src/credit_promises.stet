@@ -3,6 +3,7 @@
 // service in the month, and that it's priced by whatever scale Python's answers follow.
 part proofs/credit_promises
 
+import ./blips { Threshold, blips_in, covers, covers_all, is_in_run }
 import ./clock { Minute, Span }
 import ./events {
   Events, Ticket, Window, failures, has_failed, has_worked_since, planned_work, unplanned_failures,
@@ -10,29 +11,46 @@ import ./events {
 import ./legacy { Downtime, Shillings }
 import ./links { Chain, is_working_path }
 import ./network { Access, Network }
-import ./promises { down_minutes, is_split }
+import ./promises { down_minutes, is_down, is_split }
 import ./records { Records }
-import ./recount { Account, Recount, old_total, terms_add_up }
+import ./recount { Account, Recount, downtime_follows_the_terms, old_total, terms_add_up }
 import ./subscribers {
   Subscriber, Term, counts_in, cut_to, fee_minutes, is_in_order, is_rounded_share,
 }
 import ./timeline { is_connected, service_at }
 
-// A row of the subscriber's covers the minute, and that row's towers were down.
-spec fn is_credited(records: Records, terms: [Term], minute: Int) -> Bool {
-  any term in terms {
-    term.span.start <= minute < term.span.end
-      and service_at(records.network, records.events, term.access, minute) == :down
+// These minutes are all in the month, and the subscriber was down in each, on whichever row.
+spec fn is_down_for(records: Records, terms: [Term], month: Span, start: Int, length: Int) -> Bool {
+  every minute in start..start + length {
+    month.start <= minute < month.end and is_down(records, terms, minute)
   }
 }
 
-spec fn credited_minutes(records: Records, terms: [Term], month: Span) -> Int {
-  range_list(month.start, month.end).count(minute => is_credited(records, terms, minute))
+spec fn is_credited(
+  records: Records,
+  terms: [Term],
+  month: Span,
+  ignore_under: Threshold?,
+  minute: Int,
+) -> Bool {
+  length = ignore_under else return is_down(records, terms, minute)
+  any start in minute - length + 1..=minute { is_down_for(records, terms, month, start, length) }
+}
+
+spec fn credited_minutes(
+  records: Records,
+  terms: [Term],
+  month: Span,
+  ignore_under: Threshold?,
+) -> Int {
+  range_list(month.start, month.end)
+    .count(minute => is_credited(records, terms, month, ignore_under, minute))
 }
 
 // The new minutes are a count of the month's minutes, each taken once, in which this subscriber was
-// in service and down. The old minutes are the sum of the last row's main route's tickets. Both
-// credits are the scale's, the new at the month's fee and the old at the last row's.
+// in service and down, in an outage that was long enough. The old minutes are the sum of the last
+// row's main route's tickets. Both credits are the scale's, the new at the month's fee and the old
+// at the last row's.
 pub proof fn each_minute_is_paid_for_once(
   recount: Recount,
   records: Records,
@@ -44,7 +62,8 @@ pub proof fn each_minute_is_paid_for_once(
   require recount.accounts_for(records, month, subscriber, account), recount.is_priced_by(scale)
 
   spec last = account.last_term()
-  claim account.new_minutes() == credited_minutes(records, subscriber.terms, month)
+  claim account.new_minutes()
+    == credited_minutes(records, subscriber.terms, month, recount.ignore_under)
   claim account.new_minutes() <= month.end - month.start
   claim account.old_minutes
     == old_total(records.network, records.events.tickets, last.access.tower, month)
@@ -77,6 +96,47 @@ pub proof fn no_minute_outside_service_is_credited(
   })
 
   new_minutes_are_counted(recount, records, month, subscriber, account)
+}
+
+// The blips that a statement marks are exactly the minutes that were down and aren't credited.
+pub proof fn blips_are_what_goes_uncredited(
+  recount: Recount,
+  records: Records,
+  month: Span,
+  subscriber: Subscriber,
+  account: Account,
+  minute: Minute,
+) {
+  require recount.accounts_for(records, month, subscriber, account)
+  require month.start <= minute < month.end
+  claim if recount.blips(account) returns found {
+    covers(found, minute)
+      == (is_down(records, subscriber.terms, minute)
+        and not is_credited(records, subscriber.terms, month, recount.ignore_under, minute))
+  }
+
+  blips_follow_the_rule(recount, records, month, subscriber, account)
+}
+
+// The option can only take minutes away, and only from the new calculation.
+pub proof fn ignoring_blips_adds_nothing(
+  plain: Recount,
+  ignoring: Recount,
+  records: Records,
+  month: Span,
+  scale: Map<Downtime, Int>,
+  subscriber: Subscriber,
+  was: Account,
+  now: Account,
+) {
+  require plain.ignore_under is none
+  require plain.accounts_for(records, month, subscriber, was), plain.is_priced_by(scale)
+  require ignoring.accounts_for(records, month, subscriber, now), ignoring.is_priced_by(scale)
+  claim now.new_minutes() <= was.new_minutes()
+  claim now.old_minutes == was.old_minutes and ignoring.old_credit(now) == plain.old_credit(was)
+
+  each_minute_is_paid_for_once(plain, records, month, scale, subscriber, was)
+  each_minute_is_paid_for_once(ignoring, records, month, scale, subscriber, now)
 }
 
 spec fn is_alike(one: Term, other: Term) -> Bool {
@@ -219,6 +279,46 @@ pub proof fn an_unannounced_outage_is_credited(
   )
 }
 
+// Someone who was cut off for as long as the option asks, or at all without it, is credited with
+// every minute of that time, however many tickets and rows it spans.
+pub proof fn a_long_enough_outage_is_credited_in_full(
+  recount: Recount,
+  records: Records,
+  month: Span,
+  subscriber: Subscriber,
+  account: Account,
+  outage: Span,
+) {
+  require recount.accounts_for(records, month, subscriber, account)
+  require month.start <= outage.start and outage.end <= month.end
+  require if recount.ignore_under is some(threshold) { outage.minutes() >= threshold }
+  require every minute in outage.start..outage.end {
+    any term in subscriber.terms {
+      term.span.start <= minute < term.span.end
+        and is_cut_off(records.network, records.events, term.access, minute)
+    }
+  }
+
+  claim every minute in outage.start..outage.end {
+    is_credited(records, subscriber.terms, month, recount.ignore_under, minute)
+  }
+
+  claim account.new_minutes() >= outage.minutes()
+
+  prove every minute in outage.start..outage.end {
+    every term in subscriber.terms {
+      if is_cut_off(records.network, records.events, term.access, minute) {
+        service_at(records.network, records.events, term.access, minute) == :down
+      }
+    }
+  } by {
+    cut_off_is_down(records.network, records.events, term.access, minute)
+  }
+
+  a_long_run_is_counted(records, subscriber.terms, month, recount.ignore_under, outage)
+  new_minutes_are_counted(recount, records, month, subscriber, account)
+}
+
 proof fn cut_off_is_down(network: Network, events: Events, access: Access, minute: Int) {
   require is_cut_off(network, events, access, minute)
   claim service_at(network, events, access, minute) == :down
@@ -289,7 +389,7 @@ pub proof fn splitting_a_ticket_keeps_the_credit(
   now: Account,
 ) {
   require is_split(whole.events, split.events, ticket, first, second)
-  require identical(whole.network, split.network)
+  require identical(whole.network, split.network), before.ignore_under == after.ignore_under
   require before.accounts_for(whole, month, subscriber, was), before.is_priced_by(scale)
   require after.accounts_for(split, month, subscriber, now), after.is_priced_by(scale)
   claim after.new_credit(now) == before.new_credit(was)
@@ -306,12 +406,15 @@ pub proof fn splitting_a_ticket_keeps_the_credit(
   }
 
   prove every minute in month.start..month.end {
-    is_credited(split, subscriber.terms, minute) == is_credited(whole, subscriber.terms, minute)
+    is_down(split, subscriber.terms, minute) == is_down(whole, subscriber.terms, minute)
   }
 
-  prove credited_minutes(split, subscriber.terms, month)
-    == credited_minutes(whole, subscriber.terms, month)
-
+  more_downtime_earns_no_less(
+    whole, subscriber.terms, split, subscriber.terms, month, after.ignore_under,
+  )
+  more_downtime_earns_no_less(
+    split, subscriber.terms, whole, subscriber.terms, month, after.ignore_under,
+  )
   one_fee_is_nearest(was.month_fee, now.month_fee, fee_minutes(was.terms), month)
   each_minute_is_paid_for_once(before, whole, month, scale, subscriber, was)
   each_minute_is_paid_for_once(after, split, month, scale, subscriber, now)
@@ -345,7 +448,7 @@ pub proof fn splitting_a_row_keeps_both_credits(
 ) {
   require is_row_split(whole.terms, split.terms, at, first, second)
   require identical(records_before.network, records_after.network)
-  require records_before.events == records_after.events
+  require records_before.events == records_after.events, before.ignore_under == after.ignore_under
   require before.accounts_for(records_before, month, whole, was), before.is_priced_by(scale)
   require after.accounts_for(records_after, month, split, now), after.is_priced_by(scale)
   claim after.old_credit(now) == before.old_credit(was)
@@ -353,6 +456,7 @@ pub proof fn splitting_a_row_keeps_both_credits(
 
   splitting_keeps_the_minutes(
     records_before, records_after, whole.terms, split.terms, at, first, second, month,
+    after.ignore_under,
   )
   splitting_keeps_the_fee(whole.terms, split.terms, at, first, second, month)
   splitting_keeps_the_last_row(whole.terms, split.terms, at, first, second, month)
@@ -379,7 +483,8 @@ pub proof fn more_tickets_never_mean_fewer_minutes(
   require every ticket in fewer.events.tickets { more.events.tickets.has(ticket) }
   require more.events.windows == fewer.events.windows, identical(more.network, fewer.network)
   require before.accounts_for(fewer, month, subscriber, was)
-  require after.accounts_for(more, month, subscriber, now)
+  require after.accounts_for(more, month, subscriber, now),
+    before.ignore_under == after.ignore_under
   claim now.new_minutes() >= was.new_minutes()
 
   prove every minute in month.start..month.end {
@@ -392,6 +497,9 @@ pub proof fn more_tickets_never_mean_fewer_minutes(
     stays_down(fewer.network, fewer.events, more.events, term.access, minute)
   }
 
+  more_downtime_earns_no_less(
+    fewer, subscriber.terms, more, subscriber.terms, month, after.ignore_under,
+  )
   new_minutes_are_counted(before, fewer, month, subscriber, was)
   new_minutes_are_counted(after, more, month, subscriber, now)
 }

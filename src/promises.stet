@@ -3,6 +3,8 @@ import ./clock { Minute, Span }
 import ./events { Events, Ticket, failures, has_failed }
 import ./links { internet, is_working_path }
 import ./network { Access, Listing, Network, is_as_listed, is_listed_uplink }
+import ./records { Records }
+import ./subscribers { Term }
 import ./timeline { Stretch, describes, minutes_during, minutes_in, service_at, timelines }
 
 // The credited minutes are a count of the month's minutes, each taken once. So however many
@@ -158,6 +160,14 @@ pub proof fn splitting_keeps_each_minute(
     service_at(network, split, access, minute) == service_at(network, whole, access, minute)
   } by {
     timeline.same_service(network, access, split, minute, whole, minute)
+  }
+}
+
+// A row of the subscriber's covers the minute, and that row's towers were down.
+pub spec fn is_down(records: Records, terms: [Term], minute: Int) -> Bool {
+  any term in terms {
+    term.span.start <= minute < term.span.end
+      and service_at(records.network, records.events, term.access, minute) == :down
   }
 }
 

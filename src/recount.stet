@@ -2,7 +2,7 @@
 part proofs/recount
 
 import time
-import ./blips { Threshold }
+import ./blips { Threshold, blips_in, total_minutes }
 import ./clock { Span }
 import ./events { Excerpt, Ticket }
 import ./legacy { Downtime, Shillings, has_priced_by }
@@ -13,7 +13,9 @@ import ./reasons {
 }
 import ./records { Records }
 import ./subscribers { Subscriber, Term, fee_minutes, is_rounded_share }
-import ./timeline { Service, Stretch, Tally, Timeline, describes, is_tally, minutes_during }
+import ./timeline {
+  Service, Stretch, Tally, Timeline, describes, downtime_during, is_tally, minutes_during,
+}
 
 // What happened over the whole month to anyone with the same towers.
 data History {
@@ -65,6 +67,11 @@ spec fn is_history_of(history: History, records: Records, access: Access, month:
     and has_all_tickets(history.tickets, records, access.tower, month)
 }
 
+spec fn has_blip_minutes(history: History, month: Span, ignore_under: Threshold?) -> Bool {
+  history.blip_minutes
+    == total_minutes(blips_in(downtime_during(history.timeline.stretches, month), ignore_under))
+}
+
 pub spec fn old_total(network: Network, tickets: [Ticket], tower: Size, month: Span) -> Int {
   tickets.sum(ticket => {
     if network.is_on_main_route(tower, ticket.equipment) { old_share(ticket, month) } else { 0 }
@@ -97,6 +104,10 @@ proof fn current_tickets_are_enough(
 // The minutes of one kind, each term by the timeline of its own towers.
 spec fn own_minutes(histories: Map<Access, History>, terms: [Term], service: Service) -> Int {
   terms.sum(term => minutes_during(stretches_of(histories, term.access), service, term.span))
+}
+
+spec fn own_downtime(histories: Map<Access, History>, terms: [Term]) -> [Span] {
+  terms.flat_map(term => downtime_during(stretches_of(histories, term.access), term.span))
 }
 
 spec fn stretches_of(histories: Map<Access, History>, access: Access) -> [Stretch] {
@@ -135,11 +146,14 @@ spec fn is_account_of(
   subscriber: Subscriber,
   histories: Map<Access, History>,
   month: Span,
+  ignore_under: Threshold?,
 ) -> Bool {
   opaque
   account.id == subscriber.id
     and account.terms == subscribers.cut_to(subscriber.terms, month)
     and has_own_figures(account, histories, month)
+    and account.blip_minutes
+      == total_minutes(blips_in(own_downtime(histories, account.terms), ignore_under))
 }
 
 spec fn has_credits(credits: Map<Downtime, Int>, account: Account) -> Bool {
@@ -156,7 +170,7 @@ pub spec fn Recount.accounts_for(
   subscriber: Subscriber,
   account: Account,
 ) -> Bool {
-  is_account_of(account, subscriber, @histories, month)
+  is_account_of(account, subscriber, @histories, month, @ignore_under)
     and has_credits(@credits, account)
     and every access, history in @histories { is_history_of(history, records, access, month) }
 }
@@ -182,7 +196,9 @@ pub fn Recount.new(
   ignore_under: Threshold? = none,
 ) -> Recount {
   claim if succeeds {
-    result.month == month and result.covers(records, clock.month_span(month))
+    result.month == month
+      and result.ignore_under == ignore_under
+      and result.covers(records, clock.month_span(month))
   }
 
   // The old credits and the new come from the same scale, which is Python's.
@@ -206,7 +222,7 @@ pub fn Recount.new(
 
     // Each subscriber so far who had service has their own account.
     invariant every done, each in served_in(records.subscribers[..at], span) {
-      is_account_of(accounts[done], each, histories, span)
+      is_account_of(accounts[done], each, histories, span, ignore_under)
     }
 
     if subscriber.has_service_in(span) {
@@ -229,6 +245,7 @@ fn histories_of(
   claim if succeeds {
     every access, history in result {
       is_history_of(history, records, access, clock.month_span(month))
+        and has_blip_minutes(history, clock.month_span(month), ignore_under)
     }
   }
 
@@ -238,19 +255,20 @@ fn histories_of(
 
   var histories = Map<Access, History>()
   for at, line in take timeline.timelines(records.network, records.events, accesses, span) {
-    invariant every access, history in histories { is_history_of(history, records, access, span) }
+    invariant every access, history in histories {
+      is_history_of(history, records, access, span)
+        and has_blip_minutes(history, span, ignore_under)
+    }
 
     is_on_route = records.network.main_route(towers[at])
     on_route = current.tickets.filter(ticket => is_on_route[ticket.equipment])
     tickets = reasons.ticket_minutes(old_minutes[at], on_route, span)
+    prove on_route == on_main_route(records.network, current.tickets, towers[at])
     proof current_tickets_are_enough(tickets, records, towers[at], span)
+    prove old_minutes[at] == old_total(records.network, records.events.tickets, towers[at], span)
     histories[accesses[at]] = History {
       tally: line.tally(span),
-      blip_minutes: if ignore_under is some(threshold) {
-        blips.among(line.downtime(span), threshold).sum(blip => blip.minutes())
-      } else {
-        0
-      },
+      blip_minutes: blip_minutes_of(line, span, ignore_under),
       timeline: line,
       old_minutes: old_minutes[at],
       tickets,
@@ -258,6 +276,13 @@ fn histories_of(
   }
 
   histories
+}
+
+fn blip_minutes_of(line: Timeline, month: Span, ignore_under: Threshold?) -> Int {
+  claim result == total_minutes(blips_in(downtime_during(line.stretches, month), ignore_under))
+
+  threshold = ignore_under else return 0
+  blips.among(line.downtime(month), threshold).sum(blip => blip.minutes())
 }
 
 // Most subscribers have one term for the whole month, and its timeline may be long.
@@ -274,6 +299,8 @@ fn blips_of(
   histories: Map<Access, History>,
   ignore_under: Threshold?,
 ) -> List<Span> {
+  claim result == blips_in(own_downtime(histories, terms), ignore_under)
+
   threshold = ignore_under else return []
   downtime = terms.flat_map(term => {
     history = histories.get(term.access) else panic("every access has a history")
@@ -291,9 +318,10 @@ fn account_of(
 ) -> Account {
   proved require every _, history in histories {
     is_tally(history.tally, history.timeline.stretches, month)
+      and has_blip_minutes(history, month, ignore_under)
   }
 
-  claim is_account_of(result, subscriber, histories, month)
+  claim is_account_of(result, subscriber, histories, month, ignore_under)
 
   terms = subscriber.terms_in(month)
   last = histories.get(terms[terms.size - 1].access) else panic("every access has a history")
@@ -373,8 +401,14 @@ pub fn Recount.timeline(self, access: Access) -> read Timeline {
   (@histories.get(access) else panic("a term in the month has these towers")).timeline
 }
 
+pub spec fn Recount.downtime(self, account: Account) -> [Span] {
+  own_downtime(@histories, account.terms)
+}
+
 // Returns the account's outages that were too short to earn credit, in order of time.
 pub fn Recount.blips(self, account: Account) -> List<Span> {
+  claim result == blips_in(@downtime(account), @ignore_under)
+
   blips_of(account.terms, @histories, @ignore_under)
 }
 

@@ -1,6 +1,7 @@
 // What service a subscriber had in each minute of a month. This replaces the old module's adding.
 part proofs/timeline
 
+import ./blips
 import ./clock { Minute, Span }
 import ./events { Events, Excerpt, failures, planned_work, unplanned_failures }
 import ./links { Links, has_working_path }
@@ -48,7 +49,15 @@ pub fn Timeline.interruptions(self, span: Span) -> List<Stretch> {
 
 // Returns the times that were `down`, cut to the span.
 pub fn Timeline.downtime(self, span: Span) -> List<Span> {
+  claim result == downtime_during(@stretches, span)
+
   @stretches
+    .filter(stretch => stretch.service == :down and stretch.span.overlaps(span))
+    .map(stretch => stretch.span.within(span))
+}
+
+pub spec fn downtime_during(stretches: [Stretch], span: Span) -> [Span] {
+  stretches
     .filter(stretch => stretch.service == :down and stretch.span.overlaps(span))
     .map(stretch => stretch.span.within(span))
 }

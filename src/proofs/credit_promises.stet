@@ -1,5 +1,9 @@
 part of credit_promises
 
+spec fn minutes_down(records: Records, terms: [Term], month: Span) -> Int {
+  range_list(month.start, month.end).count(minute => is_down(records, terms, minute))
+}
+
 proof fn new_minutes_are_counted(
   recount: Recount,
   records: Records,
@@ -8,10 +12,162 @@ proof fn new_minutes_are_counted(
   account: Account,
 ) {
   require recount.accounts_for(records, month, subscriber, account)
-  claim account.tally.down == credited_minutes(records, subscriber.terms, month)
+  claim account.tally.down - account.blip_minutes
+    == credited_minutes(records, subscriber.terms, month, recount.ignore_under)
+  claim account.tally.down == minutes_down(records, subscriber.terms, month)
+  claim account.blip_minutes >= 0
 
   terms_add_up(recount, records, month, subscriber, account)
   terms_share_no_minute(records, subscriber.terms, month)
+  blips_follow_the_rule(recount, records, month, subscriber, account)
+  down_is_credited_or_a_blip(
+    records,
+    subscriber.terms,
+    month,
+    recount.ignore_under,
+    blips_in(recount.downtime(account), recount.ignore_under),
+    month.end,
+  )
+}
+
+spec fn are_the_blips(
+  found: [Span],
+  records: Records,
+  terms: [Term],
+  month: Span,
+  ignore_under: Threshold?,
+) -> Bool {
+  every minute in month.start..month.end {
+    covers(found, minute)
+      == (is_down(records, terms, minute)
+        and not is_credited(records, terms, month, ignore_under, minute))
+  }
+}
+
+proof fn blips_follow_the_rule(
+  recount: Recount,
+  records: Records,
+  month: Span,
+  subscriber: Subscriber,
+  account: Account,
+) {
+  require recount.accounts_for(records, month, subscriber, account)
+
+  spec found = blips_in(recount.downtime(account), recount.ignore_under)
+  claim are_the_blips(found, records, subscriber.terms, month, recount.ignore_under)
+  claim account.blip_minutes
+    == range_list(month.start, month.end).count(minute => covers(found, minute))
+
+  downtime_follows_the_terms(recount, records, month, subscriber, account)
+  if recount.ignore_under is some(threshold) {
+    short_runs_are_blips(recount.downtime(account), records, subscriber.terms, month, threshold)
+  }
+}
+
+proof fn short_runs_are_blips(
+  downtime: [Span],
+  records: Records,
+  terms: [Term],
+  month: Span,
+  threshold: Threshold,
+) {
+  require blips.is_sorted(downtime)
+  require every minute: Int {
+    covers(downtime, minute)
+      == (month.start <= minute < month.end and is_down(records, terms, minute))
+  }
+
+  spec found = blips_in(downtime, threshold)
+  claim are_the_blips(found, records, terms, month, threshold)
+  claim blips.total_minutes(found)
+    == range_list(month.start, month.end).count(minute => covers(found, minute))
+
+  blips.blips_are_the_short_outages(downtime, threshold)
+  prove every start: Int {
+    covers_all(downtime, start, threshold) == is_down_for(records, terms, month, start, threshold)
+  }
+
+  prove every minute in month.start..month.end {
+    is_in_run(downtime, threshold, minute) == is_credited(records, terms, month, threshold, minute)
+  }
+
+  prove every span in found { covers(found, span.start) and covers(found, span.end - 1) }
+  blips.spans_add_up(found, month.start, month.end)
+}
+
+proof fn down_is_credited_or_a_blip(
+  records: Records,
+  terms: [Term],
+  month: Span,
+  ignore_under: Threshold?,
+  found: [Span],
+  end: Int,
+) {
+  require are_the_blips(found, records, terms, month, ignore_under), end <= month.end
+
+  spec minutes = range_list(month.start, end)
+  claim minutes.count(minute => is_down(records, terms, minute))
+    == minutes.count(minute => is_credited(records, terms, month, ignore_under, minute))
+      + minutes.count(minute => covers(found, minute))
+
+  decreases end - month.start
+
+  if end > month.start {
+    down_is_credited_or_a_blip(records, terms, month, ignore_under, found, end - 1)
+  }
+}
+
+proof fn more_downtime_earns_no_less(
+  before: Records,
+  terms_before: [Term],
+  after: Records,
+  terms_after: [Term],
+  month: Span,
+  ignore_under: Threshold?,
+) {
+  require every minute in month.start..month.end {
+    if is_down(before, terms_before, minute) { is_down(after, terms_after, minute) }
+  }
+
+  claim credited_minutes(before, terms_before, month, ignore_under)
+    <= credited_minutes(after, terms_after, month, ignore_under)
+
+  prove every minute in month.start..month.end {
+    if is_credited(before, terms_before, month, ignore_under, minute) {
+      is_credited(after, terms_after, month, ignore_under, minute)
+    }
+  }
+}
+
+proof fn a_long_run_is_counted(
+  records: Records,
+  terms: [Term],
+  month: Span,
+  ignore_under: Threshold?,
+  outage: Span,
+) {
+  require month.start <= outage.start and outage.end <= month.end
+  require if ignore_under is some(threshold) { outage.minutes() >= threshold }
+  require every minute in outage.start..outage.end { is_down(records, terms, minute) }
+  claim every minute in outage.start..outage.end {
+    is_credited(records, terms, month, ignore_under, minute)
+  }
+
+  claim credited_minutes(records, terms, month, ignore_under) >= outage.minutes()
+
+  if ignore_under is some(length) {
+    prove every minute in outage.start..outage.end {
+      is_credited(records, terms, month, ignore_under, minute)
+    } by {
+      prove is_down_for(records, terms, month, min(minute, outage.end - length), length)
+    }
+  }
+
+  range_list_join(month.start, outage.start, month.end)
+  range_list_join(outage.start, outage.end, month.end)
+  prove range_list(outage.start, outage.end)
+      .count(minute => is_credited(records, terms, month, ignore_under, minute))
+    == outage.minutes()
 }
 
 proof fn earlier_terms_have_ended(terms: [Term], at: Int) {
@@ -23,7 +179,7 @@ proof fn earlier_terms_have_ended(terms: [Term], at: Int) {
 
 proof fn terms_share_no_minute(records: Records, terms: [Term], month: Span) {
   require is_in_order(terms)
-  claim credited_minutes(records, terms, month) == cut_to(terms, month).sum(term => {
+  claim minutes_down(records, terms, month) == cut_to(terms, month).sum(term => {
     down_minutes(records.network, records.events, term.access, term.span.start, term.span.end)
   })
 
@@ -50,23 +206,22 @@ proof fn one_more_term(records: Records, earlier: [Term], last: Term, month: Spa
   require every term in earlier { term.span.end <= last.span.start }
 
   spec inside = last.span.within(month)
-  claim credited_minutes(records, earlier + [last], month)
-    == credited_minutes(records, earlier, month)
+  claim minutes_down(records, earlier + [last], month)
+    == minutes_down(records, earlier, month)
       + down_minutes(records.network, records.events, last.access, inside.start, inside.end)
 
   range_list_join(month.start, inside.start, month.end)
   range_list_join(inside.start, inside.end, month.end)
   prove range_list(month.start, inside.start)
-      .count(minute => is_credited(records, earlier + [last], minute))
-    == range_list(month.start, inside.start).count(minute => is_credited(records, earlier, minute))
+      .count(minute => is_down(records, earlier + [last], minute))
+    == range_list(month.start, inside.start).count(minute => is_down(records, earlier, minute))
   prove range_list(inside.start, inside.end)
-      .count(minute => is_credited(records, earlier + [last], minute))
+      .count(minute => is_down(records, earlier + [last], minute))
     == down_minutes(records.network, records.events, last.access, inside.start, inside.end)
   prove range_list(inside.end, month.end)
-      .count(minute => is_credited(records, earlier + [last], minute))
+      .count(minute => is_down(records, earlier + [last], minute))
     == 0
-  prove range_list(inside.start, month.end).count(minute => is_credited(records, earlier, minute))
-    == 0
+  prove range_list(inside.start, month.end).count(minute => is_down(records, earlier, minute)) == 0
 }
 
 proof fn cutting_keeps_the_fee(terms: [Term], month: Span) {
@@ -121,10 +276,19 @@ proof fn splitting_keeps_the_minutes(
   first: Term,
   second: Term,
   month: Span,
+  ignore_under: Threshold?,
 ) {
   require is_row_split(whole, split, at, first, second)
   require identical(before.network, after.network), before.events == after.events
-  claim credited_minutes(after, split, month) == credited_minutes(before, whole, month)
+  claim credited_minutes(after, split, month, ignore_under)
+    == credited_minutes(before, whole, month, ignore_under)
+
+  prove every minute in month.start..month.end {
+    is_down(after, split, minute) == is_down(before, whole, minute)
+  }
+
+  more_downtime_earns_no_less(before, whole, after, split, month, ignore_under)
+  more_downtime_earns_no_less(after, split, before, whole, month, ignore_under)
 }
 
 proof fn splitting_keeps_the_fee(

@@ -12,3 +12,40 @@ pub proof fn same_service(
   claim service_at(network, first, access, first_minute)
     == service_at(network, second, access, second_minute)
 }
+
+pub proof fn downtime_follows_the_rule(
+  stretches: [Stretch],
+  network: Network,
+  events: Events,
+  access: Access,
+  start: Int,
+  end: Int,
+  span: Span,
+) {
+  require describes(stretches, network, events, access, start, end)
+
+  spec downtime = downtime_during(stretches, span)
+  claim start <= end and blips.is_sorted(downtime)
+  claim every each in downtime { span.start <= each.start and each.end <= min(end, span.end) }
+  claim every minute: Int {
+    blips.covers(downtime, minute)
+      == (start <= minute < end
+        and span.start <= minute < span.end
+        and service_at(network, events, access, minute) == :down)
+  }
+
+  if stretches.last() is some(last) {
+    spec earlier = stretches[..stretches.size - 1]
+    downtime_follows_the_rule(earlier, network, events, access, start, last.span.start, span)
+    if last.service == :down and last.span.overlaps(span) {
+      prove downtime == downtime_during(earlier, span) + [last.span.within(span)]
+      blips.one_after_another(
+        downtime_during(earlier, span),
+        [last.span.within(span)],
+        last.span.start,
+      )
+    } else {
+      prove downtime == downtime_during(earlier, span)
+    }
+  }
+}
