@@ -405,10 +405,6 @@ pub proof fn splitting_a_ticket_keeps_the_credit(
     )
   }
 
-  prove every minute in month.start..month.end {
-    is_down(split, subscriber.terms, minute) == is_down(whole, subscriber.terms, minute)
-  }
-
   more_downtime_earns_no_less(
     whole, subscriber.terms, split, subscriber.terms, month, after.ignore_under,
   )

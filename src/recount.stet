@@ -255,6 +255,7 @@ fn histories_of(
 
   var histories = Map<Access, History>()
   for at, line in take timeline.timelines(records.network, records.events, accesses, span) {
+    // Each history so far is the one for its own towers.
     invariant every access, history in histories {
       is_history_of(history, records, access, span)
         and has_blip_minutes(history, span, ignore_under)

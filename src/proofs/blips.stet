@@ -77,6 +77,7 @@ proof fn runs_are_inside_outages(
   spec outage = outages[at]
   claim is_in_run(downtime, length, minute) == (outage.end - outage.start >= length)
 
+  // A long outage holds a whole run, and a run can't get past either end of a short one.
   if outage.end - outage.start >= length {
     prove covers_all(downtime, min(minute, outage.end - length), length)
   } else {
@@ -97,15 +98,5 @@ pub proof fn spans_add_up(spans: [Span], start: Int, end: Int) {
       == range_list(start, last.start).count(minute => covers(earlier, minute))
     prove range_list(last.start, last.end).count(minute => covers(spans, minute))
       == last.end - last.start
-    prove range_list(last.end, end).count(minute => covers(spans, minute)) == 0
-  }
-}
-
-pub proof fn one_after_another(earlier: [Span], later: [Span], between: Int) {
-  require is_sorted(earlier), every span in earlier { span.end <= between }
-  require is_sorted(later), every span in later { between <= span.start }
-  claim is_sorted(earlier + later)
-  claim every minute: Int {
-    covers(earlier + later, minute) == (covers(earlier, minute) or covers(later, minute))
   }
 }

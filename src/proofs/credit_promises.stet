@@ -87,10 +87,6 @@ proof fn short_runs_are_blips(
     covers_all(downtime, start, threshold) == is_down_for(records, terms, month, start, threshold)
   }
 
-  prove every minute in month.start..month.end {
-    is_in_run(downtime, threshold, minute) == is_credited(records, terms, month, threshold, minute)
-  }
-
   prove every span in found { covers(found, span.start) and covers(found, span.end - 1) }
   blips.spans_add_up(found, month.start, month.end)
 }
@@ -163,8 +159,6 @@ proof fn a_long_run_is_counted(
     }
   }
 
-  range_list_join(month.start, outage.start, month.end)
-  range_list_join(outage.start, outage.end, month.end)
   prove range_list(outage.start, outage.end)
       .count(minute => is_credited(records, terms, month, ignore_under, minute))
     == outage.minutes()
@@ -282,10 +276,6 @@ proof fn splitting_keeps_the_minutes(
   require identical(before.network, after.network), before.events == after.events
   claim credited_minutes(after, split, month, ignore_under)
     == credited_minutes(before, whole, month, ignore_under)
-
-  prove every minute in month.start..month.end {
-    is_down(after, split, minute) == is_down(before, whole, minute)
-  }
 
   more_downtime_earns_no_less(before, whole, after, split, month, ignore_under)
   more_downtime_earns_no_less(after, split, before, whole, month, ignore_under)

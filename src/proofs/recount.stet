@@ -53,20 +53,13 @@ proof fn downtime_of_terms(
   if terms.last() is some(last) {
     spec earlier = terms[..terms.size - 1]
     spec cut = subscribers.cut_to(earlier, month)
-    prove terms == earlier + [last]
     if subscribers.counts_in(last, month) {
       spec inside = last.span.within(month)
       spec stretches = stretches_of(histories, last.access)
       prove subscribers.cut_to(terms, month) == cut + [Term { ..last, span: inside }]
       downtime_of_terms(histories, records, earlier, month)
-      prove downtime == own_downtime(histories, cut) + downtime_during(stretches, inside)
       timeline.downtime_follows_the_rule(
         stretches, records.network, records.events, last.access, month.start, month.end, inside,
-      )
-      blips.one_after_another(
-        own_downtime(histories, cut),
-        downtime_during(stretches, inside),
-        last.span.start,
       )
     } else {
       prove subscribers.cut_to(terms, month) == cut

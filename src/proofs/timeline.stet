@@ -39,13 +39,6 @@ pub proof fn downtime_follows_the_rule(
     downtime_follows_the_rule(earlier, network, events, access, start, last.span.start, span)
     if last.service == :down and last.span.overlaps(span) {
       prove downtime == downtime_during(earlier, span) + [last.span.within(span)]
-      blips.one_after_another(
-        downtime_during(earlier, span),
-        [last.span.within(span)],
-        last.span.start,
-      )
-    } else {
-      prove downtime == downtime_during(earlier, span)
     }
   }
 }
