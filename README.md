@@ -15,6 +15,7 @@ Building needs Python 3.11 or later and a C compiler. Ship the whole of out/.
     stet release -o out/outage-credits
     out/outage-credits sample 2026-11                     # timelines, then the comparison
     out/outage-credits sample 2026-11 --summary           # only the comparison
+    out/outage-credits sample 2026-11 --ignore-under 5    # no credit for shorter outages
     out/outage-credits sample 2026-11 --subscriber S-101
 
 The last of those prints:
@@ -90,6 +91,19 @@ A minute without service is subtracted as `maintenance` only if both of these ho
 - Each of their paths, main or backup, has equipment that's inside the window of a notice that
   counts. That equipment needn't have a ticket.
 
+## Leaving out short outages
+
+With `--ignore-under MINUTES`, a whole number from 1 to 60, an outage that's shorter earns nothing.
+One that lasts exactly that long, or longer, is credited in full. The option works with `--summary`
+and `--subscriber`, and the old minutes and the old credit still count every ticket.
+
+An outage is an unbroken run of one subscriber's `down` minutes, however many tickets and adjoining
+rows it spans. Time on a backup, under maintenance, out of service or in another month ends it.
+
+With `--ignore-under 5`, the timeline shows an ignored outage as `too short`, and the step
+`Outages under 5 min` subtracts its minutes, after maintenance and before the month's fee. The
+comparison's title ends in `ignoring outages under 5 min`, even if nothing was ignored.
+
 ## The files
 
 The folder has four CSV files in UTF-8, like those in sample/. Other columns are ignored.
@@ -134,12 +148,17 @@ src/events.stet):
 - No minute is credited twice. The new minutes are a count of the month's minutes, each taken once.
 - A subscriber with one complete working path is counted as connected.
 - A notice counts exactly when it passes the two tests above.
-- A minute in service is credited exactly when no path worked, unless both conditions for `maintenance` hold.
+- A minute in service is down exactly when no path worked, unless both conditions for `maintenance` hold.
+- Without `--ignore-under`, exactly the minutes that are down are credited. With it, exactly those in
+  an unbroken run of at least that many, in the month and in service, across any adjoining rows.
 - A minute is lost to maintenance only if notices given 48 hours ahead covered every path.
 - If each path has a failure with no notice, or only with notices that were late or whose equipment
-  was already down, the minute is credited, whatever other notices there are.
+  was already down, the minute is down, whatever other notices there are. A run of such minutes is
+  credited in full, unless it's shorter than `--ignore-under`.
+- `--ignore-under` never raises anyone's new minutes.
 - Splitting a ticket into two adjoining tickets never changes the new minutes.
-- Adding a ticket never lowers the new minutes.
+- Adding a ticket never lowers the new minutes. This and the rules about splitting hold with
+  `--ignore-under` too, between runs that give it the same number.
 
 **The network** (src/network.stet): its links are exactly the listed uplinks and backups, and a main
 route is exactly the tower and the main uplinks above it.
@@ -154,14 +173,16 @@ route is exactly the tower and the main uplinks above it.
   last row's fee, and the new at the month's.
 - Splitting a ticket never changes the new credit.
 - Splitting a row into two adjoining rows, otherwise alike, never changes either credit.
+- `--ignore-under` never changes the old credit.
 
-The proofs can't see into Python. The last three hold provided that it always gives the same credit
+The proofs can't see into Python. The last four hold provided that it always gives the same credit
 for the same minutes and fee, which is only tested.
 
 **Each subscriber's reasons** (src/reasons.stet and src/recount.stet): backups and maintenance get
 their minutes from each row's timeline within its span, and the month's two ends from the tickets on
 the last row's main route. Time out of service and on another tower get theirs from those timelines
-and the last row's for the whole month. The overlap gets the rest.
+and the last row's for the whole month. Short outages get the minutes that are down and aren't
+credited. The overlap gets the rest.
 
 ## What's checked on every run
 
@@ -178,14 +199,16 @@ are in order of time and share no minute. Otherwise the command stops before it 
 - Gathering the rows by subscriber, in the order that the ids first appear, and the refusals of
   overlapping rows and of ids that look alike. The proofs begin with the rows already gathered.
 - That the minutes left for the overlap are those that the old module counted more than once.
-- `--subscriber`, `--summary`, the exit codes and all the printing, including the totals, cutting a
-  timeline's lines to their rows, and which tickets and notices a line names.
+- `--subscriber`, `--summary`, reading `--ignore-under`, the exit codes and all the printing,
+  including the totals, cutting a timeline's lines to their rows, marking them `too short`, and which
+  tickets and notices a line names.
 
 The tests compare every printed line with a slow model's, on generated networks with five subscribers
-who share towers and have different fees, backups and dates. test/large.py compares each subscriber's
-minutes, credits, timeline and steps with a separate calculation, for 50,000 subscribers and 5,000
-tickets, without dates and with them. The command does each in a second or two. test/flapping.py
-checks that a link with thousands of tickets doesn't make each line slower to print.
+who share towers and have different fees, backups and dates, with and without `--ignore-under`.
+test/large.py compares each subscriber's minutes, credits, timeline and steps with a separate
+calculation, for 50,000 subscribers and 5,000 tickets: without dates, with them, and with
+`--ignore-under 60` too. The command does each in a second or two. test/flapping.py checks that a link
+with thousands of tickets doesn't make each line slower to print.
 
 ## Larger months
 
