@@ -134,62 +134,74 @@ These figures are stand-ins. Replace them before real use, in `SCALE` in legacy/
 
 ## What's proved
 
-The proofs begin with the rows as they've been read, and end with the figures before they're printed.
-They cover every network and every set of subscribers, tickets and notices, in any run that gets as
-far as a result.
+These rules hold for every network and every set of subscribers, tickets and notices, in any run that
+gets as far as a result. The proofs begin once the rows have been read and gathered by subscriber, and
+end with the figures before they're printed. So they can't notice a row that was lost to stray quotes,
+or dates that were ignored because their heading was misspelled.
+
+A rule about splitting or adding compares two runs with the same `--ignore-under`, or both without it.
 
 **Each subscriber's minutes** (src/credit_promises.stet, src/promises.stet, src/timeline.stet and
 src/events.stet):
 
 - Exactly the subscribers with a row in the month get a result, each from their own rows.
-- Each row gets the timeline of its own towers, with no gap or overlap in the month.
-- No minute outside a subscriber's service is credited. The rules below hold for each minute by the
-  towers of the row that covers it.
-- No minute is credited twice. The new minutes are a count of the month's minutes, each taken once.
+- Each minute is judged by the towers of the row that covers it. No minute outside a subscriber's
+  service is credited.
+- Each row gets the timeline of its own towers, with no gap or overlap.
+- No minute is credited twice, however many failures overlap.
 - A subscriber with one complete working path is counted as connected.
-- A notice counts exactly when it passes the two tests above.
-- A minute in service is down exactly when no path worked, unless both conditions for `maintenance` hold.
+- A notice counts exactly when it passes the two tests under "Announced maintenance".
+- A minute in service is down exactly when no path worked, unless it meets both conditions for
+  `maintenance` in that section.
+- A minute is subtracted as maintenance only if notices given 48 hours ahead covered every path.
+- If every path has a failure that no notice excuses, the minute is down, whatever other notices there
+  are. A notice that was late, or whose equipment was already down, excuses nothing.
 - Without `--ignore-under`, exactly the minutes that are down are credited. With it, exactly those in
-  an unbroken run of at least that many, in the month and in service, across any adjoining rows.
-- A minute is lost to maintenance only if notices given 48 hours ahead covered every path.
-- If each path has a failure with no notice, or only with notices that were late or whose equipment
-  was already down, the minute is down, whatever other notices there are. A run of such minutes is
-  credited in full, unless it's shorter than `--ignore-under`.
+  an outage that lasts at least that long, as "Leaving out short outages" measures it.
 - `--ignore-under` never raises anyone's new minutes.
 - Splitting a ticket into two adjoining tickets never changes the new minutes.
-- Adding a ticket never lowers the new minutes. This and the rules about splitting hold with
-  `--ignore-under` too, between runs that give it the same number.
+- Adding a ticket never lowers the new minutes.
 
 **The network** (src/network.stet): its links are exactly the listed uplinks and backups, and a main
 route is exactly the tower and the main uplinks above it.
 
 **Each subscriber's shillings** (src/credit_promises.stet and src/recount.stet):
 
-- The month's fee and the last row are as described above, and the month's fee is never more than the
-  highest of the rows' fees.
-- The steps add up to the whole difference from the old credit to the new. After each step but the
-  one for the month's fee, the credit is the one for the minutes so far, at the last row's fee.
-- The old and the new credit come from one scale, at that subscriber's own minutes. The old is at the
-  last row's fee, and the new at the month's.
+- The month's fee and the last row are as "Joining, leaving, moving and changing plan" describes. The
+  month's fee is never more than the highest of the rows' fees.
+- The steps add up to the whole difference from the old credit to the new.
+- After each step but the one for the month's fee, the credit is the one for the minutes so far, at the
+  last row's fee.
+
+The proofs can't see into Python. The next four rules hold provided that it always gives the same
+credit for the same minutes and fee, which is only tested.
+
+- The old and the new credit come from one scale. The old is for the old minutes at the last row's fee,
+  and the new is for the new minutes at the month's fee.
 - Splitting a ticket never changes the new credit.
 - Splitting a row into two adjoining rows, otherwise alike, never changes either credit.
 - `--ignore-under` never changes the old credit.
 
-The proofs can't see into Python. The last four hold provided that it always gives the same credit
-for the same minutes and fee, which is only tested.
+**The minutes beside each reason** (src/reasons.stet and src/recount.stet):
 
-**Each subscriber's reasons** (src/reasons.stet and src/recount.stet): backups and maintenance get
-their minutes from each row's timeline within its span, and the month's two ends from the tickets on
-the last row's main route. Time out of service and on another tower get theirs from those timelines
-and the last row's for the whole month. Short outages get the minutes that are down and aren't
-credited. The overlap gets the rest.
+- Those for backups, maintenance and short outages are the minutes that the subscriber spent that way
+  while in service.
+- Those for the month's two ends are the minutes by which tickets on the last row's main route ran past
+  its end, or ran into it from an earlier month.
+- Those for time out of service and on another tower are as "Joining, leaving, moving and changing
+  plan" describes.
+- The overlap gets whatever minutes are left.
 
 ## What's checked on every run
 
-Python has to give one answer for each question. No credit is negative, no old credit is above the
-last row's fee, and no new credit is above the month's fee. Each subscriber's old minutes are the sum
-of the tickets on their last row's main route that were opened in the month. Each subscriber's rows
-are in order of time and share no minute. Otherwise the command stops before it prints a credit.
+The command stops before it prints a credit unless all of these hold.
+
+- Python gave as many answers as it was asked for.
+- No credit is negative, no old credit is above the last row's fee, and no new credit is above the
+  month's fee.
+- Each subscriber's old minutes are the sum of the tickets on their last row's main route that were
+  opened in the month.
+- Each subscriber's rows share no minute, and have been put in order of time.
 
 ## What's only tested
 
@@ -197,8 +209,9 @@ are in order of time and share no minute. Otherwise the command stops before it 
   that valid files are accepted.
 - The Python module, and so the scale's bands and rounding.
 - Gathering the rows by subscriber, in the order that the ids first appear, and the refusals of
-  overlapping rows and of ids that look alike. The proofs begin with the rows already gathered.
+  overlapping rows and of ids that look alike.
 - That the minutes left for the overlap are those that the old module counted more than once.
+- The order of the reasons. Since the scale has bands, that decides how many shillings each one shows.
 - `--subscriber`, `--summary`, reading `--ignore-under`, the exit codes and all the printing,
   including the totals, cutting a timeline's lines to their rows, marking them `too short`, and which
   tickets and notices a line names.
