@@ -3,6 +3,7 @@
 from datetime import datetime
 
 import outage_credits
+from stet import Band
 
 
 def old_ticket(ticket):
@@ -17,3 +18,7 @@ def downtime_minutes(towers, uplinks, tickets, year, month):
 
 def credit_shillings(downtimes):
     return [outage_credits.credit_shillings(each.minutes, each.monthly_fee) for each in downtimes]
+
+
+def scale():
+    return [Band(minutes=minutes, percent=percent, divisor=1) for minutes, percent in outage_credits.SCALE]

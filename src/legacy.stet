@@ -13,6 +13,9 @@ pub data Downtime { minutes: Int, monthly_fee: Shillings }
 // Times are written as in 2026-11-03 14:05.
 pub data OldTicket { equipment: Text, opened: Text, closed: Text }
 
+// From this many minutes on, the credit is `percent / divisor` percent of the fee.
+pub data Band { minutes: Int, percent: Int, divisor: Int = 1 }
+
 pub port Legacy {
   downtime_minutes(
     towers: [Text],
@@ -23,6 +26,9 @@ pub port Legacy {
   ) readonly -> List<Int>
 
   credit_shillings(downtimes: [Downtime]) readonly -> List<Int>
+
+  // The bands as the provider wrote them. Only the tests ask, to work out what credits to expect.
+  scale() readonly -> List<Band>
 }
 
 pub table WrongAnswer | message: Str {

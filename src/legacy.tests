@@ -1,4 +1,5 @@
 import ./samples { number, sample_network, ticket }
+import ./scale { credit_by }
 
 test "the old module adds up overlapping tickets, and knows nothing of backups" {
   tickets = [ticket(:fibre, 0, 100), ticket(:hill, 50, 120), ticket(:microwave, 0, 7)]
@@ -19,9 +20,26 @@ test "too few or too many totals are refused" {
   ) fails :wrong_count
 }
 
-test "credits come from the Python module's scale" {
-  downtimes = [0, 59, 60, 240, 4320].map(minutes => Downtime { minutes, monthly_fee: 2999 })
-  expect credits(downtimes) == [0, 0, 150, 300, 2999]
+test "the scale's shares are from 0 to 100%, and don't fall as downtime rises" {
+  bands = Legacy.scale().sorted_by(band => band.minutes)
+  for at, band in bands {
+    expect band.minutes >= 0 and 0 <= band.percent <= i128(100) * band.divisor
+    if bands.get(at + 1) is some(next) {
+      expect band.minutes < next.minutes
+      expect i128(band.percent) * next.divisor <= i128(next.percent) * band.divisor
+    }
+  }
+}
+
+// A whole percentage of these fees leaves every remainder that it can, so a half is among them.
+test "each band of the scale begins on its minute, and half a shilling rounds up" {
+  bands = Legacy.scale()
+  fees = List.filled_by(1000, at => 2500 + at) + [0, 1, Int.max_value()]
+  for minutes in bands.flat_map(band => [band.minutes - 1, band.minutes, band.minutes + 1]) + [0] {
+    for at, credit in credits(fees.map(monthly_fee => Downtime { minutes, monthly_fee })) {
+      expect (minutes, fees[at], credit) == (minutes, fees[at], credit_by(bands, fees[at], minutes))
+    }
+  }
 }
 
 test "more downtime never earns less" (minutes: u16, more: u16, monthly_fee: Shillings) {

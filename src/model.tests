@@ -2,8 +2,10 @@
 // the program's code for routes, minutes or money.
 import ./blips { Threshold }
 import ./clock
+import ./legacy { Legacy }
 import ./reasons { Reason }
 import ./records { File }
+import ./scale { credit_by }
 import ./timeline { Service }
 
 pub type Site = a | b | c | d
@@ -12,7 +14,7 @@ const hour = 60
 pub const month_end = 744 * hour
 
 // The minutes around the start and the end of January 1970. Nothing changes between two of them.
-// Their differences fall in every band of the scale, and some are only a few minutes.
+// Their differences fall in every band of the stand-in scale, and some are only a few minutes.
 const times = [
   -60 * hour,
   -48 * hour,
@@ -321,18 +323,4 @@ pub fn World.figures(self, who: Int) -> Figures {
   figures
 }
 
-// This is the scale in README.md.
-table percent(whole_hours: Int) -> Int {
-  0       => 0
-  1..=3   => 5
-  4..=11  => 10
-  12..=23 => 20
-  24..=47 => 30
-  48..=71 => 50
-  else    => 100
-}
-
-pub fn credit(fee: Int, minutes: Int) -> Int {
-  cents = fee * percent(minutes / 60)
-  cents / 100 + if cents % 100 >= 50 { 1 } else { 0 }
-}
+pub fn credit(fee: Int, minutes: Int) -> Int { credit_by(Legacy.scale(), fee, minutes) }

@@ -1,8 +1,10 @@
 // Compares the recount with the slow model, from the CSV text on.
 import ./events { Events }
+import ./legacy { Legacy }
 import ./model { Customer, Event, Figures, Site, Switch, World, credit }
 import ./records { File }
 import ./samples { access, sample_network, term, ticket, window }
+import ./scale { ExampleScale }
 
 data Outcome { account: Account, timelines: List<Timeline>, old_credit: Int, new_credit: Int }
 
@@ -140,7 +142,8 @@ test "in any month, a ticket across midnight is shared with the month beside it"
   expect recount.accounts[0].old_minutes == 4300 and recount.accounts[0].new_minutes() == 320
 }
 
-test "each term is judged by its own towers, and the old credit by the last one's" {
+test "each term is judged by its own towers, and the old credit by the last one's"
+    with Legacy = ExampleScale {} {
   terms = [
     term(access(:hill), -500, 1000, 4464),
     term(access(:lake), 2000, 22_320 + 2000, 2000),

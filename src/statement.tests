@@ -1,8 +1,12 @@
 import time
 import ./events { Events, Ticket, Window }
+import ./legacy { Legacy }
 import ./records { Records }
 import ./samples { access, sample_network, term, ticket, window }
+import ./scale { ExampleScale }
 import ./subscribers { Subscriber }
+
+with Legacy = ExampleScale {}
 
 // Returns the lines of one section of a subscriber's statement, without the dates or the padding.
 fn lines_under(
