@@ -3,8 +3,8 @@
 credits, timeline and steps. It does so without service dates, then with them, and then with
 --ignore-under too.
 
-The check shares nothing with the program: it keeps a month as an integer with a bit for each minute.
-An argument multiplies the sizes, for timing by hand.
+The check shares only the scale's figures with the program: it keeps a month as an integer with a bit
+for each minute. An argument multiplies the sizes, for timing by hand.
 """
 
 import os
@@ -13,15 +13,17 @@ import re
 import subprocess
 import sys
 import time
-from bisect import bisect
 from collections import Counter, namedtuple
 from datetime import datetime, timedelta
 from functools import cache, lru_cache, reduce
 from itertools import groupby
 from operator import and_, or_
+from pathlib import Path
+from runpy import run_path
 
-SCALE = int(sys.argv[1]) if len(sys.argv) > 1 else 1
-BACKBONE, TOWERS, SUBSCRIBERS, TICKETS = (n * SCALE for n in (100, 900, 50_000, 5_000))
+SCALE = run_path(str(Path(__file__).resolve().parent.parent / "legacy/outage_credits.py"))["SCALE"]
+TIMES = int(sys.argv[1]) if len(sys.argv) > 1 else 1
+BACKBONE, TOWERS, SUBSCRIBERS, TICKETS = (n * TIMES for n in (100, 900, 50_000, 5_000))
 MINUTES = 30 * 24 * 60
 TWO_DAYS = 48 * 60
 WHOLE_MONTH = (1 << MINUTES) - 1
@@ -194,8 +196,7 @@ def account(rows, threshold):
 
 
 def credit(minutes, fee):
-    """This is the scale in README.md."""
-    percent = [0, 5, 10, 20, 30, 50, 100][bisect([1, 4, 12, 24, 48, 72], minutes // 60)]
+    _, percent = max((band for band in SCALE if band[0] <= minutes), default=(0, 0))
     return (2 * fee * percent + 100) // 200
 
 

@@ -1,6 +1,7 @@
 #!/usr/bin/env python3
 """Records what the old module does, including the habits that the recount replaces."""
 
+import ast
 import sys
 import unittest
 from datetime import datetime
@@ -9,7 +10,8 @@ from pathlib import Path
 sys.dont_write_bytecode = True
 sys.path.insert(0, str(Path(__file__).resolve().parent.parent / "legacy"))
 
-from outage_credits import Ticket, credit_shillings, downtime_minutes, minutes_by_equipment
+import outage_credits
+from outage_credits import Ticket, downtime_minutes, minutes_by_equipment
 
 UPLINKS = {"core": "internet", "hill": "core", "lake": "core"}
 
@@ -38,8 +40,20 @@ class Adding(unittest.TestCase):
         self.assertEqual(november_minutes(("hill", "2025-11-03 10:00", "2025-11-03 12:00")), 0)
 
 
+def credit_by(scale):
+    """Returns the module's credit_shillings as it would be with this in place of its own SCALE."""
+    module = ast.parse(Path(outage_credits.__file__).read_text())
+    (listed,) = (each for each in module.body if ast.unparse(each).startswith("SCALE = "))
+    listed.value = ast.parse(repr(scale), mode="eval").body
+    names = {}
+    exec(compile(module, outage_credits.__file__, "exec"), names)
+    return names["credit_shillings"]
+
+
 class Scale(unittest.TestCase):
     def test_each_band_begins_on_its_minute(self):
+        bands = [(1, 5), (4, 10), (12, 20), (24, 30), (48, 50), (72, 100)]
+        credit_shillings = credit_by([(hours * 60, percent) for hours, percent in reversed(bands)])
         below = 0
         for hours, credit in [(1, 50), (4, 100), (12, 200), (24, 300), (48, 500), (72, 1000)]:
             self.assertEqual(credit_shillings(hours * 60 - 1, 1000), below)
@@ -47,6 +61,7 @@ class Scale(unittest.TestCase):
             below = credit
 
     def test_half_a_shilling_rounds_up(self):
+        credit_shillings = credit_by([(60, 5)])
         self.assertEqual(credit_shillings(60, 2989), 149)
         self.assertEqual(credit_shillings(60, 2990), 150)
 

@@ -18,10 +18,17 @@ expect_text() {
   grep -qF -- "$2" "$1" || { echo "expected '$2' in $1, but got: $(cat "$1")"; exit 1; }
 }
 
+# Credits follow the provider's own scale, so they're left to src/main.tests and large.py. They're the
+# last figure of a line under Credit, and the last three of a line in the comparison.
+without_credits() {
+  sed -E -e '/^  Credit$/,/^$/s/ +[-+0-9,]+$//' -e '/^Subscriber /,$s/( +[-+0-9,]+){3}$//' "$1"
+}
+
 sample="$(dirname "$0")/../sample"
 
 expect_exit 0 "$PROGRAM" "$sample" 2026-11
-diff "$(dirname "$0")/sample.out" out
+without_credits "$(dirname "$0")/sample.out" > expected
+without_credits out | diff expected -
 
 expect_exit 2 "$PROGRAM" missing 2026-11
 expect_text err 'no such file or folder'
