@@ -130,7 +130,12 @@ The folder has four CSV files in UTF-8, like those in sample/. Other columns are
 |-|-|-|-|-|-|-|
 | Share of the monthly fee | 5% | 10% | 20% | 30% | 50% | 100% |
 
-These figures are stand-ins. Replace them before real use, in `SCALE` in legacy/outage_credits.py.
+These figures are stand-ins. Replace them before real use, in `SCALE` in legacy/outage_credits.py, and
+then **release again**, as under "Running it". Editing the copy of that file in out/ does nothing.
+
+That one edit is enough. There may be any number of bands, in any order, each starting at its own
+minute. A share is from 0 to 100%, and may have decimals, as in `(90, 2.5)`. The release fails if a
+share is outside that range, or is lower than the one for less downtime.
 
 ## What's proved
 
@@ -207,7 +212,9 @@ The command stops before it prints a credit unless all of these hold.
 
 - Reading the files, which includes turning times into minutes, where each month begins and ends, and
   that valid files are accepted.
-- The Python module, and so the scale's bands and rounding.
+- The Python module, and so the scale's bands and rounding. The tests take the figures from `SCALE`,
+  so they can't tell whether those are the right ones. slow/own_scale.py, which is run by hand, checks
+  that they pass with other scales, and still catch a wrong band edge or rounding.
 - Gathering the rows by subscriber, in the order that the ids first appear, and the refusals of
   overlapping rows and of ids that look alike.
 - That the minutes left for the overlap are those that the old module counted more than once.

@@ -2,11 +2,12 @@
 
 from collections import defaultdict
 from datetime import datetime, timedelta
+from fractions import Fraction
 from typing import NamedTuple
 
 INTERNET = "internet"
 
-# (at least this many minutes in a month, percent of the monthly fee), highest first.
+# (at least this many minutes in a month, percent of the monthly fee), in any order.
 SCALE = [
     (72 * 60, 100),
     (48 * 60, 50),
@@ -15,6 +16,12 @@ SCALE = [
     (4 * 60, 10),
     (60, 5),
 ]
+
+# Highest first. A share such as 2.3 becomes a fraction, since a float would round some halves down.
+BANDS = sorted(
+    ((minutes, share if isinstance(share, int) else Fraction(str(share))) for minutes, share in SCALE),
+    reverse=True,
+)
 
 
 class Ticket(NamedTuple):
@@ -44,7 +51,7 @@ def downtime_minutes(tower, uplinks, totals):
 
 def credit_shillings(minutes, monthly_fee):
     """Returns the credit for a month's downtime, to the nearest shilling. A half rounds up."""
-    for threshold, percent in SCALE:
+    for threshold, percent in BANDS:
         if minutes >= threshold:
             return (monthly_fee * percent + 50) // 100
     return 0

@@ -1,6 +1,8 @@
 """The Python side of legacy.stet. It only converts values: the rules are in outage_credits.py."""
 
 from datetime import datetime
+from fractions import Fraction
+from math import ceil
 
 import outage_credits
 from stet import Band
@@ -21,4 +23,5 @@ def credit_shillings(downtimes):
 
 
 def scale():
-    return [Band(minutes=minutes, percent=percent, divisor=1) for minutes, percent in outage_credits.SCALE]
+    listed = ((ceil(minutes), Fraction(str(percent))) for minutes, percent in outage_credits.SCALE)
+    return [Band(minutes=minutes, percent=share.numerator, divisor=share.denominator) for minutes, share in listed]

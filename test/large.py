@@ -15,13 +15,15 @@ import sys
 import time
 from collections import Counter, namedtuple
 from datetime import datetime, timedelta
+from fractions import Fraction
 from functools import cache, lru_cache, reduce
 from itertools import groupby
 from operator import and_, or_
 from pathlib import Path
 from runpy import run_path
 
-SCALE = run_path(str(Path(__file__).resolve().parent.parent / "legacy/outage_credits.py"))["SCALE"]
+OLD_MODULE = run_path(str(Path(__file__).resolve().parent.parent / "legacy/outage_credits.py"))
+SCALE = [(minutes, *Fraction(str(percent)).as_integer_ratio()) for minutes, percent in OLD_MODULE["SCALE"]]
 TIMES = int(sys.argv[1]) if len(sys.argv) > 1 else 1
 BACKBONE, TOWERS, SUBSCRIBERS, TICKETS = (n * TIMES for n in (100, 900, 50_000, 5_000))
 MINUTES = 30 * 24 * 60
@@ -196,8 +198,8 @@ def account(rows, threshold):
 
 
 def credit(minutes, fee):
-    _, percent = max((band for band in SCALE if band[0] <= minutes), default=(0, 0))
-    return (2 * fee * percent + 100) // 200
+    _, percent, divisor = max((band for band in SCALE if band[0] <= minutes), default=(0, 0, 1))
+    return (2 * fee * percent + 100 * divisor) // (200 * divisor)
 
 
 def signed(amount):

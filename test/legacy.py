@@ -5,6 +5,7 @@ import ast
 import sys
 import unittest
 from datetime import datetime
+from itertools import permutations
 from pathlib import Path
 
 sys.dont_write_bytecode = True
@@ -64,6 +65,14 @@ class Scale(unittest.TestCase):
         credit_shillings = credit_by([(60, 5)])
         self.assertEqual(credit_shillings(60, 2989), 149)
         self.assertEqual(credit_shillings(60, 2990), 150)
+
+    def test_the_bands_may_be_listed_in_any_order(self):
+        for bands in permutations([(30, 0), (60, 5), (90, 50)]):
+            self.assertEqual([credit_by(bands)(minutes, 1000) for minutes in (59, 60, 90)], [0, 50, 500])
+
+    def test_a_share_with_decimals_gives_exact_whole_shillings(self):
+        credit_shillings = credit_by([(60, 2.3)])
+        self.assertEqual(repr([credit_shillings(60, fee) for fee in (1499, 1500)]), "[34, 35]")
 
 
 unittest.main()
