@@ -1010,3 +1010,42 @@ test "an outage across two rows is judged whole, and each row has its own line" 
   expect result.stdout.contains("10:00 to 10:03  3 min  {label}  T-1\n")
   expect result.stdout.contains("10:03 to 10:05  2 min  {label}  T-2\n")
 }
+
+const five_hours: List<Text> = ["T-1,ruiru,2026-11-03 10:00,2026-11-03 15:00"]
+
+test "someone who left isn't credited because their dates have a slightly different heading"
+    with scenarios {
+  (headings, wrong, right) = each(
+    ("Service Start,Service End", "Service Start", "service_start"),
+    ("service_start,Service-End Date", "Service-End Date", "service_end"),
+  )
+  result = run_dated(
+    "2026-11 --summary",
+    subscribers: ["S-1,Amina,3000,ruiru,,,2026-06-01 00:00", "S-2,Brian,3000,ruiru,,,"],
+    tickets: five_hours,
+    header: "{undated_header},{headings}",
+  )
+  expect result == refusal(1, "subscribers.csv, line 1: the heading \"{wrong}\" has to be {right}")
+}
+
+test "beside service_end, a heading that begins like it is just another column" with scenarios {
+  expected = """
+    Outage credits for November 2026, in KSh
+    Subscriber  Name             Fee  Old min  New min  Old credit  New credit  Difference
+    S-2         Brian          3,000      300      300         300         300           0
+    S-3         Otieno, Chege  2,000      300      300         200         200           0
+    Total                                                      500         500           0
+
+    """
+  result = run_dated(
+    "2026-11 --summary",
+    subscribers: [
+      "S-1,Amina,3000,ruiru,,,2026-06-01 00:00,\"Moved away,\nto Nakuru\"",
+      "S-2,\"Brian\n\",3000,ruiru,,,,",
+      "S-3,\"Otieno, Chege\",2000,ruiru,,,,",
+    ],
+    tickets: five_hours,
+    header: "{dated_header},service_end_reason",
+  )
+  expect result == CommandResult { stdout: expected }
+}
