@@ -308,3 +308,54 @@ test "rows are put in order of time, and the first that shares a minute is refus
     expect read_back == taken.map((each_id, minutes) => (copy each_id, minutes.keys().sorted()))
   }
 }
+
+// Ways to write the parts of a date's heading, which keep its letters at the front.
+const before_words: List<Text> = ["", " ", "_", "*", "2. ", "\u{200b}", "\u{201c}"]
+const between_words: List<Text> = ["_", "", " ", "-", ".", "__", " / ", "\u{a0}", "\u{2013}", "\n"]
+const after_words: List<Text> = ["", "s", "ed", " Date", "_at", " (EAT)", "2", ":", " "]
+
+fn pick(ways: [Text], choice: u8) -> Text { ways[Int(choice) % ways.size] }
+
+// Returns the span of a subscriber who has a date in the minute 60 under each of the headings.
+fn span_under(headings: [Text]) -> Span {
+  header = "\nsubscriber,name,monthly_fee,tower,backup_towers,\"{headings.join("\",\"")}\""
+  row = "S,Amina,1,hill,{",1970-01-01 01:00".repeat(headings.size)}"
+  with_file(:subscribers, "{header}\n{row}").subscribers[0].terms[0].span
+}
+
+test "a date is read or refused, and never ignored, however its heading is written" (
+  choices: [u8; 3],
+  is_capital: [Bool; 12],
+) {
+  (word, span) = each(
+    ("start", Span { ..clock.all_time, start: 60 }),
+    ("end", Span { ..clock.all_time, end: 60 }),
+  )
+  var letters = ""
+  for at, letter in "service{word}".bytes {
+    letters.push_char(Char(if is_capital[at] { letter.upper_ascii() } else { letter }))
+  }
+
+  heading = pick(before_words, choices[0])
+    + letters[..7]
+    + pick(between_words, choices[1])
+    + letters[7..]
+    + pick(after_words, choices[2])
+  column = "service_{word}"
+  if heading.replace("\u{200b}", "").trim().lower_ascii() == column {
+    expect span_under([heading]) == span
+  } else {
+    message = "the heading \"{heading.trim()}\" has to be {column}"
+    expect span_under(["note", heading]) fails Mistake { file: :subscribers, line: 2, message }
+    expect span_under([heading, column]) == span
+  }
+}
+
+test "a heading whose letters begin some other way is ignored" {
+  heading = each("End", "End of service", "service", "service_en", "services_end", "é service end")
+  expect span_under([heading]) == clock.all_time
+}
+
+test "only subscribers.csv has dates whose heading could be mistaken" {
+  expect with_file(:tickets, "ticket,equipment,start,end,Service End").events.tickets == []
+}
