@@ -119,6 +119,10 @@ The folder has four CSV files in UTF-8, like those in sample/. Other columns are
   or `internet`. Separate several backups with `;`, which a name therefore can't have. Backups may
   form rings.
 - Times are Kenyan time, as in `2026-11-03 14:05`. A span includes its start and not its end.
+- If subscribers.csv has no `service_end` column, a heading whose letters alone, in any case, begin
+  with `serviceend` is refused, such as `service_ends` or `Service-End Date`. The same goes for
+  `service_start`. That's the limit of the check: dates under any other heading, such as `End date` or
+  `sevice_end`, are ignored like any other column, with no warning.
 - A line break between other characters is refused in these columns, since two stray `"` would
   otherwise join the rows between them. Other columns may have line breaks, as ticket notes do, so
   stray quotes there can't be noticed, and the rows between them are lost.

@@ -117,10 +117,10 @@ fn rows(file: File, text: Str) -> List<Row> {
     // A named reader would refuse a repeated heading even on columns that are ignored.
     var reader = csv.reader(text, ',')
     if not reader.next() { fail Mistake { file, line: 1, message: "the file is empty" } }
-    headings = reader.row.map(heading => as_seen(heading).lower_ascii())
-    positions = column_positions(file, headings, reader.line)
+    width = reader.row.size
+    positions = column_positions(file, reader.row, reader.line)
     while reader.next() {
-      if reader.row.size != headings.size {
+      if reader.row.size != width {
         fail csv.ParseError { line: reader.line, kind: :wrong_cell_count }
       }
 
@@ -143,18 +143,39 @@ fn rows(file: File, text: Str) -> List<Row> {
 }
 
 fn column_positions(file: File, headings: [Text], line: Int) -> List<Size?> {
+  names = headings.map(heading => as_seen(heading).lower_ascii())
   file.columns.words().map(column => {
-    if headings.count(heading => heading == column) > 1 {
+    if names.count(name => name == column) > 1 {
       fail Mistake { file, line, message: "two columns are named {column}" }
     }
 
-    position = headings.find(column)
+    position = names.find(column)
     if position is none and not is_optional(column) {
       fail Mistake { file, line, message: "there's no column named {column}" }
     }
 
+    // Otherwise its dates would be ignored, and the file read as if it had none.
+    if position is none and headings.first_where(each => resembles(each, column)) is some(heading) {
+      fail Mistake {
+        file,
+        line,
+        message: "the heading \"{unicode.trim(heading)}\" has to be {column}",
+      }
+    }
+
     position
   })
+}
+
+fn resembles(heading: Str, column: Str) -> Bool { letters(heading).starts_with(letters(column)) }
+
+fn letters(text: Str) -> Text {
+  var kept = ""
+  for char in unicode.lower(as_seen(text)).chars {
+    if unicode.is_letter(char) { kept.push_char(char) }
+  }
+
+  kept
 }
 
 fn Row.mistake(self, message: Str) -> Mistake { Mistake { file: @file, line: @line, message } }
