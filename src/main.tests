@@ -1049,3 +1049,54 @@ test "beside service_end, a heading that begins like it is just another column" 
   )
   expect result == CommandResult { stdout: expected }
 }
+
+test "a notice with a mistyped year doesn't excuse every later failure" with scenarios {
+  result = run_november(
+    subscribers: ["S-1,Amina,3000,ruiru,"],
+    tickets: ["T-1,ruiru,2026-11-03 10:00,2026-11-09 10:00"],
+    notices: ["M-1,ruiru,2026-10-03 01:00,2062-10-03 05:00,2026-09-20 09:00"],
+  )
+  expect result == refusal(1, "maintenance.csv, line 2: {too_long}")
+}
+
+const too_long = "the window is longer than 14 days, so correct it or list it as several notices"
+
+test "a window a minute over 14 days is refused, even if it's late and in another month"
+    with scenarios {
+  result = run_november(subscribers: ["S-1,Amina,3000,ruiru,"], tickets: five_hours, notices: [
+    "M-1,karen,2026-08-03 01:00,2026-08-17 01:01,2026-08-03 00:00",
+  ])
+  expect result == refusal(1, "maintenance.csv, line 2: {too_long}")
+}
+
+test "a window of exactly 14 days counts, and a ticket may be longer" with scenarios {
+  expected = """
+    S-1 Amina, KSh 3,000 a month
+      Timeline
+        2026-11-03 00:57 to 01:00                  3 min  too short    T-1
+        2026-11-03 01:00 to 2026-11-17 01:00  20,160 min  maintenance  T-1, M-1
+        2026-11-17 01:00 to 01:03                  3 min  too short    T-1
+      Tickets and notices
+        T-1  ruiru  2026-11-03 00:57 to 2026-11-17 01:03  20,166 min  main route
+        M-1  ruiru  2026-11-03 01:00 to 2026-11-17 01:00  20,160 min  announced
+      Credit
+        Old calculation         20,166 min  KSh   3,000
+        Announced maintenance  -20,160 min       -3,000
+        Outages under 5 min         -6 min            0
+        New calculation              0 min  KSh       0
+
+    Outage credits for November 2026, in KSh, ignoring outages under 5 min
+    Subscriber  Name     Fee  Old min  New min  Old credit  New credit  Difference
+    S-1         Amina  3,000   20,166        0       3,000           0      -3,000
+    Total                                            3,000           0      -3,000
+
+    """
+  result = run_dated(
+    "2026-11 --ignore-under 5",
+    subscribers: ["S-1,Amina,3000,ruiru,"],
+    tickets: ["T-1,ruiru,2026-11-03 00:57,2026-11-17 01:03"],
+    notices: ["M-1,ruiru,2026-11-03 01:00,2026-11-17 01:00,2026-10-20 09:00"],
+    header: undated_header,
+  )
+  expect result == CommandResult { stdout: expected }
+}
