@@ -325,7 +325,7 @@ proof fn cut_off_is_down(network: Network, events: Events, access: Access, minut
 }
 
 // Each way from the internet to one of the towers has a hop that's inside the window of a notice,
-// and that notice is an excuse. So it was given at least 48 hours ahead.
+// in its first 14 days, and that notice is an excuse. So it was given at least 48 hours ahead.
 spec fn was_warned(network: Network, events: Events, access: Access, minute: Int) -> Bool {
   nothing_failed = range_list(0, network.links.size()).map(_ => false)
   every chain: Chain {
@@ -335,6 +335,7 @@ spec fn was_warned(network: Network, events: Events, access: Access, minute: Int
           any window in events.windows {
             window.equipment == hop
               and window.span.start <= minute < window.span.end
+              and minute < window.span.start + 14 * 24 * 60
               and not is_no_excuse(events, window)
           }
         }
@@ -343,7 +344,8 @@ spec fn was_warned(network: Network, events: Events, access: Access, minute: Int
   }
 }
 
-// Nobody loses a minute's credit to maintenance unless they were told that they'd have no service.
+// Nobody loses a minute's credit to maintenance unless they were told that they'd have no service,
+// and no notice excuses more than 14 days.
 pub proof fn maintenance_takes_a_notice_on_every_path(
   recount: Recount,
   records: Records,
