@@ -25,9 +25,11 @@ In each minute, a subscriber's paths are those of the row of subscribers.csv tha
 11. Splitting a subscriber's row into two adjoining rows, otherwise alike, never changes either
     credit.
 12. `--ignore-under` never raises anyone's new minutes, and never changes their old credit.
+13. No notice excuses more than 14 days.
 
 ## Other rules
 - A maintenance window takes nothing down by itself. Only a ticket says that equipment was down.
+- Each row of maintenance.csv is a notice, with its own limit of 14 days, even if rows share an id.
 - A notice that was late, and whose equipment was already down too, is shown as late.
 - A minute belongs to the month that it falls in, so a ticket that crosses a month's end is shared
   between the two months. The new credit can therefore be higher than the old.

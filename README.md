@@ -76,6 +76,10 @@ in the order that their ids first do. Their *last row* is the latest that counts
 
 ## Announced maintenance
 
+A notice's window can be at most 14 days long. A longer one is refused, in any month and whether or not
+it would count. **List longer work as several notices.** Announce them all before the work begins,
+since one that's announced while its equipment is down may fail the second test below.
+
 A notice counts only if it passes both of these tests. Otherwise all of it excuses nothing.
 
 - It was announced at least 48 hours before its window starts. If not, it's shown as
@@ -163,6 +167,7 @@ src/events.stet):
 - A minute in service is down exactly when no path worked, unless it meets both conditions for
   `maintenance` in that section.
 - A minute is subtracted as maintenance only if notices given 48 hours ahead covered every path.
+- No notice excuses more than 14 days.
 - If every path has a failure that no notice excuses, the minute is down, whatever other notices there
   are. A notice that was late, or whose equipment was already down, excuses nothing.
 - Without `--ignore-under`, exactly the minutes that are down are credited. With it, exactly those in

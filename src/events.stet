@@ -2,11 +2,13 @@
 import ./clock { Minute, Span }
 
 const notice_period = 48 * 60
+pub const longest_window = 14 * 24 * 60
 
 pub data Ticket { id: Text, equipment: Size, span: Span }
 
 // A window takes nothing down by itself. It only excuses its equipment's tickets.
 pub data Window { id: Text, equipment: Size, span: Span, announced: Minute }
+  where span.end - span.start <= longest_window
 
 pub data Events { tickets: List<Ticket>, windows: List<Window> }
 

@@ -14,7 +14,8 @@ const hour = 60
 pub const month_end = 744 * hour
 
 // The minutes around the start and the end of January 1970. Nothing changes between two of them.
-// Their differences fall in every band of the stand-in scale, and some are only a few minutes.
+// Their differences fall in every band of the stand-in scale. Some are only a few minutes, and
+// the longest are exactly 14 days.
 const times = [
   -60 * hour,
   -48 * hour,
@@ -30,13 +31,15 @@ const times = [
   13 * hour,
   40 * hour,
   61 * hour,
+  397 * hour,
+  406 * hour,
   742 * hour,
   month_end - 3,
   month_end,
   747 * hour,
 ]
 
-pub type Slot = Int where 0 <= it < 18
+pub type Slot = Int where 0 <= it < 20
 
 pub data Event { site: Site, one: Slot, other: Slot }
 
@@ -57,6 +60,15 @@ pub data Notice { work: Event, lead: Lead }
 
 fn Notice.announced(self) -> Int { @work.start() - @lead.hours * hour }
 pub fn Notice.is_in_time(self) -> Bool { @lead.hours >= 48 }
+pub fn Notice.is_too_long(self) -> Bool { @work.end() - @work.start() > 14 * 24 * hour }
+
+fn Notice.in_parts(self) -> List<Notice> {
+  if not @is_too_long() { return [self] }
+  middle = (@work.one + @work.other) / 2
+  [@work.one, @work.other].flat_map(end => {
+    Notice { ..self, work: Event { ..@work, one: middle, other: end } }.in_parts()
+  })
+}
 
 // There are few fees, so that subscribers often share one. 5% of the odd ones needs rounding.
 pub table Plan | fee: Int {
@@ -86,6 +98,11 @@ pub data World {
   notices: List<Notice>,
   switches: List<Switch> = [],  // With none, the file has no columns for dates.
   ignore_under: Threshold? = none,
+}
+
+// Lists work that's too long for one notice as several, so that the files are accepted.
+pub fn World.corrected(self) -> World {
+  World { ..self, notices: @notices.flat_map(notice => notice.in_parts()) }
 }
 
 fn World.row_from(self, who: Who, name: Str, customer: Customer, start: Int) -> Row {

@@ -18,9 +18,20 @@ fn printed(world: World, options: Str) -> List<Text> {
   result.stdout.lines().map(line => line.words().list().join(" "))
 }
 
-fn check_against_model(world: World) {
+fn write_files(world: World) {
+  for file in records.File.all { write_file("in/{file.name}.csv", world.csv(file)) }
+}
+
+fn check_against_model(drawn: World) {
   scenarios.run(main.main, autostart: false, () => {
-    for file in records.File.all { write_file("in/{file.name}.csv", world.csv(file)) }
+    if drawn.notices.find_where(notice => notice.is_too_long()) is some(at) {
+      write_files(drawn)
+      reason = "the window is longer than 14 days, so correct it or list it as several notices"
+      expect run_command("in 1970-01") == refusal("maintenance.csv, line {at + 2}: {reason}")
+    }
+
+    world = drawn.corrected()
+    write_files(world)
     served = world.served()
     explained = served.filter(at => model_output.has_statement(world, at))
     comparison = model_output.comparison(world, served)
@@ -102,7 +113,7 @@ test "a notice is judged as the model judges it, by every ticket on its site" (
 // notice for each of the month's first periods.
 test "any mix of failures and notices on a subscriber's paths matches the model" (
   world: World,
-  periods: [[(Bool, Lead?); 4]; 11],
+  periods: [[(Bool, Lead?); 4]; 13],
 ) with scenarios {
   set_time_limit(120s)
   var tickets = List<Event>(), notices = List<Notice>()

@@ -2,7 +2,7 @@
 import csv
 import unicode
 import ./clock { Minute, Span }
-import ./events { Events, Ticket, Window }
+import ./events { Events, Ticket, Window, longest_window }
 import ./network { Access, Listing, Network }
 import ./subscribers { Subscriber, Term }
 
@@ -37,13 +37,7 @@ pub fn parse<E>(contents: fn(File) -> Text fails E) -> Records {
     span: row.span(),
   })
 
-  windows = rows(:maintenance, contents(:maintenance)).map(row => Window {
-    id: row.text("notice"),
-    equipment: row.equipment(row.text("equipment"), network),
-    span: row.span(),
-    announced: row.minute("announced"),
-  })
-
+  windows = rows(:maintenance, contents(:maintenance)).map(row => row.window(network))
   Records { network, subscribers, events: Events { tickets, windows } }
 }
 
@@ -235,6 +229,17 @@ fn Row.term(self, span: Span, network: Network) -> Term {
       backup_towers: @names("backup_towers").map(name => @equipment(name, network)),
     },
   }
+}
+
+fn Row.window(self, network: Network) -> Window {
+  id = @text("notice")
+  equipment = @equipment(@text("equipment"), network)
+  (span, announced) = (@span(), @minute("announced"))
+  if span.minutes() > longest_window {
+    fail @mistake("the window is longer than 14 days, so correct it or list it as several notices")
+  }
+
+  Window { id, equipment, span, announced }
 }
 
 fn Row.minute(self, column: Str) -> Minute {

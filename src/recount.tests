@@ -20,7 +20,8 @@ fn recounted(ignore_under: Threshold?, contents: fn(File) -> Text) -> List<Outco
   })
 }
 
-test "each subscriber's minutes, reasons and credits match the model's" (world: World) {
+test "each subscriber's minutes, reasons and credits match the model's" (drawn: World) {
+  world = drawn.corrected()
   outcomes = recounted(world.ignore_under, file => world.csv(file))
   expect outcomes.size == world.served().size
   for at, who in world.served() {
@@ -34,10 +35,11 @@ test "each subscriber's minutes, reasons and credits match the model's" (world: 
 }
 
 test "splitting a ticket at any minute leaves each new credit as it was" (
-  world: World,
+  drawn: World,
   ticket: Event,
   position: u16,
 ) {
+  world = drawn.corrected()
   cut = clock.text(ticket.start() + position % (ticket.end() - ticket.start() + 1))
   halves = "X,{ticket.site.name},{clock.text(ticket.start())},{cut}\n"
     + "Y,{ticket.site.name},{cut},{clock.text(ticket.end())}"
@@ -56,11 +58,12 @@ test "splitting a ticket at any minute leaves each new credit as it was" (
 }
 
 test "splitting a row at any minute leaves both credits as they were" (
-  world: World,
+  drawn: World,
   first: Switch,
   choice: u8,
   position: u16,
 ) {
+  world = drawn.corrected()
   dated = World { ..world, switches: world.switches + [first] }
   var lines = dated.csv(:subscribers).lines().map(line => line.split(',').map(cell => copy cell))
   at = 1 + Int(choice) % (lines.size - 1)
@@ -86,9 +89,10 @@ test "splitting a row at any minute leaves both credits as they were" (
 }
 
 test "ignoring short outages raises nobody's minutes, and leaves the old credits alone" (
-  world: World,
+  drawn: World,
   threshold: Threshold,
 ) {
+  world = drawn.corrected()
   ignoring = recounted(threshold, file => world.csv(file))
   for at, plain in recounted(none, file => world.csv(file)) {
     expect ignoring[at].account.new_minutes() <= plain.account.new_minutes()
