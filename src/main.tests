@@ -1100,3 +1100,24 @@ test "a window of exactly 14 days counts, and a ticket may be longer" with scena
   )
   expect result == CommandResult { stdout: expected }
 }
+
+test "ditto marks don't lose a ticket" with scenarios {
+  result = run_november(subscribers: ["S-1,Amina,3000,ruiru,"], tickets: [
+    "T-1,ruiru,2026-11-03 10:00,2026-11-03 10:05",
+    `",ruiru,2026-11-04 10:00,2026-11-08 10:00`,
+    `",ruiru,2026-11-09 10:00,2026-11-09 10:05`,
+  ])
+  expect result
+    == refusal(1, "tickets.csv, line 3: ticket has a line break in it, so look for a stray quote")
+}
+
+test "ditto marks don't lose a subscriber" with scenarios {
+  result = run_november(
+    subscribers: ["S-1,Amina,3000,ruiru,", `",Brian,3000,ruiru,`, `",Chege,3000,ruiru,`],
+    tickets: five_hours,
+  )
+  expect result == refusal(
+    1,
+    "subscribers.csv, line 3: subscriber has a line break in it, so look for a stray quote",
+  )
+}
