@@ -209,6 +209,34 @@ test "two stray quotes in the columns that are used never lose a row" (
   expect read_rows.size == 4
 }
 
+// A quote stands before a cell's text or after it, or in its place, as a ditto mark does.
+table quoted(text: Str, way: Int) -> Text {
+  _ | 0 => "\"{text}"
+  _ | 1 => "{text}\""
+  _ | 2 => "\""
+  _ | 3 => "\" "
+  _ | _ => " \""
+}
+
+test "wherever two quotes are in the columns that are used, each line is a row or it's refused" {
+  (file, line_end) = (each(File.all), each("\n", "\r\n", "\r"))
+  (first_way, second_way) = (each(0..5), each(0..5))
+  width = file.columns.words().count()
+  for first in width..2 * width {
+    for second in first + 1..5 * width {
+      var lines = grid(file, 0)
+      for (at, way) in [(first, first_way), (second, second_way)] {
+        edit cell = lines[at / width][at % width]
+        cell = quoted(cell, way)
+      }
+
+      text = lines.map(cells => cells.join(",")).join(line_end)
+      read_rows = rows(file, text) catch Mistake(_) { continue }
+      expect (text, read_rows.size) == (text, 4)
+    }
+  }
+}
+
 fn second_row_with(file: File, column: Int, quoted: Str) -> Row {
   var lines = grid(file, 0)
   lines[2][column] = "\"{quoted}\""
@@ -221,6 +249,18 @@ test "a line break is refused inside any cell that's used, and trimmed from its 
     message = "{column} has a line break in it, so look for a stray quote"
     expect second_row_with(file, at, "a{line_break}b") fails Mistake { file, line: 3, message }
     expect second_row_with(file, at, " {line_break}a b{line_break}").cell(column) == "a b"
+  }
+}
+
+test "a cell that's used can't have both a comma and a line break, even at its edge" {
+  (file, line_break) = (each(File.all), each("\n", "\r\n", "\r"))
+  for at, column in file.columns.words() {
+    message = "{column} has a line break in it, so look for a stray quote"
+    for text in ["a,b{line_break}", " {line_break}a,b", ",{line_break} "] {
+      expect second_row_with(file, at, text) fails Mistake { file, line: 3, message }
+    }
+
+    expect second_row_with(file, at, "a, b").cell(column) == "a, b"
   }
 }
 
