@@ -26,6 +26,7 @@ In each minute, a subscriber's paths are those of the row of subscribers.csv tha
     credit.
 12. `--ignore-under` never raises anyone's new minutes, and never changes their old credit.
 13. No notice excuses more than 14 days.
+14. No row is lost to stray quotes in a column that the command reads.
 
 ## Other rules
 - A maintenance window takes nothing down by itself. Only a ticket says that equipment was down.
@@ -44,8 +45,8 @@ In each minute, a subscriber's paths are those of the row of subscribers.csv tha
 - Names and ids have to match exactly, including their case.
 - Main uplinks have to lead to the internet. A backup is taken to work at once, and in the direction
   that's listed.
-- The line breaks that a cell is refused for are LF and CR, since only those can end a row. Like
-  spaces, they're trimmed from its ends first. The message gives the line where the row begins.
+- The line breaks that a cell is refused for are LF and CR, since only those can end a row. In a cell
+  with no comma, they're trimmed from its ends, like spaces. The message gives the line where the row begins.
 - One wrong row, even from another month, stops the run before any credit is printed.
 - The network is taken to be the same all month.
 - A subscriber with no timeline line and no old minutes appears only in the comparison, unless

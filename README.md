@@ -127,9 +127,10 @@ The folder has four CSV files in UTF-8, like those in sample/. Other columns are
   with `serviceend` is refused, such as `service_ends` or `Service-End Date`. The same goes for
   `service_start`. That's the limit of the check: dates under any other heading, such as `End date` or
   `sevice_end`, are ignored like any other column, with no warning.
-- A line break between other characters is refused in these columns, since two stray `"` would
-  otherwise join the rows between them. Other columns may have line breaks, as ticket notes do, so
-  stray quotes there can't be noticed, and the rows between them are lost.
+- In these columns, a cell is refused if it has a line break between other characters, or has both a
+  comma and a line break, even at its edge. Two stray `"`, such as ditto marks, would otherwise join
+  the rows between them. Other columns may have line breaks, as ticket notes do, so stray quotes there
+  can't be noticed, and the rows between them are lost.
 - A ticket of any length is taken as written, so watch for a mistyped year. An end typed as 2062 for
   2026 credits the whole fee every month.
 - Fees and credits are whole shillings. Half a shilling rounds up.

@@ -126,7 +126,10 @@ fn rows(file: File, text: Str) -> List<Row> {
       })
 
       row = Row { file, line: reader.line, cells }
-      row.refuse_line_breaks()
+      for column, position in positions {
+        if position is some(at) and joins_rows(reader.row[at]) { fail row.stray_quote(column) }
+      }
+
       all.push(row)
     }
   } catch csv.ParseError(e) {
@@ -135,6 +138,14 @@ fn rows(file: File, text: Str) -> List<Row> {
 
   all
 }
+
+// Two stray quotes make one cell of all the rows between them, and that's still valid CSV. In the
+// first or last column, its line break may be at the edge, but it then has a row's commas.
+fn joins_rows(untrimmed: Str) -> Bool {
+  has_line_break(untrimmed) and (untrimmed.has(',') or has_line_break(unicode.trim(untrimmed)))
+}
+
+fn has_line_break(text: Str) -> Bool { text.has('\n') or text.has('\r') }
 
 fn column_positions(file: File, headings: [Text], line: Int) -> List<Size?> {
   names = headings.map(heading => as_seen(heading).lower_ascii())
@@ -176,13 +187,9 @@ fn Row.mistake(self, message: Str) -> Mistake { Mistake { file: @file, line: @li
 
 fn Row.listed_twice(self, id: Str) -> Mistake { @mistake("\"{id}\" is listed twice") }
 
-// Two stray quotes make one cell of all the rows between them, and that's still valid CSV.
-fn Row.refuse_line_breaks(self) {
-  for at, column in @file.columns.words() {
-    if @cells[at].has('\n') or @cells[at].has('\r') {
-      fail @mistake("{column} has a line break in it, so look for a stray quote")
-    }
-  }
+fn Row.stray_quote(self, column: Size) -> Mistake {
+  names = @file.columns.words().list()
+  @mistake("{names[column]} has a line break in it, so look for a stray quote")
 }
 
 fn Row.cell(self, column: Str) -> Str {

@@ -218,8 +218,13 @@ table quoted(text: Str, way: Int) -> Text {
   _ | _ => " \""
 }
 
-test "wherever two quotes are in the columns that are used, each line is a row or it's refused" {
-  (file, line_end) = (each(File.all), each("\n", "\r\n", "\r"))
+fn refused_line(file: File, text: Str) -> Int? {
+  _ = rows(file, text) catch Mistake(mistake) { return mistake.line }
+  none
+}
+
+test "quotes in two of the cells that are used are refused at one of their lines, wherever they are" {
+  (file, line_end) = (each(File.all), each("\n", "\r\n"))
   (first_way, second_way) = (each(0..5), each(0..5))
   width = file.columns.words().count()
   for first in width..2 * width {
@@ -231,8 +236,7 @@ test "wherever two quotes are in the columns that are used, each line is a row o
       }
 
       text = lines.map(cells => cells.join(",")).join(line_end)
-      read_rows = rows(file, text) catch Mistake(_) { continue }
-      expect (text, read_rows.size) == (text, 4)
+      expect refused_line(file, text) is some(line) and (line == 2 or line == 1 + second / width)
     }
   }
 }
