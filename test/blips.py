@@ -1,0 +1,93 @@
+#!/usr/bin/env python3
+"""Checks that a month with many blips is counted rightly, and in seconds.
+
+The limit is ten seconds of the program's processor time, which leaves out its Python module's. It's
+raised on a machine that's slow to read the same files for December, when nothing failed.
+"""
+
+import os
+import resource
+import subprocess
+from collections import defaultdict
+from datetime import datetime, timedelta
+from functools import cache
+from pathlib import Path
+
+TOWERS, SUBSCRIBERS = 900, 50_000
+SUMMARY, LOOKUP = "--summary --ignore-under 5", "--subscriber S7"
+
+
+@cache
+def stamp(minute):
+    return f"{datetime(2026, 11, 1) + timedelta(minutes=minute):%Y-%m-%d %H:%M}"
+
+
+def write(name, header, rows):
+    Path(f"{name}.csv").write_text("\n".join([header, *rows]) + "\n")
+
+
+def run(month, options):
+    """Returns the program's processor time and its output."""
+    before = resource.getrusage(resource.RUSAGE_CHILDREN).ru_utime
+    output = subprocess.check_output([os.environ["PROGRAM"], ".", month, *options.split()], text=True)
+    return resource.getrusage(resource.RUSAGE_CHILDREN).ru_utime - before, output
+
+
+def write_network(has_routers, backup_of):
+    """Returns what each subscriber connects to."""
+    towers = [f"t{n},core,{backup_of(n)}" for n in range(TOWERS)]
+    routers = [f"r{n},t{n % TOWERS}," for n in range(SUBSCRIBERS) if has_routers]
+    write("network", "equipment,uplink,backup_uplinks", ["core,internet,", "core2,internet,", *towers, *routers])
+    return [f"r{n}" if has_routers else f"t{n % TOWERS}" for n in range(SUBSCRIBERS)]
+
+
+def write_tickets(blips):
+    write("tickets", "ticket,equipment,start,end",
+          (f"T{n},{name},{stamp(start)},{stamp(start + 3)}" for n, (name, start) in enumerate(blips)))
+
+
+def write_even_month(has_routers, backup):
+    """Returns the starts of each subscriber's blips."""
+    ends = write_network(has_routers, lambda _: backup)
+    write("subscribers", "subscriber,name,monthly_fee,tower,backup_towers",
+          (f"S{n},Name,3000,{end}," for n, end in enumerate(ends)))
+    write("maintenance", "notice,equipment,start,end,announced", [])
+    count, spread = (100_000, SUBSCRIBERS) if has_routers else (324_000, TOWERS)
+    blips = [(ends[n % spread], n * 7919 % 43_190) for n in range(count)]
+    write_tickets(blips)
+    starts = defaultdict(list)
+    for name, start in blips:
+        starts[name].append(start)
+    return [starts[end] for end in ends]
+
+
+def old_and_new_minutes(starts, ignore_under):
+    down = {start + n for start in starts for n in range(3)}
+    runs = [range(first, first + ignore_under) for first in down]
+    return 3 * len(starts), len({minute for each in runs if down.issuperset(each) for minute in each})
+
+
+def printed_minutes(output):
+    rows = (line.replace(",", "").split() for line in output.split("Difference\n")[1].splitlines()[:-1])
+    return {int(row[0][1:]): (int(row[3]), int(row[4])) for row in rows}
+
+
+def run_in_time(title, options):
+    seconds, output = run("2026-11", options)
+    print(f"{title}, with {options or 'every statement'}: {seconds:.1f} s, of {LIMIT:.1f}", flush=True)
+    assert seconds < LIMIT
+    return output
+
+
+write_even_month(has_routers=True, backup="")
+LIMIT = max(10, 25 * run("2026-12", SUMMARY)[0])
+
+for has_routers in [True, False]:
+    for backup in ["", "core2"]:
+        title = f"Blips on {'routers' if has_routers else 'towers'}, backed up by {backup or 'nothing'}"
+        starts = write_even_month(has_routers, backup)
+        summary = printed_minutes(run_in_time(title, SUMMARY))
+        assert len(summary) == SUBSCRIBERS
+        for n in range(0, SUBSCRIBERS, 97):
+            assert summary[n] == old_and_new_minutes(starts[n], 5), (title, n)
+        assert printed_minutes(run_in_time(title, LOOKUP)) == {7: old_and_new_minutes(starts[7], 1)}, title
