@@ -44,7 +44,7 @@ def expect_success(copy, *command):
 def expect_caught(*edits):
     print(edits[-1][1], flush=True)
     with edited(*edits) as copy:
-        result = run(copy, "stet", "test")
+        result = run(copy, "stet", "test", "src/legacy.tests")
         assert result.returncode != 0 and re.search(r"legacy\.tests:\d+: failed", result.stdout), result.stdout
 
 
