@@ -1,11 +1,13 @@
 #!/usr/bin/env python3
-"""Checks that a month with many blips is counted rightly, and in seconds.
+"""Checks that a month with many blips takes seconds, whatever its shape. The evenly spread months have
+their minutes checked too.
 
 The limit is ten seconds of the program's processor time, which leaves out its Python module's. It's
 raised on a machine that's slow to read the same files for December, when nothing failed.
 """
 
 import os
+import random
 import resource
 import subprocess
 from collections import defaultdict
@@ -61,6 +63,25 @@ def write_even_month(has_routers, backup):
     return [starts[end] for end in ends]
 
 
+def write_drawn_month(rng, has_routers, backup_of):
+    """Blips fall on any equipment. Some are announced, and some subscribers move or have a backup."""
+    ends = write_network(has_routers, backup_of)
+    rows = []
+    for n, end in enumerate(ends):
+        moved = stamp(rng.randrange(43_200))
+        terms = rng.choices([
+            [f"{end},,,"], [f"{end},t{(n + 1) % TOWERS},,"], [f"{end},,,{moved}", f"{rng.choice(ends)},,{moved},"],
+        ], weights=[8, 1, 1])[0]
+        rows += (f"S{n},Name,3000,{term}" for term in terms)
+    write("subscribers", "subscriber,name,monthly_fee,tower,backup_towers,service_start,service_end", rows)
+
+    equipment = ["core", "core2", *(f"t{n}" for n in range(TOWERS)), *(ends if has_routers else [])]
+    blips = [(name, rng.randrange(43_200)) for name in rng.choices(equipment, k=150_000)]
+    write_tickets(blips)
+    write("maintenance", "notice,equipment,start,end,announced",
+          (f"M,{name},{stamp(start)},{stamp(start + 2)},{stamp(-9999)}" for name, start in blips[::10]))
+
+
 def old_and_new_minutes(starts, ignore_under):
     down = {start + n for start in starts for n in range(3)}
     runs = [range(first, first + ignore_under) for first in down]
@@ -91,3 +112,13 @@ for has_routers in [True, False]:
         for n in range(0, SUBSCRIBERS, 97):
             assert summary[n] == old_and_new_minutes(starts[n], 5), (title, n)
         assert printed_minutes(run_in_time(title, LOOKUP)) == {7: old_and_new_minutes(starts[7], 1)}, title
+
+rng = random.Random(1)
+for has_routers, backups, backup_of, options in [
+    (True, "a second core", lambda _: "core2", ""),
+    (True, "one other tower", lambda n: f"t{n ^ 1}", SUMMARY),
+    (True, "a ring of towers", lambda n: f"t{(n + 1) % TOWERS}", SUMMARY),
+    (False, "drawn towers", lambda _: f"core2;t{rng.randrange(TOWERS)};t{rng.randrange(TOWERS)}", SUMMARY),
+]:
+    write_drawn_month(rng, has_routers, backup_of)
+    run_in_time(f"Drawn blips {'with' if has_routers else 'without'} routers, backed up by {backups}", options)
