@@ -1,5 +1,6 @@
 // Outage tickets and maintenance windows, and what they say about any one minute.
 import ./clock { Minute, Span }
+import ./mask { Mask, Offset, flags_at }
 
 const notice_period = 48 * 60
 pub const longest_window = 14 * 24 * 60
@@ -97,29 +98,34 @@ pub spec fn Excerpt.is_true_to(self, events: Events, minute: Int) -> Bool {
   }
 }
 
-pub data Failures { all: List<Bool>, unplanned: List<Bool>, planned_work: List<Bool> }
+// These have a mask for each piece of equipment.
+pub data Failures { all: List<Mask>, unplanned: List<Mask>, planned_work: List<Mask> }
 
-pub fn Excerpt.failures_at(self, count: Size, minute: Minute) -> Failures {
-  claim result.all == range_list(0, count).map(equipment => @has_failed(equipment, minute))
-  claim result.unplanned == range_list(0, count).map(equipment => {
-    @has_failed(equipment, minute) and not @is_excused(equipment, minute)
-  })
-
-  claim result.planned_work == range_list(0, count).map(equipment => @is_excused(equipment, minute))
-
-  var all = List.filled(count, false)
-  for ticket in @tickets {
-    if ticket.span.has(minute) { all[ticket.equipment] = true }
-  }
-
-  var unplanned = all, planned = List.filled(count, false)
-  for notice in @notices {
-    if notice.standing == :counts and notice.window.span.has(minute) {
-      unplanned[notice.window.equipment] = false
-      planned[notice.window.equipment] = true
+// Covers the block that begins at `first`.
+pub fn Excerpt.failures_from(self, count: Size, first: Minute) -> Failures {
+  claim result.all.size == result.unplanned.size == result.planned_work.size == count
+  claim every offset: Offset {
+    every equipment in 0..count {
+      result.all[equipment].has(offset) == @has_failed(equipment, first + offset)
+        and result.planned_work[equipment].has(offset) == @is_excused(equipment, first + offset)
+        and result.unplanned[equipment].has(offset)
+          == (@has_failed(equipment, first + offset) and not @is_excused(equipment, first + offset))
     }
   }
 
+  var all = List.filled(count, Mask.empty()), planned = List.filled(count, Mask.empty())
+  for ticket in @tickets {
+    all[ticket.equipment] = all[ticket.equipment].union(Mask.of(ticket.span, first))
+  }
+
+  for notice in @notices {
+    Window { equipment, span, .. } = notice.window
+    if notice.standing == :counts {
+      planned[equipment] = planned[equipment].union(Mask.of(span, first))
+    }
+  }
+
+  unplanned = List.filled_by(count, equipment => all[equipment].without(planned[equipment]))
   Failures { all, unplanned, planned_work: planned }
 }
 

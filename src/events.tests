@@ -12,15 +12,22 @@ fn sample(announced: Minute = -two_days, tickets: [Ticket] = [ticket(10, 30)]) -
 
 fn Events.current(self) -> Excerpt { @during(Span { start: 0, end: 100 }) }
 
+fn flags(masks: [Mask], offset: Offset) -> List<Bool> { masks.map(each => each.has(offset)) }
+
 test "a ticket covers its first minute, and not its last" {
-  expect sample().current().failures_at(2, each(10, 29)).all == [false, true]
-  expect sample().current().failures_at(2, each(9, 30)).all == [false, false]
+  failed = sample().current().failures_from(2, 0).all
+  expect flags(failed, each(10, 29)) == [false, true]
+  expect flags(failed, each(9, 30)) == [false, false]
+}
+
+fn unplanned(announced: Minute, minute: Offset) -> List<Bool> {
+  flags(sample(announced).current().failures_from(2, 0).unplanned, minute)
 }
 
 test "a window excuses a failure only if it was announced 48 hours before it began" {
-  expect sample(20 - two_days).current().failures_at(2, 25).unplanned == [false, false]
-  expect sample(21 - two_days).current().failures_at(2, 25).unplanned == [false, true]
-  expect sample(20 - two_days).current().failures_at(2, 19).unplanned == [false, true]
+  expect unplanned(20 - two_days, 25) == [false, false]
+  expect unplanned(21 - two_days, 25) == [false, true]
+  expect unplanned(20 - two_days, 19) == [false, true]
 }
 
 fn standing_after(tickets: [Ticket]) -> Standing {

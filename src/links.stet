@@ -2,6 +2,8 @@
 // its number, and the links may form rings.
 part proofs/links
 
+import ./mask { Mask, Offset, flags_at }
+
 pub const internet = 0
 
 // `feeds[e]` lists the equipment that has e as an uplink.
@@ -29,37 +31,41 @@ pub spec fn has_working_path(links: Links, is_failed: [Bool], end: Int) -> Bool 
   any chain: Chain { is_working_path(links, is_failed, chain.hops, end) }
 }
 
-// Returns a flag for each piece of equipment.
-pub fn Links.connected(self, is_failed: [Bool]) -> List<Bool> {
-  require is_failed.size == @size()
+// Returns the minutes of a block in which each piece of equipment reaches the internet.
+pub fn Links.connected(self, failed: [Mask]) -> List<Mask> {
+  require failed.size == @size()
   claim result.size == @size()
-  claim every end in 0..@size() { result[end] == has_working_path(self, is_failed, end) }
-
-  var is_connected = List.filled(@size(), false), found = List<Size>(), done = 0
-  if not is_failed[internet] {
-    proof path_begins(self, is_failed)
-    is_connected[internet] = true
-    found.push(internet)
+  claim every offset: Offset {
+    every end in 0..@size() {
+      result[end].has(offset) == has_working_path(self, flags_at(failed, offset), end)
+    }
   }
 
+  // Equipment is found again whenever it gains a minute, as it may by each of its uplinks.
+  var connected = List.filled(@size(), Mask.empty()), found: List<Size> = [internet], done = 0
+  connected[internet] = Mask.full().without(failed[internet])
+  proof paths_begin(self, failed)
   while done < found.size {
-    // All that's found has a path, and the first `done` of them have passed their service on.
-    invariant is_search(self, is_failed, is_connected, found, done)
+    // Each minute that's marked has a path, and is passed on, or will be from `done` on.
+    invariant is_search(self, failed, connected, found, done)
 
     uplink = found[done]
+    served = connected[uplink]
     for at, fed in @feeds[uplink] {
-      invariant is_search(self, is_failed, is_connected, found, done)
-      invariant passes_on(@feeds[uplink][..at], is_failed, is_connected)
+      invariant is_search(self, failed, connected, found, done)
+      invariant found[done] == uplink and done < found.size and connected[uplink] == served
+      invariant passes_on(served, @feeds[uplink][..at], failed, connected)
 
-      if is_failed[fed] or is_connected[fed] { continue }
-      proof path_grows(self, is_failed, uplink, fed)
-      is_connected[fed] = true
+      gained = served.without(failed[fed]).without(connected[fed])
+      if gained.is_empty() { continue }
+      proof paths_grow(self, failed, uplink, fed, gained)
+      connected[fed] = connected[fed].union(gained)
       found.push(fed)
     }
 
     done += 1
   }
 
-  proof every_path_is_found(self, is_failed, is_connected)
-  is_connected
+  proof every_path_is_found(self, failed, connected)
+  connected
 }

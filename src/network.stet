@@ -1,6 +1,7 @@
 // The provider's towers and backbone, by name. Each has one main uplink and may have backups.
 import graph
 import ./links { Links, internet }
+import ./mask { Mask }
 
 const internet_name = "internet"
 
@@ -114,9 +115,9 @@ pub fn Network.new(listings: [Listing]) -> Network {
 
   // Otherwise its subscribers would be credited for a whole month in which nothing failed.
   main_links = Links { feeds: main_feeds }
-  is_connected = main_links.connected(List.filled(numbers.size, false))
+  connected = main_links.connected(List.filled(numbers.size, Mask.empty()))
   for at, listing in listings {
-    if is_connected[at + 1] { continue }
+    if not connected[at + 1].is_empty() { continue }
     message = "the main uplinks from \"{listing.name}\" lead in a circle, and not to the internet"
     fail Mistake { listing: at, message }
   }

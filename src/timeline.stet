@@ -5,6 +5,7 @@ import ./blips
 import ./clock { Minute, Span }
 import ./events { Events, Excerpt, failures, planned_work, unplanned_failures }
 import ./links { Links, has_working_path }
+import ./mask { Mask, Offset, block_size, flags_at }
 import ./network { Access, Network }
 
 // Only the minutes that are `down` can earn credit.
@@ -121,8 +122,8 @@ pub spec fn describes(
     and describes(stretches[..stretches.size - 1], network, events, access, start, last.span.start)
 }
 
-// Returns a timeline for each access. The network is searched only when something changes, and one
-// search serves every subscriber.
+// Returns a timeline for each access. One search of the network serves every subscriber for a block
+// of minutes, and then until something changes. So a month takes at most 698, however busy it is.
 pub fn timelines(
   network: Network,
   events: Events,
@@ -142,29 +143,35 @@ pub fn timelines(
       describes(all[at].stretches, network, events, access, month.start, now)
     }
 
-    span = Span { start: now, end: current.next_change(now, month.end) }
-    reach = Reach.at(network, current, now)
+    last = min(now + block_size, month.end) - 1
+    span = Span { start: now, end: current.next_change(last, month.end) }
+    reach = Reach.from(network, current, now)
     for at, access in accesses {
       invariant every other in 0..accesses.size {
         end = if other < at { span.end } else { now }
         describes(all[other].stretches, network, events, accesses[other], month.start, end)
       }
 
-      service = reach.service(access)
-      prove service == service_at(network, events, access, now)
-      prove every minute in now..span.end {
-        service_at(network, events, access, minute) == service
-      } by {
-        same_service(network, access, events, minute, events, now)
-      }
-
-      all[at].add(Stretch { span, service })
+      all[at].add_block(reach.services(access), span)
     }
 
     now = span.end
   }
 
   all
+}
+
+// The block begins with the span. If the span is longer, the block's last minute stands for the
+// rest.
+fn Timeline.add_block(edit self, services: Services, span: Span) {
+  var start = span.start
+  while start < span.end {
+    offset = start - span.start
+    next = services.next_change(offset)
+    end = if next == block_size { span.end } else { min(span.start + next, span.end) }
+    @add(Stretch { span: Span { start, end }, service: services.at(offset) })
+    start = end
+  }
 }
 
 spec fn joined(stretches: [Stretch], next: Stretch) -> [Stretch] {
@@ -190,35 +197,16 @@ fn Timeline.add(edit self, next: Stretch) {
   }
 }
 
-// For each piece of equipment, whether it reaches the internet in one minute.
+// For each piece of equipment, the minutes of a block in which it reaches the internet.
 data Reach {
-  by_main_links: List<Bool>,
-  by_any_links: List<Bool>,
-  but_for_maintenance: List<Bool>,
-  by_notices_alone: List<Bool>,
+  by_main_links: List<Mask>,
+  by_any_links: List<Mask>,
+  but_for_maintenance: List<Mask>,
+  by_notices_alone: List<Mask>,
 }
 
-spec fn is_reach(is_reached: [Bool], links: Links, is_failed: [Bool]) -> Bool {
-  is_reached.size == is_failed.size
-    and every end, flag in is_reached { flag == has_working_path(links, is_failed, end) }
-}
-
-fn Reach.at(network: Network, current: Excerpt, minute: Minute) -> Reach {
-  claim every events: Events {
-    if current.is_true_to(events, minute) {
-      count = network.links.size()
-      is_reach(result.by_main_links, network.main_links, failures(events, count, minute))
-        and is_reach(result.by_any_links, network.links, failures(events, count, minute))
-        and is_reach(
-          result.but_for_maintenance,
-          network.links,
-          unplanned_failures(events, count, minute),
-        )
-        and is_reach(result.by_notices_alone, network.links, planned_work(events, count, minute))
-    }
-  }
-
-  failed = current.failures_at(network.links.size(), minute)
+fn Reach.from(network: Network, current: Excerpt, first: Minute) -> Reach {
+  failed = current.failures_from(network.links.size(), first)
   by_any_links = network.links.connected(failed.all)
   Reach {
     by_main_links: network.main_links.connected(failed.all),
@@ -233,16 +221,37 @@ fn Reach.at(network: Network, current: Excerpt, minute: Minute) -> Reach {
   }
 }
 
-fn Reach.service(self, access: Access) -> Service {
-  if has_tower(@by_any_links, access) {
-    if @by_main_links[access.tower] { :main_route } else { :backup }
-  } else if has_tower(@but_for_maintenance, access) and not has_tower(@by_notices_alone, access) {
+fn Reach.services(self, access: Access) -> Services {
+  Services {
+    connected: any_tower(@by_any_links, access),
+    on_main_route: @by_main_links[access.tower],
+    excused: any_tower(@but_for_maintenance, access).without(any_tower(@by_notices_alone, access)),
+  }
+}
+
+fn any_tower(reached: [Mask], access: Access) -> Mask {
+  var minutes = reached[access.tower]
+  for tower in access.backup_towers { minutes = minutes.union(reached[tower]) }
+  minutes
+}
+
+// What one subscriber had in the minutes of a block.
+data Services { connected: Mask, on_main_route: Mask, excused: Mask }
+
+fn Services.at(self, offset: Offset) -> Service {
+  if @connected.has(offset) {
+    if @on_main_route.has(offset) { :main_route } else { :backup }
+  } else if @excused.has(offset) {
     :maintenance
   } else {
     :down
   }
 }
 
-fn has_tower(is_reached: [Bool], access: Access) -> Bool {
-  is_reached[access.tower] or access.backup_towers.any(tower => is_reached[tower])
+// Returns the first offset after `from` whose service may differ, or else the block's size.
+fn Services.next_change(self, from: Offset) -> Int {
+  min(
+    @connected.next_change(from),
+    min(@on_main_route.next_change(from), @excused.next_change(from)),
+  )
 }

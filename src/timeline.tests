@@ -66,6 +66,13 @@ test "only minutes of the month count" {
   expect interruptions(access(:hill), tickets) == "down 0..5, down 95..100"
 }
 
+test "an outage is the same wherever it falls among the blocks that are searched" {
+  (start, end) = (each(0, 1, 62, 63, 64, 65), each(66, 99, 100))
+  expect interruptions(access(:hill), [ticket(:hill, start, end)]) == "down {start}..{end}"
+  expect interruptions(access(:hill), [ticket(:hill, start - 9, start + 1)])
+    == "down {max(start - 9, 0)}..{start + 1}"
+}
+
 test "a tally has only the minutes inside its span" {
   tickets = [ticket(:fibre, 10, 40), ticket(:lake, 30, 60)]
   events = Events { tickets, windows: [window(:lake, 45, 60)] }

@@ -1,29 +1,42 @@
 part of links
 
-// Each of `feeds` that works is marked as connected.
-spec fn passes_on(feeds: [Size], is_failed: [Bool], is_connected: [Bool]) -> Bool {
+// Each of `feeds` is marked as connected in those of the `served` minutes in which it works.
+spec fn passes_on(served: Mask, feeds: [Size], failed: [Mask], connected: [Mask]) -> Bool {
   every fed in feeds {
-    fed < is_failed.size and fed < is_connected.size and (is_failed[fed] or is_connected[fed])
+    fed < failed.size and fed < connected.size and every offset: Offset {
+      if served.has(offset) { failed[fed].has(offset) or connected[fed].has(offset) }
+    }
   }
 }
 
-// A search that has followed the links from the first `done` pieces of equipment that it found.
+// The internet is marked whenever it works.
+spec fn has_begun(links: Links, failed: [Mask], connected: [Mask]) -> Bool {
+  connected.size == links.feeds.size == failed.size and failed.size > 0 and every offset: Offset {
+    failed[internet].has(offset) or connected[internet].has(offset)
+  }
+}
+
+// A search that has still to follow the links from what it has found, after the first `done`.
 spec fn is_search(
   links: Links,
-  is_failed: [Bool],
-  is_connected: [Bool],
+  failed: [Mask],
+  connected: [Mask],
   found: [Size],
   done: Int,
 ) -> Bool {
-  is_connected.size == links.feeds.size == is_failed.size
-    and is_failed.size > 0
+  has_begun(links, failed, connected)
     and 0 <= done <= found.size
-    and (is_failed[internet] or is_connected[internet])
-    and every each in found { each < is_connected.size and is_connected[each] }
-    and every each in 0..is_connected.size {
-      if is_connected[each] { found.has(each) and has_working_path(links, is_failed, each) }
+    and every each in found { each < connected.size }
+    and every each in 0..connected.size {
+      every offset: Offset {
+        if connected[each].has(offset) { has_working_path(links, flags_at(failed, offset), each) }
+      }
     }
-    and every at in 0..done { passes_on(links.feeds[found[at]], is_failed, is_connected) }
+    and every each in 0..connected.size {
+      connected[each] == Mask.empty()
+        or found[done..].has(each)
+        or passes_on(connected[each], links.feeds[each], failed, connected)
+    }
 }
 
 proof fn is_witness(links: Links, is_failed: [Bool], chain: Chain, end: Int) {
@@ -36,6 +49,33 @@ proof fn path_begins(links: Links, is_failed: [Bool]) {
   claim has_working_path(links, is_failed, internet)
 
   is_witness(links, is_failed, Chain { hops: [internet] }, internet)
+}
+
+proof fn paths_begin(links: Links, failed: [Mask]) {
+  require failed.size == links.feeds.size, failed.size > 0
+  claim every offset: Offset {
+    if not failed[internet].has(offset) {
+      has_working_path(links, flags_at(failed, offset), internet)
+    }
+  } by {
+    path_begins(links, flags_at(failed, offset))
+  }
+}
+
+proof fn paths_grow(links: Links, failed: [Mask], uplink: Size, fed: Size, gained: Mask) {
+  require failed.size == links.feeds.size, uplink < failed.size, fed < failed.size
+  require links.feeds[uplink].has(fed)
+  require every offset: Offset {
+    if gained.has(offset) {
+      has_working_path(links, flags_at(failed, offset), uplink) and not failed[fed].has(offset)
+    }
+  }
+
+  claim every offset: Offset {
+    if gained.has(offset) { has_working_path(links, flags_at(failed, offset), fed) }
+  } by {
+    path_grows(links, flags_at(failed, offset), uplink, fed)
+  }
 }
 
 proof fn path_grows(links: Links, is_failed: [Bool], uplink: Size, fed: Size) {
@@ -54,43 +94,48 @@ proof fn path_grows(links: Links, is_failed: [Bool], uplink: Size, fed: Size) {
 }
 
 // The marks include the internet, and no working link leads out of them.
-spec fn is_closed(links: Links, is_failed: [Bool], is_connected: [Bool]) -> Bool {
-  is_connected.size == links.feeds.size == is_failed.size
-    and is_failed.size > 0
-    and (is_failed[internet] or is_connected[internet])
-    and every each in 0..is_connected.size {
-      if is_connected[each] { passes_on(links.feeds[each], is_failed, is_connected) }
-    }
+spec fn is_closed(links: Links, failed: [Mask], connected: [Mask]) -> Bool {
+  has_begun(links, failed, connected) and every each in 0..connected.size {
+    connected[each] == Mask.empty()
+      or passes_on(connected[each], links.feeds[each], failed, connected)
+  }
 }
 
 proof fn hop_is_found(
   links: Links,
-  is_failed: [Bool],
-  is_connected: [Bool],
+  failed: [Mask],
+  connected: [Mask],
+  offset: Offset,
   hops: [Int],
   end: Int,
   at: Int,
 ) {
-  require is_closed(links, is_failed, is_connected), is_working_path(links, is_failed, hops, end)
-  require 0 <= at < hops.size
-  claim is_connected[hops[at]]
+  require is_closed(links, failed, connected)
+  require is_working_path(links, flags_at(failed, offset), hops, end), 0 <= at < hops.size
+  claim connected[hops[at]].has(offset)
 
   if at > 0 {
-    hop_is_found(links, is_failed, is_connected, hops, end, at - 1)
+    hop_is_found(links, failed, connected, offset, hops, end, at - 1)
   }
 }
 
-proof fn every_path_is_found(links: Links, is_failed: [Bool], is_connected: [Bool]) {
-  require is_closed(links, is_failed, is_connected)
-  claim every end in 0..is_connected.size {
-    if has_working_path(links, is_failed, end) { is_connected[end] }
+proof fn every_path_is_found(links: Links, failed: [Mask], connected: [Mask]) {
+  require is_closed(links, failed, connected)
+  claim every offset: Offset {
+    every end in 0..connected.size {
+      if has_working_path(links, flags_at(failed, offset), end) { connected[end].has(offset) }
+    }
   }
 
-  prove every end in 0..is_connected.size {
-    every chain: Chain {
-      if is_working_path(links, is_failed, chain.hops, end) { is_connected[end] }
+  prove every offset: Offset {
+    every end in 0..connected.size {
+      every chain: Chain {
+        if is_working_path(links, flags_at(failed, offset), chain.hops, end) {
+          connected[end].has(offset)
+        }
+      }
     }
   } by {
-    hop_is_found(links, is_failed, is_connected, chain.hops, end, chain.hops.size - 1)
+    hop_is_found(links, failed, connected, offset, chain.hops, end, chain.hops.size - 1)
   }
 }
