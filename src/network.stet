@@ -177,26 +177,25 @@ pub spec fn Network.is_on_main_route(self, tower: Int, equipment: Int) -> Bool {
     and any walk: Walk { walk.count >= 0 and @above(tower, walk.count) == equipment }
 }
 
-// Flags the tower and each main uplink between it and the internet.
-pub fn Network.main_route(self, tower: Size) -> List<Bool> {
-  claim result.size == @names.size
-  claim every equipment, flag in result { flag == @is_on_main_route(tower, equipment) }
+// Returns the tower and each main uplink between it and the internet.
+pub fn Network.main_route(self, tower: Size) -> Set<Size> {
+  claim every equipment: Size { result.has(equipment) == @is_on_main_route(tower, equipment) }
 
-  var is_on_route = List.filled(@names.size, false), equipment = tower
+  var route = Set<Size>(), equipment = tower
   spec var count = 0
   while equipment != internet {
-    invariant count >= 0 and equipment == @above(tower, count) and is_on_route.size == @names.size
+    invariant count >= 0 and equipment == @above(tower, count)
 
-    // All that the walk has passed is flagged.
-    invariant every done in 0..count { is_on_route.get(@above(tower, done)) == true }
-
-    // Nothing off the route is flagged.
-    invariant every each, flag in is_on_route {
-      if flag { @is_on_main_route(tower, each) }
+    // All that the walk has passed is in the set.
+    invariant every done in 0..count {
+      any each in route { each == @above(tower, done) }
     }
 
+    // Nothing off the route is.
+    invariant every each in route { @is_on_main_route(tower, each) }
+
     spec count += 1
-    is_on_route[equipment] = true
+    route.add(equipment)
     equipment = @main_uplinks[equipment]
   }
 
@@ -204,7 +203,7 @@ pub fn Network.main_route(self, tower: Size) -> List<Bool> {
     if walk.count >= count { @above(tower, walk.count) == internet }
   }
 
-  is_on_route
+  route
 }
 
 // Flags the towers, and all that their main and backup uplinks lead to.

@@ -10,7 +10,7 @@ test "uplinks are followed in whatever order they're listed" {
     listing("microwave", "internet"),
   ])
   expect network.find("hill") == 1 and network.find("internet") is none
-  expect network.main_route(1) == [false, true, false, true, false]
+  expect network.main_route(1) == Set.of([1, 3])
   expect network.serving(Access { tower: 1 }) == [true, true, false, true, true]
   expect network.serving(Access { tower: 2 }) == [true, false, true, true, false]
   expect network.serving(Access { tower: 2, backup_towers: [1] }).all(flag => flag)

@@ -49,23 +49,60 @@ pub spec fn is_total_of(total: TicketMinutes, tickets: [Ticket], month: Span) ->
     and total.carried_over == tickets.sum(ticket => spill_in(ticket, month))
 }
 
-// `tickets` are those on the main route that the old module added up.
-pub fn ticket_minutes(old_minutes: Int, tickets: [Ticket], month: Span) -> TicketMinutes {
-  // The old total is accepted exactly when it's the sum of the tickets.
-  claim succeeds == (old_minutes == tickets.sum(ticket => old_share(ticket, month)))
-  claim if succeeds { is_total_of(result, tickets, month) }
+pub spec fn are_totals_of(totals: [TicketMinutes], tickets: [Ticket], month: Span) -> Bool {
+  every equipment, total in totals {
+    is_total_of(total, tickets.filter(ticket => ticket.equipment == equipment), month)
+  }
+}
 
-  var inside = 0, after = 0, carried_over = 0
+// Returns a total for each of `count` pieces of equipment, so that no route has to go through all
+// the tickets.
+pub fn equipment_minutes(tickets: [Ticket], count: Size, month: Span) -> List<TicketMinutes> {
+  claim result.size == count and are_totals_of(result, tickets, month)
+
+  var totals = List.filled(count, TicketMinutes { inside: 0, after: 0, carried_over: 0 })
   for at, ticket in tickets {
-    invariant inside + after == tickets[..at].sum(each => old_share(each, month))
+    invariant totals.size == count and are_totals_of(totals, tickets[..at], month)
 
+    edit total = totals[ticket.equipment]
     shared = ticket.span.shared_minutes(month)
     if month.has(ticket.span.start) {
-      inside += shared
-      after += ticket.span.minutes() - shared
+      total.inside += shared
+      total.after += ticket.span.minutes() - shared
     } else {
-      carried_over += shared
+      total.carried_over += shared
     }
+  }
+
+  totals
+}
+
+pub spec fn tickets_on(route: [Size], tickets: [Ticket]) -> [Ticket] {
+  tickets.filter(ticket => route.has(ticket.equipment))
+}
+
+// `route` is the main route that the old module added up, and `totals` has each piece of
+// equipment's.
+pub fn route_minutes(old_minutes: Int, route: Set<Size>, totals: [TicketMinutes]) -> TicketMinutes {
+  claim every tickets: List<Ticket> {
+    every month: Span {
+      if are_totals_of(totals, tickets, month) {
+        // The old total is accepted exactly when it's the sum of the tickets.
+        succeeds
+            == (old_minutes
+              == tickets_on(route.keys(), tickets).sum(ticket => old_share(ticket, month)))
+          and if succeeds {
+            is_total_of(result, tickets_on(route.keys(), tickets), month)
+          }
+      }
+    }
+  }
+
+  var inside = 0, after = 0, carried_over = 0
+  for equipment in route {
+    inside += totals[equipment].inside
+    after += totals[equipment].after
+    carried_over += totals[equipment].carried_over
   }
 
   // If the old module's adding is ever edited, these reasons are no longer the true ones.

@@ -1,15 +1,16 @@
 import ./events { Events }
-import ./samples { access, sample_network, ticket, window }
+import ./samples { access, number, sample_network, ticket, window }
 
 const month = Span { start: 0, end: 100 }
 
-// `tickets` are on lake's main route. Lake is under maintenance in the minutes 60 to 67.
+// Lake is under maintenance in the minutes 60 to 67.
 fn changes_at_lake(old_minutes: Int, tickets: [Ticket]) -> List<(Reason, Int)> {
   events = Events { tickets, windows: [window(:lake, 60, 67)] }
   all = timeline.timelines(sample_network(), events, [access(:lake)], month)
   own = all[0].tally(month)
   failed = LastRoute { in_month: own.off_main_route(), in_service: own.off_main_route() }
-  explain(ticket_minutes(old_minutes, tickets, month), failed, own)
+  route = sample_network().main_route(number(:lake))
+  explain(route_minutes(old_minutes, route, equipment_minutes(tickets, 5, month)), failed, own)
     .map(change => (change.reason, change.minutes))
 }
 
@@ -28,6 +29,11 @@ test "each reason gets its own minutes" {
 
   expect changes_at_lake(65, tickets)
     == [(:after_month, -20), (:before_month, 3), (:overlap, -5), (:backup, -10), (:maintenance, -7)]
+}
+
+test "a ticket off the main route adds to no reason" {
+  off_route = [ticket(:hill, -30, 130), ticket(:microwave, 90, 120)]
+  expect changes_at_lake(10, [ticket(:lake, 10, 20)] + off_route) == []
 }
 
 test "an old total that the tickets don't give isn't explained away" {

@@ -252,6 +252,7 @@ fn histories_of(
   span = clock.month_span(month)
   towers = accesses.map(access => access.tower)
   old_minutes = legacy.old_minutes(records.network, records.events.tickets, towers, month)
+  totals = reasons.equipment_minutes(current.tickets, records.network.names.size, span)
 
   var histories = Map<Access, History>()
   for at, line in take timeline.timelines(records.network, records.events, accesses, span) {
@@ -261,10 +262,10 @@ fn histories_of(
         and has_blip_minutes(history, span, ignore_under)
     }
 
-    is_on_route = records.network.main_route(towers[at])
-    on_route = current.tickets.filter(ticket => is_on_route[ticket.equipment])
-    tickets = reasons.ticket_minutes(old_minutes[at], on_route, span)
-    prove on_route == on_main_route(records.network, current.tickets, towers[at])
+    route = records.network.main_route(towers[at])
+    tickets = reasons.route_minutes(old_minutes[at], route, totals)
+    prove reasons.tickets_on(route.keys(), current.tickets)
+      == on_main_route(records.network, current.tickets, towers[at])
     proof current_tickets_are_enough(tickets, records, towers[at], span)
     prove old_minutes[at] == old_total(records.network, records.events.tickets, towers[at], span)
     histories[accesses[at]] = History {

@@ -100,7 +100,7 @@ fn timeline_rows(
   blips: [Span],
   edit named: Named,
 ) -> List<List<Text>> {
-  is_on_route = network.main_route(term.access.tower)
+  route = network.main_route(term.access.tower)
   is_serving = network.serving(term.access)
   tickets = recount.events.tickets
   notices = recount.events.notices
@@ -120,11 +120,11 @@ fn timeline_rows(
     var ids = List<Text>(), failed = Set<Size>()
     for at in tickets_during[row] {
       ticket = tickets[at]
-      if stretch.service == :backup and not is_on_route[ticket.equipment] { continue }
+      if stretch.service == :backup and not route.has(ticket.equipment) { continue }
       ids.push(ticket.id)
       failed.add(ticket.equipment)
       edit was_on_route = named.tickets.get_or_insert(at, false)
-      was_on_route = was_on_route or is_on_route[ticket.equipment]
+      was_on_route = was_on_route or route.has(ticket.equipment)
     }
 
     for at in notices_during[row] {
