@@ -54,7 +54,7 @@ fn run(options: Options) {
 
   io.with_stdout(print => {
     if not options.summary {
-      var writer = statement.Writer()
+      var writer = statement.Writer(parsed.network, recount)
       for account in recount.accounts {
         if options.subscriber is none and not statement.has_anything_to_explain(account) {
           continue

@@ -206,8 +206,8 @@ pub fn Network.main_route(self, tower: Size) -> Set<Size> {
   route
 }
 
-// Flags the towers, and all that their main and backup uplinks lead to.
-pub fn Network.serving(self, access: Access) -> List<Bool> {
+// Returns the towers, and all that their main and backup uplinks lead to, each once.
+pub fn Network.serving(self, access: Access) -> List<u32> {
   // allow(slow-guard): it only checks one subscriber's towers.
-  @feeders.reached(([access.tower] + access.backup_towers).map(tower => Int(tower)))
+  @feeders.reachable(([access.tower] + access.backup_towers).map(tower => Int(tower)))
 }

@@ -11,9 +11,9 @@ test "uplinks are followed in whatever order they're listed" {
   ])
   expect network.find("hill") == 1 and network.find("internet") is none
   expect network.main_route(1) == Set.of([1, 3])
-  expect network.serving(Access { tower: 1 }) == [true, true, false, true, true]
-  expect network.serving(Access { tower: 2 }) == [true, false, true, true, false]
-  expect network.serving(Access { tower: 2, backup_towers: [1] }).all(flag => flag)
+  expect network.serving(Access { tower: 1 }).sorted() == [0, 1, 3, 4]
+  expect network.serving(Access { tower: 2 }).sorted() == [0, 2, 3]
+  expect network.serving(Access { tower: 2, backup_towers: [1] }).sorted() == [0, 1, 2, 3, 4]
 }
 
 test "backups may lead in a circle, but main uplinks may not" {

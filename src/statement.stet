@@ -23,9 +23,18 @@ table verdict(standing: Standing) -> Str {
 }
 
 // Keeps the timelines that it has written for a whole month, since many subscribers share each one.
-pub type Writer { timelines: Map<Access, Text> }
+pub type Writer { timelines: Map<Access, Text>, index: Index }
 
-pub fn Writer.new() -> Writer { Writer { timelines: Map() } }
+// For each piece of equipment, the positions of its tickets and notices in the month's events.
+data Index { tickets: List<List<Size>>, notices: List<List<Size>> }
+
+pub fn Writer.new(network: Network, recount: Recount) -> Writer {
+  empty = List.filled(network.names.size, List<Size>())
+  var index = Index { tickets: empty, notices: empty }
+  for at, ticket in recount.events.tickets { index.tickets[ticket.equipment].push(at) }
+  for at, notice in recount.events.notices { index.notices[notice.window.equipment].push(at) }
+  Writer { timelines: Map(), index }
+}
 
 pub fn Writer.statement(edit self, network: Network, recount: Recount, account: Account) -> Text {
   last = account.last_term()
@@ -38,10 +47,10 @@ pub fn Writer.statement(edit self, network: Network, recount: Recount, account: 
     text.add("  No outages\n")
   } else if is_whole_month {
     text.add(@timelines.get_or_insert_by(last.access, () => {
-      timeline_text(network, recount, account)
+      timeline_text(network, recount, @index, account)
     }))
   } else {
-    text.add(timeline_text(network, recount, account))
+    text.add(timeline_text(network, recount, @index, account))
   }
 
   if has_anything_to_explain(account) { text.add(credit_text(recount, account)) }
@@ -71,11 +80,11 @@ fn service_text(network: Network, terms: [Term]) -> Text {
 data Named { tickets: Map<Size, Bool> = Map(), notices: Set<Size> = Set() }
 
 // Lists the interruptions, and then the tickets and notices that they name.
-fn timeline_text(network: Network, recount: Recount, account: Account) -> Text {
+fn timeline_text(network: Network, recount: Recount, index: Index, account: Account) -> Text {
   blips = recount.blips(account)
   var rows = List<List<Text>>(), named = Named {}
   for term in account.terms {
-    rows.append(timeline_rows(network, recount, term, blips, edit named))
+    rows.append(timeline_rows(network, recount, index, term, blips, edit named))
   }
 
   ticket_rows = named.tickets.map((at, is_on_route) => {
@@ -96,24 +105,21 @@ fn timeline_text(network: Network, recount: Recount, account: Account) -> Text {
 fn timeline_rows(
   network: Network,
   recount: Recount,
+  index: Index,
   term: Term,
   blips: [Span],
   edit named: Named,
 ) -> List<List<Text>> {
   route = network.main_route(term.access.tower)
-  is_serving = network.serving(term.access)
+  serving = network.serving(term.access)
   tickets = recount.events.tickets
   notices = recount.events.notices
   interruptions = recount.timeline(term.access).interruptions(term.span)
-  tickets_during = overlapping(interruptions, tickets, ticket => {
-    if is_serving[ticket.equipment] { ticket.span } else { none }
-  })
-
-  notices_during = overlapping(interruptions, notices, notice => {
-    if is_serving[notice.window.equipment] { notice.window.span } else { none }
-  })
-
-  blips_during = overlapping(interruptions, blips, blip => blip)
+  own_tickets = serving.flat_map(equipment => index.tickets[equipment][..])
+  own_notices = serving.flat_map(equipment => index.notices[equipment][..])
+  tickets_during = overlapping(interruptions, own_tickets, at => tickets[at].span)
+  notices_during = overlapping(interruptions, own_notices, at => notices[at].window.span)
+  blips_during = overlapping(interruptions, List.filled_by(blips.size, at => at), at => blips[at])
   var rows = List<List<Text>>()
   for row, stretch in interruptions {
     // While a backup works, only the main route's failures matter.
@@ -147,13 +153,17 @@ fn timeline_rows(
   rows
 }
 
-// For each stretch, lists the positions of the events that overlap it, apart from those that are
-// given no span. The stretches have to be in order. A link that keeps dropping makes thousands of
-// both, so this doesn't try every pair.
-fn overlapping<T>(stretches: [Stretch], events: [T], span_of: fn(T) -> Span?) -> List<List<Size>> {
+// For each stretch, lists those of the events that overlap it, in the order of their positions. The
+// stretches have to be in order. A link that keeps dropping makes thousands of both, so this
+// doesn't try every pair.
+fn overlapping(
+  stretches: [Stretch],
+  events: [Size],
+  span_of: fn(Size) -> Span,
+) -> List<List<Size>> {
   var positions = List.filled(stretches.size, List<Size>())
-  for position, event in events {
-    span = span_of(event) else continue
+  for position in events {
+    span = span_of(position)
     first = stretches.partition_point(stretch => stretch.span.end <= span.start)
     for at in first..stretches.size {
       if not span.overlaps(stretches[at].span) { break }
@@ -161,6 +171,7 @@ fn overlapping<T>(stretches: [Stretch], events: [T], span_of: fn(T) -> Span?) ->
     }
   }
 
+  for edit during in positions { during.sort() }
   positions
 }
 

@@ -32,7 +32,7 @@ fn lines_for_terms(
   }
 
   recount = Recount(given, time.YearMonth { year: 1970, month: 1 })
-  var writer = Writer(), lines = List<Text>(), is_inside = false
+  var writer = Writer(given.network, recount), lines = List<Text>(), is_inside = false
   for line in writer.statement(given.network, recount, recount.accounts[0]).lines() {
     if not line.starts_with("    ") {
       is_inside = line.trim() == title
