@@ -136,11 +136,11 @@ pub fn timelines(
   }
 
   current = events.during(month)
-  var all = List.filled(accesses.size, Timeline { stretches: [] }), now = month.start
+  var all = List.filled(accesses.size, Draft {}), now = month.start
   while now < month.end {
     invariant all.size == accesses.size and month.start <= now <= month.end
     invariant every at, access in accesses {
-      describes(all[at].stretches, network, events, access, month.start, now)
+      describes(all[at].stretches(), network, events, access, month.start, now)
     }
 
     last = min(now + block_size, month.end) - 1
@@ -149,7 +149,7 @@ pub fn timelines(
     for at, access in accesses {
       invariant every other in 0..accesses.size {
         end = if other < at { span.end } else { now }
-        describes(all[other].stretches, network, events, accesses[other], month.start, end)
+        describes(all[other].stretches(), network, events, accesses[other], month.start, end)
       }
 
       all[at].add_block(reach.services(access), span)
@@ -158,12 +158,30 @@ pub fn timelines(
     now = span.end
   }
 
-  all
+  var finished = List<Timeline>()
+  for draft in take all { finished.push(draft.finish()) }
+  finished
+}
+
+// A timeline so far. Most blocks only lengthen its last stretch, and keeping that out of the list
+// saves a cache miss for each subscriber in each block.
+data Draft { earlier: List<Stretch> = [], last: Stretch? = none }
+
+spec fn Draft.stretches(self) -> [Stretch] {
+  if @last is some(last) { @earlier + [last] } else { @earlier }
+}
+
+fn Draft.finish(take self) -> Timeline {
+  claim result.stretches == (old self).stretches()
+
+  var stretches = take @earlier
+  if @last is some(last) { stretches.push(last) }
+  Timeline { stretches }
 }
 
 // The block begins with the span. If the span is longer, the block's last minute stands for the
 // rest.
-fn Timeline.add_block(edit self, services: Services, span: Span) {
+fn Draft.add_block(edit self, services: Services, span: Span) {
   var start = span.start
   while start < span.end {
     offset = start - span.start
@@ -174,26 +192,13 @@ fn Timeline.add_block(edit self, services: Services, span: Span) {
   }
 }
 
-spec fn joined(stretches: [Stretch], next: Stretch) -> [Stretch] {
-  if stretches.last() is some(last)
-      and last.service == next.service
-      and last.span.end == next.span.start {
-    span = Span { start: last.span.start, end: next.span.end }
-    stretches[..stretches.size - 1] + [Stretch { span, service: next.service }]
-  } else {
-    stretches + [next]
-  }
-}
-
-fn Timeline.add(edit self, next: Stretch) {
-  claim @stretches == joined(old @stretches, next)
-
-  if edit @stretches.last() is some(last)
+fn Draft.add(edit self, next: Stretch) {
+  if edit @last is some(last)
       and last.service == next.service
       and last.span.end == next.span.start {
     last.span.end = next.span.end
-  } else {
-    @stretches.push(next)
+  } else if replace(edit @last, next) is some(previous) {
+    @earlier.push(previous)
   }
 }
 
