@@ -178,32 +178,40 @@ pub spec fn Network.is_on_main_route(self, tower: Int, equipment: Int) -> Bool {
 }
 
 // Returns the tower and each main uplink between it and the internet.
-pub fn Network.main_route(self, tower: Size) -> Set<Size> {
+pub fn Network.main_route(self, tower: Size) -> List<Size> {
   claim every equipment: Size { result.has(equipment) == @is_on_main_route(tower, equipment) }
+  claim result.all_distinct(equipment => equipment)
 
-  var route = Set<Size>(), equipment = tower
-  spec var count = 0
+  var route = List<Size>(), equipment = tower
   while equipment != internet {
-    invariant count >= 0 and equipment == @above(tower, count)
+    invariant equipment == @above(tower, route.size)
+    invariant every count, each in route { each == @above(tower, count) and each != internet }
 
-    // All that the walk has passed is in the set.
-    invariant every done in 0..count {
-      any each in route { each == @above(tower, done) }
-    }
-
-    // Nothing off the route is.
-    invariant every each in route { @is_on_main_route(tower, each) }
-
-    spec count += 1
-    route.add(equipment)
+    route.push(equipment)
     equipment = @main_uplinks[equipment]
   }
 
   prove every walk: Walk {
-    if walk.count >= count { @above(tower, walk.count) == internet }
+    if walk.count >= route.size { @above(tower, walk.count) == internet }
+  }
+
+  // A walk that came back to where it had been would have reached the internet sooner.
+  prove every later in 0..route.size {
+    every earlier in 0..later { route[earlier] != route[later] }
+  } by {
+    walks_stay_together(self, tower, earlier, later, route.size - later)
   }
 
   route
+}
+
+proof fn walks_stay_together(network: Network, tower: Int, one: Int, other: Int, more: Int) {
+  require one >= 0, other >= 0, more >= 0
+  claim if network.above(tower, one) == network.above(tower, other) {
+    network.above(tower, one + more) == network.above(tower, other + more)
+  }
+
+  if more > 0 { walks_stay_together(network, tower, one, other, more - 1) }
 }
 
 // Returns the towers, and all that their main and backup uplinks lead to, each once.

@@ -10,7 +10,7 @@ test "uplinks are followed in whatever order they're listed" {
     listing("microwave", "internet"),
   ])
   expect network.find("hill") == 1 and network.find("internet") is none
-  expect network.main_route(1) == Set.of([1, 3])
+  expect network.main_route(1) == [1, 3]
   expect network.serving(Access { tower: 1 }).sorted() == [0, 1, 3, 4]
   expect network.serving(Access { tower: 2 }).sorted() == [0, 2, 3]
   expect network.serving(Access { tower: 2, backup_towers: [1] }).sorted() == [0, 1, 2, 3, 4]

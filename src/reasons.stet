@@ -83,17 +83,15 @@ pub spec fn tickets_on(route: [Size], tickets: [Ticket]) -> [Ticket] {
 
 // `route` is the main route that the old module added up, and `totals` has each piece of
 // equipment's.
-pub fn route_minutes(old_minutes: Int, route: Set<Size>, totals: [TicketMinutes]) -> TicketMinutes {
+pub fn route_minutes(old_minutes: Int, route: [Size], totals: [TicketMinutes]) -> TicketMinutes {
+  proved require route.all_distinct(equipment => equipment)
   claim every tickets: List<Ticket> {
     every month: Span {
       if are_totals_of(totals, tickets, month) {
         // The old total is accepted exactly when it's the sum of the tickets.
         succeeds
-            == (old_minutes
-              == tickets_on(route.keys(), tickets).sum(ticket => old_share(ticket, month)))
-          and if succeeds {
-            is_total_of(result, tickets_on(route.keys(), tickets), month)
-          }
+            == (old_minutes == tickets_on(route, tickets).sum(ticket => old_share(ticket, month)))
+          and if succeeds { is_total_of(result, tickets_on(route, tickets), month) }
       }
     }
   }

@@ -264,7 +264,7 @@ fn histories_of(
 
     route = records.network.main_route(towers[at])
     tickets = reasons.route_minutes(old_minutes[at], route, totals)
-    prove reasons.tickets_on(route.keys(), current.tickets)
+    prove reasons.tickets_on(route, current.tickets)
       == on_main_route(records.network, current.tickets, towers[at])
     proof current_tickets_are_enough(tickets, records, towers[at], span)
     prove old_minutes[at] == old_total(records.network, records.events.tickets, towers[at], span)

@@ -110,7 +110,8 @@ fn timeline_rows(
   blips: [Span],
   edit named: Named,
 ) -> List<List<Text>> {
-  route = network.main_route(term.access.tower)
+  var is_on_route = List.filled(network.names.size, false)
+  for equipment in network.main_route(term.access.tower) { is_on_route[equipment] = true }
   serving = network.serving(term.access)
   tickets = recount.events.tickets
   notices = recount.events.notices
@@ -126,11 +127,11 @@ fn timeline_rows(
     var ids = List<Text>(), failed = Set<Size>()
     for at in tickets_during[row] {
       ticket = tickets[at]
-      if stretch.service == :backup and not route.has(ticket.equipment) { continue }
+      if stretch.service == :backup and not is_on_route[ticket.equipment] { continue }
       ids.push(ticket.id)
       failed.add(ticket.equipment)
       edit was_on_route = named.tickets.get_or_insert(at, false)
-      was_on_route = was_on_route or route.has(ticket.equipment)
+      was_on_route = was_on_route or is_on_route[ticket.equipment]
     }
 
     for at in notices_during[row] {
