@@ -1,6 +1,6 @@
 // Outage tickets and maintenance windows, and what they say about any one minute.
 import ./clock { Minute, Span }
-import ./mask { Mask, Offset, flags_at }
+import ./mask { Mask, Offset }
 
 const notice_period = 48 * 60
 pub const longest_window = 14 * 24 * 60
@@ -114,11 +114,29 @@ pub fn Excerpt.failures_from(self, count: Size, first: Minute) -> Failures {
   }
 
   var all = List.filled(count, Mask.empty()), planned = List.filled(count, Mask.empty())
-  for ticket in @tickets {
+  for at, ticket in @tickets {
+    invariant all.size == count and every equipment, minutes in all {
+      every offset: Offset {
+        minutes.has(offset) == any each in @tickets[..at] {
+          each.equipment == equipment and each.span.start <= first + offset < each.span.end
+        }
+      }
+    }
+
     all[ticket.equipment] = all[ticket.equipment].union(Mask.of(ticket.span, first))
   }
 
-  for notice in @notices {
+  for at, notice in @notices {
+    invariant planned.size == count and every equipment, minutes in planned {
+      every offset: Offset {
+        minutes.has(offset) == any each in @notices[..at] {
+          each.window.equipment == equipment
+            and each.window.span.start <= first + offset < each.window.span.end
+            and each.standing == :counts
+        }
+      }
+    }
+
     Window { equipment, span, .. } = notice.window
     if notice.standing == :counts {
       planned[equipment] = planned[equipment].union(Mask.of(span, first))

@@ -1,4 +1,6 @@
 // Explains how the old module's minutes become the new ones.
+part proofs/reasons
+
 import ./clock { Span }
 import ./events { Ticket }
 import ./legacy { WrongAnswer }
@@ -97,7 +99,23 @@ pub fn route_minutes(old_minutes: Int, route: [Size], totals: [TicketMinutes]) -
   }
 
   var inside = 0, after = 0, carried_over = 0
-  for equipment in route {
+  for at, equipment in route {
+    invariant every tickets: List<Ticket>, month: Span {
+      if are_totals_of(totals, tickets, month) {
+        is_total_of(
+          TicketMinutes { inside, after, carried_over },
+          tickets_on(route[..at], tickets),
+          month,
+        )
+      }
+    }
+
+    prove every tickets: List<Ticket>, month: Span {
+      adds_its_own(route[..at], equipment, tickets, month)
+    } by {
+      equipment_adds_its_own(route[..at], equipment, tickets, month)
+    }
+
     inside += totals[equipment].inside
     after += totals[equipment].after
     carried_over += totals[equipment].carried_over
