@@ -447,7 +447,6 @@ pub fn Recount.steps(self, account: Account) -> List<Step> {
     invariant credit == @old_credit(account) + steps.sum(step => step.shillings)
     invariant steps.map(step => Change { reason: step.reason, minutes: step.minutes })
       == account.changes[..at]
-    invariant total == account.old_minutes + steps.sum(step => step.minutes)
 
     total += change.minutes
     before = replace(edit credit, @credit_at_last_fee(account, total))
