@@ -1121,3 +1121,73 @@ test "ditto marks don't lose a subscriber" with scenarios {
     "subscribers.csv, line 3: subscriber has a line break in it, so look for a stray quote",
   )
 }
+
+test "a router's blips join its tower's outages, and its backups'" with scenarios {
+  expected = """
+    S-1 Amina, KSh 3,000 a month
+      Timeline
+        2026-11-03 09:57 to 10:57  60 min  down  T-1, T-2
+      Tickets and notices
+        T-1  router-1  2026-11-03 09:57 to 10:00   3 min  main route
+        T-2  fibre     2026-11-03 10:00 to 10:57  57 min  main route
+      Credit
+        Old calculation  60 min  KSh  150
+        New calculation  60 min  KSh  150
+
+    S-2 Brian, KSh 3,000 a month
+      Timeline
+        2026-11-03 10:00 to 10:20  20 min  on backup  T-2
+        2026-11-03 10:20 to 10:26   6 min  down       T-2, T-3, T-4
+        2026-11-03 10:26 to 10:57  31 min  on backup  T-2
+      Tickets and notices
+        T-2  fibre      2026-11-03 10:00 to 10:57  57 min  main route
+        T-3  router-2   2026-11-03 10:20 to 10:23   3 min  main route
+        T-4  microwave  2026-11-03 10:23 to 10:26   3 min  backup path
+      Credit
+        Old calculation                    60 min  KSh   150
+        Overlapping tickets counted once   -3 min       -150
+        Connected by a backup path        -51 min          0
+        New calculation                     6 min  KSh     0
+
+    S-3 Chege, KSh 3,000 a month
+      Timeline
+        2026-11-03 10:00 to 10:23  23 min  on backup  T-2
+        2026-11-03 10:23 to 10:26   3 min  too short  T-2, T-4
+        2026-11-03 10:26 to 10:57  31 min  on backup  T-2
+        2026-11-09 08:00 to 08:03   3 min  on backup  T-5
+      Tickets and notices
+        T-2  fibre      2026-11-03 10:00 to 10:57  57 min  main route
+        T-4  microwave  2026-11-03 10:23 to 10:26   3 min  backup path
+        T-5  router-3   2026-11-09 08:00 to 08:03   3 min  main route
+      Credit
+        Old calculation              60 min  KSh   150
+        Connected by a backup path  -57 min       -150
+        Outages under 5 min          -3 min          0
+        New calculation               0 min  KSh     0
+
+    Outage credits for November 2026, in KSh, ignoring outages under 5 min
+    Subscriber  Name     Fee  Old min  New min  Old credit  New credit  Difference
+    S-1         Amina  3,000       60       60         150         150           0
+    S-2         Brian  3,000       60        6         150           0        -150
+    S-3         Chege  3,000       60        0         150           0        -150
+    Total                                              450         150        -300
+
+    """
+  scenarios.run(main, autostart: false, () => {
+    write_rows(:network, two_backbones + ["router-1,ruiru,", "router-2,kiambu,", "router-3,ruiru,"])
+    write_rows(:subscribers, [
+      "S-1,Amina,3000,router-1,",
+      "S-2,Brian,3000,router-2,",
+      "S-3,Chege,3000,router-3,karen",
+    ])
+    write_rows(:tickets, [
+      "T-1,router-1,2026-11-03 09:57,2026-11-03 10:00",
+      "T-2,fibre,2026-11-03 10:00,2026-11-03 10:57",
+      "T-3,router-2,2026-11-03 10:20,2026-11-03 10:23",
+      "T-4,microwave,2026-11-03 10:23,2026-11-03 10:26",
+      "T-5,router-3,2026-11-09 08:00,2026-11-09 08:03",
+    ])
+    write_rows(:maintenance, [])
+    expect run_command("in 2026-11 --ignore-under 5") == CommandResult { stdout: expected }
+  })
+}
