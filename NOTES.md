@@ -1,9 +1,7 @@
 # Notes
 
 ## Open questions
-- With `--ignore-under`, does maintenance in the middle of a failure end the outage, or only pause
-  it? The ticket says just that it adds no length. It's taken to end it, as time on a backup or out
-  of service does. So 3 minutes down on each side of a window are two outages of 3, and not one of 6.
+None.
 
 ## Rules that must always hold
 In each minute, a subscriber's paths are those of the row of subscribers.csv that covers it.
@@ -56,6 +54,8 @@ In each minute, a subscriber's paths are those of the row of subscribers.csv tha
 - An outage is an unbroken run of one subscriber's `down` minutes in the month. It goes on across
   tickets, and across adjoining rows even if their towers differ. So a line that's shorter than
   `--ignore-under` is still `down` if the rest of its outage, on another row, makes up the length.
+  Maintenance in the middle of a failure ends the outage, so 3 minutes down on each side of a window
+  are two outages of 3.
 - A timeline line names each ticket that overlaps it on its row's towers or anything that
   their main and backup uplinks lead to, or for `on backup`, only those on the main route. It names
   each notice that overlaps it and is for the same equipment as one of those tickets. A

@@ -150,8 +150,8 @@ share is outside that range, or is lower than the one for less downtime.
 
 These rules hold for every network and every set of subscribers, tickets and notices, in any run that
 gets as far as a result. The proofs begin once the rows have been read and gathered by subscriber, and
-end with the figures before they're printed. So they can't notice a row that was lost to stray quotes,
-or dates that were ignored because their heading was misspelled.
+end with the figures before they're printed. So they can't notice a row that was lost to stray quotes
+in a column of notes, or dates that were ignored under a heading that isn't close enough to be refused.
 
 A rule about splitting or adding compares two runs with the same `--ignore-under`, or both without it.
 
@@ -220,8 +220,8 @@ The command stops before it prints a credit unless all of these hold.
 
 ## What's only tested
 
-- Reading the files, which includes turning times into minutes, where each month begins and ends, and
-  that valid files are accepted.
+- Reading the files, which includes turning times into minutes, where each month begins and ends, that
+  valid files are accepted, and the refusals of stray quotes, close headings and long windows.
 - The Python module, and so the scale's bands and rounding. The tests take the figures from `SCALE`,
   so they can't tell whether those are the right ones. slow/own_scale.py, which is run by hand, checks
   that they pass with other scales, and still catch a wrong band edge or rounding.
@@ -238,11 +238,17 @@ who share towers and have different fees, backups and dates, with and without `-
 test/large.py compares each subscriber's minutes, credits, timeline and steps with a separate
 calculation, for 50,000 subscribers and 5,000 tickets: without dates, with them, and with
 `--ignore-under 60` too. The command does each in a second or two. test/flapping.py checks that a link
-with thousands of tickets doesn't make each line slower to print.
+with thousands of tickets doesn't make each line slower to print, and test/blips.py that months with
+100,000 blips or more take under ten seconds, on networks of several shapes.
 
 ## Larger months
 
-The whole network is searched for each minute in which something changes, so ten times the equipment,
-subscribers and tickets takes about 90 seconds, or two minutes if one subscriber in five has dates. A
-timeline is kept in memory for each combination of towers, so 8,000 outages on a link that feeds 900
-towers take about 1 GB, or 270 MB with `--summary`.
+The whole network is searched once for every 64 minutes in which something changes, so more tickets
+add little time. 100,000 blips on 50,000 routers, or 324,000 on 900 towers, take about 3 seconds, with
+backup uplinks or without. Ten times large.py's equipment, subscribers and tickets takes about 6
+seconds, or 12 if one subscriber in five has dates.
+
+A timeline is kept in memory for each combination of towers, so 8,000 outages on a link that feeds 900
+towers take about 1 GB, or 320 MB with `--summary`. A subscriber with their own router has their own
+timeline, so 324,000 blips on the towers above 50,000 routers take about 1 GB, and 8 seconds, even
+with `--summary`.
