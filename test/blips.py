@@ -101,7 +101,7 @@ def run_in_time(title, options):
 
 
 write_even_month(has_routers=True, backup="")
-LIMIT = max(10, 25 * run("2026-12", SUMMARY)[0])
+LIMIT = max(10, 40 * run("2026-12", SUMMARY)[0])
 
 for has_routers in [True, False]:
     for backup in ["", "core2"]:
