@@ -1,22 +1,13 @@
 // These tests run the real main on sample/ and on the tickets' examples.
-import server/scenarios { CommandResult, run_command, write_file }
+import server/scenarios { CommandResult, run_command }
 import ./legacy { Legacy }
+import ./runs/month {
+  Headers, Month, dated_header, long_window_refusal, refusal, sample, two_backbones, undated_header,
+  with_dates,
+}
 import ./scale { ExampleScale }
 
 with Legacy = ExampleScale {}
-
-const sample = embed "../sample/"
-
-fn with_sample(scene: fn()) {
-  scenarios.run(main, autostart: false, () => {
-    for (name, contents) in sample { write_file("in/{name}", contents) }
-    scene()
-  })
-}
-
-fn refusal(exit_code: u8, message: Str) -> CommandResult {
-  CommandResult { exit_code, stderr: "outage-credits: {message}\n" }
-}
 
 test "the old and the new credits are compared" with scenarios {
   expected = """
@@ -30,126 +21,93 @@ test "the old and the new credits are compared" with scenarios {
     Total                                                         950         675        -275
 
     """
-  with_sample(() => {
-    expect run_command("in 2026-11 --summary") == CommandResult { stdout: expected }
-  })
+  expect sample().run("2026-11 --summary") == CommandResult { stdout: expected }
 }
 
 test "the largest fees add up exactly" with scenarios {
-  with_sample(() => {
-    row = ",,9223372036854775807,ruiru-tower,\n"
-    write_file(
-      "in/subscribers.csv",
-      "subscriber,name,monthly_fee,tower,backup_towers\nA{row}B{row}",
-    )
-    write_file(
-      "in/tickets.csv",
-      "ticket,equipment,start,end\nT,ruiru-tower,0001-01-01 00:00,9999-12-31 23:59",
-    )
-    expect run_command("in 9999-12").stdout.ends_with(" +18,446,744,073,709,551,614\n")
-  })
+  row = ",,9223372036854775807,ruiru-tower,"
+  month = Month {
+    ..sample(),
+    subscribers: ["A{row}", "B{row}"],
+    tickets: ["T,ruiru-tower,0001-01-01 00:00,9999-12-31 23:59"],
+  }
+
+  expect month.run("9999-12").stdout.ends_with(" +18,446,744,073,709,551,614\n")
 }
 
 test "bad input prints no credits" with scenarios {
-  with_sample(() => {
-    expect run_command("in November").exit_code == 2
+  expect sample().run("November").exit_code == 2
+  sample().set_up(() => {
     expect run_command("out 2026-11") == refusal(2, `"out/network.csv": no such file or folder`)
-    write_file("in/tickets.csv", "ticket,equipment,start,end\nT,ruiru,,\n")
-    expect run_command("in 2026-11")
-      == refusal(1, `tickets.csv, line 2: "ruiru" isn't equipment in network.csv`)
   })
+
+  expect Month { ..sample(), tickets: ["T,ruiru,,"] }.run("2026-11")
+    == refusal(1, `tickets.csv, line 2: "ruiru" isn't equipment in network.csv`)
 }
 
 const sample_output: [u8] = embed "../test/sample.out"
 
 test "each subscriber with an interruption gets a timeline and an explanation" with scenarios {
-  with_sample(() => {
-    result = run_command("in 2026-11")
-    expect result.exit_code == 0 and result.stdout.bytes == sample_output
-  })
+  result = sample().run("2026-11")
+  expect result.exit_code == 0 and result.stdout.bytes == sample_output
 }
 
 test "one subscriber can be looked up, even with no outages" with scenarios {
-  with_sample(() => {
-    shown = run_command("in 2026-11 --subscriber S-105").stdout
-    expect shown.starts_with(
-      "S-105 Faith Chebet, KSh 2,999 a month\n  No outages\n\nOutage credits"
-    )
-    expect not shown.contains("S-101")
-    expect run_command("in 2026-11 --subscriber S-9")
-      == refusal(1, `"S-9" isn't in subscribers.csv`)
-  })
+  shown = sample().run("2026-11 --subscriber S-105").stdout
+  expect shown.starts_with("S-105 Faith Chebet, KSh 2,999 a month\n  No outages\n\nOutage credits")
+  expect not shown.contains("S-101")
+  expect sample().run("2026-11 --subscriber S-9") == refusal(1, `"S-9" isn't in subscribers.csv`)
 }
 
 test "a subscriber is looked up by their whole id, in its own case" with scenarios {
-  with_sample(() => {
-    id = each("S-10", "101", "S-1011", "s-101")
-    expect run_command("in 2026-11 --subscriber {id}")
-      == refusal(1, "\"{id}\" isn't in subscribers.csv")
-  })
+  id = each("S-10", "101", "S-1011", "s-101")
+  expect sample().run("2026-11 --subscriber {id}")
+    == refusal(1, "\"{id}\" isn't in subscribers.csv")
 }
 
 test "an id that begins another doesn't bring the other up" with scenarios {
-  with_sample(() => {
-    header = "subscriber,name,monthly_fee,tower,backup_towers"
-    write_file("in/subscribers.csv", "{header}\nS-101,,1,ruiru-tower,\nS-10,,1,ruiru-tower,\n")
-    shown = run_command("in 2026-11 --subscriber S-10").stdout
-    expect shown.starts_with("S-10, KSh 1 a month") and not shown.contains("S-101")
-  })
+  month = Month { ..sample(), subscribers: ["S-101,,1,ruiru-tower,", "S-10,,1,ruiru-tower,"] }
+  shown = month.run("2026-11 --subscriber S-10").stdout
+  expect shown.starts_with("S-10, KSh 1 a month") and not shown.contains("S-101")
 }
 
 test "one wrong row stops the run, even from another month or another subscriber" with scenarios {
-  with_sample(() => {
-    write_file(
-      "in/tickets.csv",
-      "ticket,equipment,start,end\nT,ruiru-tower,2019-05-02 10:00,2019-05-01 10:00\n",
-    )
-    expect run_command("in 2026-11 {each("", "--summary", "--subscriber S-105")}")
-      == refusal(1, "tickets.csv, line 2: end is before start")
-  })
+  month = Month { ..sample(), tickets: ["T,ruiru-tower,2019-05-02 10:00,2019-05-01 10:00"] }
+  expect month.run("2026-11 {each("", "--summary", "--subscriber S-105")}")
+    == refusal(1, "tickets.csv, line 2: end is before start")
 }
 
 test "a row that's pasted again with a zero-width space isn't credited again" with scenarios {
-  with_sample(() => {
-    header = "subscriber,name,monthly_fee,tower,backup_towers"
-    row = "S-101,Amina Wanjiru,2999,ruiru-tower,"
-    write_file("in/subscribers.csv", "{header}\n{row}\n\u{200b}{row}\n")
-    result = run_command("in 2026-11 --summary")
-    expect result.stdout == "" and result.exit_code == 1
-    expect result.stderr.starts_with("outage-credits: subscribers.csv, line 3: ")
-    expect result.stderr.ends_with("S-101\" is listed twice\n")
-  })
+  row = "S-101,Amina Wanjiru,2999,ruiru-tower,"
+  result = Month { ..sample(), subscribers: [row, "\u{200b}{row}"] }.run("2026-11 --summary")
+  expect result.stdout == "" and result.exit_code == 1
+  expect result.stderr.starts_with("outage-credits: subscribers.csv, line 3: ")
+  expect result.stderr.ends_with("S-101\" is listed twice\n")
 }
 
 test "the comparison is headed by the month that was asked for" with scenarios {
   names = "January February March April May June July August September October November December"
   month = each(1..=12)
-  with_sample(() => {
-    expect run_command("in 2027-{month.zero_pad(2)}").stdout.lines()[0]
-      == "Outage credits for {names.words().list()[month - 1]} 2027, in KSh"
-  })
+  expect sample().run("2027-{month.zero_pad(2)}").stdout.lines()[0]
+    == "Outage credits for {names.words().list()[month - 1]} 2027, in KSh"
 }
 
 test "a wrong answer from Python prints no credits" with scenarios {
-  with_sample(() => {
-    Legacy.downtime_minutes.answer_next([])
-    expect run_command("in 2026-11")
-      == refusal(1, "the old Python module gave the wrong number of answers")
-  })
+  Legacy.downtime_minutes.answer_next([])
+  expect sample().run("2026-11")
+    == refusal(1, "the old Python module gave the wrong number of answers")
 }
 
 test "a total from Python that no tickets could give is refused, and doesn't panic" with scenarios {
-  with_sample(() => {
-    Legacy.downtime_minutes.answer_next([each(-440, Int.min_value(), Int.max_value())])
-    expect run_command("in 2026-11 --subscriber S-101") == refusal(
-      1,
-      "the old Python module gave a downtime that isn't the sum of the main route's tickets",
-    )
-  })
+  Legacy.downtime_minutes.answer_next([each(-440, Int.min_value(), Int.max_value())])
+  expect sample().run("2026-11 --subscriber S-101") == refusal(
+    1,
+    "the old Python module gave a downtime that isn't the sum of the main route's tickets",
+  )
 }
 
 test "a closed pipe ends the command quietly, but not as a success" with scenarios {
-  with_sample(() => {
+  sample().set_up(() => {
     command = scenarios.start_command("in 2026-11")
     command.close_output()
     expect command.wait_for_exit(1s) == 141 and command.stderr() == ""
@@ -161,55 +119,18 @@ const other_new_lines: List<Text> = ["\u{b}", "\u{c}", "\u{85}", "\u{2028}"]
 
 test "a name can't send commands to the terminal" with scenarios {
   new_line = each(other_new_lines)
-  with_sample(() => {
-    header = "subscriber,name,monthly_fee,tower,backup_towers"
-    write_file("in/subscribers.csv", "{header}\nA,\u{1b}[2J{new_line}Total,1000,ruiru-tower,\n")
-    shown = run_command("in 2026-11").stdout
-    expect not shown.contains("\u{1b}") and not shown.contains(new_line)
-    expect shown.count("\nTotal") == 1
-  })
+  row = "A,\u{1b}[2J{new_line}Total,1000,ruiru-tower,"
+  shown = Month { ..sample(), subscribers: [row] }.run("2026-11").stdout
+  expect not shown.contains("\u{1b}") and not shown.contains(new_line)
+  expect shown.count("\nTotal") == 1
 }
 
 test "a ticket's id can't send commands to the terminal, or add a line" with scenarios {
   new_line = each(other_new_lines)
-  with_sample(() => {
-    row = "\u{1b}[2J{new_line}Total,ruiru-tower,2026-11-03 10:00,2026-11-03 11:00"
-    write_file("in/tickets.csv", "ticket,equipment,start,end\n{row}\n")
-    shown = run_command("in 2026-11 --subscriber S-101").stdout
-    expect shown.count("[2J") == 2 and not shown.contains("\u{1b}") and not shown.contains(new_line)
-    expect shown.lines().count(line => line.trim().starts_with("Total")) == 1
-  })
-}
-
-const two_backbones: List<Text> = [
-  "fibre,internet,",
-  "microwave,internet,",
-  "ruiru,fibre,",
-  "kiambu,fibre,microwave",
-  "karen,microwave,",
-]
-
-fn write_rows(file: records.File, rows: [Text]) {
-  columns = file.columns.words().filter(column => not records.is_optional(column))
-  write_file("in/{file.name}.csv", "{columns.join(",")}\n{rows.join("\n")}\n")
-}
-
-fn run_november(
-  subscribers: [Text],
-  tickets: [Text],
-  notices: [Text] = [],
-  network: [Text] = two_backbones,
-) -> CommandResult {
-  var result = CommandResult {}
-  scenarios.run(main, autostart: false, () => {
-    write_rows(:network, network)
-    write_rows(:subscribers, subscribers)
-    write_rows(:tickets, tickets)
-    write_rows(:maintenance, notices)
-    result = run_command("in 2026-11")
-  })
-
-  result
+  row = "\u{1b}[2J{new_line}Total,ruiru-tower,2026-11-03 10:00,2026-11-03 11:00"
+  shown = Month { ..sample(), tickets: [row] }.run("2026-11 --subscriber S-101").stdout
+  expect shown.count("[2J") == 2 and not shown.contains("\u{1b}") and not shown.contains(new_line)
+  expect shown.lines().count(line => line.trim().starts_with("Total")) == 1
 }
 
 test "a notice that's written after a failure doesn't take its credit away" with scenarios {
@@ -230,12 +151,13 @@ test "a notice that's written after a failure doesn't take its credit away" with
     Total                                            2,999       2,999           0
 
     """
-  result = run_november(
+  month = Month {
     subscribers: ["S-1,Amina,2999,ruiru,"],
     tickets: ["T-1,ruiru,2026-11-03 10:00,2026-11-07 10:00"],
     notices: ["M-1,ruiru,2026-11-03 10:30,2026-11-07 10:00,2026-11-03 10:30"],
-  )
-  expect result == CommandResult { stdout: expected }
+  }
+
+  expect month.run("2026-11") == CommandResult { stdout: expected }
 }
 
 test "48 hours of notice are enough, and a minute less isn't" with scenarios {
@@ -260,7 +182,7 @@ test "48 hours of notice are enough, and a minute less isn't" with scenarios {
     Total                                              300         300           0
 
     """
-  result = run_november(
+  month = Month {
     subscribers: ["S-1,Amina,2999,ruiru,"],
     tickets: [
       "T-1,ruiru,2026-11-10 01:00,2026-11-10 05:00",
@@ -270,8 +192,9 @@ test "48 hours of notice are enough, and a minute less isn't" with scenarios {
       "M-1,ruiru,2026-11-10 01:00,2026-11-10 05:00,2026-11-08 01:00",
       "M-2,ruiru,2026-11-20 01:00,2026-11-20 05:00,2026-11-18 01:01",
     ],
-  )
-  expect result == CommandResult { stdout: expected }
+  }
+
+  expect month.run("2026-11") == CommandResult { stdout: expected }
 }
 
 test "a notice is ignored unless its equipment worked for a minute since, in any month"
@@ -308,7 +231,7 @@ test "a notice is ignored unless its equipment worked for a minute since, in any
     Total                                                0       3,199      +3,199
 
     """
-  result = run_november(
+  month = Month {
     subscribers: [
       "S-1,Amina,2999,ruiru,",
       "S-3,Juma,2000,karen,",
@@ -323,8 +246,9 @@ test "a notice is ignored unless its equipment worked for a minute since, in any
       "M-1,ruiru,2026-11-01 10:30,2026-11-04 10:00,2026-10-30 10:30",
       "M-2,karen,2026-11-01 10:30,2026-11-04 10:00,2026-10-30 10:30",
     ],
-  )
-  expect result == CommandResult { stdout: expected }
+  }
+
+  expect month.run("2026-11") == CommandResult { stdout: expected }
 }
 
 test "work on the backup doesn't excuse a failure of the main link" with scenarios {
@@ -358,7 +282,7 @@ test "work on the backup doesn't excuse a failure of the main link" with scenari
     Total                                               850         650        -200
 
     """
-  result = run_november(
+  month = Month {
     subscribers: [
       "S-2,Otieno,6500,kiambu,",
       "S-3,Juma,2000,karen,",
@@ -368,8 +292,9 @@ test "work on the backup doesn't excuse a failure of the main link" with scenari
       "T-2,fibre,2026-11-15 01:30,2026-11-15 05:30",
     ],
     notices: ["M-1,microwave,2026-11-15 01:00,2026-11-15 06:00,2026-11-10 09:00"],
-  )
-  expect result == CommandResult { stdout: expected }
+  }
+
+  expect month.run("2026-11") == CommandResult { stdout: expected }
 }
 
 test "a minute is maintenance only once every path has a notice, with a ticket or not"
@@ -410,7 +335,7 @@ test "a minute is maintenance only once every path has a notice, with a ticket o
     Total                                              1,500         600        -900
 
     """
-  result = run_november(
+  month = Month {
     subscribers: [
       "S-1,Amina,2999,ruiru,",
       "S-4,Clinic,12000,ruiru,karen",
@@ -423,16 +348,18 @@ test "a minute is maintenance only once every path has a notice, with a ticket o
       "M-1,ruiru,2026-11-15 01:00,2026-11-15 06:00,2026-11-10 09:00",
       "M-2,karen,2026-11-15 04:00,2026-11-15 06:00,2026-11-10 09:00",
     ],
-  )
-  expect result == CommandResult { stdout: expected }
+  }
+
+  expect month.run("2026-11") == CommandResult { stdout: expected }
 }
 
 test "two stray quotes don't make subscribers vanish" with scenarios {
-  result = run_november(
+  month = Month {
     subscribers: [`S-1,"Amina,2999,ruiru,`, "S-2,Otieno,6500,kiambu,", `S-3,Juma",2000,karen,`],
     tickets: ["T-1,ruiru,2026-11-03 10:00,2026-11-03 15:00"],
-  )
-  expect result
+  }
+
+  expect month.run("2026-11")
     == refusal(1, "subscribers.csv, line 2: name has a line break in it, so look for a stray quote")
 }
 
@@ -446,49 +373,26 @@ test "a ticket's note may have a line break" with scenarios {
     Total                                               300         300           0
 
     """
-  scenarios.run(main, autostart: false, () => {
-    write_rows(:network, two_backbones)
-    write_rows(:subscribers, [
-      "S-1,Amina,2999,ruiru,", "S-2,Otieno,6500,kiambu,", "S-3,Juma,2000,karen,",
-    ])
-    write_rows(:maintenance, [])
-    row = "T-1,ruiru,2026-11-03 10:00,2026-11-03 15:00,\"Power cut.\nGenerator sent.\""
-    write_file("in/tickets.csv", "ticket,equipment,start,end,note\n{row}\n")
-    expect run_command("in 2026-11 --summary") == CommandResult { stdout: expected }
-  })
+  month = Month {
+    headers: Headers { tickets: "ticket,equipment,start,end,note" },
+    subscribers: ["S-1,Amina,2999,ruiru,", "S-2,Otieno,6500,kiambu,", "S-3,Juma,2000,karen,"],
+    tickets: ["T-1,ruiru,2026-11-03 10:00,2026-11-03 15:00,\"Power cut.\nGenerator sent.\""],
+  }
+
+  expect month.run("2026-11 --summary") == CommandResult { stdout: expected }
 }
 
 test "equipment can't have a name that a list of backups would read as two" with scenarios {
-  result = run_november(
+  month = Month {
     subscribers: ["S-1,Amina,2999,ruiru,", "S-2,Otieno,6500,kiambu,", "S-3,Juma,2000,karen,"],
     tickets: ["T-1,ruiru,2026-11-03 10:00,2026-11-03 15:00"],
     network: two_backbones + ["fibre;microwave,internet,"],
-  )
-  expect result == refusal(
+  }
+
+  expect month.run("2026-11") == refusal(
     1,
     "network.csv, line 7: equipment can't have ; in its name, which separates backups",
   )
-}
-
-const dated_header = "subscriber,name,monthly_fee,tower,backup_towers,service_start,service_end"
-
-fn run_dated(
-  arguments: Str,
-  subscribers: [Text],
-  tickets: [Text] = [],
-  notices: [Text] = [],
-  header: Str = dated_header,
-) -> CommandResult {
-  var result = CommandResult {}
-  scenarios.run(main, autostart: false, () => {
-    write_rows(:network, two_backbones)
-    write_file("in/subscribers.csv", "{header}\n{subscribers.join("\n")}\n")
-    write_rows(:tickets, tickets)
-    write_rows(:maintenance, notices)
-    result = run_command("in {arguments}")
-  })
-
-  result
 }
 
 test "someone who joined or left is credited only for their time in service" with scenarios {
@@ -549,8 +453,8 @@ test "someone who joined or left is credited only for their time in service" wit
     Total                                             4,200         700      -3,500
 
     """
-  result = run_dated(
-    "2026-11",
+  month = Month {
+    headers: with_dates,
     subscribers: [
       "S-1,Amina,2999,ruiru,,2026-11-16 00:00,",
       "S-2,Otieno,6000,ruiru,,,2026-11-03 12:00",
@@ -562,8 +466,9 @@ test "someone who joined or left is credited only for their time in service" wit
       "T-1,ruiru,2026-11-03 10:00,2026-11-04 10:00",
       "T-2,fibre,2026-11-20 08:00,2026-11-20 09:30",
     ],
-  )
-  expect result == CommandResult { stdout: expected }
+  }
+
+  expect month.run("2026-11") == CommandResult { stdout: expected }
 }
 
 test "someone who moved keeps their old tower's outages" with scenarios {
@@ -589,8 +494,8 @@ test "someone who moved keeps their old tower's outages" with scenarios {
     Total                                                      150         300        +150
 
     """
-  result = run_dated(
-    "2026-11",
+  month = Month {
+    headers: with_dates,
     subscribers: [
       "S-1,Amina Wanjiru,2999,karen,,2026-11-11 00:00,",
       "S-1,Amina,2999,ruiru,,,2026-11-11 00:00",
@@ -601,8 +506,9 @@ test "someone who moved keeps their old tower's outages" with scenarios {
       "T-3,microwave,2026-11-20 08:00,2026-11-20 08:40",
       "T-4,ruiru,2026-11-25 08:00,2026-11-25 20:00",
     ],
-  )
-  expect result == CommandResult { stdout: expected }
+  }
+
+  expect month.run("2026-11") == CommandResult { stdout: expected }
 }
 
 test "a change of plan is credited at the month's fee, by each row's backups" with scenarios {
@@ -634,8 +540,8 @@ test "a change of plan is credited at the month's fee, by each row's backups" wi
     Total                                                   2,400         750      -1,650
 
     """
-  result = run_dated(
-    "2026-11",
+  month = Month {
+    headers: with_dates,
     subscribers: [
       "S-1,Karen Clinic,3000,karen,,,2026-11-16 00:00",
       "S-1,Karen Clinic,12000,karen,ruiru,2026-11-16 00:00,",
@@ -646,8 +552,9 @@ test "a change of plan is credited at the month's fee, by each row's backups" wi
       "T-3,karen,2026-11-15 21:00,2026-11-15 22:00",
     ],
     notices: ["M-1,karen,2026-11-08 01:00,2026-11-08 03:00,2026-11-02 09:00"],
-  )
-  expect result == CommandResult { stdout: expected }
+  }
+
+  expect month.run("2026-11") == CommandResult { stdout: expected }
 }
 
 test "a gap and a move are each explained, and a later month's row is left out" with scenarios {
@@ -681,8 +588,8 @@ test "a gap and a move are each explained, and a later month's row is left out" 
     Total                                             1,300         565        -735
 
     """
-  result = run_dated(
-    "2026-11 --subscriber S-1",
+  month = Month {
+    headers: with_dates,
     subscribers: [
       "S-1,Otieno,4000,kiambu,,,2026-11-10 12:00",
       "S-1,Otieno,6500,karen,,2026-11-10 18:00,2026-12-05 00:00",
@@ -694,8 +601,9 @@ test "a gap and a move are each explained, and a later month's row is left out" 
       "T-3,microwave,2026-11-10 11:00,2026-11-10 21:00",
       "T-4,karen,2026-11-30 23:00,2026-12-01 02:00",
     ],
-  )
-  expect result == CommandResult { stdout: expected }
+  }
+
+  expect month.run("2026-11 --subscriber S-1") == CommandResult { stdout: expected }
 }
 
 test "subscribers keep the order of their first rows, even those from another month"
@@ -709,8 +617,8 @@ test "subscribers keep the order of their first rows, even those from another mo
     Total                                            8,798       4,599      -4,199
 
     """
-  result = run_dated(
-    "2027-02 --summary",
+  month = Month {
+    headers: with_dates,
     subscribers: [
       "S-2,Juma,1500,karen,,,2027-01-01 00:00",
       "S-1,Amina,2999,ruiru,,,2027-02-15 00:00",
@@ -720,8 +628,9 @@ test "subscribers keep the order of their first rows, even those from another mo
       "S-4,Wekesa,2800,ruiru,,2027-03-01 00:00,",
     ],
     tickets: ["T-1,fibre,2027-02-26 00:00,2027-03-01 00:00"],
-  )
-  expect result == CommandResult { stdout: expected }
+  }
+
+  expect month.run("2027-02 --summary") == CommandResult { stdout: expected }
 }
 
 test "someone with no outages still has their service listed" with scenarios {
@@ -737,40 +646,50 @@ test "someone with no outages still has their service listed" with scenarios {
     Total                                                0           0           0
 
     """
-  result = run_dated(
-    "2026-11 --subscriber S-1",
+  month = Month {
+    headers: Headers {
+      subscribers: "subscriber,service_start,name,monthly_fee,tower,backup_towers",
+    },
     subscribers: ["S-1,2026-11-21 00:00,Amina,3000,ruiru,"],
     tickets: ["T-1,karen,2026-11-03 10:00,2026-11-03 13:20"],
-    header: "subscriber,service_start,name,monthly_fee,tower,backup_towers",
-  )
-  expect result == CommandResult { stdout: expected }
+  }
+
+  expect month.run("2026-11 --subscriber S-1") == CommandResult { stdout: expected }
 }
 
 test "two rows that share a minute are refused, in any month" with scenarios {
-  result = run_dated("2026-11", subscribers: [
-    "S-1,Amina,2999,karen,,2026-09-11 00:00,",
-    "S-2,Juma,2000,karen,,,",
-    "S-1,Amina,2999,ruiru,,,2026-09-11 00:01",
-  ])
-  expect result
+  month = Month {
+    headers: with_dates,
+    subscribers: [
+      "S-1,Amina,2999,karen,,2026-09-11 00:00,",
+      "S-2,Juma,2000,karen,,,",
+      "S-1,Amina,2999,ruiru,,,2026-09-11 00:01",
+    ],
+  }
+
+  expect month.run("2026-11")
     == refusal(1, `subscribers.csv, line 4: "S-1" already has a row for some of this time`)
 }
 
 test "a row with no minutes is refused" with scenarios {
-  result = run_dated("2026-11", subscribers: [
-    "S-1,Amina,2999,karen,,,",
-    "S-2,Juma,2000,karen,,2026-11-11 00:00,2026-11-11 00:00",
-  ])
-  expect result == refusal(1, "subscribers.csv, line 3: service_end has to be after service_start")
+  month = Month {
+    headers: with_dates,
+    subscribers: [
+      "S-1,Amina,2999,karen,,,",
+      "S-2,Juma,2000,karen,,2026-11-11 00:00,2026-11-11 00:00",
+    ],
+  }
+
+  expect month.run("2026-11")
+    == refusal(1, "subscribers.csv, line 3: service_end has to be after service_start")
 }
 
 test "asking for someone with no service in the month is a mistake" with scenarios {
   row = "S-1,Faith,2999,ruiru,,{each(",2026-11-01 00:00", "2026-12-01 00:00,")}"
-  expect run_dated("2026-11 --subscriber S-1 {each("", "--summary")}", [row, "S-2,,1,ruiru,,,"])
+  month = Month { headers: with_dates, subscribers: [row, "S-2,,1,ruiru,,,"] }
+  expect month.run("2026-11 --subscriber S-1 {each("", "--summary")}")
     == refusal(1, `"S-1" had no service in 2026-11`)
 }
-
-const undated_header = "subscriber,name,monthly_fee,tower,backup_towers"
 
 const four_outages: List<Text> = [
   "T-1,ruiru,2026-11-03 10:00,2026-11-03 10:04",
@@ -805,13 +724,12 @@ test "outages under the threshold earn nothing, and one that long is credited in
     Total                                               150           0        -150
 
     """
-  result = run_dated(
-    "2026-11 --ignore-under 5",
+  month = Month {
     subscribers: ["S-1,Amina,3000,ruiru,", "S-3,Chebet,2000,karen,"],
     tickets: four_outages,
-    header: undated_header,
-  )
-  expect result == CommandResult { stdout: expected }
+  }
+
+  expect month.run("2026-11 --ignore-under 5") == CommandResult { stdout: expected }
 }
 
 test "without the option, short outages are credited" with scenarios {
@@ -838,13 +756,12 @@ test "without the option, short outages are credited" with scenarios {
     Total                                               150         150           0
 
     """
-  result = run_dated(
-    "2026-11",
+  month = Month {
     subscribers: ["S-1,Amina,3000,ruiru,", "S-3,Chebet,2000,karen,"],
     tickets: four_outages,
-    header: undated_header,
-  )
-  expect result == CommandResult { stdout: expected }
+  }
+
+  expect month.run("2026-11") == CommandResult { stdout: expected }
 }
 
 test "time on a backup doesn't lengthen an outage, and is shown however short" with scenarios {
@@ -870,17 +787,17 @@ test "time on a backup doesn't lengthen an outage, and is shown however short" w
     Total                                               325           0        -325
 
     """
-  result = run_dated(
-    "2026-11 --ignore-under 5 --subscriber S-2",
+  month = Month {
     subscribers: ["S-1,Amina,3000,ruiru,", "S-2,Baraka,6500,kiambu,"],
     tickets: [
       "T-1,fibre,2026-11-03 10:00,2026-11-03 12:00",
       "T-2,microwave,2026-11-03 11:57,2026-11-03 13:00",
       "T-3,fibre,2026-11-12 06:00,2026-11-12 06:02",
     ],
-    header: undated_header,
-  )
-  expect result == CommandResult { stdout: expected }
+  }
+
+  expect month.run("2026-11 --ignore-under 5 --subscriber S-2")
+    == CommandResult { stdout: expected }
 }
 
 test "maintenance and the next month don't lengthen an outage" with scenarios {
@@ -907,17 +824,16 @@ test "maintenance and the next month don't lengthen an outage" with scenarios {
     Total                                              300           0        -300
 
     """
-  result = run_dated(
-    "2026-11 --ignore-under 5",
+  month = Month {
     subscribers: ["S-1,Amina,3000,ruiru,"],
     tickets: [
       "T-1,ruiru,2026-11-15 01:00,2026-11-15 03:03",
       "T-2,fibre,2026-11-30 23:58,2026-12-01 02:00",
     ],
     notices: ["M-1,ruiru,2026-11-15 01:00,2026-11-15 03:00,2026-11-10 09:00"],
-    header: undated_header,
-  )
-  expect result == CommandResult { stdout: expected }
+  }
+
+  expect month.run("2026-11 --ignore-under 5") == CommandResult { stdout: expected }
 }
 
 test "time out of service doesn't lengthen an outage, and the month's fee comes last"
@@ -945,15 +861,16 @@ test "time out of service doesn't lengthen an outage, and the month's fee comes 
     Total                                              300          75        -225
 
     """
-  result = run_dated(
-    "2026-11 --ignore-under 10",
+  month = Month {
+    headers: with_dates,
     subscribers: ["S-1,Amina,3000,ruiru,,2026-11-16 00:00,"],
     tickets: [
       "T-1,ruiru,2026-11-15 22:00,2026-11-16 00:08",
       "T-2,fibre,2026-11-22 10:00,2026-11-22 13:55",
     ],
-  )
-  expect result == CommandResult { stdout: expected }
+  }
+
+  expect month.run("2026-11 --ignore-under 10") == CommandResult { stdout: expected }
 }
 
 test "a summary leaves short outages out too" with scenarios {
@@ -965,39 +882,34 @@ test "a summary leaves short outages out too" with scenarios {
     Total                                               250         100        -150
 
     """
-  result = run_dated(
-    "2026-11 --ignore-under 60 --summary",
+  month = Month {
     subscribers: ["S-1,Amina,3000,ruiru,", "S-3,Chebet,2000,karen,"],
     tickets: [
       "T-1,ruiru,2026-11-03 10:00,2026-11-03 10:59",
       "T-2,ruiru,2026-11-04 10:00,2026-11-04 10:59",
       "T-3,karen,2026-11-03 10:00,2026-11-03 11:00",
     ],
-    header: undated_header,
-  )
-  expect result == CommandResult { stdout: expected }
+  }
+
+  expect month.run("2026-11 --ignore-under 60 --summary") == CommandResult { stdout: expected }
 }
 
 test "the threshold has to be a whole number from 1 to 60" with scenarios {
   wrong = each("0", "61", "-5", "2.5", "5m", "five", "99999999999999999999", "")
-  with_sample(() => {
-    result = run_command("in 2026-11 --ignore-under {wrong}")
-    expect result.exit_code == 2 and result.stdout == "" and result.stderr.contains("ignore-under")
-  })
+  result = sample().run("2026-11 --ignore-under {wrong}")
+  expect result.exit_code == 2 and result.stdout == "" and result.stderr.contains("ignore-under")
 }
 
 test "only the title changes if no outage is too short" with scenarios {
-  with_sample(() => {
-    plain = run_command("in 2026-11").stdout
-    expect run_command("in 2026-11 --ignore-under 1").stdout
-      == plain.replace("in KSh\n", "in KSh, ignoring outages under 1 min\n")
-  })
+  plain = sample().run("2026-11").stdout
+  expect sample().run("2026-11 --ignore-under 1").stdout
+    == plain.replace("in KSh\n", "in KSh, ignoring outages under 1 min\n")
 }
 
 test "an outage across two rows is judged whole, and each row has its own line" with scenarios {
   (threshold, label) = each((5, "down"), (6, "too short"))
-  result = run_dated(
-    "2026-11 --ignore-under {threshold}",
+  month = Month {
+    headers: with_dates,
     subscribers: [
       "S-1,Amina,3000,ruiru,,,2026-11-03 10:03",
       "S-1,Amina,3000,karen,,2026-11-03 10:03,",
@@ -1006,7 +918,9 @@ test "an outage across two rows is judged whole, and each row has its own line" 
       "T-1,ruiru,2026-11-03 10:00,2026-11-03 11:00",
       "T-2,karen,2026-11-03 09:00,2026-11-03 10:05",
     ],
-  )
+  }
+
+  result = month.run("2026-11 --ignore-under {threshold}")
   expect result.stdout.contains("10:00 to 10:03  3 min  {label}  T-1\n")
   expect result.stdout.contains("10:03 to 10:05  2 min  {label}  T-2\n")
 }
@@ -1019,13 +933,14 @@ test "someone who left isn't credited because their dates have a slightly differ
     ("Service Start,Service End", "Service Start", "service_start"),
     ("service_start,Service-End Date", "Service-End Date", "service_end"),
   )
-  result = run_dated(
-    "2026-11 --summary",
+  month = Month {
+    headers: Headers { subscribers: "{undated_header},{headings}" },
     subscribers: ["S-1,Amina,3000,ruiru,,,2026-06-01 00:00", "S-2,Brian,3000,ruiru,,,"],
     tickets: five_hours,
-    header: "{undated_header},{headings}",
-  )
-  expect result == refusal(1, "subscribers.csv, line 1: the heading \"{wrong}\" has to be {right}")
+  }
+
+  expect month.run("2026-11 --summary")
+    == refusal(1, "subscribers.csv, line 1: the heading \"{wrong}\" has to be {right}")
 }
 
 test "beside service_end, a heading that begins like it is just another column" with scenarios {
@@ -1037,36 +952,38 @@ test "beside service_end, a heading that begins like it is just another column" 
     Total                                                      500         500           0
 
     """
-  result = run_dated(
-    "2026-11 --summary",
+  month = Month {
+    headers: Headers { subscribers: "{dated_header},service_end_reason" },
     subscribers: [
       "S-1,Amina,3000,ruiru,,,2026-06-01 00:00,\"Moved away,\nto Nakuru\"",
       "S-2,\"Brian\n\",3000,ruiru,,,,",
       "S-3,\"Otieno, Chege\",2000,ruiru,,,,",
     ],
     tickets: five_hours,
-    header: "{dated_header},service_end_reason",
-  )
-  expect result == CommandResult { stdout: expected }
+  }
+
+  expect month.run("2026-11 --summary") == CommandResult { stdout: expected }
 }
 
 test "a notice with a mistyped year doesn't excuse every later failure" with scenarios {
-  result = run_november(
+  month = Month {
     subscribers: ["S-1,Amina,3000,ruiru,"],
     tickets: ["T-1,ruiru,2026-11-03 10:00,2026-11-09 10:00"],
     notices: ["M-1,ruiru,2026-10-03 01:00,2062-10-03 05:00,2026-09-20 09:00"],
-  )
-  expect result == refusal(1, "maintenance.csv, line 2: {too_long}")
-}
+  }
 
-const too_long = "the window is longer than 14 days, so correct it or list it as several notices"
+  expect month.run("2026-11") == long_window_refusal(line: 2)
+}
 
 test "a window a minute over 14 days is refused, even if it's late and in another month"
     with scenarios {
-  result = run_november(subscribers: ["S-1,Amina,3000,ruiru,"], tickets: five_hours, notices: [
-    "M-1,karen,2026-08-03 01:00,2026-08-17 01:01,2026-08-03 00:00",
-  ])
-  expect result == refusal(1, "maintenance.csv, line 2: {too_long}")
+  month = Month {
+    subscribers: ["S-1,Amina,3000,ruiru,"],
+    tickets: five_hours,
+    notices: ["M-1,karen,2026-08-03 01:00,2026-08-17 01:01,2026-08-03 00:00"],
+  }
+
+  expect month.run("2026-11") == long_window_refusal(line: 2)
 }
 
 test "a window of exactly 14 days counts, and a ticket may be longer" with scenarios {
@@ -1091,32 +1008,36 @@ test "a window of exactly 14 days counts, and a ticket may be longer" with scena
     Total                                            3,000           0      -3,000
 
     """
-  result = run_dated(
-    "2026-11 --ignore-under 5",
+  month = Month {
     subscribers: ["S-1,Amina,3000,ruiru,"],
     tickets: ["T-1,ruiru,2026-11-03 00:57,2026-11-17 01:03"],
     notices: ["M-1,ruiru,2026-11-03 01:00,2026-11-17 01:00,2026-10-20 09:00"],
-    header: undated_header,
-  )
-  expect result == CommandResult { stdout: expected }
+  }
+
+  expect month.run("2026-11 --ignore-under 5") == CommandResult { stdout: expected }
 }
 
 test "ditto marks don't lose a ticket" with scenarios {
-  result = run_november(subscribers: ["S-1,Amina,3000,ruiru,"], tickets: [
-    "T-1,ruiru,2026-11-03 10:00,2026-11-03 10:05",
-    `",ruiru,2026-11-04 10:00,2026-11-08 10:00`,
-    `",ruiru,2026-11-09 10:00,2026-11-09 10:05`,
-  ])
-  expect result
+  month = Month {
+    subscribers: ["S-1,Amina,3000,ruiru,"],
+    tickets: [
+      "T-1,ruiru,2026-11-03 10:00,2026-11-03 10:05",
+      `",ruiru,2026-11-04 10:00,2026-11-08 10:00`,
+      `",ruiru,2026-11-09 10:00,2026-11-09 10:05`,
+    ],
+  }
+
+  expect month.run("2026-11")
     == refusal(1, "tickets.csv, line 3: ticket has a line break in it, so look for a stray quote")
 }
 
 test "ditto marks don't lose a subscriber" with scenarios {
-  result = run_november(
+  month = Month {
     subscribers: ["S-1,Amina,3000,ruiru,", `",Brian,3000,ruiru,`, `",Chege,3000,ruiru,`],
     tickets: five_hours,
-  )
-  expect result == refusal(
+  }
+
+  expect month.run("2026-11") == refusal(
     1,
     "subscribers.csv, line 3: subscriber has a line break in it, so look for a stray quote",
   )
@@ -1173,21 +1094,21 @@ test "a router's blips join its tower's outages, and its backups'" with scenario
     Total                                              450         150        -300
 
     """
-  scenarios.run(main, autostart: false, () => {
-    write_rows(:network, two_backbones + ["router-1,ruiru,", "router-2,kiambu,", "router-3,ruiru,"])
-    write_rows(:subscribers, [
+  month = Month {
+    network: two_backbones + ["router-1,ruiru,", "router-2,kiambu,", "router-3,ruiru,"],
+    subscribers: [
       "S-1,Amina,3000,router-1,",
       "S-2,Brian,3000,router-2,",
       "S-3,Chege,3000,router-3,karen",
-    ])
-    write_rows(:tickets, [
+    ],
+    tickets: [
       "T-1,router-1,2026-11-03 09:57,2026-11-03 10:00",
       "T-2,fibre,2026-11-03 10:00,2026-11-03 10:57",
       "T-3,router-2,2026-11-03 10:20,2026-11-03 10:23",
       "T-4,microwave,2026-11-03 10:23,2026-11-03 10:26",
       "T-5,router-3,2026-11-09 08:00,2026-11-09 08:03",
-    ])
-    write_rows(:maintenance, [])
-    expect run_command("in 2026-11 --ignore-under 5") == CommandResult { stdout: expected }
-  })
+    ],
+  }
+
+  expect month.run("2026-11 --ignore-under 5") == CommandResult { stdout: expected }
 }

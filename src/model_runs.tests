@@ -5,10 +5,7 @@ import ./main
 import ./model { Customer, Event, Lead, Notice, Site, Slot, Switch, World, subscriber_id }
 import ./model_output
 import ./records
-
-fn refusal(message: Str) -> CommandResult {
-  CommandResult { exit_code: 1, stderr: "outage-credits: {message}\n" }
-}
+import ./runs/month { long_window_refusal, refusal }
 
 // Returns the lines that the command prints for January 1970, without their padding.
 fn printed(world: World, options: Str) -> List<Text> {
@@ -26,8 +23,7 @@ fn check_against_model(drawn: World) {
   scenarios.run(main.main, autostart: false, () => {
     if drawn.notices.find_where(notice => notice.is_too_long()) is some(at) {
       write_files(drawn)
-      reason = "the window is longer than 14 days, so correct it or list it as several notices"
-      expect run_command("in 1970-01") == refusal("maintenance.csv, line {at + 2}: {reason}")
+      expect run_command("in 1970-01") == long_window_refusal(line: at + 2)
     }
 
     world = drawn.corrected()
@@ -44,7 +40,7 @@ fn check_against_model(drawn: World) {
           == model_output.statement(world, at) + model_output.comparison(world, [at])
       } else {
         expect run_command("in 1970-01 --subscriber {subscriber_id(at)}")
-          == refusal("\"{subscriber_id(at)}\" had no service in 1970-01")
+          == refusal(1, "\"{subscriber_id(at)}\" had no service in 1970-01")
       }
     }
 
