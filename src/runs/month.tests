@@ -24,6 +24,8 @@ pub const two_backbones: List<Text> = [
   "karen,microwave,",
 ]
 
+pub const five_hours: List<Text> = ["T-1,ruiru,2026-11-03 10:00,2026-11-03 15:00"]
+
 // Each list has the rows of one file.
 pub data Month {
   headers: Headers = Headers {},
