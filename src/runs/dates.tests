@@ -2,7 +2,7 @@
 import server/scenarios { CommandResult }
 import ../legacy { Legacy }
 import ../scale { ExampleScale }
-import ./month { Headers, Month, refusal, with_dates }
+import ./month { Headers, Month, five_hours, one_has_left, refusal, with_dates }
 
 with Legacy = ExampleScale {}
 
@@ -273,6 +273,12 @@ test "asking for someone with no service in the month is a mistake" with scenari
   month = Month { headers: with_dates, subscribers: [row, "S-2,,1,ruiru,,,"] }
   expect month.run("2026-11 --subscriber S-1 {each("", "--summary")}")
     == refusal(1, `"S-1" had no service in 2026-11`)
+}
+
+test "someone who has left isn't confused with an id that begins like theirs" with scenarios {
+  month = Month { headers: with_dates, subscribers: one_has_left, tickets: five_hours }
+  expect month.run("2026-11 --subscriber S-1") == refusal(1, `"S-1" had no service in 2026-11`)
+  expect month.run("2026-11 --subscriber s-10") == refusal(1, `"s-10" isn't in subscribers.csv`)
 }
 
 test "two rows that share a minute are refused, in any month" with scenarios {

@@ -1,9 +1,10 @@
 // Runs the real main on files that are odd, damaged or wrong.
-import server/scenarios { CommandResult }
+import server/scenarios { CommandResult, run_command }
 import ../legacy { Legacy }
 import ../scale { ExampleScale }
 import ./month {
-  Headers, Month, dated_header, five_hours, refusal, sample, two_backbones, undated_header,
+  Headers, Month, dated_header, five_hours, one_has_left, refusal, sample, two_backbones,
+  undated_header, with_dates,
 }
 
 with Legacy = ExampleScale {}
@@ -126,4 +127,49 @@ test "ditto marks don't lose a subscriber" with scenarios {
     1,
     "subscribers.csv, line 3: subscriber has a line break in it, so look for a stray quote",
   )
+}
+
+test "a spreadsheet's export is read, and tickets may share an id" with scenarios {
+  expected = """
+    S-1 Wanjiru, Amina, KSh 2,990 a month
+      Timeline
+        2026-11-03 10:00 to 11:00  60 min  on backup  T-1, T-1
+        2026-11-03 11:00 to 12:00  60 min  down       T-1, T-1, T-2
+      Tickets and notices
+        T-1  ruiru      2026-11-03 10:00 to 12:00  120 min  main route
+        T-1  fibre      2026-11-03 10:30 to 12:00   90 min  main route
+        T-2  microwave  2026-11-03 11:00 to 12:00   60 min  backup path
+      Credit
+        Old calculation                   210 min  KSh  150
+        Overlapping tickets counted once  -90 min         0
+        Connected by a backup path        -60 min         0
+        New calculation                    60 min  KSh  150
+
+    Outage credits for November 2026, in KSh
+    Subscriber  Name              Fee  Old min  New min  Old credit  New credit  Difference
+    S-1         Wanjiru, Amina  2,990      210       60         150         150           0
+    Total                                                       150         150           0
+
+    """
+  month = Month {
+    headers: Headers {
+      subscribers: "\u{feff}Tower,Backup_Towers,Subscriber,Phone,Name,Monthly_Fee\r",
+      tickets: "End,Start,Equipment,Ticket\r",
+    },
+    subscribers: [" ruiru ,kiambu; karen,S-1,0700 000000,\"Wanjiru, Amina\",2990\r", ",,,,,\r"],
+    tickets: [
+      "2026-11-03 12:00:00,2026-11-03 10:00:00,ruiru,T-1\r",
+      "2026-11-03 12:00:00,2026-11-03 10:30:00,fibre,T-1\r",
+      "2026-11-03 12:00:00,2026-11-03 11:00:00,microwave,T-2\r",
+    ],
+  }
+
+  expect month.run("2026-11") == CommandResult { stdout: expected }
+}
+
+test "a missing file isn't taken for an empty one" with scenarios {
+  Month { headers: with_dates, subscribers: one_has_left, tickets: five_hours }.set_up(() => {
+    scenarios.main_host().edit_disk(disk => { _ = disk.files.swap_remove("in/maintenance.csv") })
+    expect run_command("in 2026-11") == refusal(2, `"in/maintenance.csv": no such file or folder`)
+  })
 }

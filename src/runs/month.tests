@@ -24,6 +24,12 @@ pub const two_backbones: List<Text> = [
   "karen,microwave,",
 ]
 
+// These rows have dates.
+pub const one_has_left: List<Text> = [
+  "S-1,Amina,3000,ruiru,,,2026-11-01 00:00",
+  "S-10,Juma,2000,karen,,,",
+]
+
 pub const five_hours: List<Text> = ["T-1,ruiru,2026-11-03 10:00,2026-11-03 15:00"]
 
 // Each list has the rows of one file.

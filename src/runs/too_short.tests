@@ -309,3 +309,97 @@ test "a router's blips join its tower's outages, and its backups'" with scenario
 
   expect month.run("2026-11 --ignore-under 5") == CommandResult { stdout: expected }
 }
+
+test "one failure is too short only for those who had too little of it in service" with scenarios {
+  expected = """
+    S-1 Amina, KSh 3,000 a month
+      Timeline
+        2026-11-03 10:00 to 10:06   6 min  down       T-1
+        2026-11-09 08:00 to 08:54  54 min  down       T-2
+        2026-11-20 09:00 to 09:04   4 min  too short  T-3
+      Tickets and notices
+        T-1  ruiru  2026-11-03 10:00 to 10:06   6 min  main route
+        T-2  fibre  2026-11-09 08:00 to 08:54  54 min  main route
+        T-3  ruiru  2026-11-20 09:00 to 09:04   4 min  main route
+      Credit
+        Old calculation      64 min  KSh  150
+        Outages under 5 min  -4 min         0
+        New calculation      60 min  KSh  150
+
+    S-2 Brian, KSh 3,000 a month
+      Service
+        2026-11-01 00:00 to 2026-11-03 10:03  ruiru  KSh  3,000
+        2026-11-03 10:03 to 2026-11-30 24:00  ruiru  KSh  3,000
+      Timeline
+        2026-11-03 10:00 to 10:03   3 min  down       T-1
+        2026-11-03 10:03 to 10:06   3 min  down       T-1
+        2026-11-09 08:00 to 08:54  54 min  down       T-2
+        2026-11-20 09:00 to 09:04   4 min  too short  T-3
+      Tickets and notices
+        T-1  ruiru  2026-11-03 10:00 to 10:06   6 min  main route
+        T-2  fibre  2026-11-09 08:00 to 08:54  54 min  main route
+        T-3  ruiru  2026-11-20 09:00 to 09:04   4 min  main route
+      Credit
+        Old calculation      64 min  KSh  150
+        Outages under 5 min  -4 min         0
+        New calculation      60 min  KSh  150
+
+    S-3 Chege, KSh 3,000 a month
+      Service
+        2026-11-03 10:03 to 2026-11-30 24:00  ruiru  KSh  3,000
+      Timeline
+        2026-11-03 10:03 to 10:06   3 min  too short  T-1
+        2026-11-09 08:00 to 08:54  54 min  down       T-2
+        2026-11-20 09:00 to 09:04   4 min  too short  T-3
+      Tickets and notices
+        T-1  ruiru  2026-11-03 10:00 to 10:06   6 min  main route
+        T-2  fibre  2026-11-09 08:00 to 08:54  54 min  main route
+        T-3  ruiru  2026-11-20 09:00 to 09:04   4 min  main route
+      Credit
+        Old calculation             64 min  KSh   150
+        Not in service at the time  -3 min          0
+        Outages under 5 min         -7 min       -150
+        Month's fee of KSh 2,758                    0
+        New calculation             54 min  KSh     0
+
+    S-4 Dalia, KSh 6,500 a month
+      Timeline
+        2026-11-03 10:00 to 10:06   6 min  down       T-1
+        2026-11-09 08:00 to 08:54  54 min  down       T-2
+        2026-11-20 09:00 to 09:04   4 min  too short  T-3
+      Tickets and notices
+        T-1  ruiru  2026-11-03 10:00 to 10:06   6 min  main route
+        T-2  fibre  2026-11-09 08:00 to 08:54  54 min  main route
+        T-3  ruiru  2026-11-20 09:00 to 09:04   4 min  main route
+      Credit
+        Old calculation      64 min  KSh  325
+        Outages under 5 min  -4 min         0
+        New calculation      60 min  KSh  325
+
+    Outage credits for November 2026, in KSh, ignoring outages under 5 min
+    Subscriber  Name     Fee  Old min  New min  Old credit  New credit  Difference
+    S-1         Amina  3,000       64       60         150         150           0
+    S-2         Brian  3,000       64       60         150         150           0
+    S-3         Chege  2,758       64       54         150           0        -150
+    S-4         Dalia  6,500       64       60         325         325           0
+    Total                                              775         625        -150
+
+    """
+  month = Month {
+    headers: with_dates,
+    subscribers: [
+      "S-1,Amina,3000,ruiru,,,",
+      "S-2,Brian,3000,ruiru,,,2026-11-03 10:03",
+      "S-2,Brian,3000,ruiru,,2026-11-03 10:03,",
+      "S-3,Chege,3000,ruiru,,2026-11-03 10:03,",
+      "S-4,Dalia,6500,ruiru,,2026-11-01 00:00,2026-12-01 00:00",
+    ],
+    tickets: [
+      "T-1,ruiru,2026-11-03 10:00,2026-11-03 10:06",
+      "T-2,fibre,2026-11-09 08:00,2026-11-09 08:54",
+      "T-3,ruiru,2026-11-20 09:00,2026-11-20 09:04",
+    ],
+  }
+
+  expect month.run("2026-11 --ignore-under 5") == CommandResult { stdout: expected }
+}
