@@ -6,54 +6,32 @@ The limit is ten seconds of the program's processor time, which leaves out its P
 raised on a machine that's slow to read the same files for December, when nothing failed.
 """
 
-import os
 import random
-import resource
-import subprocess
 from collections import defaultdict
-from datetime import datetime, timedelta
-from functools import cache
-from pathlib import Path
+
+from month import run, stamp, write
 
 TOWERS, SUBSCRIBERS = 900, 50_000
 SUMMARY, LOOKUP = "--summary --ignore-under 5", "--subscriber S7"
-
-
-@cache
-def stamp(minute):
-    return f"{datetime(2026, 11, 1) + timedelta(minutes=minute):%Y-%m-%d %H:%M}"
-
-
-def write(name, header, rows):
-    Path(f"{name}.csv").write_text("\n".join([header, *rows]) + "\n")
-
-
-def run(month, options):
-    """Returns the program's processor time and its output."""
-    before = resource.getrusage(resource.RUSAGE_CHILDREN).ru_utime
-    output = subprocess.check_output([os.environ["PROGRAM"], ".", month, *options.split()], text=True)
-    return resource.getrusage(resource.RUSAGE_CHILDREN).ru_utime - before, output
 
 
 def write_network(has_routers, backup_of):
     """Returns what each subscriber connects to."""
     towers = [f"t{n},core,{backup_of(n)}" for n in range(TOWERS)]
     routers = [f"r{n},t{n % TOWERS}," for n in range(SUBSCRIBERS) if has_routers]
-    write("network", "equipment,uplink,backup_uplinks", ["core,internet,", "core2,internet,", *towers, *routers])
+    write("network", ["core,internet,", "core2,internet,", *towers, *routers])
     return [f"r{n}" if has_routers else f"t{n % TOWERS}" for n in range(SUBSCRIBERS)]
 
 
 def write_tickets(blips):
-    write("tickets", "ticket,equipment,start,end",
-          (f"T{n},{name},{stamp(start)},{stamp(start + 3)}" for n, (name, start) in enumerate(blips)))
+    write("tickets", (f"T{n},{name},{stamp(start)},{stamp(start + 3)}" for n, (name, start) in enumerate(blips)))
 
 
 def write_even_month(has_routers, backup):
     """Returns the starts of each subscriber's blips."""
     ends = write_network(has_routers, lambda _: backup)
-    write("subscribers", "subscriber,name,monthly_fee,tower,backup_towers",
-          (f"S{n},Name,3000,{end}," for n, end in enumerate(ends)))
-    write("maintenance", "notice,equipment,start,end,announced", [])
+    write("subscribers", (f"S{n},Name,3000,{end}," for n, end in enumerate(ends)))
+    write("maintenance", [])
     count, spread = (100_000, SUBSCRIBERS) if has_routers else (324_000, TOWERS)
     blips = [(ends[n % spread], n * 7919 % 43_190) for n in range(count)]
     write_tickets(blips)
@@ -73,12 +51,12 @@ def write_drawn_month(rng, has_routers, backup_of):
             [f"{end},,,"], [f"{end},t{(n + 1) % TOWERS},,"], [f"{end},,,{moved}", f"{rng.choice(ends)},,{moved},"],
         ], weights=[8, 1, 1])[0]
         rows += (f"S{n},Name,3000,{term}" for term in terms)
-    write("subscribers", "subscriber,name,monthly_fee,tower,backup_towers,service_start,service_end", rows)
+    write("subscribers", rows, has_dates=True)
 
     equipment = ["core", "core2", *(f"t{n}" for n in range(TOWERS)), *(ends if has_routers else [])]
     blips = [(name, rng.randrange(43_200)) for name in rng.choices(equipment, k=150_000)]
     write_tickets(blips)
-    write("maintenance", "notice,equipment,start,end,announced",
+    write("maintenance",
           (f"M,{name},{stamp(start)},{stamp(start + 2)},{stamp(-9999)}" for name, start in blips[::10]))
 
 
@@ -94,14 +72,14 @@ def printed_minutes(output):
 
 
 def run_in_time(title, options):
-    seconds, output = run("2026-11", options)
+    seconds, output = run(options)
     print(f"{title}, with {options or 'every statement'}: {seconds:.1f} s, of {LIMIT:.1f}", flush=True)
     assert seconds < LIMIT
     return output
 
 
 write_even_month(has_routers=True, backup="")
-LIMIT = max(10, 40 * run("2026-12", SUMMARY)[0])
+LIMIT = max(10, 40 * run(SUMMARY, month="2026-12")[0])
 
 for has_routers in [True, False]:
     for backup in ["", "core2"]:

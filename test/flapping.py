@@ -5,26 +5,7 @@ A link that keeps dropping has thousands of tickets, on the timeline of every to
 compares processor times on one machine, so a slow or busy machine passes too.
 """
 
-import os
-import resource
-import subprocess
-from datetime import datetime, timedelta
-from pathlib import Path
-
-
-def stamp(minute):
-    return f"{datetime(2026, 11, 1) + timedelta(minutes=minute):%Y-%m-%d %H:%M}"
-
-
-def write(name, header, rows):
-    Path(f"{name}.csv").write_text("\n".join([header, *rows]) + "\n")
-
-
-def run(*options):
-    """Returns the program's processor time and its output."""
-    before = resource.getrusage(resource.RUSAGE_CHILDREN).ru_utime
-    output = subprocess.check_output([os.environ["PROGRAM"], ".", "2026-11", *options])
-    return resource.getrusage(resource.RUSAGE_CHILDREN).ru_utime - before, output
+from month import run, stamp, write
 
 
 def seconds_per_byte(cause, count, towers):
@@ -36,15 +17,13 @@ def seconds_per_byte(cause, count, towers):
         "maintenance": ([long_outage], [f"M,fibre,{span},{stamp(-48 * 60)}" for span in spans]),
     }[cause]
     backup = "microwave" if cause == "backup link" else ""
-    write("network", "equipment,uplink,backup_uplinks",
-          ["fibre,internet,", "microwave,internet,", *(f"t{n},fibre,{backup}" for n in range(towers))])
-    write("subscribers", "subscriber,name,monthly_fee,tower,backup_towers",
-          (f"S{n},Name,2999,t{n}," for n in range(towers)))
-    write("tickets", "ticket,equipment,start,end", tickets)
-    write("maintenance", "notice,equipment,start,end,announced", notices)
+    write("network", ["fibre,internet,", "microwave,internet,", *(f"t{n},fibre,{backup}" for n in range(towers))])
+    write("subscribers", (f"S{n},Name,2999,t{n}," for n in range(towers)))
+    write("tickets", tickets)
+    write("maintenance", notices)
 
     seconds, output = run()
-    assert output.count(b" 1 min  down ") == count * towers
+    assert output.count(" 1 min  down ") == count * towers
     return (seconds - run("--summary")[0]) / len(output)
 
 

@@ -7,20 +7,20 @@ The check shares only the scale's figures with the program: it keeps a month as 
 for each minute. An argument multiplies the sizes, for timing by hand.
 """
 
-import os
 import random
 import re
 import subprocess
 import sys
 import time
 from collections import Counter, namedtuple
-from datetime import datetime, timedelta
 from fractions import Fraction
 from functools import cache, lru_cache, reduce
 from itertools import groupby
 from operator import and_, or_
 from pathlib import Path
 from runpy import run_path
+
+from month import command, stamp, write
 
 OLD_MODULE = run_path(str(Path(__file__).resolve().parent.parent / "legacy/outage_credits.py"))
 SCALE = [(minutes, *Fraction(str(percent)).as_integer_ratio()) for minutes, percent in OLD_MODULE["SCALE"]]
@@ -30,16 +30,6 @@ MINUTES = 30 * 24 * 60
 TWO_DAYS = 48 * 60
 WHOLE_MONTH = (1 << MINUTES) - 1
 rng = random.Random(1)
-
-
-def stamp(minute):
-    return f"{datetime(2026, 11, 1) + timedelta(minutes=minute):%Y-%m-%d %H:%M}"
-
-
-def write(name, header, rows):
-    with open(f"{name}.csv", "w") as file:
-        file.write("\n".join([header, *(",".join(map(str, row)) for row in rows)]) + "\n")
-
 
 # The backbone is rings of ten, which carry service both ways. The first uplink is the main one.
 uplinks = {}
@@ -91,12 +81,10 @@ for row in undated_rows:
             dated_rows.append(Row(row.who, rng.choice([row.towers, draw_towers()]), draw_fee(), start, end))
 rng.shuffle(dated_rows)
 
-write("network", "equipment,uplink,backup_uplinks",
-      ((name, main, ";".join(backups)) for name, (main, *backups) in uplinks.items()))
-write("tickets", "ticket,equipment,start,end",
-      ((f"T{n}", name, stamp(start), stamp(end)) for n, (name, start, end) in enumerate(tickets)))
-write("maintenance", "notice,equipment,start,end,announced",
-      ((f"M{n}", name, stamp(start), stamp(end), stamp(announcements[n])) for n, (name, start, end) in enumerate(windows)))
+write("network", (f"{name},{main},{';'.join(backups)}" for name, (main, *backups) in uplinks.items()))
+write("tickets", (f"T{n},{name},{stamp(start)},{stamp(end)}" for n, (name, start, end) in enumerate(tickets)))
+write("maintenance", (f"M{n},{name},{stamp(start)},{stamp(end)},{stamp(announcements[n])}"
+                      for n, (name, start, end) in enumerate(windows)))
 
 
 def covered(spans):
@@ -252,27 +240,28 @@ STATEMENT = re.compile(
 )
 
 
+def subscriber_line(row, has_dates):
+    main, *backups = row.towers
+    dates = ["" if at is None else stamp(at) for at in (row.start, row.end) if has_dates]
+    return ",".join([f"S{row.who}", "Name", str(row.fee), main, ";".join(backups), *dates])
+
+
 def check(listed, has_dates, threshold=None):
     """Returns the reasons that were given."""
-    columns = "subscriber name monthly_fee tower backup_towers service_start service_end".split()
-    width = 7 if has_dates else 5
-    write("subscribers", ",".join(columns[:width]),
-          ([f"S{who}", "Name", fee, main, ";".join(backups), *("" if at is None else stamp(at) for at in bounds)][:width]
-           for who, (main, *backups), fee, *bounds in listed))
+    write("subscribers", (subscriber_line(row, has_dates) for row in listed), has_dates)
 
     # Checking the output takes longer than printing it, so the timed run is a separate one.
-    options = ["--ignore-under", str(threshold)] if threshold else []
-    command = [os.environ["PROGRAM"], ".", "2026-11", *options]
+    options = f"--ignore-under {threshold}" if threshold else ""
     began = time.monotonic()
-    subprocess.run(command, stdout=subprocess.DEVNULL, check=True)
+    subprocess.run(command(options), stdout=subprocess.DEVNULL, check=True)
     print(f"{len(listed):,} rows, {'with' if has_dates else 'without'} dates, and {TICKETS:,} tickets"
-          f" took {time.monotonic() - began:.1f} s", *options)
+          f" took {time.monotonic() - began:.1f} s", options)
 
     subscribers = {row.who: [] for row in listed}
     for row in sorted(filter(minutes_of, listed), key=lambda row: row.start or 0):
         subscribers[row.who].append(row)
 
-    program = subprocess.Popen(command, stdout=subprocess.PIPE, text=True)
+    program = subprocess.Popen(command(options), stdout=subprocess.PIPE, text=True)
     printed = blocks(program.stdout)
     table, old_total, new_total, reasons_seen = [], 0, 0, set()
     for n, rows in subscribers.items():
