@@ -200,8 +200,8 @@ pub fn World.csv(self, file: File) -> Text {
     })
   }
 
-  columns = file.columns.words().filter(column => is_dated or not records.is_optional(column))
-  "{columns.join(",")}\n{rows.join("\n")}"
+  columns = file.columns.filter(column => is_dated or not column.is_optional)
+  "{columns.map(column => column.name).join(",")}\n{rows.join("\n")}"
 }
 
 // `avoided` has the sites that are down, and those that this path has already passed.

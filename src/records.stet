@@ -10,16 +10,32 @@ const list_separator: u8 = ';'
 
 pub data Records { network: Network, subscribers: List<Subscriber>, events: Events }
 
-// A file may have other columns too, and they may be in any order.
-pub table File | columns: Str {
-  network      | "equipment uplink backup_uplinks"
-  subscribers  | "subscriber name monthly_fee tower backup_towers service_start service_end"
-  tickets      | "ticket equipment start end"
-  maintenance  | "notice equipment start end announced"
+// A file without an optional column reads as if it were blank.
+pub table Column | is_optional: Bool {
+  equipment      | false
+  uplink         | false
+  backup_uplinks | false
+  subscriber     | false
+  name           | false
+  monthly_fee    | false
+  tower          | false
+  backup_towers  | false
+  service_start  | true
+  service_end    | true
+  ticket         | false
+  notice         | false
+  start          | false
+  end            | false
+  announced      | false
 }
 
-// A file without one of these reads as if it were blank.
-pub fn is_optional(column: Str) -> Bool { column == "service_start" or column == "service_end" }
+// A file may have other columns too, and they may be in any order.
+pub table File | columns: [Column] {
+  network      | [:equipment, :uplink, :backup_uplinks]
+  subscribers  | [:subscriber, :name, :monthly_fee, :tower, :backup_towers, :service_start, :service_end]
+  tickets      | [:ticket, :equipment, :start, :end]
+  maintenance  | [:notice, :equipment, :start, :end, :announced]
+}
 
 pub data Mistake { file: File, line: Int, message: Text }
 
@@ -32,8 +48,8 @@ pub fn parse<E>(contents: fn(File) -> Text fails E) -> Records {
   network = parse_network(rows(:network, contents(:network)))
   subscribers = parse_subscribers(rows(:subscribers, contents(:subscribers)), network)
   tickets = rows(:tickets, contents(:tickets)).map(row => Ticket {
-    id: row.text("ticket"),
-    equipment: row.equipment(row.text("equipment"), network),
+    id: row.text(:ticket),
+    equipment: row.equipment(row.text(:equipment), network),
     span: row.span(),
   })
 
@@ -45,8 +61,8 @@ fn parse_network(listed: [Row]) -> Network {
   refuse_repeated_equipment(listed)
   listings = listed.map(row => Listing {
     name: row.equipment_name(),
-    uplink: row.text("uplink"),
-    backup_uplinks: row.names("backup_uplinks"),
+    uplink: row.text(:uplink),
+    backup_uplinks: row.names(:backup_uplinks),
   })
 
   Network(listings) catch e { fail listed[e.listing].mistake(e.message) }
@@ -66,7 +82,7 @@ data Group { id: Text, rows: List<Size> }
 fn group_by_subscriber(listed: [Row], spans: [Span]) -> Map<Text, Group> {
   var groups = Map<Text, Group>()
   for at, row in listed {
-    id = row.text("subscriber")
+    id = row.text(:subscriber)
     edit group = groups.get_or_insert(as_seen(id), Group { id, rows: [] })
     if group.id != id { fail row.listed_twice(id) }
 
@@ -85,7 +101,7 @@ fn group_by_subscriber(listed: [Row], spans: [Span]) -> Map<Text, Group> {
 fn refuse_repeated_equipment(listed: [Row]) {
   var seen = Set<Text>()
   for row in listed {
-    name = row.text("equipment")
+    name = row.text(:equipment)
     if not seen.add(as_seen(name)) { fail row.listed_twice(name) }
   }
 }
@@ -126,8 +142,10 @@ fn rows(file: File, text: Str) -> List<Row> {
       })
 
       row = Row { file, line: reader.line, cells }
-      for column, position in positions {
-        if position is some(at) and joins_rows(reader.row[at]) { fail row.stray_quote(column) }
+      for rank, column in file.columns {
+        if positions[rank] is some(at) and joins_rows(reader.row[at]) {
+          fail row.stray_quote(column)
+        }
       }
 
       all.push(row)
@@ -149,14 +167,14 @@ fn has_line_break(text: Str) -> Bool { text.has('\n') or text.has('\r') }
 
 fn column_positions(file: File, headings: [Text], line: Int) -> List<Size?> {
   names = headings.map(heading => as_seen(heading).lower_ascii())
-  file.columns.words().map(column => {
-    if names.count(name => name == column) > 1 {
-      fail Mistake { file, line, message: "two columns are named {column}" }
+  file.columns.map(column => {
+    if names.count(name => name == column.name) > 1 {
+      fail Mistake { file, line, message: "two columns are named {column.name}" }
     }
 
-    position = names.find(column)
-    if position is none and not is_optional(column) {
-      fail Mistake { file, line, message: "there's no column named {column}" }
+    position = names.find(column.name)
+    if position is none and not column.is_optional {
+      fail Mistake { file, line, message: "there's no column named {column.name}" }
     }
 
     // Otherwise its dates would be ignored, and the file read as if it had none.
@@ -164,7 +182,7 @@ fn column_positions(file: File, headings: [Text], line: Int) -> List<Size?> {
       fail Mistake {
         file,
         line,
-        message: "the heading \"{unicode.trim(heading)}\" has to be {column}",
+        message: "the heading \"{unicode.trim(heading)}\" has to be {column.name}",
       }
     }
 
@@ -172,7 +190,9 @@ fn column_positions(file: File, headings: [Text], line: Int) -> List<Size?> {
   })
 }
 
-fn resembles(heading: Str, column: Str) -> Bool { letters(heading).starts_with(letters(column)) }
+fn resembles(heading: Str, column: Column) -> Bool {
+  letters(heading).starts_with(letters(column.name))
+}
 
 fn letters(text: Str) -> Text {
   var kept = ""
@@ -187,25 +207,20 @@ fn Row.mistake(self, message: Str) -> Mistake { Mistake { file: @file, line: @li
 
 fn Row.listed_twice(self, id: Str) -> Mistake { @mistake("\"{id}\" is listed twice") }
 
-fn Row.stray_quote(self, column: Size) -> Mistake {
-  names = @file.columns.words().list()
-  @mistake("{names[column]} has a line break in it, so look for a stray quote")
+fn Row.stray_quote(self, column: Column) -> Mistake {
+  @mistake("{column.name} has a line break in it, so look for a stray quote")
 }
 
-fn Row.cell(self, column: Str) -> Str {
-  for at, name in @file.columns.words() {
-    if name == column { return @cells[at] }
-  }
-
-  panic("the column is listed in the File table")
+fn Row.cell(self, column: Column) -> Str {
+  @cells[@file.columns.find(column) else panic("the File table lists the column")]
 }
 
-fn Row.text(self, column: Str) -> Str {
-  if @cell(column).is_empty() { fail @mistake("{column} is blank") }
+fn Row.text(self, column: Column) -> Str {
+  if @cell(column).is_empty() { fail @mistake("{column.name} is blank") }
   @cell(column)
 }
 
-fn Row.names(self, column: Str) -> List<Text> {
+fn Row.names(self, column: Column) -> List<Text> {
   @cell(column)
     .split(list_separator)
     .map(name => copy unicode.trim(name))
@@ -213,7 +228,7 @@ fn Row.names(self, column: Str) -> List<Text> {
 }
 
 fn Row.equipment_name(self) -> Str {
-  name = @text("equipment")
+  name = @text(:equipment)
   if name.has(list_separator) {
     fail @mistake("equipment can't have ; in its name, which separates backups")
   }
@@ -228,20 +243,20 @@ fn Row.equipment(self, name: Str, network: Network) -> Size {
 fn Row.term(self, span: Span, network: Network) -> Term {
   Term {
     span,
-    name: @cell("name"),
-    monthly_fee: @cell("monthly_fee").parse_digits(10)
+    name: @cell(:name),
+    monthly_fee: @cell(:monthly_fee).parse_digits(10)
       else fail @mistake("monthly_fee has to be whole shillings, such as 2999"),
     access: Access {
-      tower: @equipment(@text("tower"), network),
-      backup_towers: @names("backup_towers").map(name => @equipment(name, network)),
+      tower: @equipment(@text(:tower), network),
+      backup_towers: @names(:backup_towers).map(name => @equipment(name, network)),
     },
   }
 }
 
 fn Row.window(self, network: Network) -> Window {
-  id = @text("notice")
-  equipment = @equipment(@text("equipment"), network)
-  (span, announced) = (@span(), @minute("announced"))
+  id = @text(:notice)
+  equipment = @equipment(@text(:equipment), network)
+  (span, announced) = (@span(), @minute(:announced))
   if span.minutes() > longest_window {
     fail @mistake("the window is longer than 14 days, so correct it or list it as several notices")
   }
@@ -249,25 +264,25 @@ fn Row.window(self, network: Network) -> Window {
   Window { id, equipment, span, announced }
 }
 
-fn Row.minute(self, column: Str) -> Minute {
+fn Row.minute(self, column: Column) -> Minute {
   clock.parse(@text(column))
-    else fail @mistake("{column} has to be a time, such as 2026-11-03 14:05")
+    else fail @mistake("{column.name} has to be a time, such as 2026-11-03 14:05")
 }
 
 fn Row.span(self) -> Span {
-  start = @minute("start")
-  end = @minute("end")
+  start = @minute(:start)
+  end = @minute(:end)
   if end < start { fail @mistake("end is before start") }
   Span { start, end }
 }
 
 fn Row.service_span(self) -> Span {
-  start = @bound("service_start") else clock.all_time.start
-  end = @bound("service_end") else clock.all_time.end
+  start = @bound(:service_start) else clock.all_time.start
+  end = @bound(:service_end) else clock.all_time.end
   if end <= start { fail @mistake("service_end has to be after service_start") }
   Span { start, end }
 }
 
-fn Row.bound(self, column: Str) -> Minute? {
+fn Row.bound(self, column: Column) -> Minute? {
   if @cell(column).is_empty() { none } else { @minute(column) }
 }

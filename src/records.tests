@@ -183,7 +183,7 @@ test "other columns change nothing, wherever they are and whatever they're calle
 
 // Four rows, with the columns in an order that begins at `first_column`.
 fn grid(file: File, first_column: Int) -> List<List<Text>> {
-  names = file.columns.words().list()
+  names = file.columns.map(column => copy column.name)
   columns = List.filled_by(names.size, at => copy names[(first_column + at) % names.size])
   [columns] + List.filled_by(4, row => columns.map(column => "{column} {row}"))
 }
@@ -226,7 +226,7 @@ fn refused_line(file: File, text: Str) -> Int? {
 test "quotes in two of the cells that are used are refused at one of their lines, wherever they are" {
   (file, line_end) = (each(File.all), each("\n", "\r\n"))
   (first_way, second_way) = (each(0..5), each(0..5))
-  width = file.columns.words().count()
+  width = file.columns.size
   for first in width..2 * width {
     for second in first + 1..5 * width {
       var lines = grid(file, 0)
@@ -249,8 +249,8 @@ fn second_row_with(file: File, column: Int, quoted: Str) -> Row {
 
 test "a line break is refused inside any cell that's used, and trimmed from its ends" {
   (file, line_break) = (each(File.all), each("\n", "\r\n", "\r"))
-  for at, column in file.columns.words() {
-    message = "{column} has a line break in it, so look for a stray quote"
+  for at, column in file.columns {
+    message = "{column.name} has a line break in it, so look for a stray quote"
     expect second_row_with(file, at, "a{line_break}b") fails Mistake { file, line: 3, message }
     expect second_row_with(file, at, " {line_break}a b{line_break}").cell(column) == "a b"
   }
@@ -258,8 +258,8 @@ test "a line break is refused inside any cell that's used, and trimmed from its 
 
 test "a cell that's used can't have both a comma and a line break, even at its edge" {
   (file, line_break) = (each(File.all), each("\n", "\r\n", "\r"))
-  for at, column in file.columns.words() {
-    message = "{column} has a line break in it, so look for a stray quote"
+  for at, column in file.columns {
+    message = "{column.name} has a line break in it, so look for a stray quote"
     for text in ["a,b{line_break}", " {line_break}a,b", ",{line_break} "] {
       expect second_row_with(file, at, text) fails Mistake { file, line: 3, message }
     }
