@@ -7,6 +7,7 @@ import ./blips { Threshold }
 import ./records
 import ./recount { Recount }
 import ./report
+import ./rows
 import ./statement
 
 // Recounts a month's downtime so that overlapping failures count once, and compares each
@@ -32,7 +33,7 @@ fn run(options: Options) {
   folder = options.folder.path()
   var parsed = records.parse(file => io.read_text("{folder}/{file.name}.csv")) catch e {
     fail match e {
-      records.Mistake(mistake) => Failure { exit_code: 1, message: "{mistake}" }
+      rows.Mistake(mistake) => Failure { exit_code: 1, message: "{mistake}" }
       io.Error(error) => Failure { exit_code: 2, message: "{error}" }
     }
   }

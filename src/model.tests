@@ -4,7 +4,7 @@ import ./blips { Threshold }
 import ./clock
 import ./legacy { Legacy }
 import ./reasons { Reason }
-import ./records { File }
+import ./rows { File }
 import ./scale { credit_by }
 import ./timeline { Service }
 

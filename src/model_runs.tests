@@ -4,7 +4,7 @@ import ./blips { Threshold }
 import ./main
 import ./model { Customer, Event, Lead, Notice, Site, Slot, Switch, World, subscriber_id }
 import ./model_output
-import ./records
+import ./rows { File }
 import ./runs/month { long_window_refusal, refusal }
 
 // Returns the lines that the command prints for January 1970, without their padding.
@@ -16,7 +16,7 @@ fn printed(world: World, options: Str) -> List<Text> {
 }
 
 fn write_files(world: World) {
-  for file in records.File.all { write_file("in/{file.name}.csv", world.csv(file)) }
+  for file in File.all { write_file("in/{file.name}.csv", world.csv(file)) }
 }
 
 fn check_against_model(drawn: World) {

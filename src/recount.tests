@@ -2,7 +2,7 @@
 import ./events { Events }
 import ./legacy { Legacy }
 import ./model { Customer, Event, Figures, Site, Switch, World, credit }
-import ./records { File }
+import ./rows { File }
 import ./samples { access, sample_network, term, ticket, window }
 import ./scale { ExampleScale }
 

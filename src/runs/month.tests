@@ -1,7 +1,7 @@
 // Sets up a month's files on a simulated machine, for the tests that run the real main.
 import server/scenarios { CommandResult, run_command, write_file }
 import ../main
-import ../records { File }
+import ../rows { File }
 
 pub const undated_header = "subscriber,name,monthly_fee,tower,backup_towers"
 pub const dated_header = "{undated_header},service_start,service_end"
