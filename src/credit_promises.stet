@@ -14,10 +14,10 @@ import ./network { Access, Network }
 import ./promises { down_minutes, is_down, is_split }
 import ./records { Records }
 import ./recount { Account, Recount, downtime_follows_the_terms, old_total, terms_add_up }
+import ./service { is_connected, service_at }
 import ./subscribers {
   Subscriber, Term, counts_in, cut_to, fee_minutes, is_in_order, is_rounded_share,
 }
-import ./timeline { is_connected, service_at }
 
 // These minutes are all in the month, and the subscriber was down in each, on whichever row.
 spec fn is_down_for(records: Records, terms: [Term], month: Span, start: Int, length: Int) -> Bool {

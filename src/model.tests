@@ -6,7 +6,7 @@ import ./legacy { Legacy }
 import ./reasons { Reason }
 import ./rows { File }
 import ./scale { credit_by }
-import ./timeline { Service }
+import ./service { Service }
 
 pub type Site = a | b | c | d
 

@@ -4,8 +4,9 @@ import ./events { Events, Ticket, failures, has_failed }
 import ./links { internet, is_working_path }
 import ./network { Access, Listing, Network, is_as_listed, is_listed_uplink }
 import ./records { Records }
+import ./service { same_service, service_at }
 import ./subscribers { Term }
-import ./timeline { Stretch, describes, minutes_during, minutes_in, service_at, timelines }
+import ./timeline { Stretch, describes, minutes_during, minutes_in, timelines }
 
 // The credited minutes are a count of the month's minutes, each taken once. So however many
 // failures overlap, they're never more than the month has.
@@ -159,7 +160,7 @@ pub proof fn splitting_keeps_each_minute(
   claim every minute in month.start..month.end {
     service_at(network, split, access, minute) == service_at(network, whole, access, minute)
   } by {
-    timeline.same_service(network, access, split, minute, whole, minute)
+    same_service(network, access, split, minute, whole, minute)
   }
 }
 

@@ -12,10 +12,9 @@ import ./reasons {
   Change, LastRoute, Reason, TicketMinutes, are_reasons_for, is_total_of, old_share,
 }
 import ./records { Records }
+import ./service { Service }
 import ./subscribers { Subscriber, Term, fee_minutes, is_rounded_share }
-import ./timeline {
-  Service, Stretch, Tally, Timeline, describes, downtime_during, is_tally, minutes_during,
-}
+import ./timeline { Stretch, Tally, Timeline, describes, downtime_during, is_tally, minutes_during }
 
 // What happened over the whole month to anyone with the same towers.
 data History {

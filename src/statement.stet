@@ -6,8 +6,9 @@ import ./events { Notice, Standing }
 import ./network { Access, Network }
 import ./recount { Account, Recount }
 import ./report { number, signed }
+import ./service { Service }
 import ./subscribers { Term }
-import ./timeline { Service, Stretch }
+import ./timeline { Stretch }
 
 table label(service: Service) -> Str {
   :main_route  => "connected"

@@ -7,9 +7,7 @@ import ./events { Events, Excerpt, failures, planned_work, unplanned_failures }
 import ./links { Links, has_working_path }
 import ./mask { Mask, Offset, block_size, flags_at }
 import ./network { Access, Network }
-
-// Only the minutes that are `down` can earn credit.
-pub type Service = main_route | backup | maintenance | down
+import ./service { Service, same_service, service_at }
 
 pub data Stretch { span: Span, service: Service }
 pub data Timeline { stretches: List<Stretch> }
@@ -78,30 +76,6 @@ pub spec fn is_tally(tally: Tally, stretches: [Stretch], span: Span) -> Bool {
   tally.backup == minutes_during(stretches, :backup, span)
     and tally.maintenance == minutes_during(stretches, :maintenance, span)
     and tally.down == minutes_during(stretches, :down, span)
-}
-
-pub spec fn is_connected(network: Network, is_failed: [Bool], access: Access) -> Bool {
-  has_working_path(network.links, is_failed, access.tower)
-    or any tower in access.backup_towers { has_working_path(network.links, is_failed, tower) }
-}
-
-// The rule for a single minute.
-pub spec fn service_at(network: Network, events: Events, access: Access, minute: Int) -> Service {
-  opaque
-  count = network.links.size()
-  is_failed = failures(events, count, minute)
-  if is_connected(network, is_failed, access) {
-    if has_working_path(network.main_links, is_failed, access.tower) {
-      :main_route
-    } else {
-      :backup
-    }
-  } else if is_connected(network, unplanned_failures(events, count, minute), access)
-      and not is_connected(network, planned_work(events, count, minute), access) {
-    :maintenance
-  } else {
-    :down
-  }
 }
 
 // The stretches fill `start..end` with no gap or overlap, and each of their minutes follows the
