@@ -4,9 +4,10 @@ import ./events { Events, Ticket, failures, has_failed }
 import ./links { internet, is_working_path }
 import ./network { Access, Listing, Network, is_as_listed, is_listed_uplink }
 import ./records { Records }
+import ./search { timelines }
 import ./service { same_service, service_at }
 import ./subscribers { Term }
-import ./timeline { Stretch, describes, minutes_during, minutes_in, timelines }
+import ./timeline { Stretch, describes, minutes_during, minutes_in }
 
 // The credited minutes are a count of the month's minutes, each taken once. So however many
 // failures overlap, they're never more than the month has.

@@ -1,12 +1,13 @@
 import ./events { Events }
 import ./samples { access, number, sample_network, ticket, window }
+import ./search
 
 const month = Span { start: 0, end: 100 }
 
 // Lake is under maintenance in the minutes 60 to 67.
 fn changes_at_lake(old_minutes: Int, tickets: [Ticket]) -> List<(Reason, Int)> {
   events = Events { tickets, windows: [window(:lake, 60, 67)] }
-  all = timeline.timelines(sample_network(), events, [access(:lake)], month)
+  all = search.timelines(sample_network(), events, [access(:lake)], month)
   own = all[0].tally(month)
   failed = LastRoute { in_month: own.off_main_route(), in_service: own.off_main_route() }
   route = sample_network().main_route(number(:lake))

@@ -12,6 +12,7 @@ import ./reasons {
   Change, LastRoute, Reason, TicketMinutes, are_reasons_for, is_total_of, old_share,
 }
 import ./records { Records }
+import ./search
 import ./service { Service }
 import ./subscribers { Subscriber, Term, fee_minutes, is_rounded_share }
 import ./timeline { Stretch, Tally, Timeline, describes, downtime_during, is_tally, minutes_during }
@@ -254,7 +255,7 @@ fn histories_of(
   totals = reasons.equipment_minutes(current.tickets, records.network.names.size, span)
 
   var histories = Map<Access, History>()
-  for at, line in take timeline.timelines(records.network, records.events, accesses, span) {
+  for at, line in take search.timelines(records.network, records.events, accesses, span) {
     // Each history so far is the one for its own towers.
     invariant every access, history in histories {
       is_history_of(history, records, access, span)
