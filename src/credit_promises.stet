@@ -3,7 +3,6 @@
 // service in the month, and that it's priced by whatever scale Python's answers follow.
 part proofs/credit_promises
 
-import ./blips { Threshold, blips_in, covers, covers_all, is_in_run }
 import ./clock { Minute, Span }
 import ./events {
   Events, Ticket, Window, failures, has_failed, has_worked_since, planned_work, unplanned_failures,
@@ -11,6 +10,7 @@ import ./events {
 import ./legacy { Downtime, Shillings }
 import ./links { Chain, is_working_path }
 import ./network { Access, Network }
+import ./outages { Threshold, too_short_in, covers, covers_all, is_in_run }
 import ./promises { down_minutes, is_down, is_split }
 import ./records { Records }
 import ./recount { Account, Recount, downtime_follows_the_terms, old_total, terms_add_up }
@@ -98,8 +98,9 @@ pub proof fn no_minute_outside_service_is_credited(
   new_minutes_are_counted(recount, records, month, subscriber, account)
 }
 
-// The blips that a statement marks are exactly the minutes that were down and aren't credited.
-pub proof fn blips_are_what_goes_uncredited(
+// The outages that a statement marks as too short are exactly the minutes that were down and aren't
+// credited.
+pub proof fn too_short_is_what_goes_uncredited(
   recount: Recount,
   records: Records,
   month: Span,
@@ -109,17 +110,17 @@ pub proof fn blips_are_what_goes_uncredited(
 ) {
   require recount.accounts_for(records, month, subscriber, account)
   require month.start <= minute < month.end
-  claim if recount.blips(account) returns found {
+  claim if recount.too_short(account) returns found {
     covers(found, minute)
       == (is_down(records, subscriber.terms, minute)
         and not is_credited(records, subscriber.terms, month, recount.ignore_under, minute))
   }
 
-  blips_follow_the_rule(recount, records, month, subscriber, account)
+  too_short_follows_the_rule(recount, records, month, subscriber, account)
 }
 
 // The option can only take minutes away, and only from the new calculation.
-pub proof fn ignoring_blips_adds_nothing(
+pub proof fn ignoring_outages_adds_nothing(
   plain: Recount,
   ignoring: Recount,
   records: Records,

@@ -3,7 +3,7 @@ import cli
 import io
 import system
 import time
-import ./blips { Threshold }
+import ./outages { Threshold }
 import ./records
 import ./recount { Recount }
 import ./report

@@ -1,8 +1,8 @@
 // A slow model of the whole calculation, on a small network. It walks every path, and uses none of
 // the program's code for routes, minutes or money.
-import ./blips { Threshold }
 import ./clock
 import ./legacy { Legacy }
+import ./outages { Threshold }
 import ./reasons { Reason }
 import ./rows { File }
 import ./scale { credit_by }

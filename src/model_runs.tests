@@ -1,9 +1,9 @@
 // These tests run the real main, and the real Python module, on generated files.
 import server/scenarios { CommandResult, run_command, write_file }
-import ./blips { Threshold }
 import ./main
 import ./model { Customer, Event, Lead, Notice, Site, Slot, Switch, World, subscriber_id }
 import ./model_output
+import ./outages { Threshold }
 import ./rows { File }
 import ./runs/month { long_window_refusal, refusal }
 

@@ -136,7 +136,7 @@ pub spec fn are_reasons_for(
   failed_in_month: Int,
   failed_in_service: Int,
   own: Tally,
-  blip_minutes: Int,
+  too_short_minutes: Int,
 ) -> Bool {
   minutes_for(changes, :after_month) == -tickets.after
     and minutes_for(changes, :before_month) == tickets.carried_over
@@ -145,23 +145,23 @@ pub spec fn are_reasons_for(
       == own.backup + own.maintenance + own.down - failed_in_service
     and minutes_for(changes, :backup) == -own.backup
     and minutes_for(changes, :maintenance) == -own.maintenance
-    and minutes_for(changes, :too_short) == -blip_minutes
+    and minutes_for(changes, :too_short) == -too_short_minutes
 }
 
 // Returns the changes that aren't zero. `tickets` are on the last row's main route, and `own` has
-// each row's minutes on its own towers. `blip_minutes` are among those that it has as down.
+// each row's minutes on its own towers. `too_short_minutes` are among those that it has as down.
 pub fn explain(
   tickets: TicketMinutes,
   failed: LastRoute,
   own: Tally,
-  blip_minutes: Int = 0,
+  too_short_minutes: Int = 0,
 ) -> List<Change> {
   // Nothing is left unexplained.
   claim tickets.inside + tickets.after + result.sum(change => change.minutes)
-    == own.down - blip_minutes
+    == own.down - too_short_minutes
 
   // The overlap is whatever these leave, so a mistake in one of them would hide there.
-  claim are_reasons_for(result, tickets, failed.in_month, failed.in_service, own, blip_minutes)
+  claim are_reasons_for(result, tickets, failed.in_month, failed.in_service, own, too_short_minutes)
 
   changes: List<Change> = [
     Change { reason: :after_month, minutes: -tickets.after },
@@ -172,7 +172,7 @@ pub fn explain(
     Change { reason: :other_tower, minutes: own.off_main_route() - failed.in_service },
     Change { reason: :backup, minutes: -own.backup },
     Change { reason: :maintenance, minutes: -own.maintenance },
-    Change { reason: :too_short, minutes: -blip_minutes },
+    Change { reason: :too_short, minutes: -too_short_minutes },
   ]
 
   without_zeros(changes)

@@ -52,7 +52,7 @@ test "time out of service and on another tower come between the overlap and the 
 test "short outages come after maintenance" {
   tickets = TicketMinutes { inside: 100, after: 0, carried_over: 0 }
   failed = LastRoute { in_month: 100, in_service: 100 }
-  changes = explain(tickets, failed, Tally { maintenance: 30, down: 70 }, blip_minutes: 7)
+  changes = explain(tickets, failed, Tally { maintenance: 30, down: 70 }, too_short_minutes: 7)
   expect changes.map(change => (change.reason, change.minutes))
     == [(:maintenance, -30), (:too_short, -7)]
 }

@@ -2,11 +2,11 @@
 part proofs/recount
 
 import time
-import ./blips { Threshold, blips_in, total_minutes }
 import ./clock { Span }
 import ./events { Excerpt, Ticket }
 import ./legacy { Downtime, Shillings, has_priced_by }
 import ./network { Access, Network }
+import ./outages { Threshold, too_short_in, total_minutes }
 import ./promises { down_minutes }
 import ./reasons {
   Change, LastRoute, Reason, TicketMinutes, are_reasons_for, is_total_of, old_share,
@@ -21,7 +21,7 @@ import ./timeline { Stretch, Tally, Timeline, describes, downtime_during, is_tal
 data History {
   timeline: Timeline,
   tally: Tally,
-  blip_minutes: Int,
+  too_short_minutes: Int,
   old_minutes: Int,
   tickets: TicketMinutes,
 } where old_minutes == tickets.inside + tickets.after
@@ -33,16 +33,16 @@ pub type Account {
   pub readonly month_fee: Shillings,
   pub readonly old_minutes: Int,
   pub readonly tally: Tally,
-  pub readonly blip_minutes: Int,  // These are down, but in outages too short to earn credit.
+  pub readonly too_short_minutes: Int,  // These are down, but in outages too short to earn credit.
   pub readonly changes: List<Change>,
 }
   claim @terms.size > 0
   // The changes account for the whole difference in minutes.
-  claim @old_minutes + @changes.sum(change => change.minutes) == @tally.down - @blip_minutes
+  claim @old_minutes + @changes.sum(change => change.minutes) == @tally.down - @too_short_minutes
 
 pub fn Account.last_term(self) -> read Term { @terms[@terms.size - 1] }
 
-pub fn Account.new_minutes(self) -> Int { @tally.down - @blip_minutes }
+pub fn Account.new_minutes(self) -> Int { @tally.down - @too_short_minutes }
 
 pub fn Account.has_interruptions(self) -> Bool { @tally.off_main_route() > 0 }
 
@@ -67,9 +67,9 @@ spec fn is_history_of(history: History, records: Records, access: Access, month:
     and has_all_tickets(history.tickets, records, access.tower, month)
 }
 
-spec fn has_blip_minutes(history: History, month: Span, ignore_under: Threshold?) -> Bool {
-  history.blip_minutes
-    == total_minutes(blips_in(downtime_during(history.timeline.stretches, month), ignore_under))
+spec fn has_too_short_minutes(history: History, month: Span, ignore_under: Threshold?) -> Bool {
+  history.too_short_minutes
+    == total_minutes(too_short_in(downtime_during(history.timeline.stretches, month), ignore_under))
 }
 
 pub spec fn old_total(network: Network, tickets: [Ticket], tower: Size, month: Span) -> Int {
@@ -137,7 +137,7 @@ spec fn has_own_figures(account: Account, histories: Map<Access, History>, month
       failed_minutes(last, month),
       terms.sum(term => failed_minutes(last, term.span)),
       account.tally,
-      account.blip_minutes,
+      account.too_short_minutes,
     )
 }
 
@@ -152,8 +152,8 @@ spec fn is_account_of(
   account.id == subscriber.id
     and account.terms == subscribers.cut_to(subscriber.terms, month)
     and has_own_figures(account, histories, month)
-    and account.blip_minutes
-      == total_minutes(blips_in(own_downtime(histories, account.terms), ignore_under))
+    and account.too_short_minutes
+      == total_minutes(too_short_in(own_downtime(histories, account.terms), ignore_under))
 }
 
 spec fn has_credits(credits: Map<Downtime, Int>, account: Account) -> Bool {
@@ -245,7 +245,7 @@ fn histories_of(
   claim if succeeds {
     every access, history in result {
       is_history_of(history, records, access, clock.month_span(month))
-        and has_blip_minutes(history, clock.month_span(month), ignore_under)
+        and has_too_short_minutes(history, clock.month_span(month), ignore_under)
     }
   }
 
@@ -259,7 +259,7 @@ fn histories_of(
     // Each history so far is the one for its own towers.
     invariant every access, history in histories {
       is_history_of(history, records, access, span)
-        and has_blip_minutes(history, span, ignore_under)
+        and has_too_short_minutes(history, span, ignore_under)
     }
 
     route = records.network.main_route(towers[at])
@@ -270,7 +270,7 @@ fn histories_of(
     prove old_minutes[at] == old_total(records.network, records.events.tickets, towers[at], span)
     histories[accesses[at]] = History {
       tally: line.tally(span),
-      blip_minutes: blip_minutes_of(line, span, ignore_under),
+      too_short_minutes: too_short_minutes_of(line, span, ignore_under),
       timeline: line,
       old_minutes: old_minutes[at],
       tickets,
@@ -280,11 +280,11 @@ fn histories_of(
   histories
 }
 
-fn blip_minutes_of(line: Timeline, month: Span, ignore_under: Threshold?) -> Int {
-  claim result == total_minutes(blips_in(downtime_during(line.stretches, month), ignore_under))
+fn too_short_minutes_of(line: Timeline, month: Span, ignore_under: Threshold?) -> Int {
+  claim result == total_minutes(too_short_in(downtime_during(line.stretches, month), ignore_under))
 
   threshold = ignore_under else return 0
-  blips.among(line.downtime(month), threshold).sum(blip => blip.minutes())
+  outages.too_short(line.downtime(month), threshold).sum(outage => outage.minutes())
 }
 
 // Most subscribers have one term for the whole month, and its timeline may be long.
@@ -296,12 +296,12 @@ fn History.tally_during(self, span: Span, month: Span) -> Tally {
 }
 
 // An outage may go on from one term into the next, so the terms are taken together.
-fn blips_of(
+fn too_short_of(
   terms: [Term],
   histories: Map<Access, History>,
   ignore_under: Threshold?,
 ) -> List<Span> {
-  claim result == blips_in(own_downtime(histories, terms), ignore_under)
+  claim result == too_short_in(own_downtime(histories, terms), ignore_under)
 
   threshold = ignore_under else return []
   downtime = terms.flat_map(term => {
@@ -309,7 +309,7 @@ fn blips_of(
     history.timeline.downtime(term.span)
   })
 
-  blips.among(downtime, threshold)
+  outages.too_short(downtime, threshold)
 }
 
 fn account_of(
@@ -320,7 +320,7 @@ fn account_of(
 ) -> Account {
   proved require every _, history in histories {
     is_tally(history.tally, history.timeline.stretches, month)
-      and has_blip_minutes(history, month, ignore_under)
+      and has_too_short_minutes(history, month, ignore_under)
   }
 
   claim is_account_of(result, subscriber, histories, month, ignore_under)
@@ -341,10 +341,10 @@ fn account_of(
     failed.in_service += last.tally_during(term.span, month).off_main_route()
   }
 
-  blip_minutes = if terms.size == 1 and terms[0].span == month {
-    last.blip_minutes
+  too_short_minutes = if terms.size == 1 and terms[0].span == month {
+    last.too_short_minutes
   } else {
-    blips_of(terms, histories, ignore_under).sum(blip => blip.minutes())
+    too_short_of(terms, histories, ignore_under).sum(outage => outage.minutes())
   }
 
   Account {
@@ -353,8 +353,8 @@ fn account_of(
     terms,
     old_minutes: last.old_minutes,
     tally: own,
-    blip_minutes,
-    changes: reasons.explain(last.tickets, failed, own, blip_minutes),
+    too_short_minutes,
+    changes: reasons.explain(last.tickets, failed, own, too_short_minutes),
   }
 }
 
@@ -408,10 +408,10 @@ pub spec fn Recount.downtime(self, account: Account) -> [Span] {
 }
 
 // Returns the account's outages that were too short to earn credit, in order of time.
-pub fn Recount.blips(self, account: Account) -> List<Span> {
-  claim result == blips_in(@downtime(account), @ignore_under)
+pub fn Recount.too_short(self, account: Account) -> List<Span> {
+  claim result == too_short_in(@downtime(account), @ignore_under)
 
-  blips_of(account.terms, @histories, @ignore_under)
+  too_short_of(account.terms, @histories, @ignore_under)
 }
 
 pub fn Recount.old_credit(self, account: Account) -> Int {

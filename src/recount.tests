@@ -176,7 +176,7 @@ test "each term is judged by its own towers, and the old credit by the last one'
 }
 
 // Returns one subscriber's new minutes in January 1970, ignoring outages under 5 minutes.
-fn minutes_without_blips(terms: [Term], tickets: [Ticket], windows: [events.Window] = []) -> Int {
+fn new_minutes(terms: [Term], tickets: [Ticket], windows: [events.Window] = []) -> Int {
   given = Records {
     network: sample_network(),
     subscribers: [Subscriber { id: "S", terms }],
@@ -188,32 +188,31 @@ fn minutes_without_blips(terms: [Term], tickets: [Ticket], windows: [events.Wind
 
 test "an outage is measured whole, whatever tickets and rows it's made of" {
   tickets = [ticket(:hill, 10, 12), ticket(:fibre, 12, 15), ticket(:hill, 20, 24)]
-  expect minutes_without_blips([term(access(:hill), 0, 44_640)], tickets) == 5
+  expect new_minutes([term(access(:hill), 0, 44_640)], tickets) == 5
 
   cut = each(9..=25)
   terms = [term(access(:hill), 0, cut), term(access(:hill), cut, 44_640)]
-  expect minutes_without_blips(terms, tickets) == 5
+  expect new_minutes(terms, tickets) == 5
 }
 
 test "an outage goes on through a move, but only if the new tower is down too" {
   terms = [term(access(:hill), 0, 13), term(access(:lake), 13, 99)]
-  expect minutes_without_blips(terms, [ticket(:hill, 10, 13), ticket(:lake, 0, 15)]) == 5
-  expect minutes_without_blips(terms, [ticket(:hill, 10, 99), ticket(:lake, 14, 18)]) == 0
+  expect new_minutes(terms, [ticket(:hill, 10, 13), ticket(:lake, 0, 15)]) == 5
+  expect new_minutes(terms, [ticket(:hill, 10, 99), ticket(:lake, 14, 18)]) == 0
 }
 
 test "a minute on a backup, under maintenance or out of service ends an outage" {
   whole = [term(access(:lake), 0, 44_640)]
   on_backup = [ticket(:fibre, 10, 19), ticket(:microwave, 10, 14), ticket(:microwave, 15, 19)]
-  expect minutes_without_blips(whole, on_backup) == 0
+  expect new_minutes(whole, on_backup) == 0
 
   failure = [ticket(:lake, 10, 19)]
-  expect minutes_without_blips(whole, failure) == 9
-  expect minutes_without_blips(whole, failure, [window(:lake, 14, 15)]) == 0
-  expect minutes_without_blips([term(access(:lake), 0, 14), term(access(:lake), 15, 99)], failure)
-    == 0
+  expect new_minutes(whole, failure) == 9
+  expect new_minutes(whole, failure, [window(:lake, 14, 15)]) == 0
+  expect new_minutes([term(access(:lake), 0, 14), term(access(:lake), 15, 99)], failure) == 0
 }
 
 test "another month's minutes don't lengthen an outage" {
   tickets = [ticket(:hill, -100, 4), ticket(:hill, 44_636, 50_000)]
-  expect minutes_without_blips([term(access(:hill), -999, 99_999)], tickets) == 0
+  expect new_minutes([term(access(:hill), -999, 99_999)], tickets) == 0
 }

@@ -82,10 +82,10 @@ data Named { tickets: Map<Size, Bool> = Map(), notices: Set<Size> = Set() }
 
 // Lists the interruptions, and then the tickets and notices that they name.
 fn timeline_text(network: Network, recount: Recount, index: Index, account: Account) -> Text {
-  blips = recount.blips(account)
+  too_short = recount.too_short(account)
   var rows = List<List<Text>>(), named = Named {}
   for term in account.terms {
-    rows.append(timeline_rows(network, recount, index, term, blips, edit named))
+    rows.append(timeline_rows(network, recount, index, term, too_short, edit named))
   }
 
   ticket_rows = named.tickets.map((at, is_on_route) => {
@@ -108,7 +108,7 @@ fn timeline_rows(
   recount: Recount,
   index: Index,
   term: Term,
-  blips: [Span],
+  too_short: [Span],
   edit named: Named,
 ) -> List<List<Text>> {
   var is_on_route = List.filled(network.names.size, false)
@@ -121,7 +121,8 @@ fn timeline_rows(
   own_notices = serving.flat_map(equipment => index.notices[equipment][..])
   tickets_during = overlapping(interruptions, own_tickets, at => tickets[at].span)
   notices_during = overlapping(interruptions, own_notices, at => notices[at].window.span)
-  blips_during = overlapping(interruptions, List.filled_by(blips.size, at => at), at => blips[at])
+  too_short_during =
+    overlapping(interruptions, List.filled_by(too_short.size, at => at), at => too_short[at])
   var rows = List<List<Text>>()
   for row, stretch in interruptions {
     // While a backup works, only the main route's failures matter.
@@ -147,7 +148,7 @@ fn timeline_rows(
     rows.push([
       stretch.span.text(),
       minutes(stretch.span.minutes()),
-      if blips_during[row].is_empty() { label(stretch.service) } else { "too short" },
+      if too_short_during[row].is_empty() { label(stretch.service) } else { "too short" },
       ids.join(", "),
     ])
   }

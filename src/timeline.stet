@@ -1,10 +1,10 @@
 // What service one set of towers had over a month, and the questions that can be asked of that.
 part proofs/timeline
 
-import ./blips
 import ./clock { Span }
 import ./events { Events }
 import ./network { Access, Network }
+import ./outages
 import ./service { Service, service_at }
 
 pub data Stretch { span: Span, service: Service }

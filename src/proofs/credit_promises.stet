@@ -12,25 +12,25 @@ proof fn new_minutes_are_counted(
   account: Account,
 ) {
   require recount.accounts_for(records, month, subscriber, account)
-  claim account.tally.down - account.blip_minutes
+  claim account.tally.down - account.too_short_minutes
     == credited_minutes(records, subscriber.terms, month, recount.ignore_under)
   claim account.tally.down == minutes_down(records, subscriber.terms, month)
-  claim account.blip_minutes >= 0
+  claim account.too_short_minutes >= 0
 
   terms_add_up(recount, records, month, subscriber, account)
   terms_share_no_minute(records, subscriber.terms, month)
-  blips_follow_the_rule(recount, records, month, subscriber, account)
-  down_is_credited_or_a_blip(
+  too_short_follows_the_rule(recount, records, month, subscriber, account)
+  down_is_credited_or_too_short(
     records,
     subscriber.terms,
     month,
     recount.ignore_under,
-    blips_in(recount.downtime(account), recount.ignore_under),
+    too_short_in(recount.downtime(account), recount.ignore_under),
     month.end,
   )
 }
 
-spec fn are_the_blips(
+spec fn marks_the_uncredited(
   found: [Span],
   records: Records,
   terms: [Term],
@@ -44,7 +44,7 @@ spec fn are_the_blips(
   }
 }
 
-proof fn blips_follow_the_rule(
+proof fn too_short_follows_the_rule(
   recount: Recount,
   records: Records,
   month: Span,
@@ -53,45 +53,45 @@ proof fn blips_follow_the_rule(
 ) {
   require recount.accounts_for(records, month, subscriber, account)
 
-  spec found = blips_in(recount.downtime(account), recount.ignore_under)
-  claim are_the_blips(found, records, subscriber.terms, month, recount.ignore_under)
-  claim account.blip_minutes
+  spec found = too_short_in(recount.downtime(account), recount.ignore_under)
+  claim marks_the_uncredited(found, records, subscriber.terms, month, recount.ignore_under)
+  claim account.too_short_minutes
     == range_list(month.start, month.end).count(minute => covers(found, minute))
 
   downtime_follows_the_terms(recount, records, month, subscriber, account)
   if recount.ignore_under is some(threshold) {
-    short_runs_are_blips(recount.downtime(account), records, subscriber.terms, month, threshold)
+    short_runs_go_uncredited(recount.downtime(account), records, subscriber.terms, month, threshold)
   }
 }
 
-proof fn short_runs_are_blips(
+proof fn short_runs_go_uncredited(
   downtime: [Span],
   records: Records,
   terms: [Term],
   month: Span,
   threshold: Threshold,
 ) {
-  require blips.is_sorted(downtime)
+  require outages.is_sorted(downtime)
   require every minute: Int {
     covers(downtime, minute)
       == (month.start <= minute < month.end and is_down(records, terms, minute))
   }
 
-  spec found = blips_in(downtime, threshold)
-  claim are_the_blips(found, records, terms, month, threshold)
-  claim blips.total_minutes(found)
+  spec found = too_short_in(downtime, threshold)
+  claim marks_the_uncredited(found, records, terms, month, threshold)
+  claim outages.total_minutes(found)
     == range_list(month.start, month.end).count(minute => covers(found, minute))
 
-  blips.blips_are_the_short_outages(downtime, threshold)
+  outages.short_runs_are_too_short(downtime, threshold)
   prove every start: Int {
     covers_all(downtime, start, threshold) == is_down_for(records, terms, month, start, threshold)
   }
 
   prove every span in found { covers(found, span.start) and covers(found, span.end - 1) }
-  blips.spans_add_up(found, month.start, month.end)
+  outages.spans_add_up(found, month.start, month.end)
 }
 
-proof fn down_is_credited_or_a_blip(
+proof fn down_is_credited_or_too_short(
   records: Records,
   terms: [Term],
   month: Span,
@@ -99,7 +99,7 @@ proof fn down_is_credited_or_a_blip(
   found: [Span],
   end: Int,
 ) {
-  require are_the_blips(found, records, terms, month, ignore_under), end <= month.end
+  require marks_the_uncredited(found, records, terms, month, ignore_under), end <= month.end
 
   spec minutes = range_list(month.start, end)
   claim minutes.count(minute => is_down(records, terms, minute))
@@ -109,7 +109,7 @@ proof fn down_is_credited_or_a_blip(
   decreases end - month.start
 
   if end > month.start {
-    down_is_credited_or_a_blip(records, terms, month, ignore_under, found, end - 1)
+    down_is_credited_or_too_short(records, terms, month, ignore_under, found, end - 1)
   }
 }
 

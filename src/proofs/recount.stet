@@ -1,6 +1,6 @@
 part of recount
 
-// The downtime that's searched for blips is each term's, by its own towers, in order of time.
+// The downtime that's searched for outages is each term's, by its own towers, in order of time.
 pub proof fn downtime_follows_the_terms(
   recount: Recount,
   records: Records,
@@ -11,10 +11,10 @@ pub proof fn downtime_follows_the_terms(
   require recount.accounts_for(records, month, subscriber, account)
 
   spec downtime = recount.downtime(account)
-  claim account.blip_minutes == total_minutes(blips_in(downtime, recount.ignore_under))
-  claim blips.is_sorted(downtime)
+  claim account.too_short_minutes == total_minutes(too_short_in(downtime, recount.ignore_under))
+  claim outages.is_sorted(downtime)
   claim every minute: Int {
-    blips.covers(downtime, minute)
+    outages.covers(downtime, minute)
       == (month.start <= minute < month.end and promises.is_down(records, subscriber.terms, minute))
   }
 
@@ -40,9 +40,9 @@ proof fn downtime_of_terms(
   }
 
   spec downtime = own_downtime(histories, subscribers.cut_to(terms, month))
-  claim blips.is_sorted(downtime)
+  claim outages.is_sorted(downtime)
   claim every minute: Int {
-    blips.covers(downtime, minute)
+    outages.covers(downtime, minute)
       == (month.start <= minute < month.end and promises.is_down(records, terms, minute))
   }
 

@@ -12,10 +12,10 @@ pub proof fn downtime_follows_the_rule(
   require describes(stretches, network, events, access, start, end)
 
   spec downtime = downtime_during(stretches, span)
-  claim start <= end and blips.is_sorted(downtime)
+  claim start <= end and outages.is_sorted(downtime)
   claim every each in downtime { span.start <= each.start and each.end <= min(end, span.end) }
   claim every minute: Int {
-    blips.covers(downtime, minute)
+    outages.covers(downtime, minute)
       == (start <= minute < end
         and span.start <= minute < span.end
         and service_at(network, events, access, minute) == :down)

@@ -1,9 +1,9 @@
 fn found(downtime: [(Int, Int)], threshold: Threshold) -> List<(Int, Int)> {
-  among(downtime.map(((start, end)) => Span { start, end }), threshold)
-    .map(blip => (Int(blip.start), Int(blip.end)))
+  too_short(downtime.map(((start, end)) => Span { start, end }), threshold)
+    .map(outage => (Int(outage.start), Int(outage.end)))
 }
 
-test "an outage as long as the threshold isn't a blip" {
+test "an outage as long as the threshold isn't too short" {
   expect found([(0, 4), (10, 15), (20, 26), (30, 31)], 5) == [(0, 4), (30, 31)]
   expect found([(0, 1)], 1) == []
   expect found([], 60) == []

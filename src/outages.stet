@@ -1,9 +1,9 @@
-// Finds the outages that are too short to earn credit.
-part proofs/blips
+// Joins downtime into outages, and finds those that are too short to earn credit.
+part proofs/outages
 
 import ./clock { Span }
 
-// An outage of fewer minutes than this is a blip.
+// An outage of fewer minutes than this is too short.
 pub type Threshold = Int where 1 <= it <= 60
 
 pub spec fn covers(spans: [Span], minute: Int) -> Bool {
@@ -22,16 +22,16 @@ spec fn outages_in(downtime: [Span]) -> [Span] {
   }
 }
 
-// `blips_are_the_short_outages` says what this means for each minute.
-pub spec fn blips_in(downtime: [Span], ignore_under: Threshold?) -> [Span] {
+// `short_runs_are_too_short` says what this means for each minute.
+pub spec fn too_short_in(downtime: [Span], ignore_under: Threshold?) -> [Span] {
   threshold = ignore_under else return []
   outages_in(downtime).filter(outage => outage.end - outage.start < threshold)
 }
 
 // `downtime` is all of one subscriber's in the month, in order of time. An outage that goes on from
 // one row into the next comes in several pieces, and is measured whole.
-pub fn among(downtime: [Span], threshold: Threshold) -> List<Span> {
-  claim result == blips_in(downtime, threshold)
+pub fn too_short(downtime: [Span], threshold: Threshold) -> List<Span> {
+  claim result == too_short_in(downtime, threshold)
 
   var outages = List<Span>()
   for at, piece in downtime {

@@ -1,4 +1,4 @@
-part of blips
+part of outages
 
 // Each span has a minute, and ends no later than those after it begin.
 pub spec fn is_sorted(spans: [Span]) -> Bool {
@@ -22,10 +22,10 @@ pub spec fn is_in_run(spans: [Span], length: Int, minute: Int) -> Bool {
   any start in minute - length + 1..=minute { covers_all(spans, start, length) }
 }
 
-pub proof fn blips_are_the_short_outages(downtime: [Span], threshold: Threshold) {
+pub proof fn short_runs_are_too_short(downtime: [Span], threshold: Threshold) {
   require is_sorted(downtime)
 
-  spec found = blips_in(downtime, threshold)
+  spec found = too_short_in(downtime, threshold)
   claim is_sorted(found)
   claim every minute: Int {
     covers(found, minute)
