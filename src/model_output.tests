@@ -111,7 +111,7 @@ fn steps(world: World, at: Int) -> List<Text> {
     shillings = credit(fee, minutes + change) - credit(fee, minutes)
     label = match (reason, world.ignore_under) {
       (:too_short, some(threshold)) => "Outages under {threshold} min"
-      else => reason.label
+      else => reasons.label(reason, world.ignore_under)
     }
 
     lines.push("{label} {signed(change)} min {signed(shillings)}")

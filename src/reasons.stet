@@ -4,17 +4,29 @@ part proofs/reasons
 import ./clock { Span }
 import ./events { Ticket }
 import ./legacy { WrongAnswer }
+import ./outages { Threshold }
 import ./timeline { Tally }
 
-pub table Reason | label: Str {
-  after_month    | "Ticket time after the month ended"
-  before_month   | "Tickets opened before the month"
-  overlap        | "Overlapping tickets counted once"
-  no_service     | "Not in service at the time"
-  other_tower    | "On another tower at the time"
-  backup         | "Connected by a backup path"
-  maintenance    | "Announced maintenance"
-  too_short      | "Outages under"
+pub type Reason =
+  | after_month
+  | before_month
+  | overlap
+  | no_service
+  | other_tower
+  | backup
+  | maintenance
+  | too_short
+
+pub table label(reason: Reason, ignore_under: Threshold?) -> Text {
+  :after_month  | _             => "Ticket time after the month ended"
+  :before_month | _             => "Tickets opened before the month"
+  :overlap      | _             => "Overlapping tickets counted once"
+  :no_service   | _             => "Not in service at the time"
+  :other_tower  | _             => "On another tower at the time"
+  :backup       | _             => "Connected by a backup path"
+  :maintenance  | _             => "Announced maintenance"
+  :too_short    | some(minutes) => "Outages under {minutes} min"
+  :too_short    | none          => panic("only --ignore-under makes an outage too short")
 }
 
 pub data Change { reason: Reason, minutes: Int }
@@ -154,7 +166,7 @@ pub fn explain(
   tickets: TicketMinutes,
   failed: LastRoute,
   own: Tally,
-  too_short_minutes: Int = 0,
+  too_short_minutes: Int,
 ) -> List<Change> {
   // Nothing is left unexplained.
   claim tickets.inside + tickets.after + result.sum(change => change.minutes)

@@ -11,8 +11,8 @@ fn changes_at_lake(old_minutes: Int, tickets: [Ticket]) -> List<(Reason, Int)> {
   own = all[0].tally(month)
   failed = LastRoute { in_month: own.off_main_route(), in_service: own.off_main_route() }
   route = sample_network().main_route(number(:lake))
-  explain(route_minutes(old_minutes, route, equipment_minutes(tickets, 5, month)), failed, own)
-    .map(change => (change.reason, change.minutes))
+  total = route_minutes(old_minutes, route, equipment_minutes(tickets, 5, month))
+  explain(total, failed, own, too_short_minutes: 0).map(change => (change.reason, change.minutes))
 }
 
 test "a lone failure needs no explanation" {
@@ -44,7 +44,7 @@ test "an old total that the tickets don't give isn't explained away" {
 test "time out of service and on another tower come between the overlap and the backups" {
   tickets = TicketMinutes { inside: 100, after: 0, carried_over: 0 }
   failed = LastRoute { in_month: 90, in_service: 60 }
-  changes = explain(tickets, failed, Tally { backup: 5, down: 75 })
+  changes = explain(tickets, failed, Tally { backup: 5, down: 75 }, too_short_minutes: 0)
   expect changes.map(change => (change.reason, change.minutes))
     == [(:overlap, -10), (:no_service, -30), (:other_tower, 20), (:backup, -5)]
 }

@@ -4,17 +4,19 @@ import unicode { Align }
 import ./clock { Span }
 import ./events { Notice, Standing }
 import ./network { Access, Network }
+import ./reasons
 import ./recount { Account, Recount }
 import ./report { number, signed }
 import ./service { Service }
 import ./subscribers { Term }
 import ./timeline { Stretch }
 
-table label(service: Service) -> Str {
-  :main_route  => "connected"
-  :backup      => "on backup"
-  :maintenance => "maintenance"
-  :down        => "down"
+table label(service: Service, is_too_short: Bool) -> Str {
+  :main_route  | _     => "connected"
+  :backup      | _     => "on backup"
+  :maintenance | _     => "maintenance"
+  :down        | false => "down"
+  :down        | true  => "too short"
 }
 
 table verdict(standing: Standing) -> Str {
@@ -148,7 +150,7 @@ fn timeline_rows(
     rows.push([
       stretch.span.text(),
       minutes(stretch.span.minutes()),
-      if too_short_during[row].is_empty() { label(stretch.service) } else { "too short" },
+      label(stretch.service, is_too_short: not too_short_during[row].is_empty()),
       ids.join(", "),
     ])
   }
@@ -189,12 +191,7 @@ fn credit_text(recount: Recount, account: Account) -> Text {
   ]
 
   for step in recount.steps(account) {
-    reason = if step.reason == :too_short and recount.ignore_under is some(threshold) {
-      "{step.reason.label} {minutes(threshold)}"
-    } else {
-      step.reason.label
-    }
-
+    reason = reasons.label(step.reason, recount.ignore_under)
     rows.push([reason, "{signed(step.minutes)} min", "", signed(step.shillings)])
   }
 
