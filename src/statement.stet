@@ -2,7 +2,8 @@
 import printf
 import unicode { Align }
 import ./clock { Span }
-import ./events { Notice, Standing }
+import ./events { Excerpt, Notice, Standing }
+import ./lines { Index, Line, lines_of }
 import ./network { Access, Network }
 import ./reasons
 import ./recount { Account, Recount }
@@ -28,15 +29,8 @@ table verdict(standing: Standing) -> Str {
 // Keeps the timelines that it has written for a whole month, since many subscribers share each one.
 pub type Writer { timelines: Map<Access, Text>, index: Index }
 
-// For each piece of equipment, the positions of its tickets and notices in the month's events.
-data Index { tickets: List<List<Size>>, notices: List<List<Size>> }
-
 pub fn Writer.new(network: Network, recount: Recount) -> Writer {
-  empty = List.filled(network.names.size, List<Size>())
-  var index = Index { tickets: empty, notices: empty }
-  for at, ticket in recount.events.tickets { index.tickets[ticket.equipment].push(at) }
-  for at, notice in recount.events.notices { index.notices[notice.window.equipment].push(at) }
-  Writer { timelines: Map(), index }
+  Writer { timelines: Map(), index: Index(network, recount.events) }
 }
 
 pub fn Writer.statement(edit self, network: Network, recount: Recount, account: Account) -> Text {
@@ -78,106 +72,44 @@ fn service_text(network: Network, terms: [Term]) -> Text {
   section("Service", rows, [:left, :left, :left, :right])
 }
 
-// What a timeline's lines have named, by position in the month's events. A ticket has whether it
-// was on the main route for any of those lines.
-data Named { tickets: Map<Size, Bool> = Map(), notices: Set<Size> = Set() }
-
 // Lists the interruptions, and then the tickets and notices that they name.
 fn timeline_text(network: Network, recount: Recount, index: Index, account: Account) -> Text {
-  too_short = recount.too_short(account)
-  var rows = List<List<Text>>(), named = Named {}
-  for term in account.terms {
-    rows.append(timeline_rows(network, recount, index, term, too_short, edit named))
+  lines = lines_of(network, recount, index, account)
+  events = recount.events
+  event_rows = ticket_rows(network, events, lines) + notice_rows(network, events, lines)
+  section("Timeline", lines.map(line => timeline_row(events, line)), [:left, :right])
+    + section("Tickets and notices", event_rows, [:left, :left, :left, :right])
+}
+
+fn timeline_row(events: Excerpt, line: Line) -> List<Text> {
+  var ids = line.tickets.map(ticket => events.tickets[ticket.at].id[..])
+  for at in line.notices { ids.push(events.notices[at].window.id) }
+  Stretch { span, service } = line.stretch
+  [span.text(), minutes(span.minutes()), label(service, line.is_too_short), ids.join(", ")]
+}
+
+// Lists each ticket once, as on the main route if it was so for any line that names it.
+fn ticket_rows(network: Network, events: Excerpt, lines: [Line]) -> List<List<Text>> {
+  var named = Map<Size, Bool>()
+  for line in lines {
+    for ticket in line.tickets {
+      edit was_on_route = named.get_or_insert(ticket.at, false)
+      was_on_route = was_on_route or ticket.is_on_route
+    }
   }
 
-  ticket_rows = named.tickets.map((at, is_on_route) => {
-    ticket = recount.events.tickets[at]
+  named.map((at, is_on_route) => {
+    ticket = events.tickets[at]
     role = if is_on_route { "main route" } else { "backup path" }
     event_row(ticket.id, network.names[ticket.equipment], ticket.span, role)
   })
+}
 
-  notice_rows = named.notices.keys().map(at => {
-    Notice { window, standing } = recount.events.notices[at]
+fn notice_rows(network: Network, events: Excerpt, lines: [Line]) -> List<List<Text>> {
+  Set.of(lines.flat_map(line => line.notices[..])).keys().map(at => {
+    Notice { window, standing } = events.notices[at]
     event_row(window.id, network.names[window.equipment], window.span, verdict(standing))
   })
-
-  section("Timeline", rows, [:left, :right])
-    + section("Tickets and notices", ticket_rows + notice_rows, [:left, :left, :left, :right])
-}
-
-fn timeline_rows(
-  network: Network,
-  recount: Recount,
-  index: Index,
-  term: Term,
-  too_short: [Span],
-  edit named: Named,
-) -> List<List<Text>> {
-  var is_on_route = List.filled(network.names.size, false)
-  for equipment in network.main_route(term.access.tower) { is_on_route[equipment] = true }
-  serving = network.serving(term.access)
-  tickets = recount.events.tickets
-  notices = recount.events.notices
-  interruptions = recount.timeline(term.access).interruptions(term.span)
-  own_tickets = serving.flat_map(equipment => index.tickets[equipment][..])
-  own_notices = serving.flat_map(equipment => index.notices[equipment][..])
-  tickets_during = overlapping(interruptions, own_tickets, at => tickets[at].span)
-  notices_during = overlapping(interruptions, own_notices, at => notices[at].window.span)
-  too_short_during =
-    overlapping(interruptions, List.filled_by(too_short.size, at => at), at => too_short[at])
-  var rows = List<List<Text>>()
-  for row, stretch in interruptions {
-    // While a backup works, only the main route's failures matter.
-    var ids = List<Text>(), failed = Set<Size>()
-    for at in tickets_during[row] {
-      ticket = tickets[at]
-      if stretch.service == :backup and not is_on_route[ticket.equipment] { continue }
-      ids.push(ticket.id)
-      failed.add(ticket.equipment)
-      edit was_on_route = named.tickets.get_or_insert(at, false)
-      was_on_route = was_on_route or is_on_route[ticket.equipment]
-    }
-
-    for at in notices_during[row] {
-      // Minutes are subtracted only with a notice on every path, and some may have no ticket.
-      Notice { window, standing } = notices[at]
-      is_a_reason = stretch.service == :maintenance and standing == :counts
-      if not (is_a_reason or failed.has(window.equipment)) { continue }
-      ids.push(window.id)
-      named.notices.add(at)
-    }
-
-    rows.push([
-      stretch.span.text(),
-      minutes(stretch.span.minutes()),
-      label(stretch.service, is_too_short: not too_short_during[row].is_empty()),
-      ids.join(", "),
-    ])
-  }
-
-  rows
-}
-
-// For each stretch, lists those of the events that overlap it, in the order of their positions. The
-// stretches have to be in order. A link that keeps dropping makes thousands of both, so this
-// doesn't try every pair.
-fn overlapping(
-  stretches: [Stretch],
-  events: [Size],
-  span_of: fn(Size) -> Span,
-) -> List<List<Size>> {
-  var positions = List.filled(stretches.size, List<Size>())
-  for position in events {
-    span = span_of(position)
-    first = stretches.partition_point(stretch => stretch.span.end <= span.start)
-    for at in first..stretches.size {
-      if not span.overlaps(stretches[at].span) { break }
-      positions[at].push(position)
-    }
-  }
-
-  for edit during in positions { during.sort() }
-  positions
 }
 
 fn event_row(id: Str, equipment: Str, span: Span, role: Str) -> List<Text> {
