@@ -7,13 +7,14 @@ import ./clock { Minute, Span }
 import ./events {
   Events, Ticket, Window, failures, has_failed, has_worked_since, planned_work, unplanned_failures,
 }
+import ./history { old_total }
 import ./legacy { Downtime, Shillings }
 import ./links { Chain, is_working_path }
 import ./network { Access, Network }
 import ./outages { Threshold, too_short_in, covers, covers_all, is_in_run }
 import ./promises { down_minutes, is_down, is_split }
 import ./records { Records }
-import ./recount { Account, Recount, downtime_follows_the_terms, old_total, terms_add_up }
+import ./recount { Account, Recount, downtime_follows_the_terms, terms_add_up }
 import ./service { is_connected, service_at }
 import ./subscribers {
   Subscriber, Term, counts_in, cut_to, fee_minutes, is_in_order, is_rounded_share,

@@ -1,5 +1,5 @@
 // Compares the recount with the slow model, from the CSV text on.
-import ./events { Events }
+import ./events { Events, Ticket }
 import ./legacy { Legacy }
 import ./model { Customer, Event, Figures, Site, Switch, World, credit }
 import ./rows { File }
@@ -131,7 +131,7 @@ test "in any month, a ticket across midnight is shared with the month beside it"
   (next_year, next_month) = if month == 12 { (year + 1, 1) } else { (year, month + 1) }
   start = clock.parse("{year}-{month.zero_pad(2)}-01 00:00") else panic("a time")
   end = clock.parse("{next_year}-{next_month.zero_pad(2)}-01 00:00") else panic("a time")
-  tickets: List<events.Ticket> = [
+  tickets: List<Ticket> = [
     ticket(:hill, start - 1, start + 20),
     ticket(:hill, end - 300, end + 4000),
   ]
@@ -153,7 +153,7 @@ test "each term is judged by its own towers, and the old credit by the last one'
     term(access(:lake), 2000, 22_320 + 2000, 2000),
     term(access(:hill), 50_000, 60_000, 9000),
   ]
-  tickets: List<events.Ticket> = [ticket(:fibre, 900, 2100), ticket(:hill, 3000, 4000)]
+  tickets: List<Ticket> = [ticket(:fibre, 900, 2100), ticket(:hill, 3000, 4000)]
   given = Records {
     network: sample_network(),
     subscribers: [
