@@ -3,6 +3,7 @@
 // service in the month, and that it's priced by whatever scale Python's answers follow.
 part proofs/credit_promises
 
+import ./account { Account }
 import ./clock { Minute, Span }
 import ./events {
   Events, Ticket, Window, failures, has_failed, has_worked_since, planned_work, unplanned_failures,
@@ -14,7 +15,7 @@ import ./network { Access, Network }
 import ./outages { Threshold, too_short_in, covers, covers_all, is_in_run }
 import ./promises { down_minutes, is_down, is_split }
 import ./records { Records }
-import ./recount { Account, Recount, downtime_follows_the_terms, terms_add_up }
+import ./recount { Recount, downtime_follows_the_terms, terms_add_up }
 import ./service { is_connected, service_at }
 import ./subscribers {
   Subscriber, Term, counts_in, cut_to, fee_minutes, is_in_order, is_rounded_share,

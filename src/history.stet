@@ -21,14 +21,6 @@ pub data History {
   tickets: TicketMinutes,
 } where old_minutes == tickets.inside + tickets.after
 
-// Most subscribers have one term for the whole month, and its timeline may be long.
-pub fn History.tally_during(self, span: Span, month: Span) -> Tally {
-  proved require is_tally(@tally, @timeline.stretches, month)
-  claim is_tally(result, @timeline.stretches, span)
-
-  if span == month { @tally } else { @timeline.tally(span) }
-}
-
 pub fn histories_of(
   accesses: [Access],
   records: Records,

@@ -1,9 +1,10 @@
 // Works out the lines of a subscriber's timeline, and which tickets and notices each one names.
 // Those are known here by their positions in the month's events.
+import ./account { Account }
 import ./clock { Span }
 import ./events { Excerpt, Notice }
 import ./network { Network }
-import ./recount { Account, Recount }
+import ./recount { Recount }
 import ./subscribers { Term }
 import ./timeline { Stretch }
 

@@ -2,38 +2,18 @@
 part proofs/recount
 
 import time
+import ./account { Account, is_account_of, own_downtime, stretches_of, too_short_of }
 import ./clock { Span }
 import ./events { Excerpt }
-import ./history { History, has_too_short_minutes, histories_of, is_history_of }
-import ./legacy { Downtime, Shillings, has_priced_by }
+import ./history { History, histories_of, is_history_of }
+import ./legacy { Downtime, has_priced_by }
 import ./network { Access }
 import ./outages { Threshold, too_short_in, total_minutes }
 import ./promises { down_minutes }
-import ./reasons { Change, LastRoute, Reason, are_reasons_for }
+import ./reasons { Change, Reason }
 import ./records { Records }
-import ./service { Service }
-import ./subscribers { Subscriber, Term, fee_minutes, is_rounded_share }
-import ./timeline { Stretch, Tally, Timeline, describes, downtime_during, is_tally, minutes_during }
-
-// One subscriber's month. The terms are cut to it, and are in order of time.
-pub type Account {
-  pub readonly id: Text,
-  pub readonly terms: List<Term>,
-  pub readonly month_fee: Shillings,
-  pub readonly old_minutes: Int,
-  pub readonly tally: Tally,
-  pub readonly too_short_minutes: Int,  // These are down, but in outages too short to earn credit.
-  pub readonly changes: List<Change>,
-}
-  claim @terms.size > 0
-  // The changes account for the whole difference in minutes.
-  claim @old_minutes + @changes.sum(change => change.minutes) == @tally.down - @too_short_minutes
-
-pub fn Account.last_term(self) -> read Term { @terms[@terms.size - 1] }
-
-pub fn Account.new_minutes(self) -> Int { @tally.down - @too_short_minutes }
-
-pub fn Account.has_interruptions(self) -> Bool { @tally.off_main_route() > 0 }
+import ./subscribers { Subscriber, Term }
+import ./timeline { Timeline, describes, minutes_during }
 
 pub type Recount {
   pub readonly month: time.YearMonth,
@@ -45,61 +25,6 @@ pub type Recount {
 }
   // No credit is negative, or more than the fee that it's for.
   claim every downtime, credit in @credits { 0 <= credit <= downtime.monthly_fee }
-
-// The minutes of one kind, each term by the timeline of its own towers.
-spec fn own_minutes(histories: Map<Access, History>, terms: [Term], service: Service) -> Int {
-  terms.sum(term => minutes_during(stretches_of(histories, term.access), service, term.span))
-}
-
-spec fn own_downtime(histories: Map<Access, History>, terms: [Term]) -> [Span] {
-  terms.flat_map(term => downtime_during(stretches_of(histories, term.access), term.span))
-}
-
-spec fn stretches_of(histories: Map<Access, History>, access: Access) -> [Stretch] {
-  history = histories.get(access) else return []
-  history.timeline.stretches
-}
-
-spec fn failed_minutes(history: History, span: Span) -> Int {
-  minutes_during(history.timeline.stretches, :backup, span)
-    + minutes_during(history.timeline.stretches, :maintenance, span)
-    + minutes_during(history.timeline.stretches, :down, span)
-}
-
-// The new minutes come from each term's own towers, and the old minutes from the last term's.
-spec fn has_own_figures(account: Account, histories: Map<Access, History>, month: Span) -> Bool {
-  terms = account.terms
-  last = histories.get(account.last_term().access) else return false
-  is_rounded_share(account.month_fee, fee_minutes(terms), month)
-    and every term in terms { histories.has(term.access) }
-    and account.old_minutes == last.old_minutes
-    and account.tally.backup == own_minutes(histories, terms, :backup)
-    and account.tally.maintenance == own_minutes(histories, terms, :maintenance)
-    and account.tally.down == own_minutes(histories, terms, :down)
-    and are_reasons_for(
-      account.changes,
-      last.tickets,
-      failed_minutes(last, month),
-      terms.sum(term => failed_minutes(last, term.span)),
-      account.tally,
-      account.too_short_minutes,
-    )
-}
-
-spec fn is_account_of(
-  account: Account,
-  subscriber: Subscriber,
-  histories: Map<Access, History>,
-  month: Span,
-  ignore_under: Threshold?,
-) -> Bool {
-  opaque
-  account.id == subscriber.id
-    and account.terms == subscribers.cut_to(subscriber.terms, month)
-    and has_own_figures(account, histories, month)
-    and account.too_short_minutes
-      == total_minutes(too_short_in(own_downtime(histories, account.terms), ignore_under))
-}
 
 spec fn has_credits(credits: Map<Downtime, Int>, account: Account) -> Bool {
   monthly_fee = account.last_term().monthly_fee
@@ -171,74 +96,11 @@ pub fn Recount.new(
     }
 
     if subscriber.has_service_in(span) {
-      accounts.push(account_of(subscriber, histories, span, ignore_under))
+      accounts.push(Account(subscriber, histories, span, ignore_under))
     }
   }
 
   Recount { month, ignore_under, events: current, credits: price(accounts), accounts, histories }
-}
-
-// An outage may go on from one term into the next, so the terms are taken together.
-fn too_short_of(
-  terms: [Term],
-  histories: Map<Access, History>,
-  ignore_under: Threshold?,
-) -> List<Span> {
-  claim result == too_short_in(own_downtime(histories, terms), ignore_under)
-
-  threshold = ignore_under else return []
-  downtime = terms.flat_map(term => {
-    history = histories.get(term.access) else panic("every access has a history")
-    history.timeline.downtime(term.span)
-  })
-
-  outages.too_short(downtime, threshold)
-}
-
-fn account_of(
-  subscriber: Subscriber,
-  histories: Map<Access, History>,
-  month: Span,
-  ignore_under: Threshold?,
-) -> Account {
-  proved require every _, history in histories {
-    is_tally(history.tally, history.timeline.stretches, month)
-      and has_too_short_minutes(history, month, ignore_under)
-  }
-
-  claim is_account_of(result, subscriber, histories, month, ignore_under)
-
-  terms = subscriber.terms_in(month)
-  last = histories.get(terms[terms.size - 1].access) else panic("every access has a history")
-  var own = Tally {}, failed = LastRoute { in_month: last.tally.off_main_route(), in_service: 0 }
-  for at, term in terms {
-    invariant every each in terms[..at] { histories.has(each.access) }
-    invariant own.backup == own_minutes(histories, terms[..at], :backup)
-    invariant own.maintenance == own_minutes(histories, terms[..at], :maintenance)
-    invariant own.down == own_minutes(histories, terms[..at], :down)
-    invariant failed.in_service == terms[..at].sum(each => failed_minutes(last, each.span))
-    invariant failed.in_month == failed_minutes(last, month)
-
-    history = histories.get(term.access) else panic("every access has a history")
-    own.add(history.tally_during(term.span, month))
-    failed.in_service += last.tally_during(term.span, month).off_main_route()
-  }
-
-  too_short_minutes = if terms.size == 1 and terms[0].span == month {
-    last.too_short_minutes
-  } else {
-    too_short_of(terms, histories, ignore_under).sum(outage => outage.minutes())
-  }
-
-  Account {
-    id: subscriber.id,
-    month_fee: subscribers.month_fee(terms, month),
-    terms,
-    old_minutes: last.old_minutes,
-    tally: own,
-    too_short_minutes,
-    changes: reasons.explain(last.tickets, failed, own, too_short_minutes),
-  }
 }
 
 // Prices the old minutes and the total after each change at the last term's fee, and the new

@@ -1,12 +1,13 @@
 // Writes one subscriber's outage timeline, and the steps from the old credit to the new.
 import printf
 import unicode { Align }
+import ./account { Account }
 import ./clock { Span }
 import ./events { Excerpt, Notice, Standing }
 import ./lines { Index, Line, lines_of }
 import ./network { Access, Network }
 import ./reasons
-import ./recount { Account, Recount }
+import ./recount { Recount }
 import ./report { number, signed }
 import ./service { Service }
 import ./subscribers { Term }
@@ -37,12 +38,11 @@ pub fn Writer.statement(edit self, network: Network, recount: Recount, account: 
   last = account.last_term()
   who = printf.replace_control_chars("{account.id} {last.name}".trim())
   var text = "{who}, KSh {number(last.monthly_fee)} a month\n"
-  is_whole_month = last.span == clock.month_span(recount.month)
-  if not is_whole_month { text.add(service_text(network, account.terms)) }
+  if not account.is_whole_month { text.add(service_text(network, account.terms)) }
 
   if not account.has_interruptions() {
     text.add("  No outages\n")
-  } else if is_whole_month {
+  } else if account.is_whole_month {
     text.add(@timelines.get_or_insert_by(last.access, () => {
       timeline_text(network, recount, @index, account)
     }))
