@@ -70,9 +70,9 @@ pub proof fn each_minute_is_paid_for_once(
   claim account.old_minutes
     == old_total(records.network, records.events.tickets, last.access.tower, month)
   claim scale.get(Downtime { minutes: account.new_minutes(), monthly_fee: account.month_fee })
-    == recount.new_credit(account)
+    == recount.prices.new_credit(account)
   claim scale.get(Downtime { minutes: account.old_minutes, monthly_fee: last.monthly_fee })
-    == recount.old_credit(account)
+    == recount.prices.old_credit(account)
 
   new_minutes_are_counted(recount, records, month, subscriber, account)
 }
@@ -136,7 +136,8 @@ pub proof fn ignoring_outages_adds_nothing(
   require plain.accounts_for(records, month, subscriber, was), plain.is_priced_by(scale)
   require ignoring.accounts_for(records, month, subscriber, now), ignoring.is_priced_by(scale)
   claim now.new_minutes() <= was.new_minutes()
-  claim now.old_minutes == was.old_minutes and ignoring.old_credit(now) == plain.old_credit(was)
+  claim now.old_minutes == was.old_minutes
+    and ignoring.prices.old_credit(now) == plain.prices.old_credit(was)
 
   each_minute_is_paid_for_once(plain, records, month, scale, subscriber, was)
   each_minute_is_paid_for_once(ignoring, records, month, scale, subscriber, now)
@@ -183,7 +184,7 @@ pub proof fn more_rows_never_multiply_the_fee(
 ) {
   require recount.accounts_for(records, month, subscriber, account)
   require every term in subscriber.terms { term.monthly_fee <= highest }
-  claim recount.new_credit(account) <= account.month_fee <= highest
+  claim recount.prices.new_credit(account) <= account.month_fee <= highest
 
   fees_follow_the_rows(recount, records, month, subscriber, account)
   no_minute_is_charged_twice(subscriber.terms, month, highest)
@@ -397,7 +398,7 @@ pub proof fn splitting_a_ticket_keeps_the_credit(
   require identical(whole.network, split.network), before.ignore_under == after.ignore_under
   require before.accounts_for(whole, month, subscriber, was), before.is_priced_by(scale)
   require after.accounts_for(split, month, subscriber, now), after.is_priced_by(scale)
-  claim after.new_credit(now) == before.new_credit(was)
+  claim after.prices.new_credit(now) == before.prices.new_credit(was)
 
   prove every term in subscriber.terms {
     every minute in month.start..month.end {
@@ -452,8 +453,8 @@ pub proof fn splitting_a_row_keeps_both_credits(
   require records_before.events == records_after.events, before.ignore_under == after.ignore_under
   require before.accounts_for(records_before, month, whole, was), before.is_priced_by(scale)
   require after.accounts_for(records_after, month, split, now), after.is_priced_by(scale)
-  claim after.old_credit(now) == before.old_credit(was)
-  claim after.new_credit(now) == before.new_credit(was)
+  claim after.prices.old_credit(now) == before.prices.old_credit(was)
+  claim after.prices.new_credit(now) == before.prices.new_credit(was)
 
   splitting_keeps_the_minutes(
     records_before, records_after, whole.terms, split.terms, at, first, second, month,

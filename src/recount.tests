@@ -5,6 +5,7 @@ import ./model { Customer, Event, Figures, Site, Switch, World, credit }
 import ./rows { File }
 import ./samples { access, sample_network, term, ticket, window }
 import ./scale { ExampleScale }
+import ./steps { Step, fee_step, steps_of }
 
 data Outcome { account: Account, timelines: List<Timeline>, old_credit: Int, new_credit: Int }
 
@@ -15,8 +16,8 @@ fn recounted(ignore_under: Threshold?, contents: fn(File) -> Text) -> List<Outco
   recount.accounts.map(account => Outcome {
     account,
     timelines: account.terms.map(each => copy recount.timeline(each.access)),
-    old_credit: recount.old_credit(account),
-    new_credit: recount.new_credit(account),
+    old_credit: recount.prices.old_credit(account),
+    new_credit: recount.prices.new_credit(account),
   })
 }
 
@@ -166,13 +167,13 @@ test "each term is judged by its own towers, and the old credit by the last one'
   recount = Recount(given, time.YearMonth { year: 1970, month: 1 })
   [account] = recount.accounts else panic("only one had service in the month")
   expect account.month_fee == 1100 and account.old_minutes == 1200 and account.new_minutes() == 300
-  expect recount.steps(account) == [
+  expect steps_of(recount.prices, account) == [
     Step { reason: :no_service, minutes: -1000, shillings: -300 },
     Step { reason: :other_tower, minutes: 200, shillings: 100 },
     Step { reason: :backup, minutes: -100, shillings: 0 },
   ]
-  expect recount.old_credit(account) == 400 and recount.new_credit(account) == 110
-  expect recount.fee_step(account) == -90
+  expect recount.prices.old_credit(account) == 400 and recount.prices.new_credit(account) == 110
+  expect fee_step(recount.prices, account) == -90
 }
 
 // Returns one subscriber's new minutes in January 1970, ignoring outages under 5 minutes.

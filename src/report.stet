@@ -11,8 +11,8 @@ pub fn comparison(recount: Recount) -> Text {
 
   var old_total: i128 = 0, new_total: i128 = 0
   for account in recount.accounts {
-    old_credit = recount.old_credit(account)
-    new_credit = recount.new_credit(account)
+    old_credit = recount.prices.old_credit(account)
+    new_credit = recount.prices.new_credit(account)
     old_total += old_credit
     new_total += new_credit
     rows.push([

@@ -10,6 +10,7 @@ import ./reasons
 import ./recount { Recount }
 import ./report { number, signed }
 import ./service { Service }
+import ./steps { fee_step, steps_of }
 import ./subscribers { Term }
 import ./timeline { Stretch }
 
@@ -117,21 +118,21 @@ fn event_row(id: Str, equipment: Str, span: Span, role: Str) -> List<Text> {
 }
 
 fn credit_text(recount: Recount, account: Account) -> Text {
-  old_credit = recount.old_credit(account)
+  old_credit = recount.prices.old_credit(account)
   var rows: List<List<Text>> = [
     ["Old calculation", minutes(account.old_minutes), "KSh", number(old_credit)],
   ]
 
-  for step in recount.steps(account) {
+  for step in steps_of(recount.prices, account) {
     reason = reasons.label(step.reason, recount.ignore_under)
     rows.push([reason, "{signed(step.minutes)} min", "", signed(step.shillings)])
   }
 
-  if recount.fee_step(account) is some(shillings) {
+  if fee_step(recount.prices, account) is some(shillings) {
     rows.push(["Month's fee of KSh {number(account.month_fee)}", "", "", signed(shillings)])
   }
 
-  new_credit = recount.new_credit(account)
+  new_credit = recount.prices.new_credit(account)
   rows.push(["New calculation", minutes(account.new_minutes()), "KSh", number(new_credit)])
   section("Credit", rows, [:left, :right, :left, :right])
 }
