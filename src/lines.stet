@@ -86,7 +86,8 @@ fn named_notices(
   tickets: [NamedTicket],
 ) -> List<Size> {
   if during.is_empty() { return [] }
-  failed = Set.of(tickets.map(ticket => events.tickets[ticket.at].equipment))
+  var failed = Set<Size>()
+  for ticket in tickets { failed.add(events.tickets[ticket.at].equipment) }
   during.filter(at => {
     Notice { window, standing } = events.notices[at]
     failed.has(window.equipment) or (stretch.service == :maintenance and standing == :counts)

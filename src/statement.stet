@@ -107,7 +107,9 @@ fn ticket_rows(network: Network, events: Excerpt, lines: [Line]) -> List<List<Te
 }
 
 fn notice_rows(network: Network, events: Excerpt, lines: [Line]) -> List<List<Text>> {
-  Set.of(lines.flat_map(line => line.notices[..])).keys().map(at => {
+  var named = Set<Size>()
+  for line in lines { named.extend(line.notices) }
+  named.keys().map(at => {
     Notice { window, standing } = events.notices[at]
     event_row(window.id, network.names[window.equipment], window.span, verdict(standing))
   })
