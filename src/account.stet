@@ -125,7 +125,13 @@ pub fn too_short_of(
   claim result == too_short_in(own_downtime(histories, terms), ignore_under)
 
   threshold = ignore_under else return []
-  downtime = terms.flat_map(term => history_of(term, histories).timeline.downtime(term.span))
+  var downtime = List<Span>()
+  for at, term in terms {
+    invariant downtime == own_downtime(histories, terms[..at])
+
+    downtime.append(history_of(term, histories).timeline.downtime(term.span))
+  }
+
   outages.too_short(downtime, threshold)
 }
 
