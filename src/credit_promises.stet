@@ -50,10 +50,26 @@ spec fn credited_minutes(
 }
 
 // The new minutes are a count of the month's minutes, each taken once, in which this subscriber was
-// in service and down, in an outage that was long enough. The old minutes are the sum of the last
-// row's main route's tickets. Both credits are the scale's, the new at the month's fee and the old
-// at the last row's.
-pub proof fn each_minute_is_paid_for_once(
+// in service and down, in an outage that was long enough. So however many failures overlap, they're
+// never more than the month has.
+pub proof fn no_minute_is_credited_twice(
+  recount: Recount,
+  records: Records,
+  month: Span,
+  subscriber: Subscriber,
+  account: Account,
+) {
+  require recount.accounts_for(records, month, subscriber, account)
+  claim account.new_minutes()
+    == credited_minutes(records, subscriber.terms, month, recount.ignore_under)
+  claim account.new_minutes() <= month.end - month.start
+
+  new_minutes_are_counted(recount, records, month, subscriber, account)
+}
+
+// The old minutes are the sum of the last row's main route's tickets. Both credits are the scale's,
+// the new at the month's fee and the old at the last row's.
+pub proof fn both_credits_follow_one_scale(
   recount: Recount,
   records: Records,
   month: Span,
@@ -64,9 +80,6 @@ pub proof fn each_minute_is_paid_for_once(
   require recount.accounts_for(records, month, subscriber, account), recount.is_priced_by(scale)
 
   spec last = account.last_term()
-  claim account.new_minutes()
-    == credited_minutes(records, subscriber.terms, month, recount.ignore_under)
-  claim account.new_minutes() <= month.end - month.start
   claim account.old_minutes
     == old_total(records.network, records.events.tickets, last.access.tower, month)
   claim scale.get(Downtime { minutes: account.new_minutes(), monthly_fee: account.month_fee })
@@ -133,14 +146,20 @@ pub proof fn ignoring_outages_adds_nothing(
   now: Account,
 ) {
   require plain.ignore_under is none
-  require plain.accounts_for(records, month, subscriber, was), plain.is_priced_by(scale)
-  require ignoring.accounts_for(records, month, subscriber, now), ignoring.is_priced_by(scale)
+  require plain.accounts_for(records, month, subscriber, was)
+  require ignoring.accounts_for(records, month, subscriber, now)
   claim now.new_minutes() <= was.new_minutes()
   claim now.old_minutes == was.old_minutes
-    and ignoring.prices.old_credit(now) == plain.prices.old_credit(was)
+  claim if plain.is_priced_by(scale) and ignoring.is_priced_by(scale) {
+    ignoring.prices.old_credit(now) == plain.prices.old_credit(was)
+  }
 
-  each_minute_is_paid_for_once(plain, records, month, scale, subscriber, was)
-  each_minute_is_paid_for_once(ignoring, records, month, scale, subscriber, now)
+  no_minute_is_credited_twice(plain, records, month, subscriber, was)
+  no_minute_is_credited_twice(ignoring, records, month, subscriber, now)
+  if plain.is_priced_by(scale) and ignoring.is_priced_by(scale) {
+    both_credits_follow_one_scale(plain, records, month, scale, subscriber, was)
+    both_credits_follow_one_scale(ignoring, records, month, scale, subscriber, now)
+  }
 }
 
 spec fn is_alike(one: Term, other: Term) -> Bool {
@@ -380,7 +399,8 @@ proof fn maintenance_was_warned_of(network: Network, events: Events, access: Acc
   }
 }
 
-pub proof fn splitting_a_ticket_keeps_the_credit(
+// The minutes stay the same whatever Python answers. Only the shillings depend on it.
+pub proof fn splitting_a_ticket_keeps_the_minutes_and_credit(
   before: Recount,
   after: Recount,
   whole: Records,
@@ -396,9 +416,12 @@ pub proof fn splitting_a_ticket_keeps_the_credit(
 ) {
   require is_split(whole.events, split.events, ticket, first, second)
   require identical(whole.network, split.network), before.ignore_under == after.ignore_under
-  require before.accounts_for(whole, month, subscriber, was), before.is_priced_by(scale)
-  require after.accounts_for(split, month, subscriber, now), after.is_priced_by(scale)
-  claim after.prices.new_credit(now) == before.prices.new_credit(was)
+  require before.accounts_for(whole, month, subscriber, was)
+  require after.accounts_for(split, month, subscriber, now)
+  claim now.new_minutes() == was.new_minutes()
+  claim if before.is_priced_by(scale) and after.is_priced_by(scale) {
+    after.prices.new_credit(now) == before.prices.new_credit(was)
+  }
 
   prove every term in subscriber.terms {
     every minute in month.start..month.end {
@@ -418,8 +441,12 @@ pub proof fn splitting_a_ticket_keeps_the_credit(
     split, subscriber.terms, whole, subscriber.terms, month, after.ignore_under,
   )
   one_fee_is_nearest(was.month_fee, now.month_fee, fee_minutes(was.terms), month)
-  each_minute_is_paid_for_once(before, whole, month, scale, subscriber, was)
-  each_minute_is_paid_for_once(after, split, month, scale, subscriber, now)
+  no_minute_is_credited_twice(before, whole, month, subscriber, was)
+  no_minute_is_credited_twice(after, split, month, subscriber, now)
+  if before.is_priced_by(scale) and after.is_priced_by(scale) {
+    both_credits_follow_one_scale(before, whole, month, scale, subscriber, was)
+    both_credits_follow_one_scale(after, split, month, scale, subscriber, now)
+  }
 }
 
 // `split` has the rows of `whole`, but with `first` and `second` in place of the one at `at`.
@@ -467,8 +494,10 @@ pub proof fn splitting_a_row_keeps_both_credits(
   fees_follow_the_rows(before, records_before, month, whole, was)
   fees_follow_the_rows(after, records_after, month, split, now)
   one_fee_is_nearest(was.month_fee, now.month_fee, fee_minutes_in(whole.terms, month), month)
-  each_minute_is_paid_for_once(before, records_before, month, scale, whole, was)
-  each_minute_is_paid_for_once(after, records_after, month, scale, split, now)
+  no_minute_is_credited_twice(before, records_before, month, whole, was)
+  both_credits_follow_one_scale(before, records_before, month, scale, whole, was)
+  no_minute_is_credited_twice(after, records_after, month, split, now)
+  both_credits_follow_one_scale(after, records_after, month, scale, split, now)
 }
 
 // Reporting another failure never costs a subscriber minutes, whatever notices there are.

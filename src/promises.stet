@@ -4,62 +4,9 @@ import ./events { Events, Ticket, failures, has_failed }
 import ./links { internet, is_working_path }
 import ./network { Access, Listing, Network, is_as_listed, is_listed_uplink }
 import ./records { Records }
-import ./search { timelines }
 import ./service { same_service, service_at }
 import ./subscribers { Term }
-import ./timeline { Stretch, describes, minutes_during, minutes_in }
-
-// The credited minutes are a count of the month's minutes, each taken once. So however many
-// failures overlap, they're never more than the month has.
-pub proof fn no_minute_is_credited_twice(
-  network: Network,
-  events: Events,
-  accesses: [Access],
-  month: Span,
-  at: Size,
-) {
-  require at < accesses.size
-  claim if timelines(network, events, accesses, month) returns all {
-    credited = minutes_in(all[at].stretches, :down)
-    credited == down_minutes(network, events, accesses[at], month.start, month.end)
-      and credited <= month.end - month.start
-  }
-
-  if timelines(network, events, accesses, month) returns all {
-    stretches_add_up(all[at].stretches, network, events, accesses[at], month.start, month.end)
-  }
-}
-
-// Whatever else has failed, one path to any of a subscriber's towers is enough.
-pub proof fn one_working_path_is_enough(
-  network: Network,
-  events: Events,
-  accesses: [Access],
-  month: Span,
-  at: Size,
-  minute: Minute,
-  hops: [Int],
-  tower: Size,
-) {
-  require at < accesses.size
-  require tower == accesses[at].tower or accesses[at].backup_towers.has(tower)
-  require is_working_path(
-    network.links,
-    failures(events, network.links.size(), minute),
-    hops,
-    tower,
-  )
-  claim if timelines(network, events, accesses, month) returns all {
-    every stretch in all[at].stretches {
-      if stretch.span.has(minute) { stretch.service is :main_route | :backup }
-    }
-  }
-
-  if timelines(network, events, accesses, month) returns all {
-    stretches = all[at].stretches
-    stretches_follow_the_rule(stretches, network, events, accesses[at], month.start, month.end)
-  }
-}
+import ./timeline { Stretch, describes, minutes_during }
 
 // The hops lead from the internet to `tower`. Each lists the one before it as its uplink or as a
 // backup, and none has a ticket open. Hop n is the nth listing.
@@ -121,32 +68,6 @@ pub spec fn is_split(
     and split.windows == whole.windows
 }
 
-pub proof fn splitting_a_ticket_changes_nothing(
-  network: Network,
-  whole: Events,
-  split: Events,
-  ticket: Ticket,
-  first: Ticket,
-  second: Ticket,
-  accesses: [Access],
-  month: Span,
-  at: Size,
-) {
-  require at < accesses.size, is_split(whole, split, ticket, first, second)
-  claim if timelines(network, whole, accesses, month) returns before {
-    if timelines(network, split, accesses, month) returns after {
-      minutes_in(after[at].stretches, :down) == minutes_in(before[at].stretches, :down)
-    }
-  }
-
-  // The two agree on every minute.
-  splitting_keeps_each_minute(network, whole, split, ticket, first, second, accesses[at], month)
-
-  // Each total is a count of those minutes.
-  no_minute_is_credited_twice(network, whole, accesses, month, at)
-  no_minute_is_credited_twice(network, split, accesses, month, at)
-}
-
 pub proof fn splitting_keeps_each_minute(
   network: Network,
   whole: Events,
@@ -181,31 +102,6 @@ pub spec fn down_minutes(
   end: Int,
 ) -> Int {
   range_list(start, end).count(minute => service_at(network, events, access, minute) == :down)
-}
-
-pub proof fn stretches_add_up(
-  stretches: [Stretch],
-  network: Network,
-  events: Events,
-  access: Access,
-  start: Int,
-  end: Int,
-) {
-  require describes(stretches, network, events, access, start, end)
-  claim start <= end
-  claim minutes_in(stretches, :down) == down_minutes(network, events, access, start, end)
-
-  if stretches.last() is some(last) {
-    stretches_add_up(
-      stretches[..stretches.size - 1],
-      network,
-      events,
-      access,
-      start,
-      last.span.start,
-    )
-    range_list_join(start, last.span.start, end)
-  }
 }
 
 pub proof fn stretches_add_up_during(

@@ -59,10 +59,6 @@ pub spec fn downtime_during(stretches: [Stretch], span: Span) -> [Span] {
     .map(stretch => stretch.span.within(span))
 }
 
-pub spec fn minutes_in(stretches: [Stretch], service: Service) -> Int {
-  stretches.sum(each => if each.service == service { each.span.end - each.span.start } else { 0 })
-}
-
 pub spec fn minutes_during(stretches: [Stretch], service: Service, span: Span) -> Int {
   stretches.sum(each => {
     shared = min(each.span.end, span.end) - max(each.span.start, span.start)
