@@ -1,7 +1,7 @@
 // What SPEC.md promises, carried from the timelines to each subscriber's credit in shillings.
 // `Recount.new` claims what these require: that the recount accounts for each subscriber with
 // service in the month, and that it's priced by whatever scale Python's answers follow.
-part proofs/credit_promises
+part proofs/promised_fees, proofs/promised_minutes, proofs/promised_service
 
 import ./account { Account }
 import ./clock { Minute, Span }
@@ -13,13 +13,14 @@ import ./legacy { Downtime, Shillings }
 import ./links { Chain, is_working_path }
 import ./network { Access, Network }
 import ./outages { Threshold, too_short_in, covers, covers_all, is_in_run }
-import ./promises { down_minutes, is_down, is_split }
+import ./promises { is_split }
 import ./records { Records }
 import ./recount { Recount, downtime_follows_the_terms, terms_add_up }
-import ./service { is_connected, service_at }
+import ./service { is_connected, is_down, same_service, service_at }
 import ./subscribers {
   Subscriber, Term, counts_in, cut_to, fee_minutes, is_in_order, is_rounded_share,
 }
+import ./timeline { down_minutes }
 
 // These minutes are all in the month, and the subscriber was down in each, on whichever row.
 spec fn is_down_for(records: Records, terms: [Term], month: Span, start: Int, length: Int) -> Bool {
@@ -243,7 +244,7 @@ pub proof fn a_working_path_earns_nothing(
     if stretch.span.start <= minute < stretch.span.end { stretch.service is :main_route | :backup }
   }
 
-  promises.stretches_follow_the_rule(
+  timeline.stretches_follow_the_rule(
     stretches, records.network, records.events, term.access, month.start, month.end,
   )
 }
@@ -297,7 +298,7 @@ pub proof fn an_unannounced_outage_is_credited(
   }
 
   cut_off_is_down(records.network, records.events, term.access, minute)
-  promises.stretches_follow_the_rule(
+  timeline.stretches_follow_the_rule(
     stretches, records.network, records.events, term.access, month.start, month.end,
   )
 }
@@ -342,11 +343,6 @@ pub proof fn a_long_enough_outage_is_credited_in_full(
   new_minutes_are_counted(recount, records, month, subscriber, account)
 }
 
-proof fn cut_off_is_down(network: Network, events: Events, access: Access, minute: Int) {
-  require is_cut_off(network, events, access, minute)
-  claim service_at(network, events, access, minute) == :down
-}
-
 // Each way from the internet to one of the towers has a hop that's inside the window of a notice,
 // in its first 14 days, and that notice is an excuse. So it was given at least 48 hours ahead.
 spec fn was_warned(network: Network, events: Events, access: Access, minute: Int) -> Bool {
@@ -388,15 +384,9 @@ pub proof fn maintenance_takes_a_notice_on_every_path(
   }
 
   maintenance_was_warned_of(records.network, records.events, term.access, minute)
-  promises.stretches_follow_the_rule(
+  timeline.stretches_follow_the_rule(
     stretches, records.network, records.events, term.access, month.start, month.end,
   )
-}
-
-proof fn maintenance_was_warned_of(network: Network, events: Events, access: Access, minute: Int) {
-  claim if service_at(network, events, access, minute) == :maintenance {
-    was_warned(network, events, access, minute)
-  }
 }
 
 // The minutes stay the same whatever Python answers. Only the shillings depend on it.
@@ -429,7 +419,7 @@ pub proof fn splitting_a_ticket_keeps_the_minutes_and_credit(
         == service_at(whole.network, whole.events, term.access, minute)
     }
   } by {
-    promises.splitting_keeps_each_minute(
+    splitting_keeps_each_minute(
       whole.network, whole.events, split.events, ticket, first, second, term.access, month,
     )
   }
@@ -533,46 +523,4 @@ pub proof fn more_tickets_never_mean_fewer_minutes(
   )
   new_minutes_are_counted(before, fewer, month, subscriber, was)
   new_minutes_are_counted(after, more, month, subscriber, now)
-}
-
-proof fn stays_down(network: Network, fewer: Events, more: Events, access: Access, minute: Int) {
-  require every ticket in fewer.tickets { more.tickets.has(ticket) }
-  require more.windows == fewer.windows
-  claim if service_at(network, fewer, access, minute) == :down {
-    service_at(network, more, access, minute) == :down
-  }
-
-  // Another ticket can stop a notice from counting, but can't make one count.
-  prove every window in more.windows {
-    if has_worked_since(more, window) { has_worked_since(fewer, window) }
-  }
-
-  spec count = network.links.size()
-  repairs_keep_service(
-    network,
-    access,
-    failures(more, count, minute),
-    failures(fewer, count, minute),
-  )
-  repairs_keep_service(
-    network,
-    access,
-    unplanned_failures(more, count, minute),
-    unplanned_failures(fewer, count, minute),
-  )
-  repairs_keep_service(
-    network,
-    access,
-    planned_work(fewer, count, minute),
-    planned_work(more, count, minute),
-  )
-}
-
-proof fn repairs_keep_service(network: Network, access: Access, before: [Bool], after: [Bool]) {
-  require before.size == after.size,
-    every at, flag in after {
-      if flag { before[at] }
-    }
-
-  claim if is_connected(network, before, access) { is_connected(network, after, access) }
 }

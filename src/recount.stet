@@ -10,10 +10,10 @@ import ./legacy { Downtime, has_priced_by }
 import ./network { Access }
 import ./outages { Threshold, too_short_in, total_minutes }
 import ./prices { Prices }
-import ./promises { down_minutes }
 import ./records { Records }
+import ./service { is_down }
 import ./subscribers { Subscriber, Term }
-import ./timeline { Timeline, describes, minutes_during }
+import ./timeline { Timeline, describes, down_minutes, minutes_during }
 
 pub type Recount {
   pub readonly month: time.YearMonth,

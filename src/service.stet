@@ -5,6 +5,8 @@ part proofs/service
 import ./events { Events, failures, planned_work, unplanned_failures }
 import ./links { has_working_path }
 import ./network { Access, Network }
+import ./records { Records }
+import ./subscribers { Term }
 
 // Only the minutes that are `down` can earn credit.
 pub type Service = main_route | backup | maintenance | down
@@ -32,4 +34,12 @@ pub spec fn service_at(network: Network, events: Events, access: Access, minute:
 pub spec fn is_connected(network: Network, is_failed: [Bool], access: Access) -> Bool {
   has_working_path(network.links, is_failed, access.tower)
     or any tower in access.backup_towers { has_working_path(network.links, is_failed, tower) }
+}
+
+// A row of the subscriber's covers the minute, and that row's towers were down.
+pub spec fn is_down(records: Records, terms: [Term], minute: Int) -> Bool {
+  any term in terms {
+    term.span.start <= minute < term.span.end
+      and service_at(records.network, records.events, term.access, minute) == :down
+  }
 }

@@ -15,7 +15,7 @@ pub proof fn downtime_follows_the_terms(
   claim outages.is_sorted(downtime)
   claim every minute: Int {
     outages.covers(downtime, minute)
-      == (month.start <= minute < month.end and promises.is_down(records, subscriber.terms, minute))
+      == (month.start <= minute < month.end and is_down(records, subscriber.terms, minute))
   }
 
   downtime_of_terms(recount.histories, records, subscriber.terms, month)
@@ -43,7 +43,7 @@ proof fn downtime_of_terms(
   claim outages.is_sorted(downtime)
   claim every minute: Int {
     outages.covers(downtime, minute)
-      == (month.start <= minute < month.end and promises.is_down(records, terms, minute))
+      == (month.start <= minute < month.end and is_down(records, terms, minute))
   }
 
   claim if terms.last() is some(last) {
@@ -86,7 +86,7 @@ pub proof fn terms_add_up(
       == down_minutes(records.network, records.events, term.access, term.span.start, term.span.end)
   } by {
     prove month.start <= term.span.start and term.span.end <= month.end
-    promises.stretches_add_up_during(
+    timeline.stretches_add_up_during(
       stretches_of(recount.histories, term.access),
       records.network,
       records.events,
