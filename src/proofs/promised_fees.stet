@@ -1,5 +1,5 @@
 // Lemmas on the month's fee and the last row.
-part of credit_promises
+part of promises
 
 proof fn cutting_one_more(earlier: [Term], last: Term, month: Span) {
   claim cut_to(earlier + [last], month)

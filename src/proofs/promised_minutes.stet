@@ -1,5 +1,5 @@
 // Lemmas that count a subscriber's minutes.
-part of credit_promises
+part of promises
 
 spec fn minutes_down(records: Records, terms: [Term], month: Span) -> Int {
   range_list(month.start, month.end).count(minute => is_down(records, terms, minute))

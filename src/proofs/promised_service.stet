@@ -1,5 +1,5 @@
 // Lemmas on what tickets and notices do to the service in one minute.
-part of credit_promises
+part of promises
 
 proof fn cut_off_is_down(network: Network, events: Events, access: Access, minute: Int) {
   require is_cut_off(network, events, access, minute)
