@@ -345,10 +345,6 @@ pub proof fn ignoring_outages_adds_nothing(
 
   no_minute_is_credited_twice(plain, records, month, subscriber, was)
   no_minute_is_credited_twice(ignoring, records, month, subscriber, now)
-  if plain.is_priced_by(scale) and ignoring.is_priced_by(scale) {
-    both_credits_follow_one_scale(plain, records, month, scale, subscriber, was)
-    both_credits_follow_one_scale(ignoring, records, month, scale, subscriber, now)
-  }
 }
 
 // The old minutes are the sum of the last row's main route's tickets. Both credits are the scale's,
@@ -471,6 +467,8 @@ pub proof fn splitting_a_ticket_keeps_the_minutes_and_credit(
   one_fee_is_nearest(was.month_fee, now.month_fee, fee_minutes(was.terms), month)
   no_minute_is_credited_twice(before, whole, month, subscriber, was)
   no_minute_is_credited_twice(after, split, month, subscriber, now)
+
+  // The same minutes at the same fee have the same price.
   if before.is_priced_by(scale) and after.is_priced_by(scale) {
     both_credits_follow_one_scale(before, whole, month, scale, subscriber, was)
     both_credits_follow_one_scale(after, split, month, scale, subscriber, now)
