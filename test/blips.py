@@ -8,6 +8,7 @@ raised on a machine that's slow to read the same files for December, when nothin
 
 import random
 from collections import defaultdict
+from statistics import median
 
 from month import run, stamp, write
 
@@ -79,7 +80,9 @@ def run_in_time(title, options):
 
 
 write_even_month(has_routers=True, backup="")
-LIMIT = max(10, 40 * run(SUMMARY, month="2026-12")[0])
+
+# December takes 0.21 s on the machine that the ten seconds are for. One run is too noisy to go by.
+LIMIT = max(10, 47 * median(run(SUMMARY, month="2026-12")[0] for _ in range(5)))
 
 for has_routers in [True, False]:
     for backup in ["", "core2"]:
